@@ -1,0 +1,38 @@
+# Notes
+
+## Open questions
+The brief leaves these open. Each has the answer that the app gives today.
+
+- **How are ties settled?** Among works with equal points, those on fewer ballots count as lower. If the lowest two are on equally many ballots, the one with fewer points leaves. Works that are level on both are ordered by a lot, drawn at random as the count is published, so no spelling can affect it. The shortlist therefore never grows to hold a tie. The rounds say where the lot was used.
+- **Is turnout one of the "counts" that the clerk mustn't see?** We assume so, since with few titles it gives their counts away. Nobody sees how many ballots there are until the count is published.
+- **How secret can a ballot be in a small circle?** Three spellings of a title tell the clerk that it was written at least three times. And when a work that was on one ballot leaves, the rounds show which works its share went to, though never whose ballot that was. Both follow from the brief.
+- **Can a work be ruled out, or withdrawn by its author?** Not today. The clerk can merge and name works, and can't remove one.
+
+## Who may see and do what
+- **A visitor** can sign in and read how the count works. Nobody joins without an invitation, since a second account would be a second ballot.
+- **A member** sees every award, fills in their own ballot, and reads every published count.
+- **A clerk** is a member who also opens awards, closes nominations, merges titles, publishes the count, and invites or disables members.
+- **An admin** is a clerk who also gives out roles. They see no more of the ballots than a clerk does.
+
+## Rules that always hold
+1. Only I can see or change my ballot, and I have one for each award.
+2. No ballot changes once nominations have closed, or holds more stories than the award allows.
+3. The clerk sees each spelling once, and never how often it was written or by whom.
+4. Only a clerk merges titles, and only between the close of nominations and the count. What a member wrote is never altered or dropped.
+5. Naming a work twice, under any spellings, counts once.
+6. In every round, each ballot with a surviving work gives exactly one point, in equal shares to its surviving works. No fraction is lost.
+7. In every round, of the two works with the fewest points, the one on fewer ballots leaves.
+8. The count stops when as many works remain as the shortlist has places.
+9. Only a clerk runs an award, and it only moves forward. The sizes of its ballot and its shortlist never change.
+10. Nobody sees a count before it's published. After that every member can read it, and it never changes.
+
+## Other rules
+- The clerk sees no titles until nominations are closed, and can't reopen them. Watching the list grow would show who named what.
+- A deadline is optional, and has to be in the future when it's set. Ballots lock at that instant. Until the clerk closes nominations and sees the titles, they can still move it.
+- A ballot holds 1 to 10 stories and a shortlist 1 to 20, as the clerk chooses. If fewer works are named than there are places, all are shortlisted.
+- A spelling is a title with an optional author. Stray spaces are tidied. Any other difference, even of capitals, waits for the clerk.
+- The app suggests merges, and never makes one. The clerk may publish with suggestions unanswered, after a warning.
+- A work can't be given a name that another work has, or is spelled as.
+- A clerk can call off an award that isn't published. Its ballots are never counted.
+- The ballot of a member who is later disabled still counts.
+- The shortlist is in alphabetical order, since the count doesn't rank it. Every merge is published with it.
