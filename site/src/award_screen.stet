@@ -1,0 +1,27 @@
+// An award's heading, and its first screen.
+import ../../src/awards
+import ./award_parts { StageBadge, TermsList }
+import ./layout { Shell }
+
+pub view AwardLayout(id: Text, children: view()) at "/awards/{id}" in Shell {
+  live award = await Server.awards.one(id)
+
+  <title>{@award.details.name}</title>
+  <main class="flow">
+    <div class="masthead">
+      <StageBadge award={@award}/>
+      <h1>{@award.details.name}</h1>
+      if not @award.details.guidance.is_blank() { <p class="lead">{@award.details.guidance}</p> }
+      <TermsList award={@award}/>
+    </div>
+    children()
+  </main>
+}
+
+view AwardScreen(id: Text) at "/awards/{id}" in AwardLayout {
+  live award = await Server.awards.one(id)
+
+  if @award.stage == :called_off {
+    <p class="alert">"This award was called off, so its ballots will never be counted."</p>
+  }
+}

@@ -1,0 +1,42 @@
+// The circle's awards, which clerks open and every member can see.
+import calls
+import server/backend { Now, Staff, Tx, User }
+import ../share/award { Details, Stage, Terms }
+import ./access
+import ./state { Award, State }
+
+// `is_open` says whether ballots can still change, which ends at the deadline.
+pub data ShownAward { key id: Text, details: Details, terms: Terms, stage: Stage, is_open: Bool }
+
+fn shown(id: Str, saved: Award, now: Moment) -> ShownAward {
+  Award { details, terms, stage } = saved
+  ShownAward { id, details, terms, stage, is_open: saved.is_open_at(now) }
+}
+
+// Gives the newest awards first.
+export query list(_user: User, db: State, now: Now) -> List<ShownAward> {
+  db.awards.all().reversed().map(row => shown(row.key(), row.value(), now))
+}
+
+export query one(_user: User, db: State, now: Now, id: Text) -> ShownAward {
+  shown(id, access.award(db, id), now)
+}
+
+export mutation open(
+  _clerk: Staff,
+  edit db: State,
+  edit tx: Tx,
+  details: Details,
+  terms: Terms,
+) -> Text {
+  check_deadline(details.deadline, tx.now)
+  id = tx.new_id()
+  db.awards.insert(id, Award { details, terms, stage: :nominating })
+  id
+}
+
+fn check_deadline(deadline: Moment?, now: Moment) {
+  if deadline is some(moment) and moment <= now {
+    fail calls.invalid("That time has already passed.", field: "deadline")
+  }
+}
