@@ -33,6 +33,10 @@ main.flow:not(.narrow) { max-width: 68rem }
 .terms { display: flex; flex-wrap: wrap; gap: 0.25rem 1.25rem; padding: 0; list-style: none }
 .terms li { display: flex; align-items: center; gap: 0.4rem; margin: 0; color: var(--muted-foreground); font-size: 0.85rem }
 
+.story { min-width: 0; overflow-wrap: anywhere }
+.story cite { font: 600 1.08em var(--font-heading) }
+.story .author { color: var(--muted-foreground); font-size: 0.88em }
+
 .welcome {
   display: grid;
   grid-template-columns: repeat(auto-fit, minmax(min(100%, 21rem), 1fr));

@@ -2,6 +2,8 @@ import server/access_test { Customer }
 import server/scenarios { anonymous }
 import server/two_worlds
 import ./account { joined, signed_in }
+import ./awards { open_award }
+import ./ballots { cast }
 import ./main { play }
 import ./people { invited }
 
@@ -14,6 +16,7 @@ test "each route keeps users apart" with scenarios {
     :shared("/_calls/reset/*"),
     :shared("/_calls/awards/list"),
     :shared("/_calls/awards/one"),
+    :shared_input("/_calls/ballots/*", "id"),  // It's the award's id, and awards are everyone's.
   ])
 }
 
@@ -32,6 +35,18 @@ test "only a clerk can tell what a member's email address is" with scenarios {
   })
 }
 
+test "while nominations are open, nobody else can tell that a member has a ballot" with scenarios {
+  set_time_limit(5m)
+  two_worlds.run(play, worlds => {
+    (admin, ann, bo) = (signed_in("admin"), joined("ann"), joined("bo"))
+    id = open_award(admin)
+    for outsider in [copy admin, copy bo] { cast(outsider, id, ["Tides"]) }
+    _ = worlds.secretly(owner: ann, outsiders: [admin, bo, anonymous()], () => {
+      ann.post_call(Server.ballots.nominate(id, Story { title: "Moths" }))
+    })
+  })
+}
+
 // List what a lower role may use after `except`, so that a route that's added later is refused too.
 const only_for_admins = """
   /_calls/people/* except /_calls/people/list /_calls/people/invite /_calls/people/withdraw
@@ -45,6 +60,9 @@ fn set_up_users(name: Str) -> Customer {
   expect signed_out.post("/_calls/sign_out", "").status() == 204
   ((clerk, _), (leaver, leaver_id)) =
     (invited("clerk-{name}", :clerk), invited("left-{name}", :clerk))
+  id = open_award(clerk, ballot_size: 10)
+  cast(user, id, ["The {name}"])
+  cast(leaver, id, ["Farewell"])
   Customer {
     people: [user],
     staff: [copy admin, copy clerk],  // They may see every user's data.

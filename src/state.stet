@@ -1,9 +1,11 @@
 // What the server saves, and the rules that it follows. Rows are held in memory, and each change is
 // synced to a log on disk before the reply is sent.
 import server/members
+import server/private_rows { Private }
 import server/saved_state
 import server/store
 import ../share/award { Details, Stage, Terms }
+import ../share/story { Story }
 import ./roles { Role }
 
 // A form shows the message that follows each `where`.
@@ -22,10 +24,15 @@ pub fn Award.is_open_at(self, now: Moment) -> Bool {
   @stage == :nominating
 }
 
+pub data Ballot { stories: List<Story> }
+
 pub type State {
   // By user id. Show these to others, and not email addresses.
   pub names: store.Table<Text, UserName> = store.Table(),
   pub awards: store.Table<Text, Award> = store.Table(),  // by id
+
+  // By award and member.
+  pub ballots: store.Table<(Text, Text), Private<Ballot>> = store.Table(),
 }
 
 pub State is store.Tables
@@ -52,7 +59,7 @@ pub State is saved_state.Stored {
   // nothing is saved. Those with a `proved require` are also proved of every mutation.
   fn rules(before: State, after: State, edit tx: saved_state.Tx) {
     // A new table won't compile until it's listed here. Give it a rule, or write `name: _`.
-    State { names, awards } = after
+    State { names, awards, ballots } = after
 
     is_clerk = tx.role >= Role.clerk.rank()
 
@@ -65,7 +72,34 @@ pub State is saved_state.Stored {
 
     kept_order = tx.keeps_rule("only a clerk runs an award, and only forward", runs_in_order)
     proved require kept_order
+
+    only_own_ballot = ballots.all_changes(before.ballots, (key, _, ballot) => {
+      key.1 == tx.user_id and ballot?.owner == tx.user_id
+    })
+
+    kept_own_ballot =
+      tx.keeps_rule("a member has one ballot, which only they change", only_own_ballot)
+    proved require kept_own_ballot
+
+    is_in_time = ballots.all_changes(before.ballots, (key, _, _) => {
+      before.awards.get(key.0) is some(award) and award.is_open_at(tx.now)
+    })
+
+    kept_in_time = tx.keeps_rule("no ballot changes once nominations have closed", is_in_time)
+    proved require kept_in_time
+
+    is_within_size = ballots.all_changes(before.ballots, (key, _, ballot) => {
+      stored = ballot else return true
+      awards.get(key.0) is some(award) and story_count(stored) <= award.terms.ballot_size
+    })
+
+    kept_size = tx.keeps_rule("no ballot holds more stories than its award allows", is_within_size)
+    proved require kept_size
   }
+}
+
+fn story_count(stored: Private<Ballot>) -> Int {
+  stored.read(private_rows.read_as(stored.owner))?.stories.size else 0
 }
 
 fn is_next_step(old_award: Award?, new_award: Award?) -> Bool {

@@ -52,3 +52,27 @@ test "an award only moves forward, and keeps its terms" {
   longer = Award { ..award_at(:nominating), terms: Terms { ballot_size: 2, places: 2 } }
   expect not is_allowed("clerk", :nominating, db => db.awards.put("best", longer))
 }
+
+fn put_ballot(edit db: State, member: Str, owner: Str, size: Size = 1) {
+  stories = List.filled_by(size, i => Story { title: "Story {i}" })
+  db.ballots.put(("best", member), Private(owner, Ballot { stories }))
+}
+
+test "a member has one ballot, which only they change" {
+  expect is_allowed("ann", :nominating, db => put_ballot(edit db, "ann", "ann"))
+  expect not is_allowed(each("bo", "clerk"), :nominating, db => put_ballot(edit db, "ann", "ann"))
+  expect not is_allowed("ann", :nominating, db => put_ballot(edit db, "second", "ann"))
+  expect not is_allowed("ann", :nominating, db => put_ballot(edit db, "ann", "clerk"))
+}
+
+test "no ballot changes once nominations have closed" {
+  expect is_allowed("ann", :nominating, noon - 1ms, db => put_ballot(edit db, "ann", "ann"))
+  expect not is_allowed("ann", :nominating, noon, db => put_ballot(edit db, "ann", "ann"))
+  stage = each(Stage.merging, Stage.published, Stage.called_off)
+  expect not is_allowed("ann", stage, db => put_ballot(edit db, "ann", "ann"))
+}
+
+test "no ballot holds more stories than its award allows" {
+  expect is_allowed("ann", :nominating, db => put_ballot(edit db, "ann", "ann", size: 2))
+  expect not is_allowed("ann", :nominating, db => put_ballot(edit db, "ann", "ann", size: 3))
+}

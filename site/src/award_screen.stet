@@ -1,6 +1,8 @@
 // An award's heading, and its first screen.
 import ../../src/awards
+import ../../src/ballots
 import ./award_parts { StageBadge, TermsList }
+import ./ballot { BallotAdvice, BallotPaper }
 import ./layout { Shell }
 
 pub view AwardLayout(id: Text, children: view()) at "/awards/{id}" in Shell {
@@ -20,8 +22,10 @@ pub view AwardLayout(id: Text, children: view()) at "/awards/{id}" in Shell {
 
 view AwardScreen(id: Text) at "/awards/{id}" in AwardLayout {
   live award = await Server.awards.one(id)
+  live stories = await Server.ballots.mine(id)
 
   if @award.stage == :called_off {
     <p class="alert">"This award was called off, so its ballots will never be counted."</p>
   }
+  <div class="columns"><BallotPaper award={@award} stories={@stories}/><BallotAdvice/></div>
 }

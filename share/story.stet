@@ -1,0 +1,18 @@
+// A story as someone wrote it down.
+import text_search
+
+pub type Title = Text
+  where not it.is_blank() and it.char_count() <= 150, "Enter a title of up to 150 characters."
+
+pub type Author = Text where it.char_count() <= 80, "Keep the author's name to 80 characters."
+
+// The author is "" if it wasn't given.
+pub data Story { title: Title, author: Author = "" }
+
+pub fn Story.label(self) -> Text {
+  if @author.is_empty() { @title } else { "{@title} by {@author}" }
+}
+
+// Sorting by this is alphabetical. No two stories tie, so a sorted list keeps no trace of the order
+// in which they were named.
+pub fn Story.sort_key(self) -> (Text, Text, Text) { (text_search.fold(@title), @title, @author) }

@@ -1,0 +1,29 @@
+.ballot { border-top: 4px solid var(--primary); align-self: start }
+ol { padding: 0; list-style: none; counter-reset: line }
+
+li {
+  display: flex;
+  align-items: center;
+  gap: 0.25rem;
+  margin: 0;
+  padding-block: 0.8rem;
+  border-bottom: 1px dashed var(--border);
+  counter-increment: line;
+}
+
+li::before {
+  content: counter(line);
+  flex: 0 0 1.9rem;
+  color: var(--primary-text);
+  font: italic 1.3rem var(--font-heading);
+}
+
+li:has(form) { align-items: start }
+li > :global(.story), form { flex: 1; min-width: 0 }
+form { display: grid; grid-template-columns: repeat(auto-fit, minmax(min(100%, 14rem), 1fr)); gap: 0.75rem }
+form .row { grid-column: 1 / -1 }
+
+.advice { display: block }
+.advice h3 { display: flex; align-items: center; gap: 0.5rem; font-size: 1.05rem }
+.advice h3 :global(svg) { color: var(--primary-text) }
+.advice p { margin: 0.3rem 0 1.4rem; color: var(--muted-foreground) }

@@ -1,0 +1,111 @@
+// A member's own ballot, which they can change while nominations are open.
+import editing { Draft }
+import icons { Icon }
+import ../../share/story { Story }
+import ../../src/awards { ShownAward }
+import ../../src/ballots
+import ./layout { Field }
+import ./story_parts { StoryFields, StoryName }
+
+pub view BallotPaper(award: ShownAward, stories: List<Story>) {
+  live room = award.terms.ballot_size - stories.size
+
+  <section class="card stack wide ballot" data-never-store="">
+    <header class="row">
+      <h2>"Your ballot"</h2>
+      <span class="end muted">"{stories.size} of {award.terms.ballot_size} named"</span>
+    </header>
+    <ol tabindex="-1">
+      for story in stories key (story.title, story.author) {
+        <BallotLine award={award} story={story}/>
+      }
+      if award.is_open and @room > 0 {
+        <li><NominationForm id={award.id} is_last={@room == 1}/></li>
+      }
+    </ol>
+    <p class="muted">
+      if not award.is_open and stories.is_empty() {
+        "You didn't nominate anything for this award."
+      } else if not award.is_open {
+        "Nominations have closed, so your ballot can't change."
+      } else if @room == 0 {
+        "Your ballot is full, and saved. You can change it until nominations close."
+      } else {
+        "Each story is saved as you add it. You needn't fill every line."
+      }
+    </p>
+  </section>
+}
+
+view NominationForm(id: Text, is_last: Bool) {
+  <form
+    on.submit={
+      has_more_lines = not is_last
+      await Server.ballots.nominate(id, form)
+      form.reset()
+      if has_more_lines { Window.focus("new-title") }
+    }
+  >
+    <Field label="Title" id="new-title" name="title" autocomplete="off" required/>
+    <Field label="Author, if you remember" name="author" autocomplete="off"/>
+    <div class="row"><button class="primary">"Nominate"</button></div>
+  </form>
+}
+
+view BallotLine(award: ShownAward, story: Story) {
+  var is_editing = false
+
+  <li tabindex="-1">
+    if @is_editing and award.is_open {
+      <CorrectionForm id={award.id} story={story} on.close={@is_editing = false}/>
+    } else {
+      <StoryName story={story}/>
+      if award.is_open {
+        <button class="ghost icon" aria-label="Edit {story.label()}" on.click={@is_editing = true}>
+          <Icon name={icons.pencil}/>
+        </button>
+        <button
+          class="ghost icon"
+          aria-label="Remove {story.label()}"
+          on.click={await Server.ballots.remove(award.id, story)}
+        >
+          <Icon name={icons.x}/>
+        </button>
+      }
+    }
+  </li>
+}
+
+view CorrectionForm(id: Text, story: Story, on.close) {
+  var draft = Draft.of(story)
+
+  <form
+    edits={edit @draft}
+    key={story.label()}
+    on.submit={
+      await Server.ballots.correct(id, story, form)
+      on.close()
+    }
+  >
+    <StoryFields story={edit @draft}/>
+    <div class="row">
+      <button class="primary">"Save"</button>
+      <button type="button" on.click={on.close()}>"Cancel"</button>
+    </div>
+  </form>
+}
+
+pub view BallotAdvice() {
+  <aside class="advice">
+    <h3><Icon name={icons.spell_check}/>"Spell it as you remember it"</h3>
+    <p>
+      "The clerk confirms which spellings mean the same work. If you name a work twice, it counts once."
+    </p>
+    <h3><Icon name={icons.chart_pie}/>"You have one point"</h3>
+    <p>
+      "It's shared equally among your stories, so their order doesn't matter. When one leaves the count, its share goes to your others."
+    </p>
+    <h3><Icon name={icons.lock}/>"Only you see your ballot"</h3>
+    <p>"The clerk gets one alphabetical list of titles, with no names and no counts."</p>
+  </aside>
+}

@@ -1,0 +1,116 @@
+import tasks
+import test_tabs { css }
+import server/scenarios { TestClient, kill, start, wait }
+import ./account { joined, signed_in }
+import ./awards { open_award }
+import ./main { play }
+
+with scenarios
+
+pub fn cast(member: TestClient, id: Str, titles: [Str]) {
+  for title in titles { member.send(Server.ballots.nominate(id, Story { title })) }
+}
+
+pub fn titles_of(member: TestClient, id: Str) -> List<Text> {
+  member.send(Server.ballots.mine(id)).map(story => Text(story.title))
+}
+
+test "a member fills their ballot, corrects a story and removes another" with test_tabs {
+  play(() => {
+    tab = joined("ann").open_tab("/awards/{open_award(signed_in("admin"), ballot_size: 2)}")
+    tab.type("Title", " Salt   Road ")
+    tab.type("Author, if you remember", "Okafor")
+    tab.click("Nominate")
+    tab.type("Title", "Mohts")
+    tab.click("Nominate")
+    expect tab.texts(css(".ballot .story")) == ["Salt Road by Okafor", "Mohts"]
+    expect tab.is_visible("2 of 2 named") and not tab.is_visible("Nominate")
+
+    tab.click("Edit Mohts")
+    tab.type("Correct title", "Moths")
+    tab.click("Save")
+    tab.click("Remove Salt Road by Okafor")
+    expect tab.texts(css(".ballot .story")) == ["Moths"] and tab.is_visible("1 of 2 named")
+  })
+}
+
+test "a ballot can't hold the same spelling twice, or be edited from a screen that's behind" {
+  play(() => {
+    (ann, id) = (joined("ann"), open_award(signed_in("admin")))
+    cast(ann, id, ["Moths", "Tides"])
+    (moths, tides, gone) =
+      (Story { title: "Moths" }, Story { title: "Tides" }, Story { title: "Gone" })
+    expect cast(ann, id, [" Moths"]) fails e and e.message == "That's already on your ballot."
+    expect ann.send(Server.ballots.correct(id, tides, Edit.of(tides, moths))) fails e
+      and e.message == "That's already on your ballot."
+    expect ann.send(Server.ballots.correct(id, gone, Edit.of(gone, moths))) fails e
+      and e.message == "That's no longer on your ballot."
+    expect ann.send(Server.ballots.remove(id, gone)) fails e
+      and e.message == "That's no longer on your ballot."
+    expect titles_of(ann, id) == ["Moths", "Tides"]
+  })
+}
+
+test "each member has a ballot of their own for each award" {
+  play(() => {
+    (admin, ann) = (signed_in("admin"), joined("ann"))
+    (first, second) = (open_award(admin), open_award(admin))
+    cast(ann, first, ["Moths"])
+    cast(admin, first, ["Tides"])
+    expect titles_of(ann, first) == ["Moths"] and titles_of(admin, first) == ["Tides"]
+    expect titles_of(ann, second).is_empty()
+  })
+}
+
+test "of five stories that are sent at once, a ballot for three takes three" {
+  play(() => {
+    simulate(only: [], () => {
+      (ann, id) = (joined("ann"), open_award(signed_in("admin")))
+      replies = tasks.map_index(5, i => ann.post_call(Server.ballots.nominate(id, Story {
+        title: "Story {i}",
+      })))
+
+      expect replies.count(reply => reply.contains("Your ballot is full")) == 2
+      expect titles_of(ann, id).size == 3
+    })
+  })
+}
+
+test "a story is nominated once whatever the network does, and survives a restart" with test_tabs {
+  play(() => {
+    (ann, id) = (joined("ann"), open_award(signed_in("admin")))
+    tab = ann.open_tab("/awards/{id}")
+    tab.type("Title", "Moths")
+    tab.set_network(each(:lost_request(1), :lost_reply(1), :repeat(5s)))
+    tab.click("Nominate")
+    wait(45s)
+    expect tab.value("Title") == ""
+    kill()
+    start([])
+    expect titles_of(ann, id) == ["Moths"]
+  })
+}
+
+test "a nomination that arrives after the deadline is refused, and says why" with test_tabs {
+  play(() => {
+    ann = joined("ann")
+    deadline = Clock.now() + 1m
+    id = open_award(signed_in("admin"), deadline: deadline)
+    cast(ann, id, ["Moths"])
+    tab = ann.open_tab("/awards/{id}")
+    tab.type("Title", "Tides")
+
+    // The page sends a slow call again after two seconds, and that has to be late too.
+    wait(deadline - Clock.now() - 1s)
+    tab.set_network(:late_request(6s))
+    tab.click("Nominate")
+    wait(8s)
+    expect tab.has_text(css("body"), "Nominations for this award have closed.")
+
+    moths = Story { title: "Moths" }
+    expect ann.send(Server.ballots.remove(id, moths)) fails e and e.message.contains("have closed")
+    expect ann.send(Server.ballots.correct(id, moths, Edit.of(moths, moths))) fails e
+      and e.message.contains("have closed")
+    expect titles_of(ann, id) == ["Moths"]
+  })
+}
