@@ -18,7 +18,7 @@ pub fn scores(ballots: [Picks], is_in: [Bool]) -> List<Score> {
 
   // A work has an equal share from each ballot that names it, and counts each such ballot once.
   claim every work in 0..is_in.size {
-    result[work].points == ballots.sum(ballot => share_for(work, ballot, is_in))
+    result[work].points == points_of(work, ballots, is_in)
       and result[work].ballots == ballots.count(ballot => is_in[work] and ballot.has(work))
   }
 
@@ -44,6 +44,10 @@ pub fn scores(ballots: [Picks], is_in: [Bool]) -> List<Score> {
 spec fn total_points(totals: [Score]) -> Int { totals.sum(score => score.points) }
 
 spec fn is_live(ballot: Picks, is_in: [Bool]) -> Bool { not surviving(ballot, is_in).is_empty() }
+
+pub spec fn points_of(work: Size, ballots: [Picks], is_in: [Bool]) -> Int {
+  ballots.sum(ballot => share_for(work, ballot, is_in))
+}
 
 spec fn share_for(work: Size, ballot: Picks, is_in: [Bool]) -> Int {
   left = surviving(ballot, is_in)

@@ -1,0 +1,115 @@
+// The count, which removes one work in each round. Works are numbered by lot beforehand, and the
+// lower number loses a dead heat.
+import ./tally { Picks, Score, points_of, scores }
+
+// The two works with the fewest points. The rival is the one that stays.
+pub data Round { leaver: Size, rival: Size }
+
+pub fn run(ballots: [Picks], work_count: Size, places: Size) -> List<Round> {
+  require places >= 1
+
+  // The shortlist fills its places, unless too few works were named.
+  claim count_in(still_in(work_count, result)) == min(places, work_count)
+
+  // Each round is decided by a fresh tally of the works that survived the rounds before it.
+  claim every i in 0..result.size {
+    is_fair(result[i], ballots, still_in(work_count, result[..i]))
+  }
+
+  // However thinly its readers spread their points, a work never leaves if it's on more ballots
+  // than any other.
+  claim every round in result { not is_favorite(round.leaver, ballots, work_count) }
+
+  var rounds = List<Round>(), is_in = List.filled(work_count, true)
+  while work_count - rounds.size > places {
+    invariant is_in == still_in(work_count, rounds)
+    invariant count_in(is_in) == work_count - rounds.size
+    invariant work_count - rounds.size >= min(places, work_count)
+    invariant every i in 0..rounds.size {
+      is_fair(rounds[i], ballots, still_in(work_count, rounds[..i]))
+    }
+
+    invariant every round in rounds { not is_favorite(round.leaver, ballots, work_count) }
+
+    next = decide_round(ballots, is_in)
+    is_in[next.leaver] = false
+    rounds.push(next)
+  }
+
+  rounds
+}
+
+// Says of each work whether it's still in after these rounds.
+pub fn survivors(work_count: Size, rounds: [Round]) -> List<Bool> {
+  claim result == still_in(work_count, rounds)
+
+  gone = Set.of(rounds.map(round => round.leaver))
+  List.filled_by(work_count, work => not gone.has(work))
+}
+
+fn decide_round(ballots: [Picks], is_in: [Bool]) -> Round {
+  claim is_fair(result, ballots, is_in)
+
+  totals = scores(ballots, is_in)
+  lowest = find_lowest(totals, is_in, apart_from: none) else panic("a round has two works")
+  second = find_lowest(totals, is_in, apart_from: lowest) else panic("a round has two works")
+  if totals[second].ballots < totals[lowest].ballots {
+    Round { leaver: second, rival: lowest }
+  } else {
+    Round { leaver: lowest, rival: second }
+  }
+}
+
+// Returns the surviving work with the fewest points, then the fewest ballots, then the lowest lot.
+fn find_lowest(totals: [Score], is_in: [Bool], apart_from: Size?) -> Size? {
+  proved require totals.size == is_in.size
+  claim if result is some(found) {
+    found < is_in.size and is_in[found] and apart_from != found and every work in 0..is_in.size {
+      if is_in[work] and apart_from != work { totals[found].points <= totals[work].points }
+    }
+  }
+
+  var lowest: Size? = none
+  for work, score in totals {
+    if not is_in[work] or apart_from == work { continue }
+    if lowest is some(found) and not is_below(score, totals[found]) { continue }
+    lowest = work
+  }
+
+  lowest
+}
+
+fn is_below(a: Score, b: Score) -> Bool { (a.points, a.ballots) < (b.points, b.ballots) }
+
+// ## What the claims mean
+
+// Of the two surviving works with the fewest points, the one on fewer ballots leaves.
+spec fn is_fair(round: Round, ballots: [Picks], is_in: [Bool]) -> Bool {
+  Round { leaver, rival } = round
+  leaver != rival
+    and is_in.get(leaver) == true
+    and is_in.get(rival) == true
+    and times_named(leaver, ballots) <= times_named(rival, ballots)
+    and every other in 0..is_in.size {
+      if is_in[other] and other != leaver and other != rival {
+        points_of(other, ballots, is_in)
+          >= max(points_of(leaver, ballots, is_in), points_of(rival, ballots, is_in))
+      }
+    }
+}
+
+spec fn is_favorite(work: Size, ballots: [Picks], work_count: Size) -> Bool {
+  every other in 0..work_count {
+    other == work or times_named(other, ballots) < times_named(work, ballots)
+  }
+}
+
+spec fn times_named(work: Size, ballots: [Picks]) -> Int {
+  ballots.count(ballot => ballot.has(work))
+}
+
+spec fn still_in(work_count: Size, rounds: [Round]) -> [Bool] {
+  range_list(0, work_count).map(work => not rounds.any(round => round.leaver == work))
+}
+
+spec fn count_in(is_in: [Bool]) -> Int { is_in.count(is_still_in => is_still_in) }
