@@ -16,3 +16,6 @@ pub fn Story.label(self) -> Text {
 // Sorting by this is alphabetical. No two stories tie, so a sorted list keeps no trace of the order
 // in which they were named.
 pub fn Story.sort_key(self) -> (Text, Text, Text) { (text_search.fold(@title), @title, @author) }
+
+// The spellings that a clerk has confirmed mean one story, and the name that they count under.
+pub data Work { name: Story, spellings: List<Story> }

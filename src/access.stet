@@ -3,12 +3,27 @@
 import calls
 import server/backend { User }
 import server/private_rows
+import ../share/award { Stage }
 import ../share/story { Story }
 import ./state { Award, State }
 
 // Every member may read every award.
 pub fn award(db: State, id: Str) -> Award {
   db.awards.get(id) else fail calls.not_found("There's no such award.")
+}
+
+// Returns the award if it's at this stage, and otherwise says where it has got to.
+pub fn award_at(db: State, id: Str, stage: Stage) -> Award {
+  saved = award(db, id)
+  if saved.stage != stage { fail calls.invalid(describe(saved.stage)) }
+  saved
+}
+
+table describe(stage: Stage) -> Str {
+  :nominating => "Nominations for this award haven't been closed yet."
+  :merging    => "Nominations for this award have closed."
+  :published  => "This award's shortlist has already been published."
+  :called_off => "This award has been called off."
 }
 
 // Returns the award if its ballots can still change.
@@ -29,4 +44,22 @@ pub fn own_stories(db: State, user: User, id: Str) -> List<Story> {
 
   stored = db.ballots.get((id, user.id)) else return []
   stored.read(private_rows.read_as(user.id))?.stories else []
+}
+
+// This is all that the clerk learns from the ballots. It has each spelling once, alphabetically.
+pub fn stories_named(db: State, id: Str) -> List<Story> {
+  proved require db.awards.get(id)?.stage == :merging
+  claim every i in 0..result.size {
+    every j in 0..i { result[i] != result[j] }
+  }
+
+  named = all_ballots(db, id).flat_map(stories => stories)
+  Set.of(named.sorted_by(story => story.sort_key())).into_list()
+}
+
+fn all_ballots(db: State, id: Str) -> List<List<Story>> {
+  db.ballots.all().under(id).values().map(stored => {
+    copy (stored.read(private_rows.read_as(stored.owner))
+      else panic("an owner can read a row")).stories
+  })
 }

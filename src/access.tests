@@ -6,6 +6,7 @@ import ./awards { open_award }
 import ./ballots { cast }
 import ./main { play }
 import ./people { invited }
+import ./desk
 
 // This fails if a member can see or change what's another's, or use what's only for clerks. It
 // finds each export by itself. What the whole circle is meant to share is listed here.
@@ -47,6 +48,23 @@ test "while nominations are open, nobody else can tell that a member has a ballo
   })
 }
 
+// Ann's choice changes both the counts and who named what, but not which spellings there are.
+test "a clerk who is merging can't tell how often a title was named, or by whom" with scenarios {
+  set_time_limit(5m)
+  two_worlds.run(play, worlds => {
+    (admin, ann, bo) = (signed_in("admin"), joined("ann"), joined("bo"))
+    id = open_award(admin)
+    _ = worlds.secretly_either(
+      owner: ann,
+      outsiders: [admin, bo, anonymous()],
+      () => ann.post_call(Server.ballots.nominate(id, Story { title: "Moths" })),
+      () => ann.post_call(Server.ballots.nominate(id, Story { title: "Tides" })),
+    )
+    for outsider in [copy admin, copy bo] { cast(outsider, id, ["Moths", "Tides"]) }
+    admin.send(Server.desk.close_nominations(id))
+  })
+}
+
 // List what a lower role may use after `except`, so that a route that's added later is refused too.
 const only_for_admins = """
   /_calls/people/* except /_calls/people/list /_calls/people/invite /_calls/people/withdraw
@@ -66,7 +84,7 @@ fn set_up_users(name: Str) -> Customer {
   Customer {
     people: [user],
     staff: [copy admin, copy clerk],  // They may see every user's data.
-    staff_only: ["/_calls/people/*", "/_calls/awards/open"],
+    staff_only: ["/_calls/people/*", "/_calls/awards/open", "/_calls/desk/*"],
     refused: [(signed_out, "/_calls/account/my_name"), (clerk, only_for_admins)],
     leavers: [(leaver, admin.new_call(Server.people.set_disabled(leaver_id, true)))],
   }

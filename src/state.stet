@@ -26,6 +26,10 @@ pub fn Award.is_open_at(self, now: Moment) -> Bool {
 
 pub data Ballot { stories: List<Story> }
 
+// One way in which a story was written on the ballots. Spellings that count as the same name are
+// one work, so no spelling can be in two works, or in none.
+pub data Spelling { written: Story, counts_as: Story }
+
 pub type State {
   // By user id. Show these to others, and not email addresses.
   pub names: store.Table<Text, UserName> = store.Table(),
@@ -33,6 +37,9 @@ pub type State {
 
   // By award and member.
   pub ballots: store.Table<(Text, Text), Private<Ballot>> = store.Table(),
+
+  // By award and place in the alphabet.
+  pub spellings: store.Table<(Text, Int), Spelling> = store.Table(),
 }
 
 pub State is store.Tables
@@ -59,7 +66,7 @@ pub State is saved_state.Stored {
   // nothing is saved. Those with a `proved require` are also proved of every mutation.
   fn rules(before: State, after: State, edit tx: saved_state.Tx) {
     // A new table won't compile until it's listed here. Give it a rule, or write `name: _`.
-    State { names, awards, ballots } = after
+    State { names, awards, ballots, spellings } = after
 
     is_clerk = tx.role >= Role.clerk.rank()
 
@@ -95,8 +102,26 @@ pub State is saved_state.Stored {
 
     kept_size = tx.keeps_rule("no ballot holds more stories than its award allows", is_within_size)
     proved require kept_size
+
+    only_clerk_merges = spellings.all_changes(before.spellings, (key, _, _) => {
+      is_clerk and after.stage_of(key.0) == :merging
+    })
+
+    kept_merging =
+      tx.keeps_rule("only a clerk merges, and only before the count", only_clerk_merges)
+    proved require kept_merging
+
+    is_as_written = spellings.all_changes(before.spellings, (key, old_spelling, new_spelling) => {
+      previous = old_spelling else return before.stage_of(key.0) == :nominating
+      new_spelling?.written == previous.written
+    })
+
+    kept_as_written = tx.keeps_rule("no spelling is altered, dropped or added later", is_as_written)
+    proved require kept_as_written
   }
 }
+
+fn State.stage_of(self, id: Str) -> Stage? { @awards.get(id)?.stage }
 
 fn story_count(stored: Private<Ballot>) -> Int {
   stored.read(private_rows.read_as(stored.owner))?.stories.size else 0

@@ -12,6 +12,10 @@ fn award_at(stage: Stage) -> Award {
 fn sample_at(stage: Stage) -> State {
   var sample = State {}
   sample.awards.insert("best", award_at(stage))
+  if stage != :nominating {
+    sample.spellings.insert(("best", 0), spelling("Mohts", "Mohts"))
+  }
+
   sample
 }
 
@@ -75,4 +79,25 @@ test "no ballot changes once nominations have closed" {
 test "no ballot holds more stories than its award allows" {
   expect is_allowed("ann", :nominating, db => put_ballot(edit db, "ann", "ann", size: 2))
   expect not is_allowed("ann", :nominating, db => put_ballot(edit db, "ann", "ann", size: 3))
+}
+
+fn spelling(written: Str, counts_as: Str) -> Spelling {
+  Spelling { written: Story { title: written }, counts_as: Story { title: counts_as } }
+}
+
+test "only a clerk merges, and only before the count" {
+  merged = spelling("Mohts", "Moths")
+  expect is_allowed("clerk", :merging, db => db.spellings.put(("best", 0), merged))
+  expect not is_allowed("ann", :merging, db => db.spellings.put(("best", 0), merged))
+  expect not is_allowed(
+    "clerk",
+    each(Stage.nominating, Stage.published),
+    db => db.spellings.put(("best", 0), merged),
+  )
+}
+
+test "no spelling is altered, dropped or added later" {
+  other = spelling("Tides", "Tides")
+  expect not is_allowed("clerk", :merging, db => db.spellings.put(("best", each(0, 1)), other))
+  expect not is_allowed("clerk", :merging, db => db.spellings.remove(("best", 0)))
 }

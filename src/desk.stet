@@ -1,0 +1,85 @@
+// The clerk's desk, where spellings are merged into works. Each change is given the works as the
+// clerk saw them, and is refused if another clerk has changed one since.
+import calls
+import server/backend { Staff }
+import server/private_rows { Private }
+import ../share/story { Story, Work }
+import ./access
+import ./catalog
+import ./state { Award, Ballot, Spelling, State }
+import ./tidying { tidy }
+
+pub data Desk { works: List<Work> }
+
+// The desk is empty until nominations are closed.
+export query show(_clerk: Staff, db: State, id: Text) -> Desk {
+  _ = access.award(db, id)
+  Desk { works: catalog.works(db, id) }
+}
+
+export mutation close_nominations(_clerk: Staff, edit db: State, id: Text) {
+  award = access.award_at(db, id, :nominating)
+  db.awards.put(id, Award { ..award, stage: :merging })
+  for number, story in access.stories_named(db, id) {
+    db.spellings.insert((id, number), Spelling { written: story, counts_as: story })
+  }
+}
+
+// Merging a single work just gives it a new name.
+export mutation merge(_clerk: Staff, edit db: State, id: Text, works: List<Work>, name: Story) {
+  _ = access.award_at(db, id, :merging)
+  current = catalog.works(db, id)
+  check_unchanged(works, current)
+
+  new_name = tidy(name)
+  others = current.filter(work => not works.has(work))
+  if others.any(other => other.name == new_name or other.spellings.has(new_name)) {
+    fail calls.invalid("Another work goes by that name. Merge it too, or choose a different name.")
+  }
+
+  catalog.assign(edit db, id, works.flat_map(work => work.spellings), new_name)
+}
+
+// Makes one spelling a work of its own again.
+export mutation separate(_clerk: Staff, edit db: State, id: Text, work: Work, spelling: Story) {
+  _ = access.award_at(db, id, :merging)
+  check_unchanged([work], catalog.works(db, id))
+  if not work.spellings.has(spelling) { fail calls.invalid("That isn't a spelling of this work.") }
+
+  // If the work was named after that spelling, the rest need another name.
+  rest = work.spellings.filter(other => other != spelling)
+  if work.name == spelling and rest.first() is some(next) {
+    catalog.assign(edit db, id, rest, next)
+  }
+
+  catalog.assign(edit db, id, [spelling], spelling)
+}
+
+fn check_unchanged(seen: [Work], current: [Work]) {
+  if not seen.all(work => current.has(work)) {
+    fail calls.invalid("These titles have changed since you chose them. Please look again.")
+  }
+}
+
+// Whatever is put in any ballot, the desk shows the same. So it tells the clerk nothing about the
+// ballots, beyond the list of spellings that was made when nominations closed.
+pub fn hides_ballots(
+  edit db: State,
+  clerk: Staff,
+  id: Text,
+  key: (Text, Text),
+  ballot: Private<Ballot>,
+) -> ProofOnly<Bool> fails nothing {
+  claim result
+
+  before = reply_to(() => show(clerk, db, id))
+  db.ballots.put(key, ballot)
+  after = reply_to(() => show(clerk, db, id))
+  proof_only(identical(before, after))
+}
+
+type Reply<E> = shown(Desk) | refused(E)
+
+fn reply_to<E>(query: fn() -> Desk fails E) -> Reply<E> {
+  :shown(query() catch refusal { return :refused(refusal) })
+}

@@ -1,0 +1,108 @@
+import tasks
+import server/scenarios { TestClient }
+import ./account { joined, signed_in }
+import ./awards { open_award }
+import ./ballots { cast, titles_of }
+import ./main { play }
+import ./people { invited }
+
+with scenarios
+
+// Returns the clerk, a member, and an award whose nominations have closed.
+fn closed_award() -> (TestClient, TestClient, Text) {
+  (clerk, ann, bo) = (signed_in("admin"), joined("ann"), joined("bo"))
+  id = open_award(clerk)
+  cast(ann, id, ["Tides", "Moths", "mohts"])
+  cast(bo, id, ["Moths", "Ash"])
+  clerk.send(Server.desk.close_nominations(id))
+  (clerk, ann, id)
+}
+
+pub fn works_named(clerk: TestClient, id: Str, titles: [Str]) -> List<Work> {
+  clerk.send(Server.desk.show(id)).works.filter(work => titles.has(work.name.title))
+}
+
+pub fn merge_as(clerk: TestClient, id: Str, titles: [Str], title: Str) {
+  clerk.send(Server.desk.merge(id, works_named(clerk, id, titles), Story { title }))
+}
+
+fn listed(clerk: TestClient, id: Str) -> List<Text> {
+  clerk.send(Server.desk.show(id)).works.map(work => {
+    "{work.name.title}: {work.spellings.map(story => story.label()).join(", ")}"
+  })
+}
+
+test "closing nominations lists each spelling once, alphabetically, and locks the ballots" {
+  play(() => {
+    (clerk, ann, id) = closed_award()
+    expect listed(clerk, id) == ["Ash: Ash", "mohts: mohts", "Moths: Moths", "Tides: Tides"]
+    expect ann.send(Server.ballots.remove(id, Story { title: "Tides" })) fails e
+      and e.message.contains("have closed")
+    expect clerk.send(Server.desk.close_nominations(id)) fails e
+      and e.message.contains("have closed")
+  })
+}
+
+test "the desk has no titles while nominations are open, and none from another award" {
+  play(() => {
+    (clerk, ann, _) = closed_award()
+    id = open_award(clerk)
+    cast(ann, id, ["Winter"])
+    expect listed(clerk, id).is_empty()
+    expect merge_as(clerk, id, [], "Winter") fails e and e.message.contains("haven't been closed")
+    clerk.send(Server.desk.close_nominations(id))
+    expect listed(clerk, id) == ["Winter: Winter"]
+  })
+}
+
+test "a merge leaves ballots as they were written, and separating either spelling undoes it" {
+  play(() => {
+    (clerk, ann, id) = closed_award()
+    unmerged = listed(clerk, id)
+    merge_as(clerk, id, ["mohts", "Moths"], "Moths")
+    expect listed(clerk, id) == ["Ash: Ash", "Moths: mohts, Moths", "Tides: Tides"]
+    expect titles_of(ann, id) == ["Tides", "Moths", "mohts"]
+
+    spelling = Story { title: each("mohts", "Moths") }
+    clerk.send(Server.desk.separate(id, works_named(clerk, id, ["Moths"])[0], spelling))
+    expect listed(clerk, id) == unmerged
+  })
+}
+
+test "renaming a work can't merge it with another by accident" {
+  play(() => {
+    (clerk, _, id) = closed_award()
+    merge_as(clerk, id, ["mohts", "Moths"], "The Moths")
+    expect merge_as(clerk, id, ["Ash"], each("The Moths", "mohts", " Tides")) fails e
+      and e.message.contains("Another work goes by that name")
+  })
+}
+
+test "when two clerks merge the same spelling at once, the second is told to look again" {
+  play(() => {
+    simulate(only: [], () => {
+      (first, _, id) = closed_award()
+      clerks = [copy first, invited("cy", :clerk).0]
+      seen = [works_named(first, id, ["Ash", "mohts"]), works_named(first, id, ["mohts", "Moths"])]
+      replies = tasks.map_index(
+        2,
+        i => clerks[i].post_call(Server.desk.merge(id, seen[i], seen[i][0].name)),
+      )
+      expect replies.count(reply => reply.contains("Please look again")) == 1
+      expect listed(first, id).size == 3
+    })
+  })
+}
+
+test "a member can't use the desk" {
+  play(() => {
+    (clerk, ann, id) = closed_award()
+    works = works_named(clerk, id, ["Ash", "Tides"])
+    expect ann.send(Server.desk.show(id)) fails e and e.kind is :forbidden
+    expect ann.send(Server.desk.merge(id, works, works[0].name)) fails e and e.kind is :forbidden
+    expect ann.send(Server.desk.separate(id, works[0], works[0].name)) fails e
+      and e.kind is :forbidden
+    expect ann.send(Server.desk.close_nominations(open_award(clerk))) fails e
+      and e.kind is :forbidden
+  })
+}
