@@ -13,6 +13,9 @@ pub fn Story.label(self) -> Text {
   if @author.is_empty() { @title } else { "{@title} by {@author}" }
 }
 
+// Unlike its label, this tells a story from every other, even if a title has "by" in it.
+pub fn Story.id(self) -> Text { "{@title.size} {@title} {@author}" }
+
 // Sorting by this is alphabetical. No two stories tie, so a sorted list keeps no trace of the order
 // in which they were named.
 pub fn Story.sort_key(self) -> (Text, Text, Text) { (text_search.fold(@title), @title, @author) }

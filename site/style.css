@@ -37,6 +37,25 @@ main.flow:not(.narrow) { max-width: 68rem }
 .story cite { font: 600 1.08em var(--font-heading) }
 .story .author { color: var(--muted-foreground); font-size: 0.88em }
 
+.choice { height: auto; white-space: normal; text-align: start }
+.spellings { display: flex; flex-wrap: wrap; gap: 0.3rem }
+
+.spelling {
+  display: inline-flex;
+  align-items: center;
+  gap: 0.3rem;
+  padding: 0.1rem 0.55rem;
+  border-radius: 0.8rem;
+  background: var(--muted);
+  font-size: 0.85rem;
+  overflow-wrap: anywhere;
+}
+
+.sections { display: flex; gap: 1.4rem; overflow-x: auto; box-shadow: inset 0 -1px var(--border) }
+.sections a { padding-block: 0.6rem; color: var(--muted-foreground); font-weight: 500; text-decoration: none; white-space: nowrap }
+.sections a:hover { color: var(--foreground) }
+.sections a[aria-current] { color: var(--primary-text); box-shadow: inset 0 -2px var(--primary-text) }
+
 .welcome {
   display: grid;
   grid-template-columns: repeat(auto-fit, minmax(min(100%, 21rem), 1fr));

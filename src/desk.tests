@@ -1,5 +1,6 @@
 import tasks
-import server/scenarios { TestClient }
+import test_tabs { css }
+import server/scenarios { TestClient, becomes_true }
 import ./account { joined, signed_in }
 import ./awards { open_award }
 import ./ballots { cast, titles_of }
@@ -104,5 +105,54 @@ test "a member can't use the desk" {
       and e.kind is :forbidden
     expect ann.send(Server.desk.close_nominations(open_award(clerk))) fails e
       and e.kind is :forbidden
+  })
+}
+
+// ## Through the page
+
+test "a clerk closes nominations, and a member's open ballot locks" with test_tabs {
+  play(() => {
+    (clerk, ann) = (signed_in("admin"), joined("ann"))
+    id = open_award(clerk)
+    cast(ann, id, ["Tides", "Ash"])
+    (office, home) = (clerk.open_tab("/awards/{id}"), ann.open_tab("/awards/{id}"))
+    expect home.is_visible("Nominate") and not home.is_visible("Clerk's desk")
+    office.click("Clerk's desk")
+    office.click("Close nominations")
+    office.click("Close them")
+    expect office.texts(css("td .story")) == ["Ash", "Tides"]
+    expect becomes_true(15s, () => not home.is_visible("Nominate"))
+    expect not home.is_visible("Remove Ash")
+  })
+}
+
+test "a clerk merges two titles, renames the work, and separates one again" with test_tabs {
+  play(() => {
+    (clerk, _, id) = closed_award()
+    tab = clerk.open_tab("/awards/{id}/desk")
+    for step in ["Select mohts", "Select Moths", "Merge selected", "Use Moths", "Merge"] {
+      tab.click(step)
+    }
+
+    expect tab.texts(css("td .story")) == ["Ash", "Moths", "Tides"]
+    expect tab.texts(css(".spelling")) == ["mohts", "Moths"]
+
+    tab.click("Rename Moths")
+    tab.type("Correct author", "Lind")
+    tab.click(css("dialog button.primary"))
+    tab.click("Separate mohts")
+    expect tab.texts(css("td .story")) == ["Ash", "mohts", "Moths by Lind", "Tides"]
+  })
+}
+
+test "a merge that another clerk has overtaken is refused in its dialog" with test_tabs {
+  play(() => {
+    (clerk, _, id) = closed_award()
+    tab = clerk.open_tab("/awards/{id}/desk")
+    for step in ["Select Ash", "Select Moths", "Merge selected"] { tab.click(step) }
+    merge_as(invited("cy", :clerk).0, id, ["mohts", "Moths"], "Moths")
+    tab.click("Merge")
+    expect tab.has_text(css("dialog"), "These titles have changed since you chose them.")
+    expect listed(clerk, id).size == 3
   })
 }

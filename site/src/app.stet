@@ -8,6 +8,7 @@ import ./account_screen
 import ./award_screen
 import ./awards_screen
 import ./award_forms
+import ./desk_screen
 import ./people_screen
 import ./reset_screens
 import ./sign_in { SignInForm }

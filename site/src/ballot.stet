@@ -16,7 +16,7 @@ pub view BallotPaper(award: ShownAward, stories: List<Story>) {
       <span class="end muted">"{stories.size} of {award.terms.ballot_size} named"</span>
     </header>
     <ol tabindex="-1">
-      for story in stories key (story.title, story.author) {
+      for story in stories key story.id() {
         <BallotLine award={award} story={story}/>
       }
       if award.is_open and @room > 0 {
@@ -81,7 +81,7 @@ view CorrectionForm(id: Text, story: Story, on.close) {
 
   <form
     edits={edit @draft}
-    key={story.label()}
+    key={story.id()}
     on.submit={
       await Server.ballots.correct(id, story, form)
       on.close()

@@ -1,0 +1,49 @@
+// The clerk's desk, which offers whatever the award needs next.
+import icons { Icon }
+import widgets/dialog
+import ../../src/awards { ShownAward }
+import ../../src/desk
+import ./award_screen { AwardLayout }
+import ./desk_table { WorksTable }
+
+view DeskScreen(id: Text) at "/awards/{id}/desk" in AwardLayout {
+  live award = await Server.awards.one(id)
+  live shown = await Server.desk.show(id)
+
+  match @award.stage {
+    :nominating => <ClosingCard award={@award}/>
+    :merging => <WorksTable id={id} works={@shown.works}/>
+    :published => <p class="alert success">
+      "The shortlist is published, so your work here is done."
+    </p>
+    :called_off => <p class="alert">"This award was called off."</p>
+  }
+}
+
+view ClosingCard(award: ShownAward) {
+  action close() {
+    skip if running
+
+    early = if award.is_open and award.details.deadline is not none {
+      "The deadline hasn't passed yet. "
+    } else {
+      ""
+    }
+
+    detail = "{early}Once you've seen the titles, nominations can't be reopened."
+    if await dialog.confirm("Close nominations?", detail: detail, accept: "Close them") {
+      await Server.desk.close_nominations(award.id)
+    }
+  }
+
+  <section class="card stack">
+    <p class="eyebrow"><Icon name={icons.lock}/>"The ballots are sealed"</p>
+    <h2>
+      if award.is_open { "Members are still nominating" } else { "The deadline has passed" }
+    </h2>
+    <p class="muted">
+      "When you close nominations, you'll get each spelling once, in alphabetical order, to merge. You won't see how often one was written, or by whom."
+    </p>
+    <div><button class="primary" on.click={close()}>"Close nominations"</button></div>
+  </section>
+}

@@ -1,0 +1,46 @@
+// Asks what to call the works that are being merged. With one work, that renames it.
+import editing { Draft }
+import widgets/dialog
+import ../../share/story { Work }
+import ../../src/desk
+import ./story_parts { StoryFields, StoryName }
+
+pub view MergeDialog(id: Text, works: List<Work>, on.close) {
+  live heading = if works.size == 1 { "Rename this work" } else { "Merge into one work" }
+  var name = Draft.of(works[0].name)
+
+  <dialog.Dialog aria-label={@heading} on.close={on.close()}>
+    <form
+      edits={edit @name}
+      key={works[0].name.id()}
+      data-never-store=""
+      on.submit={
+        await Server.desk.merge(id, works, form)
+        on.close()
+      }
+    >
+      <h2>{@heading}</h2>
+      <p class="muted">"Choose the spelling to publish, or type the right one."</p>
+      <div class="row">
+        for story in works.flat_map(work => work.spellings) key story.id() {
+          <button
+            type="button"
+            class="choice"
+            aria-label="Use {story.label()}"
+            aria-pressed={@name.value() == story}
+            on.click={@name.set(story)}
+          >
+            <StoryName story={story}/>
+          </button>
+        }
+      </div>
+      <StoryFields story={edit @name}/>
+      <footer>
+        <button class="primary">
+          if works.size == 1 { "Rename" } else { "Merge" }
+        </button>
+        <button type="button" on.click={on.close()}>"Cancel"</button>
+      </footer>
+    </form>
+  </dialog.Dialog>
+}
