@@ -114,3 +114,14 @@ test "a nomination that arrives after the deadline is refused, and says why" wit
     expect titles_of(ann, id) == ["Moths"]
   })
 }
+
+test "a member is warned if two of their stories look like one" with test_tabs {
+  play(() => {
+    (ann, id) = (joined("ann"), open_award(signed_in("admin")))
+    cast(ann, id, ["The Salt Road", "Moths", "salt road"])
+    tab = ann.open_tab("/awards/{id}")
+    expect tab.has_text(css(".ballot .alert"), "You may have named “salt road” twice.")
+    tab.click("Remove salt road")
+    expect tab.count(css(".ballot .alert")) == 0
+  })
+}

@@ -1,20 +1,24 @@
 // The clerk's desk, where spellings are merged into works. Each change is given the works as the
 // clerk saw them, and is refused if another clerk has changed one since.
 import calls
-import server/backend { Staff }
+import server/backend { Staff, Tx }
 import server/private_rows { Private }
 import ../share/story { Story, Work }
 import ./access
 import ./catalog
-import ./state { Award, Ballot, Spelling, State }
+import ./state { Award, Ballot, Distinction, Spelling, State }
+import ./suggestions { Suggestion }
 import ./tidying { tidy }
 
-pub data Desk { works: List<Work> }
+pub data Desk { works: List<Work>, suggestions: List<Suggestion> }
 
 // The desk is empty until nominations are closed.
 export query show(_clerk: Staff, db: State, id: Text) -> Desk {
   _ = access.award(db, id)
-  Desk { works: catalog.works(db, id) }
+  works = catalog.works(db, id)
+  distinctions = db.distinctions.all().under(id).values()
+  pairs = suggestions.find(works, distinctions)
+  Desk { works, suggestions: pairs }
 }
 
 export mutation close_nominations(_clerk: Staff, edit db: State, id: Text) {
@@ -53,6 +57,14 @@ export mutation separate(_clerk: Staff, edit db: State, id: Text, work: Work, sp
   }
 
   catalog.assign(edit db, id, [spelling], spelling)
+}
+
+// Stops a pair from being suggested again. A clerk can still merge it by hand.
+export mutation keep_apart(_clerk: Staff, edit db: State, edit tx: Tx, id: Text, pair: Suggestion) {
+  _ = access.award_at(db, id, :merging)
+  check_unchanged([pair.first, pair.second], catalog.works(db, id))
+  distinction = Distinction { first: pair.first.spellings[0], second: pair.second.spellings[0] }
+  db.distinctions.insert((id, tx.new_id()), distinction)
 }
 
 fn check_unchanged(seen: [Work], current: [Work]) {

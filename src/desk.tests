@@ -99,6 +99,8 @@ test "a member can't use the desk" {
   play(() => {
     (clerk, ann, id) = closed_award()
     works = works_named(clerk, id, ["Ash", "Tides"])
+    pair = Suggestion { first: works[0], second: works[1] }
+    expect ann.send(Server.desk.keep_apart(id, pair)) fails e and e.kind is :forbidden
     expect ann.send(Server.desk.show(id)) fails e and e.kind is :forbidden
     expect ann.send(Server.desk.merge(id, works, works[0].name)) fails e and e.kind is :forbidden
     expect ann.send(Server.desk.separate(id, works[0], works[0].name)) fails e
@@ -154,5 +156,25 @@ test "a merge that another clerk has overtaken is refused in its dialog" with te
     tab.click("Merge")
     expect tab.has_text(css("dialog"), "These titles have changed since you chose them.")
     expect listed(clerk, id).size == 3
+  })
+}
+
+test "a suggestion changes nothing until it's confirmed, and isn't made again" with test_tabs {
+  play(() => {
+    (clerk, _, id) = closed_award()
+    tab = clerk.open_tab("/awards/{id}/desk")
+    expect tab.texts(css(".pair .story")) == ["mohts", "Moths"] and listed(clerk, id).size == 4
+    if each(true, false) {
+      tab.click("Same work: mohts and Moths")
+      tab.click("Merge")
+      expect listed(clerk, id).size == 3
+    } else {
+      tab.click("Different: mohts and Moths")
+      merge_as(clerk, id, ["mohts"], "The Mohts")  // This changes the pair's order.
+      expect listed(clerk, id).size == 4
+    }
+
+    tab.reload()
+    expect tab.count(css(".pair")) == 0
   })
 }

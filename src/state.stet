@@ -30,6 +30,9 @@ pub data Ballot { stories: List<Story> }
 // one work, so no spelling can be in two works, or in none.
 pub data Spelling { written: Story, counts_as: Story }
 
+// Two spellings that look alike, but that a clerk has said are different works.
+pub data Distinction { first: Story, second: Story }
+
 pub type State {
   // By user id. Show these to others, and not email addresses.
   pub names: store.Table<Text, UserName> = store.Table(),
@@ -40,6 +43,9 @@ pub type State {
 
   // By award and place in the alphabet.
   pub spellings: store.Table<(Text, Int), Spelling> = store.Table(),
+
+  // By award and id.
+  pub distinctions: store.Table<(Text, Text), Distinction> = store.Table(),
 }
 
 pub State is store.Tables
@@ -66,7 +72,7 @@ pub State is saved_state.Stored {
   // nothing is saved. Those with a `proved require` are also proved of every mutation.
   fn rules(before: State, after: State, edit tx: saved_state.Tx) {
     // A new table won't compile until it's listed here. Give it a rule, or write `name: _`.
-    State { names, awards, ballots, spellings } = after
+    State { names, awards, ballots, spellings, distinctions } = after
 
     is_clerk = tx.role >= Role.clerk.rank()
 
@@ -107,8 +113,14 @@ pub State is saved_state.Stored {
       is_clerk and after.stage_of(key.0) == :merging
     })
 
-    kept_merging =
-      tx.keeps_rule("only a clerk merges, and only before the count", only_clerk_merges)
+    only_clerk_sets_apart = distinctions.all_changes(before.distinctions, (key, _, _) => {
+      is_clerk and after.stage_of(key.0) == :merging
+    })
+
+    kept_merging = tx.keeps_rule(
+      "only a clerk merges, and only before the count",
+      only_clerk_merges and only_clerk_sets_apart,
+    )
     proved require kept_merging
 
     is_as_written = spellings.all_changes(before.spellings, (key, old_spelling, new_spelling) => {

@@ -1,6 +1,7 @@
 // A member's own ballot, which they can change while nominations are open.
 import editing { Draft }
 import icons { Icon }
+import ../../share/likeness { Gist }
 import ../../share/story { Story }
 import ../../src/awards { ShownAward }
 import ../../src/ballots
@@ -23,6 +24,11 @@ pub view BallotPaper(award: ShownAward, stories: List<Story>) {
         <li><NominationForm id={award.id} is_last={@room == 1}/></li>
       }
     </ol>
+    if award.is_open and first_repeat(stories) is some(repeat) {
+      <p class="alert warning">
+        "You may have named “{repeat.title}” twice. If it's the same work, it will count once."
+      </p>
+    }
     <p class="muted">
       if not award.is_open and stories.is_empty() {
         "You didn't nominate anything for this award."
@@ -35,6 +41,15 @@ pub view BallotPaper(award: ShownAward, stories: List<Story>) {
       }
     </p>
   </section>
+}
+
+fn first_repeat(stories: [Story]) -> Story? {
+  gists = stories.map(story => Gist(story.title))
+  for i, gist in gists {
+    if gists[..i].any(earlier => earlier.is_like(gist)) { return stories[i] }
+  }
+
+  none
 }
 
 view NominationForm(id: Text, is_last: Bool) {

@@ -4,6 +4,7 @@ import widgets/dialog
 import ../../src/awards { ShownAward }
 import ../../src/desk
 import ./award_screen { AwardLayout }
+import ./desk_suggestions { Suggestions }
 import ./desk_table { WorksTable }
 
 view DeskScreen(id: Text) at "/awards/{id}/desk" in AwardLayout {
@@ -12,7 +13,10 @@ view DeskScreen(id: Text) at "/awards/{id}/desk" in AwardLayout {
 
   match @award.stage {
     :nominating => <ClosingCard award={@award}/>
-    :merging => <WorksTable id={id} works={@shown.works}/>
+    :merging => {
+      <Suggestions id={id} pairs={@shown.suggestions}/>
+      <WorksTable id={id} works={@shown.works}/>
+    }
     :published => <p class="alert success">
       "The shortlist is published, so your work here is done."
     </p>
