@@ -5,7 +5,9 @@ import server/backend { User }
 import server/private_rows
 import ../share/award { Stage }
 import ../share/story { Story }
-import ./state { Award, State }
+import ./catalog
+import ./state { Award, Count, State }
+import ./tally { Picks }
 
 // Every member may read every award.
 pub fn award(db: State, id: Str) -> Award {
@@ -55,6 +57,30 @@ pub fn stories_named(db: State, id: Str) -> List<Story> {
 
   named = all_ballots(db, id).flat_map(stories => stories)
   Set.of(named.sorted_by(story => story.sort_key())).into_list()
+}
+
+// Returns the ballots that name anything, as places in `works`. They're sorted, so that their order
+// doesn't say whose they are.
+pub fn counted_ballots(db: State, id: Str, works: [Story]) -> List<Picks> {
+  proved require db.awards.get(id)?.stage == :published
+
+  numbers = catalog.work_numbers(db, id, works)
+  filled_in = all_ballots(db, id).filter(stories => not stories.is_empty())
+  filled_in.map(stories => catalog.picks(stories, numbers)).sorted()
+}
+
+// What it takes to show a count to one member, whose own ballot is `mine`.
+pub data Published { saved: Count, ballots: List<Picks>, mine: Picks }
+
+pub fn published(db: State, user: User, id: Str) -> Published {
+  if award(db, id).stage != :published {
+    fail calls.not_found("This award has no published count.")
+  }
+
+  saved = db.counts.get(id) else panic("the rules give a published award a count")
+  ballots = counted_ballots(db, id, saved.works)
+  mine = catalog.picks(own_stories(db, user, id), catalog.work_numbers(db, id, saved.works))
+  Published { saved, ballots, mine }
 }
 
 fn all_ballots(db: State, id: Str) -> List<List<Story>> {

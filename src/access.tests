@@ -6,6 +6,7 @@ import ./awards { open_award }
 import ./ballots { cast }
 import ./main { play }
 import ./people { invited }
+import ./publishing { publish_now, publish_one_ballot }
 import ./desk
 
 // This fails if a member can see or change what's another's, or use what's only for clerks. It
@@ -17,6 +18,7 @@ test "each route keeps users apart" with scenarios {
     :shared("/_calls/reset/*"),
     :shared("/_calls/awards/list"),
     :shared("/_calls/awards/one"),
+    :shared("/_calls/results/*"),
     :shared_input("/_calls/ballots/*", "id"),  // It's the award's id, and awards are everyone's.
   ])
 }
@@ -65,6 +67,28 @@ test "a clerk who is merging can't tell how often a title was named, or by whom"
   })
 }
 
+test "a published count doesn't say whose ballot is whose" with scenarios {
+  set_time_limit(5m)
+  two_worlds.run(play, worlds => {
+    (admin, ann, bo) = (signed_in("admin"), joined("ann"), joined("bo"))
+    id = open_award(admin, places: 1)
+    _ = worlds.secretly_either(
+      owner: ann,
+      outsiders: [admin, anonymous()],
+      () => {
+        cast(bo, id, ["Tides"])
+        ann.post_call(Server.ballots.nominate(id, Story { title: "Moths" }))
+      },
+      () => {
+        cast(bo, id, ["Moths"])
+        ann.post_call(Server.ballots.nominate(id, Story { title: "Tides" }))
+      },
+    )
+    admin.send(Server.desk.close_nominations(id))
+    publish_now(admin, id)
+  })
+}
+
 // List what a lower role may use after `except`, so that a route that's added later is refused too.
 const only_for_admins = """
   /_calls/people/* except /_calls/people/list /_calls/people/invite /_calls/people/withdraw
@@ -81,10 +105,13 @@ fn set_up_users(name: Str) -> Customer {
   id = open_award(clerk, ballot_size: 10)
   cast(user, id, ["The {name}"])
   cast(leaver, id, ["Farewell"])
+  _ = publish_one_ballot(clerk, ["Ash", "Tides"])
   Customer {
     people: [user],
     staff: [copy admin, copy clerk],  // They may see every user's data.
-    staff_only: ["/_calls/people/*", "/_calls/awards/open", "/_calls/desk/*"],
+    staff_only: [
+      "/_calls/people/*", "/_calls/awards/open", "/_calls/desk/*", "/_calls/publishing/*",
+    ],
     refused: [(signed_out, "/_calls/account/my_name"), (clerk, only_for_admins)],
     leavers: [(leaver, admin.new_call(Server.people.set_disabled(leaver_id, true)))],
   }

@@ -47,6 +47,13 @@ pub fn survivors(work_count: Size, rounds: [Round]) -> List<Bool> {
   List.filled_by(work_count, work => not gone.has(work))
 }
 
+// Whether the last of these rounds needed the lot, since its leaver was level with another work.
+pub fn ends_in_dead_heat(ballots: [Picks], work_count: Size, rounds: [Round]) -> Bool {
+  last = rounds.last() else return false
+  totals = scores(ballots, survivors(work_count, rounds[..rounds.size - 1]))
+  totals.count(score => score == totals[last.leaver]) > 1
+}
+
 fn decide_round(ballots: [Picks], is_in: [Bool]) -> Round {
   claim is_fair(result, ballots, is_in)
 

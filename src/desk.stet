@@ -10,7 +10,7 @@ import ./state { Award, Ballot, Distinction, Spelling, State }
 import ./suggestions { Suggestion }
 import ./tidying { tidy }
 
-pub data Desk { works: List<Work>, suggestions: List<Suggestion> }
+pub data Desk { works: List<Work>, suggestions: List<Suggestion>, fingerprint: Text }
 
 // The desk is empty until nominations are closed.
 export query show(_clerk: Staff, db: State, id: Text) -> Desk {
@@ -18,7 +18,7 @@ export query show(_clerk: Staff, db: State, id: Text) -> Desk {
   works = catalog.works(db, id)
   distinctions = db.distinctions.all().under(id).values()
   pairs = suggestions.find(works, distinctions)
-  Desk { works, suggestions: pairs }
+  Desk { works, suggestions: pairs, fingerprint: catalog.fingerprint(db, id) }
 }
 
 export mutation close_nominations(_clerk: Staff, edit db: State, id: Text) {

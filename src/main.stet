@@ -21,6 +21,7 @@ import ./state { database }
 claim never uses private_rows.read_as except [
   access.own_stories,
   access.stories_named,
+  access.counted_ballots,
   state.State.rules,
 ]
 

@@ -7,7 +7,9 @@ import ./awards
 import ./ballots
 import ./desk
 import ./people
+import ./publishing
 import ./reset
+import ./results
 import ./state { database }
 
 // To keep one user from filling the server, add `calls_per_tenant` (`stet doc OVERLOAD`).
@@ -24,7 +26,9 @@ pub fn add(edit router: backend.Router) {
   ballots.add_routes(edit router)
   desk.add_routes(edit router)
   people.add_routes(edit router)
+  publishing.add_routes(edit router)
   reset.add_routes(edit router)
+  results.add_routes(edit router)
   backend.add_sign_out(edit router, database)
   router.background(() => account_mail.send_codes(database))
   router.background(() => account_mail.send_links(database))

@@ -6,6 +6,7 @@ import server/saved_state
 import server/store
 import ../share/award { Details, Stage, Terms }
 import ../share/story { Story }
+import ./count { Round }
 import ./roles { Role }
 
 // A form shows the message that follows each `where`.
@@ -33,6 +34,9 @@ pub data Spelling { written: Story, counts_as: Story }
 // Two spellings that look alike, but that a clerk has said are different works.
 pub data Distinction { first: Story, second: Story }
 
+// The works are in the order of the lot, and a round refers to them by their places in it.
+pub data Count { works: List<Story>, rounds: List<Round>, published_at: Moment }
+
 pub type State {
   // By user id. Show these to others, and not email addresses.
   pub names: store.Table<Text, UserName> = store.Table(),
@@ -46,6 +50,7 @@ pub type State {
 
   // By award and id.
   pub distinctions: store.Table<(Text, Text), Distinction> = store.Table(),
+  pub counts: store.Table<Text, Count> = store.Table(),  // by award
 }
 
 pub State is store.Tables
@@ -72,7 +77,7 @@ pub State is saved_state.Stored {
   // nothing is saved. Those with a `proved require` are also proved of every mutation.
   fn rules(before: State, after: State, edit tx: saved_state.Tx) {
     // A new table won't compile until it's listed here. Give it a rule, or write `name: _`.
-    State { names, awards, ballots, spellings, distinctions } = after
+    State { names, awards, ballots, spellings, distinctions, counts } = after
 
     is_clerk = tx.role >= Role.clerk.rank()
 
@@ -130,6 +135,21 @@ pub State is saved_state.Stored {
 
     kept_as_written = tx.keeps_rule("no spelling is altered, dropped or added later", is_as_written)
     proved require kept_as_written
+
+    is_counted_once = counts.all_changes(before.counts, (id, old_count, _) => {
+      old_count is none and before.stage_of(id) == :merging and after.stage_of(id) == :published
+    })
+
+    kept_counts =
+      tx.keeps_rule("a count is saved as it's published, and never changes", is_counted_once)
+    proved require kept_counts
+
+    has_count = awards.all_changes(
+      before.awards,
+      (id, _, award) => award?.stage != :published or counts.has(id),
+    )
+    kept_has_count = tx.keeps_rule("no award is published without its count", has_count)
+    proved require kept_has_count
   }
 }
 

@@ -1,0 +1,118 @@
+import server/scenarios { TestClient, anonymous, kill, start }
+import ../share/story { Story }
+import ./account { joined, signed_in }
+import ./awards { open_award }
+import ./ballots { cast }
+import ./desk { merge_as }
+import ./main { play }
+import ./results { Outcome }
+
+with scenarios
+
+pub fn publish_now(clerk: TestClient, id: Str) {
+  clerk.send(Server.publishing.publish(id, seen_by(clerk, id)))
+}
+
+fn seen_by(clerk: TestClient, id: Str) -> Seen<Text> {
+  Seen.of(clerk.send(Server.desk.show(id)).fingerprint)
+}
+
+fn outcome_for(member: TestClient, id: Str) -> Outcome {
+  member.send(Server.results.outcome(id)) else panic("it isn't published")
+}
+
+// Returns the clerk, Ann, and an award with two places that's ready to count. By hand, its points
+// go:
+//
+//              Ash (3 ballots)   Moths (3)   Salt (2)   Tides (1)
+//     Round 1  1 5/6             1 1/3       5/6        1           Tides leaves, and not Salt.
+//     Round 2  1 5/6             1 1/3       5/6                    Salt leaves.
+//     The end  2                 2
+pub fn ready_award() -> (TestClient, TestClient, Text) {
+  (clerk, ann) = (signed_in("admin"), joined("ann"))
+  id = open_award(clerk)
+  cast(ann, id, ["Ash", "Moths", "Salt"])
+  cast(joined("bo"), id, ["Moths", "mohts", "Salt"])
+  cast(joined("cy"), id, ["Ash", "mohts"])
+  cast(joined("di"), id, ["Ash"])
+  cast(joined("ed"), id, ["Tides"])
+
+  // A ballot that has been emptied isn't counted, and nor is what was on it.
+  cast(clerk, id, ["Winter"])
+  clerk.send(Server.ballots.remove(id, Story { title: "Winter" }))
+
+  clerk.send(Server.desk.close_nominations(id))
+  merge_as(clerk, id, ["mohts", "Moths"], "Moths")
+  (clerk, ann, id)
+}
+
+test "the count uses the merged titles, and nobody sees it until it's published" {
+  play(() => {
+    (clerk, ann, id) = ready_award()
+    expect clerk.send(Server.results.outcome(id)) is none
+    expect ann.send(Server.publishing.publish(id, seen_by(clerk, id))) fails e
+      and e.kind is :forbidden
+    publish_now(clerk, id)
+
+    fates = outcome_for(ann, id).fates
+    expect fates.map(fate => fate.ballots) == [3, 3, 2, 1]
+    expect fates.map(fate => fate.left_in) == [none, none, some(2), some(1)]
+    expect anonymous().send(Server.results.outcome(id)) fails e and e.kind is :signed_out
+  })
+}
+
+test "a published count can't be run again or merged further, and survives a restart" {
+  play(() => {
+    (clerk, ann, id) = ready_award()
+    publish_now(clerk, id)
+    first = outcome_for(ann, id)
+    expect publish_now(clerk, id) fails e and e.message.contains("already been published")
+    expect merge_as(clerk, id, ["Ash", "Salt"], "Ash") fails e
+      and e.message.contains("already been published")
+    kill()
+    start([])
+    expect outcome_for(ann, id) == first
+  })
+}
+
+test "a clerk can't publish merges that they haven't seen" {
+  play(() => {
+    (clerk, _, id) = ready_award()
+    seen = seen_by(clerk, id)
+    merge_as(clerk, id, ["Ash", "Salt"], "Ash")
+    expect clerk.send(Server.publishing.publish(id, seen)) fails e and e.code == "changed_elsewhere"
+  })
+}
+
+test "a count is published whole, even if the server crashes or its disk fails" {
+  play(() => {
+    (clerk, ann, id) = ready_award()
+    (same_call, seen) = (clerk.with_header("idempotency-key", "publish"), seen_by(clerk, id))
+    _ = simulate(() => same_call.post_call(Server.publishing.publish(id, seen)))
+    same_call.send(Server.publishing.publish(id, seen))
+    expect outcome_for(ann, id).round_count == 2
+  })
+}
+
+// Publishes an award with one place, whose only ballot has these titles.
+pub fn publish_one_ballot(clerk: TestClient, titles: [Str]) -> Text {
+  id = open_award(clerk, places: 1)
+  cast(clerk, id, titles)
+  clerk.send(Server.desk.close_nominations(id))
+  publish_now(clerk, id)
+  id
+}
+
+test "a dead heat is settled by lot, and not by the alphabet" {
+  play(() => {
+    clerk = signed_in("admin")
+    var ash_wins = 0
+    for _ in 0..24 {
+      drawn = outcome_for(clerk, publish_one_ballot(clerk, ["Ash", "Tides"]))
+      expect drawn.ended_by_lot
+      if drawn.fates[0].left_in is none { ash_wins += 1 }
+    }
+
+    expect 0 < ash_wins < 24
+  })
+}
