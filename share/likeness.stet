@@ -39,7 +39,7 @@ pub fn Gist.is_like(self, other: Gist) -> Bool {
     or is_short_for(other, self)
 }
 
-table typos_allowed(letters: Int) -> Int {
+table typos_allowed(letters: Int) -> Size {
   0..=4 => 0
   5..=9 => 1
   else  => 2
@@ -53,7 +53,9 @@ fn is_short_for(short: Gist, long: Gist) -> Bool {
 }
 
 // A typo adds a letter, drops one, changes one or swaps two.
-fn is_within(first: [u8], second: [u8], typos: Int) -> Bool {
+fn is_within(first: [u8], second: [u8], typos: Size) -> Bool {
+  decreases typos
+
   if (first.size - second.size).abs() > typos { return false }
   var same = 0
   while same < min(first.size, second.size) and first[same] == second[same] { same += 1 }

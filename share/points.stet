@@ -25,7 +25,9 @@ pub fn as_mixed_number(parts: Int) -> MixedNumber {
 }
 
 fn greatest_common_divisor(a: Int, b: Int) -> Int {
-  if b == 0 { a } else { greatest_common_divisor(b, a % b) }
+  var divisor = a, rest = b
+  while rest > 0 { (divisor, rest) = (rest, divisor % rest) }
+  divisor
 }
 
 expect as_mixed_number(2 * one_point) == MixedNumber { whole: 2, numerator: 0, denominator: 1 }

@@ -7,6 +7,8 @@ import ./story_parts { StoryFields, StoryName }
 
 pub view MergeDialog(id: Text, works: List<Work>, on.close) {
   live heading = if works.size == 1 { "Rename this work" } else { "Merge into one work" }
+
+  // allow(unchecked-edit): the server refuses the merge if any of `works` has changed.
   var name = Draft.of(works[0].name)
 
   <dialog.Dialog aria-label={@heading} on.close={on.close()}>
