@@ -37,6 +37,11 @@ main.flow:not(.narrow) { max-width: 68rem }
 .story cite { font: 600 1.08em var(--font-heading) }
 .story .author { color: var(--muted-foreground); font-size: 0.88em }
 
+.points { white-space: nowrap; font-variant-numeric: tabular-nums }
+.fraction sup, .fraction sub { position: static; font-size: 0.75em; line-height: 0 }
+.fraction sup { vertical-align: 0.4em }
+.fraction sub { vertical-align: baseline }
+
 .choice { height: auto; white-space: normal; text-align: start }
 .spellings { display: flex; flex-wrap: wrap; gap: 0.3rem }
 

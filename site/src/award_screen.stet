@@ -2,9 +2,11 @@
 import ../../src/account
 import ../../src/awards
 import ../../src/ballots
+import ../../src/results
 import ./award_parts { StageBadge, TermsList }
 import ./ballot { BallotAdvice, BallotPaper }
 import ./layout { Shell, is_at }
+import ./shortlist { Shortlist }
 
 pub view AwardLayout(id: Text, children: view()) at "/awards/{id}" in Shell {
   live award = await Server.awards.one(id)
@@ -18,26 +20,41 @@ pub view AwardLayout(id: Text, children: view()) at "/awards/{id}" in Shell {
       if not @award.details.guidance.is_blank() { <p class="lead">{@award.details.guidance}</p> }
       <TermsList award={@award}/>
     </div>
-    if @is_clerk and @award.stage is :nominating | :merging {
+    if @award.stage == :published {
       <nav class="sections" aria-label="This award">
-        <a href="/awards/{id}" aria-current={if is_at(id) { "page" }}>
-          "Your ballot"
-        </a>
-        <a href="/awards/{id}/desk" aria-current={if is_at("desk") { "page" }}>
-          "Clerk's desk"
-        </a>
+        <SectionLink href="/awards/{id}" segment={id}>"Shortlist"</SectionLink>
+        <SectionLink href="/awards/{id}/works" segment="works">"All works"</SectionLink>
+      </nav>
+    } else if @is_clerk and @award.stage != :called_off {
+      <nav class="sections" aria-label="This award">
+        <SectionLink href="/awards/{id}" segment={id}>"Your ballot"</SectionLink>
+        <SectionLink href="/awards/{id}/desk" segment="desk">"Clerk's desk"</SectionLink>
       </nav>
     }
     children()
   </main>
 }
 
+view SectionLink(segment: Str, children: view(), ...a) {
+  <a aria-current={if is_at(segment) { "page" }} ...>
+    children()
+  </a>
+}
+
 view AwardScreen(id: Text) at "/awards/{id}" in AwardLayout {
   live award = await Server.awards.one(id)
   live stories = await Server.ballots.mine(id)
+  live outcome = await Server.results.outcome(id)
 
-  if @award.stage == :called_off {
+  if @outcome is some(outcome) {
+    <Shortlist id={id} outcome={outcome}/>
+  } else if @award.stage == :called_off {
     <p class="alert">"This award was called off, so its ballots will never be counted."</p>
+  } else if not @award.is_open {
+    <p class="alert">"The shortlist will appear here once the clerk has merged the titles."</p>
   }
-  <div class="columns"><BallotPaper award={@award} stories={@stories}/><BallotAdvice/></div>
+  <div class="columns">
+    <BallotPaper award={@award} stories={@stories}/>
+    if @award.is_open { <BallotAdvice/> }
+  </div>
 }

@@ -1,8 +1,11 @@
 // The clerk's desk, which offers whatever the award needs next.
+import calls
 import icons { Icon }
+import router
 import widgets/dialog
 import ../../src/awards { ShownAward }
-import ../../src/desk
+import ../../src/desk { Desk }
+import ../../src/publishing
 import ./award_screen { AwardLayout }
 import ./desk_suggestions { Suggestions }
 import ./desk_table { WorksTable }
@@ -14,6 +17,7 @@ view DeskScreen(id: Text) at "/awards/{id}/desk" in AwardLayout {
   match @award.stage {
     :nominating => <ClosingCard award={@award}/>
     :merging => {
+      <PublishingCard id={id} shown={@shown}/>
       <Suggestions id={id} pairs={@shown.suggestions}/>
       <WorksTable id={id} works={@shown.works}/>
     }
@@ -50,4 +54,29 @@ view ClosingCard(award: ShownAward) {
     </p>
     <div><button class="primary" on.click={close()}>"Close nominations"</button></div>
   </section>
+}
+
+view PublishingCard(id: Text, shown: Desk) {
+  live decision = calls.deciding_on(shown.fingerprint)
+  live spellings = shown.works.sum(work => work.spellings.size).with_noun("spelling", "spellings")
+  live warning = if shown.suggestions.is_empty() { "" } else { "Some titles still look alike. " }
+
+  action publish() {
+    skip if running
+
+    detail =
+      "{@warning}Everyone sees the result at once, and the merges can't be changed afterward."
+    if await dialog.confirm("Count and publish?", detail: detail, accept: "Publish") {
+      await Server.publishing.publish(id, @decision.seen)
+      router.push("/awards/{id}")
+    }
+  }
+
+  <div class="card row">
+    <hgroup>
+      <h2>"{@spellings} of {shown.works.size.with_noun("work", "works")}"</h2>
+      <p>"Each spelling is listed once, however many members wrote it."</p>
+    </hgroup>
+    <button class="primary end" on.click={publish()}>"Count and publish"</button>
+  </div>
 }

@@ -1,5 +1,6 @@
-// How a story is shown and corrected, wherever it appears.
+// How a story and its points are shown, wherever they appear.
 import editing { Draft }
+import ../../share/points { as_mixed_number, one_point }
 import ../../share/story { Story }
 import ./layout { Field }
 
@@ -13,4 +14,21 @@ pub view StoryName(story: Story) {
 pub view StoryFields(edit story: Draft<Story>) {
   <Field label="Correct title" value={edit @story.title} autocomplete="off" required autofocus/>
   <Field label="Correct author" value={edit @story.author} autocomplete="off"/>
+}
+
+// Points are shown as exact fractions, so that a reader can check the sums.
+pub view Points(parts: Int, has_noun: Bool = false) {
+  live mixed = as_mixed_number(parts)
+
+  <span class="points">
+    if @mixed.numerator == 0 {
+      "{@mixed.whole}"
+    } else {
+      if @mixed.whole > 0 { "{@mixed.whole} " }
+      <span class="fraction">
+        <sup>"{@mixed.numerator}"</sup>"/"<sub>"{@mixed.denominator}"</sub>
+      </span>
+    }
+    if has_noun and 0 < parts <= one_point { " point" } else if has_noun { " points" }
+  </span>
 }

@@ -1,0 +1,46 @@
+// A published shortlist.
+import icons { Icon }
+import locale
+import ../../src/results { Fate, Outcome }
+import ./story_parts { Points, StoryName }
+
+pub view Shortlist(id: Text, outcome: Outcome) {
+  live chosen = outcome.fates.filter(fate => fate.left_in is none)
+  live last_out = outcome.fates.first_where(fate => fate.left_in == outcome.round_count)
+
+  <section class="card shortlist">
+    <h2 class="eyebrow"><Icon name={icons.award}/>"The shortlist"</h2>
+    if @chosen.is_empty() {
+      <p class="lead">"Nobody nominated anything, so the shortlist is empty."</p>
+    }
+    <ul>
+      for fate in @chosen key fate.lot { <Finalist fate={fate}/> }
+    </ul>
+    <p class="muted">
+      "In alphabetical order. Published {locale.moment_date(outcome.published_at, :long)}."
+    </p>
+  </section>
+  if outcome.ended_by_lot and @last_out is some(unlucky) {
+    <p class="alert warning">
+      "The last place was a dead heat, and “{unlucky.work.name.title}” left by lot."
+    </p>
+  }
+  <dl class="stats">
+    <div><dt>"Ballots"</dt><dd>"{outcome.ballot_count}"</dd></div>
+    <div><dt>"Spellings"</dt><dd>"{outcome.fates.sum(fate => fate.work.spellings.size)}"</dd></div>
+    <div><dt>"Works"</dt><dd>"{outcome.fates.size}"</dd></div>
+    <div><dt>"Rounds counted"</dt><dd>"{outcome.round_count}"</dd></div>
+  </dl>
+}
+
+view Finalist(fate: Fate) {
+  <li>
+    <StoryName story={fate.work.name}/>
+    <p class="muted">
+      "On {fate.ballots.with_noun("ballot", "ballots")}"
+      if fate.is_mine { ", including yours" }
+      " · "
+      <Points parts={fate.points} has_noun={true}/>
+    </p>
+  </li>
+}

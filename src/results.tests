@@ -1,0 +1,50 @@
+import test_tabs { css }
+import server/scenarios { becomes_true }
+import ./account { signed_in }
+import ./main { play }
+import ./publishing { publish_now, publish_one_ballot, ready_award }
+
+with scenarios
+
+test "a clerk publishes, and a member's open page shows the shortlist" with test_tabs {
+  play(() => {
+    (clerk, ann, id) = ready_award()
+    (office, home) = (clerk.open_tab("/awards/{id}/desk"), ann.open_tab("/awards/{id}"))
+    expect office.is_visible("5 spellings of 4 works")
+    office.click("Count and publish")
+    office.click("Publish")
+    expect office.texts(css(".shortlist li p"))
+      == ["On 3 ballots · 2 points", "On 3 ballots · 2 points"]
+
+    expect becomes_true(15s, () => home.texts(css(".shortlist .story")) == ["Ash", "Moths"])
+    expect home.texts(css(".shortlist li p"))[0] == "On 3 ballots, including yours · 2 points"
+    expect home.texts(css(".stats dd")) == ["5", "5", "4", "2"]
+    expect not home.has_text(css("body"), "dead heat")
+  })
+}
+
+test "every work is listed with its merges, its ballots and how far it got" with test_tabs {
+  play(() => {
+    (clerk, ann, id) = ready_award()
+    publish_now(clerk, id)
+    tab = ann.open_tab("/awards/{id}")
+    tab.click("All works")
+    expect tab.texts(css("td:nth-child(1)")) == ["Ash Yours", "Moths Yours", "Salt Yours", "Tides"]
+    expect tab.texts(css("td:nth-child(2)")) == ["", "mohts", "", ""]
+    expect tab.texts(css("td:nth-child(3)")) == ["3", "3", "2", "1"]
+    expect tab.texts(css(".result"))
+      == ["Shortlisted", "Shortlisted", "Left in round 2", "Left in round 1"]
+  })
+}
+
+test "a shortlist says if it's empty, or was settled by lot" with test_tabs {
+  play(() => {
+    clerk = signed_in("admin")
+    tab = clerk.open_tab("/awards/{publish_one_ballot(clerk, [])}")
+    expect tab.is_visible("Nobody nominated anything, so the shortlist is empty.")
+
+    tab.visit("/awards/{publish_one_ballot(clerk, ["Ash", "Tides"])}")
+    loser = if tab.texts(css(".shortlist .story")) == ["Ash"] { "Tides" } else { "Ash" }
+    expect tab.is_visible("The last place was a dead heat, and “{loser}” left by lot.")
+  })
+}
