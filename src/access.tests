@@ -19,6 +19,7 @@ test "each route keeps users apart" with scenarios {
     :shared("/_calls/awards/list"),
     :shared("/_calls/awards/one"),
     :shared("/_calls/results/*"),
+    :shared("/_calls/rounds/show"),
     :shared_input("/_calls/ballots/*", "id"),  // It's the award's id, and awards are everyone's.
   ])
 }

@@ -11,6 +11,7 @@ import ./award_forms
 import ./desk_screen
 import ./people_screen
 import ./reset_screens
+import ./rounds_screen
 import ./sign_in { SignInForm }
 import ./works_screen
 

@@ -23,6 +23,7 @@ pub view AwardLayout(id: Text, children: view()) at "/awards/{id}" in Shell {
     if @award.stage == :published {
       <nav class="sections" aria-label="This award">
         <SectionLink href="/awards/{id}" segment={id}>"Shortlist"</SectionLink>
+        <SectionLink href="/awards/{id}/rounds" segment="rounds">"Rounds"</SectionLink>
         <SectionLink href="/awards/{id}/works" segment="works">"All works"</SectionLink>
       </nav>
     } else if @is_clerk and @award.stage != :called_off {

@@ -1,0 +1,68 @@
+// The figures here are worked out by hand, above `ready_award` in publishing.tests.
+import test_tabs { css }
+import server/scenarios { anonymous }
+import ./account { signed_in }
+import ./main { play }
+import ./publishing { publish_now, publish_one_ballot, ready_award }
+
+with scenarios
+
+test "a member reads every round" with test_tabs {
+  play(() => {
+    (clerk, ann, id) = ready_award()
+    publish_now(clerk, id)
+    tab = ann.open_tab("/awards/{id}")
+    tab.click("Rounds")
+    expect tab.is_visible("Round 1 of 2") and tab.is_disabled("Previous round")
+    expect tab.texts(css("td .story")) == ["Ash", "Moths", "Tides", "Salt"]
+    expect tab.texts(css("td strong")) == ["1 5/6", "1 1/3", "1", "5/6"]
+    expect tab.texts(css("td:nth-child(3)")) == ["3", "3", "1", "2"]
+    expect tab.texts(css("td .badge")) == ["Yours", "Yours", "Leaves", "Yours", "Stays"]
+    expect tab.texts(css(".contender p")) == ["5/6 point, on 2 ballots", "1 point, on 1 ballot"]
+    expect tab.is_visible("“Tides” leaves, since it's on fewer ballots.")
+    expect tab.is_visible("1/3 each to “Ash”, “Moths”, and “Salt”.")
+    expect tab.is_visible("5 ballots have a surviving work, and the table adds up to 5 points.")
+
+    tab.click("Next round")
+    expect tab.texts(css(".contender .story")) == ["Moths", "Salt"]
+    expect tab.has_text(css(".balance"), "adds up to 4 points. 1 ballot has none left.")
+
+    tab.click("Next round")
+    expect tab.is_visible("Final standings") and tab.is_disabled("Next round")
+    expect tab.texts(css("td strong")) == ["2", "2"]
+    ash = tab.texts(css("td .story")).find("Ash") else panic("Ash is shortlisted")
+    gains = tab.texts(css(".gained"))
+    expect gains[ash] == "+1/6" and gains[1 - ash] == "+2/3"
+  })
+}
+
+test "a bar's length is its share of the leader's points" with test_tabs {
+  play(() => {
+    (clerk, _, id) = ready_award()
+    publish_now(clerk, id)
+    tab = clerk.open_tab("/awards/{id}/rounds")
+    for percent in [100, 72, 54, 45] { expect tab.count(css(".held[style*='{percent}%']")) == 1 }
+    expect tab.is_visible("No work that's still in the count is on your ballot.")
+  })
+}
+
+test "a round says when it was settled by lot" with test_tabs {
+  play(() => {
+    clerk = signed_in("admin")
+    tab = clerk.open_tab("/awards/{publish_one_ballot(clerk, ["Ash", "Tides"])}/rounds")
+    expect tab.has_text(css(".verdict"), "They're level on ballots and on points")
+  })
+}
+
+test "there are no rounds before publication, past the end, or for a visitor" {
+  play(() => {
+    (clerk, _, id) = ready_award()
+    expect clerk.send(Server.rounds.show(id, 1)) fails e and e.kind is :not_found
+    publish_now(clerk, id)
+    for number in [-1, 0, 4] {
+      expect clerk.send(Server.rounds.show(id, number)) fails e and e.kind is :not_found
+    }
+
+    expect anonymous().send(Server.rounds.show(id, 1)) fails e and e.kind is :signed_out
+  })
+}
