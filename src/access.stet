@@ -30,7 +30,7 @@ table describe(stage: Stage) -> Str {
 
 // Returns the award if its ballots can still change.
 pub fn award_taking_ballots(db: State, id: Str, now: Moment) -> Award {
-  saved = award(db, id)
+  saved = award_at(db, id, :nominating)
   if not saved.is_open_at(now) {
     fail calls.invalid("Nominations for this award have closed.")
   }

@@ -1,5 +1,5 @@
 // The circle's awards, which clerks open and every member can see.
-import calls
+import calls { Edit }
 import server/backend { Now, Staff, Tx, User }
 import ../share/award { Details, Stage, Terms }
 import ./access
@@ -33,6 +33,30 @@ export mutation open(
   id = tx.new_id()
   db.awards.insert(id, Award { details, terms, stage: :nominating })
   id
+}
+
+export mutation update(
+  _clerk: Staff,
+  edit db: State,
+  edit tx: Tx,
+  id: Text,
+  change: Edit<Details>,
+) -> Details {
+  saved = access.award_at(db, id, :nominating)
+  details = change.over(saved.details)
+  if details.deadline != saved.details.deadline { check_deadline(details.deadline, tx.now) }
+  db.awards.put(id, Award { ..saved, details })
+  details
+}
+
+// An award isn't deleted, so that members can see what became of it.
+export mutation call_off(_clerk: Staff, edit db: State, id: Text) {
+  saved = access.award(db, id)
+  match saved.stage {
+    :nominating | :merging => db.awards.put(id, Award { ..saved, stage: :called_off })
+    :published => fail calls.invalid("A published award can't be called off.")
+    :called_off => {}
+  }
 }
 
 fn check_deadline(deadline: Moment?, now: Moment) {

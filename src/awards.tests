@@ -1,7 +1,10 @@
 import test_tabs { css }
-import server/scenarios { TestClient, anonymous }
+import server/scenarios { TestClient, anonymous, wait }
 import ./account { joined, signed_in }
+import ./ballots { cast }
 import ./main { play }
+import ./publishing { publish_now, publish_one_ballot }
+import ./desk
 
 with scenarios
 
@@ -42,10 +45,52 @@ test "a deadline that has passed is refused, and what was typed stays" with test
   })
 }
 
-test "a member can't open an award, and a visitor can't see one" {
+test "a member can't open, edit or call off an award, and a visitor can't see one" {
   play(() => {
     id = open_award(signed_in("admin"))
-    expect open_award(joined("ann")) fails e and e.kind is :forbidden
+    ann = joined("ann")
+    change = Edit.of(Details { name: "Best Story" }, Details { name: "Ann's Award" })
+    expect open_award(ann) fails e and e.kind is :forbidden
+    expect ann.send(Server.awards.update(id, change)) fails e and e.kind is :forbidden
+    expect ann.send(Server.awards.call_off(id)) fails e and e.kind is :forbidden
     expect anonymous().send(Server.awards.one(id)) fails e and e.kind is :signed_out
+  })
+}
+
+test "a clerk moves a deadline that has passed, but not once they've seen the titles"
+    with test_tabs {
+  play(() => {
+    clerk = signed_in("admin")
+    id = open_award(clerk, deadline: Clock.now() + 1m)
+    wait(2m)
+    expect cast(clerk, id, ["Moths"]) fails e and e.message.contains("have closed")
+    office = clerk.open_tab("/awards/{id}/desk")
+    office.type("Deadline (optional)", "2027-04-01T12:00")
+    office.click("Save details")
+    expect office.has_text(css(".terms"), "Deadline Apr 1, 2027")
+    cast(clerk, id, ["Moths"])
+
+    clerk.send(Server.desk.close_nominations(id))
+    details = clerk.send(Server.awards.one(id)).details
+    change = Edit.of(details, Details { ..details, deadline: none })
+    expect clerk.send(Server.awards.update(id, change)) fails e
+      and e.message.contains("have closed")
+  })
+}
+
+test "an award that's called off takes no ballots and is never counted" with test_tabs {
+  play(() => {
+    clerk = signed_in("admin")
+    id = open_award(clerk)
+    office = clerk.open_tab("/awards/{id}/desk")
+    office.click("Call off this award")
+    office.click("Call it off")
+    expect office.is_visible("Called off")
+    expect cast(clerk, id, ["Moths"]) fails e and e.message.contains("called off")
+    expect publish_now(clerk, id) fails e and e.message.contains("called off")
+
+    published = publish_one_ballot(clerk, ["Moths"])
+    expect clerk.send(Server.awards.call_off(published)) fails e
+      and e.message.contains("can't be called off")
   })
 }

@@ -1,7 +1,9 @@
 // The forms in which a clerk describes an award.
+import editing { Draft }
 import router
+import widgets/toasts
 import ../../src/account
-import ../../src/awards
+import ../../src/awards { ShownAward }
 import ./layout { Field, Shell }
 
 view NewAwardScreen() at "/new-award" in Shell {
@@ -37,5 +39,29 @@ view NewAwardForm() {
       <button class="primary">"Open nominations"</button>
       <button type="button" on.click={router.push("/")}>"Cancel"</button>
     </footer>
+  </form>
+}
+
+pub view DetailsForm(award: ShownAward) {
+  var draft = Draft.of(award.details)
+
+  <form
+    class="card"
+    edits={edit @draft}
+    key={award.id}
+    on.submit={
+      await Server.awards.update(award.id, form)
+      toasts.show("The details have been saved.", kind: :success)
+    }
+  >
+    <h2>"Details"</h2>
+    <Field label="Name" value={edit @draft.name} required/>
+    <div>
+      <label>
+        "What may be nominated (optional)" <textarea value={edit @draft.guidance}></textarea>
+      </label>
+    </div>
+    <Field label="Deadline (optional)" type="datetime-local" value={edit @draft.deadline}/>
+    <footer><button>"Save details"</button></footer>
   </form>
 }

@@ -6,6 +6,7 @@ import widgets/dialog
 import ../../src/awards { ShownAward }
 import ../../src/desk { Desk }
 import ../../src/publishing
+import ./award_forms { DetailsForm }
 import ./award_screen { AwardLayout }
 import ./desk_suggestions { Suggestions }
 import ./desk_table { WorksTable }
@@ -15,7 +16,9 @@ view DeskScreen(id: Text) at "/awards/{id}/desk" in AwardLayout {
   live shown = await Server.desk.show(id)
 
   match @award.stage {
-    :nominating => <ClosingCard award={@award}/>
+    :nominating => <div class="columns">
+      <ClosingCard award={@award}/><DetailsForm award={@award}/>
+    </div>
     :merging => {
       <PublishingCard id={id} shown={@shown}/>
       <Suggestions id={id} pairs={@shown.suggestions}/>
@@ -26,6 +29,7 @@ view DeskScreen(id: Text) at "/awards/{id}/desk" in AwardLayout {
     </p>
     :called_off => <p class="alert">"This award was called off."</p>
   }
+  if @award.stage is :nominating | :merging { <div><CallOffButton id={id}/></div> }
 }
 
 view ClosingCard(award: ShownAward) {
@@ -79,4 +83,22 @@ view PublishingCard(id: Text, shown: Desk) {
     </hgroup>
     <button class="primary end" on.click={publish()}>"Count and publish"</button>
   </div>
+}
+
+view CallOffButton(id: Text) {
+  action call_off() {
+    skip if running
+
+    detail = "Its ballots will never be counted. This can't be undone."
+    if await dialog.confirm(
+      "Call off this award?",
+      detail: detail,
+      accept: "Call it off",
+      is_destructive: true,
+    ) {
+      await Server.awards.call_off(id)
+    }
+  }
+
+  <button class="link muted" on.click={call_off()}>"Call off this award"</button>
 }
