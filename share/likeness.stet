@@ -64,6 +64,8 @@ fn is_within(first: [u8], second: [u8], typos: Size) -> Bool {
   if a.is_empty() or b.is_empty() { return true }
   if typos == 0 { return false }
   is_swap = a.size > 1 and b.size > 1 and a[0] == b[1] and a[1] == b[0]
+
+  // allow(deep-input): it only goes as deep as the typos that are allowed, which is two.
   is_within(a[1..], b, typos - 1)
     or is_within(a, b[1..], typos - 1)
     or is_within(a[1..], b[1..], typos - 1)

@@ -9,21 +9,27 @@
   --background: light-dark(#fbf8f3, #171413);
 }
 
-h1, h2, h3 { overflow-wrap: anywhere }
+h1, h2, h3 { font-family: var(--font-heading); overflow-wrap: anywhere }
 h1 { font-size: clamp(1.7rem, 4vw, 2.3rem) }
-h2 { font-size: 1.3rem }
+h2 { font-size: 1.4rem }
+h3 { font-size: 1.1rem }
+.flow section:not(.card) { border-top: 1px solid var(--border) }
+.alert { max-width: none }
 main.flow:not(.narrow) { max-width: 68rem }
 
 .brand { font-family: var(--font-heading) }
 .account { text-decoration: none }
 .lead { max-width: 44rem; font-size: 1.05rem; color: var(--muted-foreground); white-space: pre-line; overflow-wrap: anywhere }
 .masthead { display: grid; gap: 0.6rem; justify-items: start }
+.masthead > * { margin: 0 }
+.problem { max-width: 34rem; margin: 3rem auto }
 
 .eyebrow {
   display: flex;
   align-items: center;
   gap: 0.5rem;
   color: var(--primary-text);
+  font-family: var(--font-sans);
   font-size: 0.78rem;
   font-weight: 600;
   letter-spacing: 0.09em;
@@ -34,8 +40,8 @@ main.flow:not(.narrow) { max-width: 68rem }
 .terms li { display: flex; align-items: center; gap: 0.4rem; margin: 0; color: var(--muted-foreground); font-size: 0.85rem }
 
 .story { min-width: 0; overflow-wrap: anywhere }
-.story cite { font: 600 1.08em var(--font-heading) }
-.story .author { color: var(--muted-foreground); font-size: 0.88em }
+:where(.story) cite { font: 600 1.08em var(--font-heading) }
+:where(.story .author) { color: var(--muted-foreground); font-size: 0.88em }
 
 .points { white-space: nowrap; font-variant-numeric: tabular-nums }
 .fraction sup, .fraction sub { position: static; font-size: 0.75em; line-height: 0 }
@@ -43,6 +49,7 @@ main.flow:not(.narrow) { max-width: 68rem }
 .fraction sub { vertical-align: baseline }
 
 .choice { height: auto; white-space: normal; text-align: start }
+.choice[aria-pressed=true] { box-shadow: 0 0 0 2px var(--primary-text) }
 .spellings { display: flex; flex-wrap: wrap; gap: 0.3rem }
 
 .spelling {
@@ -51,12 +58,14 @@ main.flow:not(.narrow) { max-width: 68rem }
   gap: 0.3rem;
   padding: 0.1rem 0.55rem;
   border-radius: 0.8rem;
-  background: var(--muted);
+  border: 1px solid var(--border);
+  background: var(--card);
   font-size: 0.85rem;
   overflow-wrap: anywhere;
 }
 
 .sections { display: flex; gap: 1.4rem; overflow-x: auto; box-shadow: inset 0 -1px var(--border) }
+.sections + * { margin-top: 1.5rem }
 .sections a { padding-block: 0.6rem; color: var(--muted-foreground); font-weight: 500; text-decoration: none; white-space: nowrap }
 .sections a:hover { color: var(--foreground) }
 .sections a[aria-current] { color: var(--primary-text); box-shadow: inset 0 -2px var(--primary-text) }

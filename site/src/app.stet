@@ -25,10 +25,12 @@ view ErrorPage(error: CallError) at else in Layout {
   if error.kind is :signed_out and not Server.session_ended {
     <Welcome/>
   } else {
-    <main class="flow narrow">
-      <h1>{error.message}</h1>
+    // This may be drawn inside an award's heading, so it isn't a <main> of its own.
+    <div class="empty problem" role="alert">
+      <Icon name={icons.book_x}/>
+      <h2>{error.message}</h2>
       <a href="/">"Go to the awards"</a>
-    </main>
+    </div>
   }
 }
 

@@ -8,7 +8,7 @@ pub view StageBadge(award: ShownAward) {
     :nominating if award.is_open => <span class="badge success">"Open for nominations"</span>
     :nominating => <span class="badge warning">"The deadline has passed"</span>
     :merging => <span class="badge warning">"Titles are being merged"</span>
-    :published => <span class="badge primary">"Shortlist published"</span>
+    :published => <span class="badge hue-1">"Shortlist published"</span>
     :called_off => <span class="badge">"Called off"</span>
   }
 }

@@ -1,7 +1,7 @@
 // Asks what to call the works that are being merged. With one work, that renames it.
 import editing { Draft }
 import widgets/dialog
-import ../../share/story { Work }
+import ../../share/story { Story, Work }
 import ../../src/desk
 import ./story_parts { StoryFields, StoryName }
 
@@ -9,7 +9,7 @@ pub view MergeDialog(id: Text, works: List<Work>, on.close) {
   live heading = if works.size == 1 { "Rename this work" } else { "Merge into one work" }
 
   // allow(unchecked-edit): the server refuses the merge if any of `works` has changed.
-  var name = Draft.of(works[0].name)
+  var name = Draft.of(fullest_name(works))
 
   <dialog.Dialog aria-label={@heading} on.close={on.close()}>
     <form
@@ -45,4 +45,9 @@ pub view MergeDialog(id: Text, works: List<Work>, on.close) {
       </footer>
     </form>
   </dialog.Dialog>
+}
+
+// People leave words out more often than they add them, so the longest name is the best guess.
+fn fullest_name(works: [Work]) -> Story {
+  works.max_by(work => work.name.label().size)?.name else panic("a merge has a work")
 }

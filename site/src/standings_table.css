@@ -1,5 +1,5 @@
 .standings { --gold: light-dark(#8f6208, #e3b558) }
-.standings :global(td:first-child) { width: 100% }
+.standings :global(td:first-child) { width: 100%; padding-block: 0.5rem }
 .name { display: flex; flex-wrap: wrap; align-items: center; gap: 0.1rem 0.5rem }
 .gained { margin-inline-end: 0.6rem; color: var(--gold) }
 strong { font-size: 1.1em }
@@ -10,4 +10,8 @@ strong { font-size: 1.1em }
 
 @media (prefers-reduced-motion: no-preference) {
   .bar span { transition: width 0.3s }
+}
+
+@media (max-width: 40rem) {
+  .gained { display: block; margin: 0 }
 }

@@ -16,7 +16,7 @@ pub view StandingsTable(shown: ShownRound) {
     data_table.column("work.points", "Points", sortable: false),
     data_table.column("work.ballots", "Ballots", sortable: false),
   ]
-  live table = data_table.table(@rows, row => "{row.work.lot}", @columns, is_paged: false)
+  live table = data_table.table(@rows, row => "{row.work.lot}", @columns)
 
   <div class="stack standings">
     <data_table.Table
@@ -24,7 +24,6 @@ pub view StandingsTable(shown: ShownRound) {
       label="Standings"
       empty="Nobody nominated anything."
       cards={false}
-      style.max-height="64rem"
     >
       view cell(row, field) {
         match field {
@@ -39,6 +38,7 @@ pub view StandingsTable(shown: ShownRound) {
         }
       }
     </data_table.Table>
+    if @table.page_count > 1 { <data_table.Footer table={@table}/> }
     <small class="muted">
       "Gold shows the points that came from the last work to leave. Works with equal points are ordered by their ballots, and then by lot."
     </small>

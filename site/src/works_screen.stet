@@ -65,6 +65,6 @@ view Result(id: Text, left_in: Int?) {
   if left_in is some(number) {
     <a class="result" href="/awards/{id}/rounds?round={number}">"Left in round {number}"</a>
   } else {
-    <span class="result badge primary">"Shortlisted"</span>
+    <span class="result badge success">"Shortlisted"</span>
   }
 }
