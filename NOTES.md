@@ -35,4 +35,4 @@ The brief leaves these open. Each has the answer that the app gives today.
 - A work can't be given a name that another work has, or is spelled as.
 - A clerk can call off an award that isn't published. Its ballots are never counted.
 - The ballot of a member who is later disabled still counts.
-- The shortlist is in alphabetical order, since the count doesn't rank it. Every merge is published with it.
+- The shortlist is in alphabetical order, since the count doesn't rank it. A leading "The", "A" or "An" is ignored. Every merge is published with it.

@@ -16,9 +16,22 @@ pub fn Story.label(self) -> Text {
 // Unlike its label, this tells a story from every other, even if a title has "by" in it.
 pub fn Story.id(self) -> Text { "{@title.size} {@title} {@author}" }
 
-// Sorting by this is alphabetical. No two stories tie, so a sorted list keeps no trace of the order
-// in which they were named.
-pub fn Story.sort_key(self) -> (Text, Text, Text) { (text_search.fold(@title), @title, @author) }
+// Sorting by this is alphabetical, as on a library's shelf, so "The Moths" is next to "Moths". No
+// two stories tie, so a sorted list keeps no trace of the order in which they were named.
+pub fn Story.sort_key(self) -> (Text, Text, Text) {
+  folded = text_search.fold(@title)
+  filed = folded.strip_prefix("the ")
+    else folded.strip_prefix("an ")
+    else folded.strip_prefix("a ")
+    else folded
+  (filed, @title, @author)
+}
+
+test "a title is filed without its article" {
+  titles: [Str] = ["Salt", "The Moths", "Theory", "A Winter", "Moths", "Ants"]
+  expect titles.sorted_by(title => Story { title }.sort_key())
+    == ["Ants", "Moths", "The Moths", "Salt", "Theory", "A Winter"]
+}
 
 // The spellings that a clerk has confirmed mean one story, and the name that they count under.
 pub data Work { name: Story, spellings: List<Story> }

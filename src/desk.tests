@@ -1,6 +1,6 @@
 import tasks
 import test_tabs { css }
-import server/scenarios { TestClient, becomes_true }
+import server/scenarios { TestClient, becomes_true, wait }
 import ./account { joined, signed_in }
 import ./awards { open_award }
 import ./ballots { cast, titles_of }
@@ -176,5 +176,21 @@ test "a suggestion changes nothing until it's confirmed, and isn't made again" w
 
     tab.reload()
     expect tab.count(css(".pair")) == 0
+  })
+}
+
+test "a clerk can find two unlike titles by two searches, and merge them" with test_tabs {
+  play(() => {
+    (clerk, _, id) = closed_award()
+    tab = clerk.open_tab("/awards/{id}/desk")
+    for title in ["Ash", "Tides"] {
+      tab.type(css("input[type=search]"), title)
+      wait(1s)
+      expect not tab.texts(css("td .story")).has("Moths")
+      tab.click("Select {title}")
+    }
+
+    for step in ["Merge selected", "Merge"] { tab.click(step) }
+    expect listed(clerk, id).has("Tides: Ash, Tides")
   })
 }

@@ -1,7 +1,8 @@
 // Every work on the clerk's desk, to merge, rename or take apart.
 import fields
 import icons { Icon }
-import extra/data_table { DataTable }
+import text_search
+import extra/data_table
 import ../../share/story { Work }
 import ../../src/desk
 import ./merge_dialog { MergeDialog }
@@ -20,6 +21,10 @@ fn row_for(work: Work) -> WorkRow {
   }
 }
 
+fn WorkRow.matches(self, search: Str) -> Bool {
+  text_search.contains("{@name} {@spellings}", search.trim())
+}
+
 pub view WorksTable(id: Text, works: List<Work>) {
   var merging: List<Work> = []
   live columns = [
@@ -27,8 +32,20 @@ pub view WorksTable(id: Text, works: List<Work>) {
     data_table.column("spellings", "Merged from", sortable: false, cell_class: "wrap"),
     data_table.actions_column("Rename"),
   ]
-  live table =
-    data_table.table(works.map(row_for), row => row.work.name.id(), @columns, selectable: true)
+
+  // The table's own search unticks the rows that it hides. This one keeps them in view, so that two
+  // unlike titles can be found in turn.
+  var search = ""
+  var kept = Set<Text>()
+  live rows =
+    works.map(row_for).filter(row => @kept.has(row.work.name.id()) or row.matches(@search))
+  live table = data_table.table(@rows, row => row.work.name.id(), @columns, selectable: true)
+  live ticked = @table.rows_when_selected().map(row => copy row.work)
+
+  fn search_for(text: Text) {
+    @kept = @table.selected
+    @search = text
+  }
 
   <section>
     <hgroup>
@@ -37,15 +54,23 @@ pub view WorksTable(id: Text, works: List<Work>) {
         "Tick the titles that mean the same work, and merge them. You can undo a merge until you publish."
       </p>
     </hgroup>
-    <DataTable table={@table} label="Titles" empty="Nobody nominated anything.">
-      view buttons() {
-        <button
-          disabled={@table.rows_when_selected().size < 2}
-          on.click={@merging = @table.rows_when_selected().map(row => copy row.work)}
-        >
-          <Icon name={icons.merge}/>"Merge selected"
-        </button>
-      }
+    <div class="row">
+      <input
+        type="search"
+        aria-label="Search the titles"
+        placeholder="Search"
+        value={@search}
+        on.input={search_for(value)}
+      />
+      <button class="end" disabled={@ticked.size < 2} on.click={@merging = @ticked}>
+        <Icon name={icons.merge}/>"Merge selected"
+      </button>
+    </div>
+    <data_table.Table
+      table={@table}
+      label="Titles"
+      empty={if works.is_empty() { "Nobody nominated anything." } else { "No title matches that." }}
+    >
       view cell(row, field) {
         match field {
           "name" => <StoryName story={row.work.name}/>
@@ -59,7 +84,8 @@ pub view WorksTable(id: Text, works: List<Work>) {
           </button>
         }
       }
-    </DataTable>
+    </data_table.Table>
+    <data_table.Footer table={@table}/>
   </section>
   if not @merging.is_empty() {
     <MergeDialog
