@@ -9,7 +9,7 @@ The brief leaves these open. Each has the answer that the app gives today.
 - **Can a work be ruled out, or withdrawn by its author?** Not today. The clerk can merge and name works, and can't remove one.
 
 ## Who may see and do what
-- **A visitor** can sign in and read how the count works. Nobody joins without an invitation, since a second account would be a second ballot.
+- **A visitor** can only sign in. Nobody joins without an invitation, since a second account would be a second ballot.
 - **A member** sees every award, fills in their own ballot, and reads every published count.
 - **A clerk** is a member who also opens awards, closes nominations, merges titles, publishes the count, and invites or disables members.
 - **An admin** is a clerk who also gives out roles. They see no more of the ballots than a clerk does.

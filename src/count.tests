@@ -15,6 +15,13 @@ test "a bloc that would sweep a plain count gets one place of three" {
   var ballots: List<Picks> = [[3], [3], [3], [4], [4], [4]]
   for _ in 0..4 { ballots.push([0, 1, 2]) }
   expect leavers(ballots, 5, 3) == [0, 1]
+
+  // The page that explains the count gives these figures, which are in thirds of a point here.
+  rounds = run(ballots, 5, 3)
+  for done, thirds in [[4, 4, 4, 9, 9], [0, 6, 6, 9, 9], [0, 0, 12, 9, 9]] {
+    expect scores(ballots, survivors(5, rounds[..done])).map(score => score.points)
+      == thirds.map(count => count * 840)
+  }
 }
 
 test "on equally many ballots, points decide, and then the lot" {

@@ -1,6 +1,6 @@
 import test_tabs { css }
 import server/scenarios { becomes_true }
-import ./account { signed_in }
+import ./account { joined, signed_in }
 import ./main { play }
 import ./publishing { publish_now, publish_one_ballot, ready_award }
 
@@ -46,5 +46,13 @@ test "a shortlist says if it's empty, or was settled by lot" with test_tabs {
     tab.visit("/awards/{publish_one_ballot(clerk, ["Ash", "Tides"])}")
     loser = if tab.texts(css(".shortlist .story")) == ["Ash"] { "Tides" } else { "Ash" }
     expect tab.is_visible("The last place was a dead heat, and “{loser}” left by lot.")
+  })
+}
+
+test "a member can read how the count works" with test_tabs {
+  play(() => {
+    tab = joined("ann").open_tab("/")
+    tab.click("How it works")
+    expect tab.is_visible("How the count works") and tab.is_visible("Ties")
   })
 }

@@ -9,6 +9,7 @@ import ./award_screen
 import ./awards_screen
 import ./award_forms
 import ./desk_screen
+import ./method_screen
 import ./people_screen
 import ./reset_screens
 import ./rounds_screen

@@ -33,6 +33,9 @@ pub view Shell(children: view()) in Layout {
         <a href="/" aria-current={if router.segments().is_empty() { "page" }}>
           <Icon name={icons.award}/>"Awards"
         </a>
+        <a href="/how-it-works" aria-current={if is_at("how-it-works") { "page" }}>
+          <Icon name={icons.scale}/>"How it works"
+        </a>
         if @is_clerk {
           <a href="/people" aria-current={if is_at("people") { "page" }}>
             <Icon name={icons.users}/>"People"
