@@ -16,6 +16,8 @@ h3 { font-size: 1.1rem }
 .flow section:not(.card) { border-top: 1px solid var(--border) }
 .alert { max-width: none }
 main.flow:not(.narrow) { max-width: 68rem }
+main.narrow { max-width: 40rem }
+main.narrow > form { max-width: none }
 
 .brand { font-family: var(--font-heading) }
 .account { text-decoration: none }

@@ -10,34 +10,40 @@ view PeopleScreen() at "/people" in Shell {
 
   <title>"People"</title>
   <main class="flow">
-    <h1>"People"</h1>
-    <ul class="list">
-      for person in @everyone { <PersonRow person={person} is_admin={@is_admin}/> }
-    </ul>
-    <h2>"Invite someone"</h2>
-    <form
-      class="card"
-      on.submit={
-        await Server.people.invite(form)
-        form.reset()
-      }
-    >
-      <Field label="Their name" name="name" required autocomplete="off"/>
-      <Field label="Their email" name="email" type="email" required autocomplete="off"/>
-      <label>
-        "Their role"
-        <select name="role">
-          for role in Role.all.filter(it => @is_admin or it is :member) key role {
-            <option value={role}>{role.name}</option>
-          }
-        </select>
-      </label>
-      if @is_admin {
-        <p class="muted">"An admin can demote or disable any other admin, including you."</p>
-      }
-      <button class="primary">"Invite"</button>
-    </form>
+    <hgroup><h1>"People"</h1><p>"Everyone here has one ballot for each award."</p></hgroup>
+    <div class="people">
+      <InvitationForm is_admin={@is_admin}/>
+      <ul class="list">
+        for person in @everyone { <PersonRow person={person} is_admin={@is_admin}/> }
+      </ul>
+    </div>
   </main>
+}
+
+view InvitationForm(is_admin: Bool) {
+  <form
+    class="card"
+    on.submit={
+      await Server.people.invite(form)
+      form.reset()
+    }
+  >
+    <h2>"Invite someone"</h2>
+    <Field label="Their name" name="name" required autocomplete="off"/>
+    <Field label="Their email" name="email" type="email" required autocomplete="off"/>
+    <label>
+      "Their role"
+      <select name="role">
+        for role in Role.all.filter(it => is_admin or it is :member) key role {
+          <option value={role}>{role.name}</option>
+        }
+      </select>
+    </label>
+    if is_admin {
+      <p class="muted">"An admin can demote or disable any other admin, including you."</p>
+    }
+    <button class="primary">"Invite"</button>
+  </form>
 }
 
 view PersonRow(person: Person, is_admin: Bool) {
