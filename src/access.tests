@@ -7,7 +7,8 @@ import ./ballots { cast }
 import ./main { play }
 import ./people { invited }
 import ./publishing { publish_now, publish_one_ballot }
-import ./desk
+import ./suggestions { Suggestion }
+import ./desk { merge_as, works_named }
 
 // This fails if a member can see or change what's another's, or use what's only for clerks. It
 // finds each export by itself. What the whole circle is meant to share is listed here.
@@ -52,20 +53,30 @@ test "while nominations are open, nobody else can tell that a member has a ballo
 }
 
 // Ann's choice changes both the counts and who named what, but not which spellings there are.
+// Publishing is left out, since it's meant to show the counts. The next test covers that.
 test "a clerk who is merging can't tell how often a title was named, or by whom" with scenarios {
   set_time_limit(5m)
-  two_worlds.run(play, worlds => {
-    (admin, ann, bo) = (signed_in("admin"), joined("ann"), joined("bo"))
-    id = open_award(admin)
-    _ = worlds.secretly_either(
-      owner: ann,
-      outsiders: [admin, bo, anonymous()],
-      () => ann.post_call(Server.ballots.nominate(id, Story { title: "Moths" })),
-      () => ann.post_call(Server.ballots.nominate(id, Story { title: "Tides" })),
-    )
-    for outsider in [copy admin, copy bo] { cast(outsider, id, ["Moths", "Tides"]) }
-    admin.send(Server.desk.close_nominations(id))
-  })
+  two_worlds.run(
+    play,
+    worlds => {
+      (admin, ann, bo) = (signed_in("admin"), joined("ann"), joined("bo"))
+      id = open_award(admin)
+      _ = worlds.secretly_either(
+        owner: ann,
+        outsiders: [admin, bo, anonymous()],
+        () => ann.post_call(Server.ballots.nominate(id, Story { title: "Moths" })),
+        () => ann.post_call(Server.ballots.nominate(id, Story { title: "Tides" })),
+      )
+      for outsider in [copy admin, copy bo] { cast(outsider, id, ["Moths", "Tides"]) }
+      admin.send(Server.desk.close_nominations(id))
+
+      works = works_named(admin, id, ["Moths", "Tides"])
+      admin.send(Server.desk.keep_apart(id, Suggestion { first: works[0], second: works[1] }))
+      merge_as(admin, id, ["Moths", "Tides"], "Moths")
+      admin.send(Server.desk.separate(id, works_named(admin, id, ["Moths"])[0], works[1].name))
+    },
+    except: ["POST /_calls/publishing/publish"],
+  )
 }
 
 test "a published count doesn't say whose ballot is whose" with scenarios {

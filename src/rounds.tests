@@ -1,9 +1,12 @@
 // The figures here are worked out by hand, above `ready_award` in publishing.tests.
 import test_tabs { css }
 import server/scenarios { anonymous }
-import ./account { signed_in }
+import ./account { joined, signed_in }
+import ./awards { open_award }
+import ./ballots { cast }
 import ./main { play }
 import ./publishing { publish_now, publish_one_ballot, ready_award }
+import ./desk
 
 with scenarios
 
@@ -64,5 +67,26 @@ test "there are no rounds before publication, past the end, or for a visitor" {
     }
 
     expect anonymous().send(Server.rounds.show(id, 1)) fails e and e.kind is :signed_out
+  })
+}
+
+test "a round says when it was settled on points, and where a whole point goes" with test_tabs {
+  play(() => {
+    (clerk, ann) = (signed_in("admin"), joined("ann"))
+    id = open_award(clerk)
+    cast(clerk, id, ["Ash"])
+    cast(ann, id, ["Moths", "Tides"])
+    cast(joined("bo"), id, ["Tides"])
+    clerk.send(Server.desk.close_nominations(id))
+    publish_now(clerk, id)
+
+    tab = ann.open_tab("/awards/{id}/works")
+    tab.click("Left in round 1")
+    expect tab.is_visible("They're on equally many ballots, so “Moths” leaves on points.")
+    tab.type("Round", "2")
+    expect tab.is_visible("All of it goes to “Tides”.")
+    expect tab.count(css(".held[style*='75%']")) == 1 and tab.count(css(".new[style*='25%']")) == 1
+    tab.click("Shortlist")
+    expect tab.texts(css(".stats dd")) == ["3", "3", "3", "1"]
   })
 }
