@@ -5,7 +5,7 @@ The brief leaves these open. Each has the answer that the app gives today.
 
 - **How are ties settled?** Among works with equal points, those on fewer ballots count as lower. If the lowest two are on equally many ballots, the one with fewer points leaves. Works that are level on both are ordered by a lot, drawn at random as the count is published, so no spelling can affect it. The shortlist therefore never grows to hold a tie. The rounds say where the lot was used.
 - **Is turnout one of the "counts" that the clerk mustn't see?** We assume so, since with few titles it gives their counts away. Nobody sees how many ballots there are until the count is published.
-- **How secret can a ballot be in a small circle?** Three spellings of a title tell the clerk that it was written at least three times. And when a work that was on one ballot leaves, the rounds show which works its share went to, though never whose ballot that was. Both follow from the brief.
+- **How secret can a ballot be in a small circle?** Three spellings of a title tell the clerk that it was written at least three times. And when a work that was on one ballot leaves, the rounds show which works its share went to, so a member who says that they named it gives away more of their ballot. Both follow from the brief.
 - **Can a work be ruled out, or withdrawn by its author?** Not today. The clerk can merge and name works, and can't remove one.
 
 ## Who may see and do what

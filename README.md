@@ -4,12 +4,12 @@ A writing circle's nominations become a shortlist. Members each name a few stori
 
     ADMIN_EMAIL=you@example.com ADMIN_PASSWORD=a-long-password stet run --watch
 
-Open http://127.0.0.1:8081, sign in as that admin, invite the circle under People, and open an award. With no mail settings, invitations are printed in the terminal. That command and `stet test` need Node 22.15 or later. Admins can demote or disable each other.
+Open http://127.0.0.1:8081, sign in as that admin, invite the circle under People, and open an award. `stet run` prints the invitations in the terminal, and so does a built server that's given SMTP=log. `stet run --watch` and the tests need Node 22.15 or later. Admins can demote or disable each other.
 
 NOTES.md has the rules, and the questions that the brief left open, such as ties. Start reading the code at src/tally.stet and src/count.stet for the count, src/state.stet for the data and its rules, and src/access.stet for who sees what. The screens are in site/src/.
 
 ## What's proved
-Of the count, for any ballots:
+Of every count that finishes, whatever the ballots:
 - Every ballot with a surviving work gives exactly one point, in equal shares. A work that a ballot names twice counts once.
 - In each round, the leaver is one of the two works with the fewest points, and is on no more ballots than the other.
 - The shortlist fills its places if enough works were named. A work that's on more ballots than any other never leaves.
@@ -28,6 +28,7 @@ Of secrecy:
 - Listing the spellings from the ballots, applying a merge, and handing the merged ballots to the count.
 - How ties are broken, which is compared with a slow model, and the drawing of the lot.
 - That no reply tells anyone who named what, or gives a count before it's published. Timing isn't compared.
+- That the count finishes. test/large_circle.py, which needs Python 3, gives the built server 100 full ballots and recounts each of their 720 rounds.
 - The suggested merges, the accounts, and all that the page shows.
 
 Ballots are hidden from everyone who uses the app, but aren't anonymous. Whoever runs the server can read them on its disk, and its log says who nominated when.
