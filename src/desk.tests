@@ -194,3 +194,26 @@ test "a clerk can find two unlike titles by two searches, and merge them" with t
     expect listed(clerk, id).has("Tides: Ash, Tides")
   })
 }
+
+test "a clerk is warned before publishing with a suggestion unanswered" with test_tabs {
+  play(() => {
+    (clerk, _, id) = closed_award()
+    tab = clerk.open_tab("/awards/{id}/desk")
+    tab.click("Count and publish")
+    expect tab.has_text(css("dialog"), "Some titles still look alike.")
+    for step in ["Cancel", "Different: mohts and Moths", "Count and publish"] { tab.click(step) }
+    expect not tab.has_text(css("dialog"), "Some titles still look alike.")
+  })
+}
+
+test "a clerk's own merge doesn't stop them from publishing" with test_tabs {
+  play(() => {
+    (clerk, _, id) = closed_award()
+    tab = clerk.open_tab("/awards/{id}/desk")
+    for step in ["Same work: mohts and Moths", "Merge", "Count and publish", "Publish"] {
+      tab.click(step)
+    }
+
+    expect tab.is_visible("Shortlist published")
+  })
+}

@@ -46,6 +46,9 @@ test "a shortlist says if it's empty, or was settled by lot" with test_tabs {
     tab.visit("/awards/{publish_one_ballot(clerk, ["Ash", "Tides"])}")
     loser = if tab.texts(css(".shortlist .story")) == ["Ash"] { "Tides" } else { "Ash" }
     expect tab.is_visible("The last place was a dead heat, and “{loser}” left by lot.")
+    expect tab.texts(css(".stats dd")) == ["1", "2", "2", "1"]
+    tab.click("All works")
+    expect tab.texts(css("td:nth-child(4)")) == ["2", "1"]  // The lower lot left.
   })
 }
 

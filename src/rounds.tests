@@ -90,3 +90,21 @@ test "a round says when it was settled on points, and where a whole point goes" 
     expect tab.texts(css(".stats dd")) == ["3", "3", "3", "1"]
   })
 }
+
+test "a round says when the lot chose which of two level works was at risk" with test_tabs {
+  play(() => {
+    // Salt is lowest, with 2/3 of a point from two ballots. Tides and Winter have a point each.
+    clerk = signed_in("admin")
+    id = open_award(clerk)
+    for name in ["ann", "bo"] { cast(joined(name), id, ["Ash", "Moths", "Salt"]) }
+    for i, title in ["Ash", "Moths", "Tides", "Winter"] { cast(joined("reader{i}"), id, [title]) }
+    clerk.send(Server.desk.close_nominations(id))
+    publish_now(clerk, id)
+
+    tab = clerk.open_tab("/awards/{id}/rounds")
+    expect tab.has_text(
+      css(".verdict"),
+      "fewer ballots. It was level with another work, and drew the lower lot.",
+    )
+  })
+}
