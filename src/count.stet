@@ -1,6 +1,6 @@
 // The count, which removes one work in each round. Works are numbered by lot beforehand, and the
 // lower number loses a dead heat.
-import ./tally { Picks, Score, points_of, scores }
+import ./tally { Picks, Score, points_of, scores, times_named }
 
 // The two works with the fewest points. The rival is the one that stays.
 pub data Round { leaver: Size, rival: Size }
@@ -8,13 +8,15 @@ pub data Round { leaver: Size, rival: Size }
 pub fn run(ballots: [Picks], work_count: Size, places: Size) -> List<Round> {
   require places >= 1
 
+  // Publishing is the only road to a shortlist, so the count has to finish on any ballots.
+  claim never panics
+  claim terminates
+
   // The shortlist fills its places, unless too few works were named.
   claim count_in(still_in(work_count, result)) == min(places, work_count)
 
   // Each round is decided by a fresh tally of the works that survived the rounds before it.
-  claim every i in 0..result.size {
-    is_fair(result[i], ballots, still_in(work_count, result[..i]))
-  }
+  claim is_count(result, ballots, work_count, places)
 
   // However thinly its readers spread their points, a work never leaves if it's on more ballots
   // than any other.
@@ -26,7 +28,7 @@ pub fn run(ballots: [Picks], work_count: Size, places: Size) -> List<Round> {
     invariant count_in(is_in) == work_count - rounds.size
     invariant work_count - rounds.size >= min(places, work_count)
     invariant every i in 0..rounds.size {
-      is_fair(rounds[i], ballots, still_in(work_count, rounds[..i]))
+      is_round(rounds[i], ballots, still_in(work_count, rounds[..i]))
     }
 
     invariant every round in rounds { not is_favorite(round.leaver, ballots, work_count) }
@@ -49,13 +51,23 @@ pub fn survivors(work_count: Size, rounds: [Round]) -> List<Bool> {
 
 // Whether the last of these rounds needed the lot, since its leaver was level with another work.
 pub fn ends_in_dead_heat(ballots: [Picks], work_count: Size, rounds: [Round]) -> Bool {
+  claim result == was_dead_heat(ballots, work_count, rounds)
+
   last = rounds.last() else return false
-  totals = scores(ballots, survivors(work_count, rounds[..rounds.size - 1]))
-  totals.count(score => score == totals[last.leaver]) > 1
+  is_in = survivors(work_count, rounds[..rounds.size - 1])
+  if not is_in[last.leaver] { panic("a work only leaves once") }
+  totals = scores(ballots, is_in)
+  for work, score in totals {
+    if work != last.leaver and is_in[work] and score == totals[last.leaver] { return true }
+  }
+
+  false
 }
 
 fn decide_round(ballots: [Picks], is_in: [Bool]) -> Round {
-  claim is_fair(result, ballots, is_in)
+  proved require count_in(is_in) >= 2
+  claim never panics
+  claim is_round(result, ballots, is_in)
 
   totals = scores(ballots, is_in)
   lowest = find_lowest(totals, is_in, apart_from: none) else panic("a round has two works")
@@ -70,9 +82,16 @@ fn decide_round(ballots: [Picks], is_in: [Bool]) -> Round {
 // Returns the surviving work with the fewest points, then the fewest ballots, then the lowest lot.
 fn find_lowest(totals: [Score], is_in: [Bool], apart_from: Size?) -> Size? {
   proved require totals.size == is_in.size
+  claim if result is none {
+    every work in 0..is_in.size { not is_in[work] or apart_from == work }
+  }
+
   claim if result is some(found) {
     found < is_in.size and is_in[found] and apart_from != found and every work in 0..is_in.size {
-      if is_in[work] and apart_from != work { totals[found].points <= totals[work].points }
+      if is_in[work] and apart_from != work {
+        (totals[found].points, totals[found].ballots, found)
+          <= (totals[work].points, totals[work].ballots, work)
+      }
     }
   }
 
@@ -90,8 +109,27 @@ fn is_below(a: Score, b: Score) -> Bool { (a.points, a.ballots) < (b.points, b.b
 
 // ## What the claims mean
 
+// Whether these rounds are the count of these ballots, from its first round to its last.
+pub spec fn is_count(rounds: [Round], ballots: [[Size]], work_count: Size, places: Size) -> Bool {
+  rounds.size == max(0, work_count - places) and every i in 0..rounds.size {
+    is_round(rounds[i], ballots, still_in(work_count, rounds[..i]))
+  }
+}
+
+// The ballots and the lot leave no choice, so a list of rounds that passes `is_count` is the count.
+pub proof fn only_one_count(a: [Round], b: [Round], ballots: [[Size]], works: Size, places: Size) {
+  require is_count(a, ballots, works, places), is_count(b, ballots, works, places)
+  claim a == b
+
+  prove every done in 0..=a.size { a[..done] == b[..done] }
+}
+
+spec fn is_round(round: Round, ballots: [[Size]], is_in: [Bool]) -> Bool {
+  is_fair(round, ballots, is_in) and settles_ties(round, ballots, is_in)
+}
+
 // Of the two surviving works with the fewest points, the one on fewer ballots leaves.
-spec fn is_fair(round: Round, ballots: [Picks], is_in: [Bool]) -> Bool {
+spec fn is_fair(round: Round, ballots: [[Size]], is_in: [Bool]) -> Bool {
   Round { leaver, rival } = round
   leaver != rival
     and is_in.get(leaver) == true
@@ -105,17 +143,41 @@ spec fn is_fair(round: Round, ballots: [Picks], is_in: [Bool]) -> Bool {
     }
 }
 
+// Among works with equal points, those on fewer ballots are lower, and then those with lower lots.
+// If the lowest two are on equally many ballots, the lower one leaves.
+spec fn settles_ties(round: Round, ballots: [[Size]], is_in: [Bool]) -> Bool {
+  (leaver, rival) = (rank(round.leaver, ballots, is_in), rank(round.rival, ballots, is_in))
+  (times_named(round.leaver, ballots) < times_named(round.rival, ballots) or leaver < rival)
+    and every other in 0..is_in.size {
+      if is_in[other] and other != round.leaver and other != round.rival {
+        leaver < rank(other, ballots, is_in) and rival < rank(other, ballots, is_in)
+      }
+    }
+}
+
+spec fn rank(work: Size, ballots: [[Size]], is_in: [Bool]) -> (Int, Int, Int) {
+  (points_of(work, ballots, is_in), times_named(work, ballots), work)
+}
+
+// Whether the last round's leaver was level with another survivor, on both points and ballots.
+pub spec fn was_dead_heat(ballots: [[Size]], work_count: Size, rounds: [Round]) -> Bool {
+  last = rounds.last() else return false
+  is_in = still_in(work_count, rounds[..rounds.size - 1])
+  any other in 0..work_count {
+    other != last.leaver
+      and is_in[other]
+      and points_of(other, ballots, is_in) == points_of(last.leaver, ballots, is_in)
+      and times_named(other, ballots) == times_named(last.leaver, ballots)
+  }
+}
+
 spec fn is_favorite(work: Size, ballots: [Picks], work_count: Size) -> Bool {
   every other in 0..work_count {
     other == work or times_named(other, ballots) < times_named(work, ballots)
   }
 }
 
-spec fn times_named(work: Size, ballots: [Picks]) -> Int {
-  ballots.count(ballot => ballot.has(work))
-}
-
-spec fn still_in(work_count: Size, rounds: [Round]) -> [Bool] {
+pub spec fn still_in(work_count: Size, rounds: [Round]) -> [Bool] {
   range_list(0, work_count).map(work => not rounds.any(round => round.leaver == work))
 }
 

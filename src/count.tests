@@ -39,13 +39,28 @@ test "the count matches a slow one that strikes each leaver from the papers" (
   named: List<List<SmallWork>>,
   extra_places: SmallWork,
 ) {
-  var ballots = List<Picks>()
-  for works in named {
-    picks = works[..min(works.size, 10)].map(work => Size(work))
-    ballots.push(Picks.of(picks) else panic("ten works fit"))
-  }
-
+  ballots = ballots_from(named)
   expect leavers(ballots, 7, extra_places + 1) == slow_leavers(ballots, extra_places + 1)
+}
+
+fn ballots_from(named: [List<SmallWork>]) -> List<Picks> {
+  named.map(works => {
+    picks = works[..min(works.size, 10)].map(work => Size(work))
+    Picks.of(picks) else panic("ten works fit")
+  })
+}
+
+// Reversing the lot reverses every tie, so it shows which rounds the lot really decided.
+test "a round is said to need the lot just when another lot would remove another work" (
+  named: List<List<SmallWork>>,
+) {
+  ballots = ballots_from(named)
+  reversed = ballots_from(named.map(works => works.map(work => SmallWork(6 - work))))
+  rounds = run(ballots, 7, 1)
+  for done, round in rounds {
+    other_leaver = 6 - decide_round(reversed, survivors(7, rounds[..done]).reversed()).leaver
+    expect ends_in_dead_heat(ballots, 7, rounds[..done + 1]) == (other_leaver != round.leaver)
+  }
 }
 
 // This has a unit of its own, 7!, so it shares no arithmetic with the real count.

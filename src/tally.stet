@@ -11,53 +11,35 @@ pub data Score { points: Int = 0, ballots: Int = 0 }
 
 // Returns each work's score, by its number.
 pub fn scores(ballots: [Picks], is_in: [Bool]) -> List<Score> {
+  claim never panics
+  claim terminates
   claim result.size == is_in.size
 
   // Every ballot with a surviving work gives exactly one point.
-  claim total_points(result) == one_point * ballots.count(ballot => is_live(ballot, is_in))
+  claim total_points(result) == one_point * live_count(ballots, is_in)
 
   // A work has an equal share from each ballot that names it, and counts each such ballot once.
   claim every work in 0..is_in.size {
     result[work].points == points_of(work, ballots, is_in)
-      and result[work].ballots == ballots.count(ballot => is_in[work] and ballot.has(work))
+      and result[work].ballots == (if is_in[work] { times_named(work, ballots) } else { 0 })
   }
 
   var totals = List.filled(is_in.size, Score {})
   for done, next in ballots {
     invariant totals.size == is_in.size
-    invariant total_points(totals)
-      == one_point * ballots[..done].count(ballot => is_live(ballot, is_in))
+    invariant total_points(totals) == one_point * live_count(ballots[..done], is_in)
     invariant every work in 0..is_in.size {
-      totals[work].points == ballots[..done].sum(ballot => share_for(work, ballot, is_in))
+      totals[work].points == points_of(work, ballots[..done], is_in)
     }
 
     invariant every work in 0..is_in.size {
-      totals[work].ballots == ballots[..done].count(ballot => is_in[work] and ballot.has(work))
+      totals[work].ballots == (if is_in[work] { times_named(work, ballots[..done]) } else { 0 })
     }
 
     divide_point(edit totals, surviving(next, is_in))
   }
 
   totals
-}
-
-spec fn total_points(totals: [Score]) -> Int { totals.sum(score => score.points) }
-
-spec fn is_live(ballot: Picks, is_in: [Bool]) -> Bool { not surviving(ballot, is_in).is_empty() }
-
-pub spec fn points_of(work: Size, ballots: [Picks], is_in: [Bool]) -> Int {
-  ballots.sum(ballot => share_for(work, ballot, is_in))
-}
-
-spec fn share_for(work: Size, ballot: Picks, is_in: [Bool]) -> Int {
-  left = surviving(ballot, is_in)
-  if left.has(work) { one_point / left.size } else { 0 }
-}
-
-spec fn has_no_repeats(works: [Size]) -> Bool {
-  every i in 0..works.size {
-    every j in 0..i { works[i] != works[j] }
-  }
 }
 
 // Returns the ballot's surviving works, each of them once.
@@ -68,13 +50,37 @@ pub fn surviving(ballot: Picks, is_in: [Bool]) -> List<Size> {
   }
 
   claim has_no_repeats(result) and result.size <= ballot.size
+  claim result.size == survivors_on(ballot, is_in)
 
   var found = List<Size>()
-  for work in ballot {
+  for done, work in ballot {
+    invariant found.size == survivors_on(ballot[..done], is_in)
+    invariant every other: Size {
+      found.has(other) == is_surviving_on(other, ballot[..done], is_in)
+    }
+
+    proof one_more_name(ballot, done, is_in)
     if work < is_in.size and is_in[work] and not found.has(work) { found.push(work) }
   }
 
   found
+}
+
+proof fn one_more_name(ballot: [Size], at: Size, is_in: [Bool]) {
+  require at < ballot.size
+
+  spec is_new = is_in.get(ballot[at]) == true and not ballot[..at].has(ballot[at])
+  claim survivors_on(ballot[..at + 1], is_in) == survivors_on(ballot[..at], is_in) + Int(is_new)
+
+  works = range_list(0, is_in.size)
+  if is_new {
+    count_differs_at(
+      works,
+      ballot[at],
+      work => is_surviving_on(work, ballot[..at + 1], is_in),
+      work => is_surviving_on(work, ballot[..at], is_in),
+    )
+  }
 }
 
 fn divide_point(edit totals: List<Score>, works: [Size]) {
@@ -104,4 +110,40 @@ spec fn has_gained(before: Score, after: Score, is_named: Bool, among: Int) -> B
   among > 0
     and after.points == before.points + one_point / among
     and after.ballots == before.ballots + 1
+}
+
+// ## What the claims mean
+// These look at a ballot only to ask whether it has a work, so naming one twice counts once.
+
+spec fn total_points(totals: [Score]) -> Int { totals.sum(score => score.points) }
+
+pub spec fn times_named(work: Size, ballots: [[Size]]) -> Int {
+  ballots.count(ballot => ballot.has(work))
+}
+
+pub spec fn live_count(ballots: [[Size]], is_in: [Bool]) -> Int {
+  ballots.count(ballot => survivors_on(ballot, is_in) > 0)
+}
+
+pub spec fn points_of(work: Size, ballots: [[Size]], is_in: [Bool]) -> Int {
+  ballots.sum(ballot => share_for(work, ballot, is_in))
+}
+
+pub spec fn share_for(work: Size, ballot: [Size], is_in: [Bool]) -> Int {
+  among = survivors_on(ballot, is_in)
+  if among > 0 and is_surviving_on(work, ballot, is_in) { one_point / among } else { 0 }
+}
+
+pub spec fn survivors_on(ballot: [Size], is_in: [Bool]) -> Int {
+  range_list(0, is_in.size).count(work => is_surviving_on(work, ballot, is_in))
+}
+
+spec fn is_surviving_on(work: Int, ballot: [Size], is_in: [Bool]) -> Bool {
+  is_in.get(work) == true and ballot.any(named => named == work)
+}
+
+spec fn has_no_repeats(works: [Size]) -> Bool {
+  every i in 0..works.size {
+    every j in 0..i { works[i] != works[j] }
+  }
 }
