@@ -19,6 +19,9 @@ pub fn Story.id(self) -> Text { "{@title.size} {@title} {@author}" }
 // Sorting by this is alphabetical, as on a library's shelf, so "The Moths" is next to "Moths". No
 // two stories tie, so a sorted list keeps no trace of the order in which they were named.
 pub fn Story.sort_key(self) -> (Text, Text, Text) {
+  claim never panics
+  claim terminates
+
   folded = text_search.fold(@title)
   filed = folded.strip_prefix("the ")
     else folded.strip_prefix("an ")

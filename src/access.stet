@@ -2,11 +2,12 @@
 // user themselves. Those that are only for clerks take a `Staff`.
 import calls
 import server/backend { User }
-import server/private_rows
+import server/private_rows { Private }
 import ../share/award { Stage }
 import ../share/story { Story }
+import ./award_rows { rows_of }
 import ./catalog
-import ./state { Award, Count, State }
+import ./state { Award, Ballot, Count, State }
 import ./tally { Picks }
 
 // Every member may read every award.
@@ -51,12 +52,10 @@ pub fn own_stories(db: State, user: User, id: Str) -> List<Story> {
 // This is all that the clerk learns from the ballots. It has each spelling once, alphabetically.
 pub fn stories_named(db: State, id: Str) -> List<Story> {
   proved require db.awards.get(id)?.stage == :merging
-  claim every i in 0..result.size {
-    every j in 0..i { result[i] != result[j] }
-  }
+  claim is_list_of(result, papers(db, id))
 
   named = all_ballots(db, id).flat_map(stories => stories)
-  Set.of(named.sorted_by(story => story.sort_key())).into_list()
+  Set.of(named).into_list().sorted_by(story => story.sort_key())
 }
 
 // Returns the ballots that name anything, as places in `works`. They're sorted, so that their order
@@ -84,8 +83,40 @@ pub fn published(db: State, user: User, id: Str) -> Published {
 }
 
 fn all_ballots(db: State, id: Str) -> List<List<Story>> {
-  db.ballots.all().under(id).values().map(stored => {
+  claim result == papers(db, id)
+
+  award_rows.walk(db.ballots, id).map(((_, stored)) => {
     copy (stored.read(private_rows.read_as(stored.owner))
       else panic("an owner can read a row")).stories
   })
+}
+
+// ## What the claims mean
+
+// The stories on each of an award's saved ballots, as they were written.
+pub spec fn papers(db: State, id: Str) -> [[Story]] {
+  rows_of(db.ballots, id).map(row => stories_in(row.1))
+}
+
+pub spec fn stories_in(stored: Private<Ballot>) -> [Story] {
+  stored.read(private_rows.read_as(stored.owner))?.stories else []
+}
+
+pub spec fn was_written(story: Story, papers: [[Story]]) -> Bool {
+  papers.any(paper => paper.has(story))
+}
+
+// Whether these are all the spellings on the papers and no others, each once, in alphabetical order.
+pub spec fn is_list_of(stories: [Story], papers: [[Story]]) -> Bool {
+  (every story: Story { stories.has(story) == was_written(story, papers) })
+    and every j in 0..stories.size { every i in 0..j { stories[i].sort_key() < stories[j].sort_key() } }
+}
+
+// So the list says which spellings were written, and keeps no trace of how often, when or by whom.
+pub proof fn only_one_list(a: [Story], b: [Story], a_papers: [[Story]], b_papers: [[Story]]) {
+  require is_list_of(a, a_papers), is_list_of(b, b_papers)
+  require every story: Story { was_written(story, a_papers) == was_written(story, b_papers) }
+  claim a == b
+
+  same_members_sorted(a, b, (first, second) => first.sort_key() < second.sort_key())
 }

@@ -4,7 +4,8 @@ import calls
 import server/backend { Staff, Tx }
 import server/private_rows { Private }
 import ../share/story { Story, Work }
-import ./access
+import ./access { papers, was_written }
+import ./award_rows { AwardTable }
 import ./catalog
 import ./state { Award, Ballot, Distinction, Spelling, State }
 import ./suggestions { Suggestion }
@@ -22,11 +23,17 @@ export query show(_clerk: Staff, db: State, id: Text) -> Desk {
 }
 
 export mutation close_nominations(_clerk: Staff, edit db: State, id: Text) {
+  claim succeeds == ((old db).awards.row(id)?.stage == :nominating)
+
+  // Each spelling on the award's ballots is listed as a work of its own, and no other is.
+  claim if succeeds and catalog.listed(old db, id).is_empty() {
+    access.is_list_of(catalog.written(catalog.listed(db, id)), papers(db, id))
+      and catalog.listed(db, id).all(spelling => spelling.counts_as == spelling.written)
+  }
+
   award = access.award_at(db, id, :nominating)
   db.awards.put(id, Award { ..award, stage: :merging })
-  for number, story in access.stories_named(db, id) {
-    db.spellings.insert((id, number), Spelling { written: story, counts_as: story })
-  }
+  catalog.list(edit db, id, access.stories_named(db, id))
 }
 
 // Merging a single work just gives it a new name.
@@ -88,6 +95,41 @@ pub fn hides_ballots(
   db.ballots.put(key, ballot)
   after = reply_to(() => show(clerk, db, id))
   proof_only(identical(before, after))
+}
+
+// Closing nominations leads to the same desk from any ballots that have the same spellings among
+// them, however many ballots there are, and whoever wrote what.
+pub fn closing_hides_ballots(
+  edit db: State,
+  edit other: State,
+  clerk: Staff,
+  id: Text,
+) -> ProofOnly<Bool> fails nothing {
+  proved require identical(other, State { ..db, ballots: other.ballots })
+  proved require catalog.listed(db, id).is_empty()
+  proved require every story: Story {
+    was_written(story, papers(db, id)) == was_written(story, papers(other, id))
+  }
+
+  claim result
+
+  first = reply_to(() => {
+    close_nominations(clerk, edit db, id)
+    show(clerk, db, id)
+  })
+
+  second = reply_to(() => {
+    close_nominations(clerk, edit other, id)
+    show(clerk, other, id)
+  })
+
+  proof if (old db).awards.row(id)?.stage == :nominating {
+    spec (a, b) = (catalog.listed(db, id), catalog.listed(other, id))
+    access.only_one_list(catalog.written(a), catalog.written(b), papers(db, id), papers(other, id))
+    prove a == b
+  }
+
+  proof_only(identical(first, second))
 }
 
 type Reply<E> = shown(Desk) | refused(E)
