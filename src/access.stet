@@ -2,12 +2,13 @@
 // user themselves. Those that are only for clerks take a `Staff`.
 import calls
 import server/backend { User }
-import server/private_rows { Private }
+import server/private_rows
 import ../share/award { Stage }
 import ../share/story { Story }
-import ./award_rows { rows_of }
+import ./award_rows
 import ./catalog
-import ./state { Award, Ballot, Count, State }
+import ./meaning { is_list_of, listed, merged_papers, papers, picks_of }
+import ./state { Award, Count, State }
 import ./tally { Picks }
 
 // Every member may read every award.
@@ -63,9 +64,17 @@ pub fn stories_named(db: State, id: Str) -> List<Story> {
 pub fn counted_ballots(db: State, id: Str, works: [Story]) -> List<Picks> {
   proved require db.awards.get(id)?.stage == :published
 
-  numbers = catalog.work_numbers(db, id, works)
+  // Each of the award's ballots is here once, with each spelling as the work that it was merged
+  // into.
+  claim is_permutation(result, merged_papers(papers(db, id), listed(db, id), works))
+
+  spellings = catalog.spellings(db, id)
+  numbers = catalog.work_numbers(spellings, works)
   filled_in = all_ballots(db, id).filter(stories => not stories.is_empty())
-  filled_in.map(stories => catalog.picks(stories, numbers)).sorted()
+  merged = filled_in.map(stories => catalog.picks(stories, numbers))
+  prove every i, paper in filled_in { merged[i] == picks_of(paper, spellings, works) }
+  prove merged == merged_papers(papers(db, id), spellings, works)
+  merged.sorted()
 }
 
 // What it takes to show a count to one member, whose own ballot is `mine`.
@@ -78,7 +87,10 @@ pub fn published(db: State, user: User, id: Str) -> Published {
 
   saved = db.counts.get(id) else panic("the rules give a published award a count")
   ballots = counted_ballots(db, id, saved.works)
-  mine = catalog.picks(own_stories(db, user, id), catalog.work_numbers(db, id, saved.works))
+  mine = catalog.picks(
+    own_stories(db, user, id),
+    catalog.work_numbers(catalog.spellings(db, id), saved.works),
+  )
   Published { saved, ballots, mine }
 }
 
@@ -89,34 +101,4 @@ fn all_ballots(db: State, id: Str) -> List<List<Story>> {
     copy (stored.read(private_rows.read_as(stored.owner))
       else panic("an owner can read a row")).stories
   })
-}
-
-// ## What the claims mean
-
-// The stories on each of an award's saved ballots, as they were written.
-pub spec fn papers(db: State, id: Str) -> [[Story]] {
-  rows_of(db.ballots, id).map(row => stories_in(row.1))
-}
-
-pub spec fn stories_in(stored: Private<Ballot>) -> [Story] {
-  stored.read(private_rows.read_as(stored.owner))?.stories else []
-}
-
-pub spec fn was_written(story: Story, papers: [[Story]]) -> Bool {
-  papers.any(paper => paper.has(story))
-}
-
-// Whether these are all the spellings on the papers and no others, each once, in alphabetical order.
-pub spec fn is_list_of(stories: [Story], papers: [[Story]]) -> Bool {
-  (every story: Story { stories.has(story) == was_written(story, papers) })
-    and every j in 0..stories.size { every i in 0..j { stories[i].sort_key() < stories[j].sort_key() } }
-}
-
-// So the list says which spellings were written, and keeps no trace of how often, when or by whom.
-pub proof fn only_one_list(a: [Story], b: [Story], a_papers: [[Story]], b_papers: [[Story]]) {
-  require is_list_of(a, a_papers), is_list_of(b, b_papers)
-  require every story: Story { was_written(story, a_papers) == was_written(story, b_papers) }
-  claim a == b
-
-  same_members_sorted(a, b, (first, second) => first.sort_key() < second.sort_key())
 }

@@ -4,11 +4,17 @@ import server/store
 
 pub type AwardTable<K: store.SavedKey, V: Copy + Owned> = store.Table<(Text, K), V>
 
-pub spec fn rows_of<K: store.SavedKey, V: Copy + Owned>(table: AwardTable<K, V>, id: Str) -> [((Text, K), V)] {
+pub spec fn rows_of<K: store.SavedKey, V: Copy + Owned>(
+  table: AwardTable<K, V>,
+  id: Str,
+) -> [((Text, K), V)] {
   table.entries().filter(row => row.0.0 == id)
 }
 
-pub fn walk<K: store.SavedKey + Ordered + Equal, V: Copy + Owned + Equal>(table: AwardTable<K, V>, id: Str) -> List<((Text, K), V)> {
+pub fn walk<K: store.SavedKey + Ordered + Equal, V: Copy + Owned + Equal>(
+  table: AwardTable<K, V>,
+  id: Str,
+) -> List<((Text, K), V)> {
   claim result == rows_of(table, id)
 
   found = table.all().under(id).to_list()
@@ -17,9 +23,16 @@ pub fn walk<K: store.SavedKey + Ordered + Equal, V: Copy + Owned + Equal>(table:
 }
 
 // A list that has just the award's rows, in the order of their keys, is `rows_of`.
-pub proof fn are_all_rows<K: store.SavedKey + Ordered + Equal, V: Copy + Owned + Equal>(found: [((Text, K), V)], table: AwardTable<K, V>, id: Str) {
+pub proof fn are_all_rows<K: store.SavedKey + Ordered + Equal, V: Copy + Owned + Equal>(
+  found: [((Text, K), V)],
+  table: AwardTable<K, V>,
+  id: Str,
+) {
   require every row in found { row.0.0 == id and table.row(row.0) == row.1 }
-  require every key: (Text, K) { if key.0 == id and table.row(key) is some(value) { found.has((key, value)) } }
+  require every key: (Text, K) {
+    if key.0 == id and table.row(key) is some(value) { found.has((key, value)) }
+  }
+
   require found.strictly_sorted((a, b) => a.0 < b.0)
   claim found == rows_of(table, id)
 

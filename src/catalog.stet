@@ -2,7 +2,10 @@
 import codec
 import sha256
 import ../share/story { Story, Work }
-import ./award_rows { rows_of }
+import ./award_rows
+import ./meaning {
+  are_works_of, is_name, listed, number_of, only_spellings_differ, place_of, spellings_of,
+}
 import ./state { Spelling, State }
 import ./tally { Picks }
 
@@ -41,7 +44,12 @@ pub fn list(edit db: State, id: Str, stories: [Story]) {
   for number, story in stories {
     invariant only_spellings_differ(db, old db, id)
     invariant every at: Int {
-      db.spellings.row((id, at)) == (if 0 <= at < number { some(unmerged(stories[at])) } else { (old db).spellings.row((id, at)) })
+      db.spellings.row((id, at))
+        == (if 0 <= at < number {
+          some(unmerged(stories[at]))
+        } else {
+          (old db).spellings.row((id, at))
+        })
     }
 
     db.spellings.insert((id, number), unmerged(story))
@@ -73,49 +81,33 @@ pub fn fingerprint(db: State, id: Str) -> Text {
 }
 
 // Gives each spelling its work's place among `names`.
-pub fn work_numbers(db: State, id: Str, names: [Story]) -> Map<Story, Size> {
+pub fn work_numbers(spellings: [Spelling], names: [Story]) -> Map<Story, Size> {
+  claim every story: Story { result.get(story) == number_of(story, spellings, names) }
+
+  var places = Map<Story, Size>()
+  for place, name in names {
+    invariant every other: Story { places.get(other) == place_of(other, names[..place]) }
+
+    places[name] = place
+  }
+
   var numbers = Map<Story, Size>()
-  for number, name in names { numbers[name] = number }
-  Map.of(
-    spellings(db, id),
-    spelling => (
-      copy spelling.written,
-      numbers.get(spelling.counts_as) else panic("every work is numbered"),
-    ),
-  )
+  for done, spelling in spellings {
+    invariant every story: Story {
+      numbers.get(story) == number_of(story, spellings[..done], names)
+    }
+
+    numbers[spelling.written] = places.get(spelling.counts_as) else panic("every work is numbered")
+  }
+
+  numbers
 }
 
 // Turns a ballot as it was written into the works that it names.
 pub fn picks(stories: [Story], numbers: Map<Story, Size>) -> Picks {
+  claim result.size == stories.size
+  claim every i, story in stories { numbers.get(story) == result[i] }
+
   named = stories.map(story => numbers.get(story) else panic("closing lists every spelling"))
   Picks.of(named) else panic("the rules limit a ballot's size")
-}
-
-// ## What the claims mean
-
-pub spec fn listed(db: State, id: Str) -> [Spelling] { rows_of(db.spellings, id).map(row => row.1) }
-
-// Whether the two differ in nothing but this award's spellings.
-pub spec fn only_spellings_differ(db: State, was: State, id: Str) -> Bool {
-  identical(db, State { ..was, spellings: db.spellings })
-    and every key: (Text, Int) { key.0 == id or db.spellings.row(key) == was.spellings.row(key) }
-}
-
-pub spec fn written(spellings: [Spelling]) -> [Story] { spellings.map(spelling => spelling.written) }
-
-pub spec fn is_name(name: Story, spellings: [Spelling]) -> Bool {
-  spellings.any(spelling => spelling.counts_as == name)
-}
-
-pub spec fn spellings_of(name: Story, spellings: [Spelling]) -> [Story] {
-  written(spellings.filter(spelling => spelling.counts_as == name))
-}
-
-// Whether there's one work for each name, with just the spellings that count as it.
-pub spec fn are_works_of(works: [Work], spellings: [Spelling]) -> Bool {
-  works.all_distinct(work => work.name)
-    and spellings.all(spelling => works.any(work => work.name == spelling.counts_as))
-    and works.all(work => {
-      is_name(work.name, spellings) and work.spellings == spellings_of(work.name, spellings)
-    })
 }

@@ -4,9 +4,10 @@ import calls
 import server/backend { Staff, Tx }
 import server/private_rows { Private }
 import ../share/story { Story, Work }
-import ./access { papers, was_written }
+import ./access
 import ./award_rows { AwardTable }
 import ./catalog
+import ./meaning { is_list_of, papers, was_written, written }
 import ./state { Award, Ballot, Distinction, Spelling, State }
 import ./suggestions { Suggestion }
 import ./tidying { tidy }
@@ -26,9 +27,9 @@ export mutation close_nominations(_clerk: Staff, edit db: State, id: Text) {
   claim succeeds == ((old db).awards.row(id)?.stage == :nominating)
 
   // Each spelling on the award's ballots is listed as a work of its own, and no other is.
-  claim if succeeds and catalog.listed(old db, id).is_empty() {
-    access.is_list_of(catalog.written(catalog.listed(db, id)), papers(db, id))
-      and catalog.listed(db, id).all(spelling => spelling.counts_as == spelling.written)
+  claim if succeeds and meaning.listed(old db, id).is_empty() {
+    is_list_of(written(meaning.listed(db, id)), papers(db, id))
+      and meaning.listed(db, id).all(spelling => spelling.counts_as == spelling.written)
   }
 
   award = access.award_at(db, id, :nominating)
@@ -106,7 +107,7 @@ pub fn closing_hides_ballots(
   id: Text,
 ) -> ProofOnly<Bool> fails nothing {
   proved require identical(other, State { ..db, ballots: other.ballots })
-  proved require catalog.listed(db, id).is_empty()
+  proved require meaning.listed(db, id).is_empty()
   proved require every story: Story {
     was_written(story, papers(db, id)) == was_written(story, papers(other, id))
   }
@@ -124,8 +125,8 @@ pub fn closing_hides_ballots(
   })
 
   proof if (old db).awards.row(id)?.stage == :nominating {
-    spec (a, b) = (catalog.listed(db, id), catalog.listed(other, id))
-    access.only_one_list(catalog.written(a), catalog.written(b), papers(db, id), papers(other, id))
+    spec (a, b) = (meaning.listed(db, id), meaning.listed(other, id))
+    meaning.only_one_list(written(a), written(b), papers(db, id), papers(other, id))
     prove a == b
   }
 

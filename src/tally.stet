@@ -147,3 +147,21 @@ spec fn has_no_repeats(works: [Size]) -> Bool {
     every j in 0..i { works[i] != works[j] }
   }
 }
+
+pub proof fn repeats_count_once(a: [Size], b: [Size], is_in: [Bool], work: Size) {
+  require every other: Size {
+    if other < is_in.size { a.has(other) == b.has(other) }
+  }
+
+  claim share_for(work, a, is_in) == share_for(work, b, is_in)
+
+  prove every other in 0..is_in.size {
+    is_surviving_on(other, a, is_in) == is_surviving_on(other, b, is_in)
+  }
+
+  count_same(
+    range_list(0, is_in.size),
+    other => is_surviving_on(other, a, is_in),
+    other => is_surviving_on(other, b, is_in),
+  )
+}

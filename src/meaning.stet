@@ -1,0 +1,143 @@
+// The words that claims use for an award's saved rows. None of this runs, and it shares no code
+// with the functions that it describes.
+import server/private_rows { Private }
+import ../share/story { Story, Work }
+import ./award_rows { rows_of }
+import ./state { Ballot, Spelling, State }
+import ./tally { share_for }
+
+// ## Ballots
+
+// The stories on each of an award's saved ballots, as they were written.
+pub spec fn papers(db: State, id: Str) -> [[Story]] {
+  rows_of(db.ballots, id).map(row => stories_in(row.1))
+}
+
+pub spec fn stories_in(stored: Private<Ballot>) -> [Story] {
+  stored.read(private_rows.read_as(stored.owner))?.stories else []
+}
+
+pub spec fn was_written(story: Story, papers: [[Story]]) -> Bool {
+  papers.any(paper => paper.has(story))
+}
+
+// Whether these are all the spellings on the papers and no others, each once, in alphabetical
+// order.
+pub spec fn is_list_of(stories: [Story], papers: [[Story]]) -> Bool {
+  (every story: Story { stories.has(story) == was_written(story, papers) })
+    and every j in 0..stories.size {
+      every i in 0..j { stories[i].sort_key() < stories[j].sort_key() }
+    }
+}
+
+// So the list says which spellings were written, and keeps no trace of how often, when or by whom.
+pub proof fn only_one_list(a: [Story], b: [Story], a_papers: [[Story]], b_papers: [[Story]]) {
+  require is_list_of(a, a_papers), is_list_of(b, b_papers)
+  require every story: Story { was_written(story, a_papers) == was_written(story, b_papers) }
+  claim a == b
+
+  same_members_sorted(a, b, (first, second) => first.sort_key() < second.sort_key())
+}
+
+// ## Spellings and works
+
+pub spec fn listed(db: State, id: Str) -> [Spelling] { rows_of(db.spellings, id).map(row => row.1) }
+
+// Whether the two differ in nothing but this award's spellings.
+pub spec fn only_spellings_differ(db: State, was: State, id: Str) -> Bool {
+  identical(db, State { ..was, spellings: db.spellings }) and every key: (Text, Int) {
+    key.0 == id or db.spellings.row(key) == was.spellings.row(key)
+  }
+}
+
+pub spec fn written(spellings: [Spelling]) -> [Story] {
+  spellings.map(spelling => spelling.written)
+}
+
+pub spec fn is_name(name: Story, spellings: [Spelling]) -> Bool {
+  spellings.any(spelling => spelling.counts_as == name)
+}
+
+pub spec fn spellings_of(name: Story, spellings: [Spelling]) -> [Story] {
+  written(spellings.filter(spelling => spelling.counts_as == name))
+}
+
+// Whether there's one work for each name, with just the spellings that count as it.
+pub spec fn are_works_of(works: [Work], spellings: [Spelling]) -> Bool {
+  works.all_distinct(work => work.name)
+    and spellings.all(spelling => works.any(work => work.name == spelling.counts_as))
+    and works.all(work => {
+      is_name(work.name, spellings) and work.spellings == spellings_of(work.name, spellings)
+    })
+}
+
+// ## From spellings to numbers
+
+// The papers that name anything, each as the works that it names.
+pub spec fn merged_papers(papers: [[Story]], spellings: [Spelling], names: [Story]) -> [[Size]] {
+  papers.filter(paper => not paper.is_empty()).map(paper => picks_of(paper, spellings, names))
+}
+
+// The works that a ballot names, as places in `names`.
+pub spec fn picks_of(paper: [Story], spellings: [Spelling], names: [Story]) -> [Size] {
+  paper.filter_map(story => number_of(story, spellings, names))
+}
+
+pub spec fn number_of(story: Story, spellings: [Spelling], names: [Story]) -> Size? {
+  spelling = try spellings.last_where(other => other.written == story)
+  place_of(spelling.counts_as, names)
+}
+
+pub spec fn place_of(name: Story, names: [Story]) -> Size? {
+  Size.of(try names.find_last_where(other => other == name))
+}
+
+// Whether the paper has any of the spellings that count as this name.
+spec fn is_on(name: Story, paper: [Story], spellings: [Spelling]) -> Bool {
+  paper.any(story => spellings.has(Spelling { written: story, counts_as: name }))
+}
+
+// A ballot reaches the count with each work that it has a spelling of, and with no other.
+pub proof fn picks_follow_merges(
+  paper: [Story],
+  spellings: [Spelling],
+  names: [Story],
+  work: Size,
+) {
+  require spellings.all_distinct(spelling => spelling.written)
+  require names.all_distinct(name => name), work < names.size
+  claim picks_of(paper, spellings, names).has(work) == is_on(names[work], paper, spellings)
+
+  prove every story in paper {
+    (number_of(story, spellings, names) == work)
+      == spellings.has(Spelling { written: story, counts_as: names[work] })
+  }
+}
+
+// Two ballots that name the same works give each the same share, whichever spellings they use, and
+// however many. So naming a work twice under different spellings counts once.
+pub proof fn spellings_count_once(
+  a: [Story],
+  b: [Story],
+  spellings: [Spelling],
+  names: [Story],
+  is_in: [Bool],
+  work: Size,
+) {
+  require spellings.all_distinct(spelling => spelling.written)
+  require names.all_distinct(name => name), work < names.size, is_in.size == names.size
+  require every name in names { is_on(name, a, spellings) == is_on(name, b, spellings) }
+
+  spec (first, second) = (picks_of(a, spellings, names), picks_of(b, spellings, names))
+  claim first.has(work) == second.has(work)
+  claim share_for(work, first, is_in) == share_for(work, second, is_in)
+
+  prove every other: Size {
+    if other < names.size { first.has(other) == second.has(other) }
+  } by {
+    picks_follow_merges(a, spellings, names, other)
+    picks_follow_merges(b, spellings, names, other)
+  }
+
+  tally.repeats_count_once(first, second, is_in, work)
+}
