@@ -4,8 +4,10 @@ import sha256
 import ../share/story { Story, Work }
 import ./award_rows
 import ./meaning {
-  are_works_of, is_name, listed, number_of, only_spellings_differ, place_of, spellings_of,
+  are_works_of, is_name, listed, number_of, only_spellings_differ, place_of,
+  spellings_of,
 }
+import ./merges { reassigned }
 import ./state { Spelling, State }
 import ./tally { Picks }
 
@@ -67,11 +69,29 @@ fn unmerged(story: Story) -> Spelling { Spelling { written: story, counts_as: st
 
 // Has each of these spellings count as the work with this name.
 pub fn assign(edit db: State, id: Str, moved: [Story], name: Story) {
-  for number in 0..db.spellings.count_under(id) {
-    spelling = db.spellings.get((id, number)) else panic("spellings are numbered without gaps")
-    if moved.has(spelling.written) {
-      db.spellings.put((id, number), Spelling { ..spelling, counts_as: name })
+  claim listed(db, id) == listed(old db, id).map(spelling => reassigned(spelling, moved, name))
+  claim only_spellings_differ(db, old db, id)
+
+  rows = award_rows.walk(db.spellings, id)
+  prove rows.strictly_sorted((a, b) => a.0 < b.0)
+  for done, (key, spelling) in rows {
+    invariant only_spellings_differ(db, old db, id)
+    invariant every at: (Text, Int) {
+      (db.spellings.row(at) is none) == ((old db).spellings.row(at) is none)
     }
+
+    invariant every i, row in rows {
+      db.spellings.row(row.0) == (if i < done { reassigned(row.1, moved, name) } else { row.1 })
+    }
+
+    if moved.has(spelling.written) {
+      db.spellings.put(key, Spelling { ..spelling, counts_as: name })
+    }
+  }
+
+  proof {
+    edited = rows.map(row => (row.0, reassigned(row.1, moved, name)))
+    award_rows.are_all_rows(edited, db.spellings, id)
   }
 }
 

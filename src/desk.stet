@@ -7,7 +7,10 @@ import ../share/story { Story, Work }
 import ./access
 import ./award_rows { AwardTable }
 import ./catalog
-import ./meaning { is_list_of, papers, was_written, written }
+import ./meaning {
+  is_list_of, is_unambiguous, is_work, only_spellings_differ, papers, was_written, written,
+}
+import ./merges { is_among, is_merge, is_separation, joins_only, may_merge, parts_only }
 import ./state { Award, Ballot, Distinction, Spelling, State }
 import ./suggestions { Suggestion }
 import ./tidying { tidy }
@@ -39,21 +42,50 @@ export mutation close_nominations(_clerk: Staff, edit db: State, id: Text) {
 
 // Merging a single work just gives it a new name.
 export mutation merge(_clerk: Staff, edit db: State, id: Text, works: List<Work>, name: Story) {
+  spec was = meaning.listed(old db, id)
+  claim only_spellings_differ(db, old db, id)
+  claim if succeeds { is_merge(meaning.listed(db, id), was, works, tidy(name)) }
+  claim if is_unambiguous(was) and tidy(name) returns tidied {
+    succeeds == (is_merging(old db, id) and may_merge(was, works, tidied))
+  }
+
+  // It can't disturb a work that the clerk didn't choose, even by taking its name.
+  claim if succeeds and is_unambiguous(was) {
+    joins_only(meaning.listed(db, id), was, works) and is_unambiguous(meaning.listed(db, id))
+  }
+
   _ = access.award_at(db, id, :merging)
   current = catalog.works(db, id)
   check_unchanged(works, current)
 
   new_name = tidy(name)
-  others = current.filter(work => not works.has(work))
-  if others.any(other => other.name == new_name or other.spellings.has(new_name)) {
+  proof if is_unambiguous(was) { merges.rivals_for_name(was, current, works, new_name) }
+  if current.any(
+    other => not works.has(other) and (other.name == new_name or other.spellings.has(new_name))
+  ) {
     fail calls.invalid("Another work goes by that name. Merge it too, or choose a different name.")
   }
 
-  catalog.assign(edit db, id, works.flat_map(work => work.spellings), new_name)
+  moved = works.flat_map(work => work.spellings)
+  prove every spelling in was { moved.has(spelling.written) == is_among(spelling, works) }
+  catalog.assign(edit db, id, moved, new_name)
+  proof if is_unambiguous(was) {
+    merges.merge_is_safe(meaning.listed(db, id), was, works, new_name)
+  }
 }
 
 // Makes one spelling a work of its own again.
 export mutation separate(_clerk: Staff, edit db: State, id: Text, work: Work, spelling: Story) {
+  spec was = meaning.listed(old db, id)
+  claim only_spellings_differ(db, old db, id)
+  claim succeeds == (is_merging(old db, id) and is_work(work, was) and work.spellings.has(spelling))
+  claim if succeeds and is_unambiguous(was) { is_separation(meaning.listed(db, id), was, spelling) }
+
+  // It can't merge the spelling into another work, or scatter the ones that it leaves.
+  claim if succeeds and is_unambiguous(was) {
+    parts_only(meaning.listed(db, id), was, spelling) and is_unambiguous(meaning.listed(db, id))
+  }
+
   _ = access.award_at(db, id, :merging)
   check_unchanged([work], catalog.works(db, id))
   if not work.spellings.has(spelling) { fail calls.invalid("That isn't a spelling of this work.") }
@@ -65,15 +97,23 @@ export mutation separate(_clerk: Staff, edit db: State, id: Text, work: Work, sp
   }
 
   catalog.assign(edit db, id, [spelling], spelling)
+  proof if is_unambiguous(was) {
+    merges.members_of_work(work, was)
+    merges.separation_is_safe(meaning.listed(db, id), was, spelling)
+  }
 }
 
 // Stops a pair from being suggested again. A clerk can still merge it by hand.
 export mutation keep_apart(_clerk: Staff, edit db: State, edit tx: Tx, id: Text, pair: Suggestion) {
+  claim identical(db.spellings, old db.spellings)
+
   _ = access.award_at(db, id, :merging)
   check_unchanged([pair.first, pair.second], catalog.works(db, id))
   distinction = Distinction { first: pair.first.spellings[0], second: pair.second.spellings[0] }
   db.distinctions.insert((id, tx.new_id()), distinction)
 }
+
+spec fn is_merging(db: State, id: Str) -> Bool { db.awards.row(id)?.stage == :merging }
 
 fn check_unchanged(seen: [Work], current: [Work]) {
   if not seen.all(work => current.has(work)) {

@@ -66,9 +66,20 @@ pub spec fn spellings_of(name: Story, spellings: [Spelling]) -> [Story] {
 pub spec fn are_works_of(works: [Work], spellings: [Spelling]) -> Bool {
   works.all_distinct(work => work.name)
     and spellings.all(spelling => works.any(work => work.name == spelling.counts_as))
-    and works.all(work => {
-      is_name(work.name, spellings) and work.spellings == spellings_of(work.name, spellings)
-    })
+    and works.all(work => is_work(work, spellings))
+}
+
+pub spec fn is_work(work: Work, spellings: [Spelling]) -> Bool {
+  is_name(work.name, spellings) and work.spellings == spellings_of(work.name, spellings)
+}
+
+// Whether no spelling is listed twice, and no work is named as another is spelled.
+pub spec fn is_unambiguous(spellings: [Spelling]) -> Bool {
+  spellings.all_distinct(spelling => spelling.written) and every a in spellings {
+    every b in spellings {
+      if a.counts_as == b.written { a.counts_as == b.counts_as }
+    }
+  }
 }
 
 // ## From spellings to numbers

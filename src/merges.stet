@@ -1,0 +1,145 @@
+// What the desk's claims mean by a merge and a separation. `was` is an award's spellings before one,
+// and `now` is those after it. None of this runs.
+import ../share/story { Story, Work }
+import ./meaning { are_works_of, is_unambiguous, is_work, spellings_of }
+import ./state { Spelling }
+
+pub spec fn reassigned(spelling: Spelling, moved: [Story], name: Story) -> Spelling {
+  if moved.has(spelling.written) { Spelling { ..spelling, counts_as: name } } else { spelling }
+}
+
+pub spec fn is_among(spelling: Spelling, works: [Work]) -> Bool {
+  works.any(work => work.spellings.has(spelling.written))
+}
+
+// Whether the works are as they're listed, and no other work has this name or is spelled so.
+pub spec fn may_merge(spellings: [Spelling], works: [Work], name: Story) -> Bool {
+  works.all(work => is_work(work, spellings)) and every other in spellings {
+    is_among(other, works) or (other.counts_as != name and other.written != name)
+  }
+}
+
+// The chosen works' spellings count as this name, and every other is as it was.
+pub spec fn is_merge(now: [Spelling], was: [Spelling], works: [Work], name: Story) -> Bool {
+  now.size == was.size and every i, spelling in was {
+    now[i]
+      == (if is_among(spelling, works) {
+        Spelling { ..spelling, counts_as: name }
+      } else {
+        spelling
+      })
+  }
+}
+
+// No work was split, and none was merged unless it's one of these.
+pub spec fn joins_only(now: [Spelling], was: [Spelling], works: [Work]) -> Bool {
+  now.size == was.size and every i, a in was {
+    every j, b in was {
+      are_one_work(now[i], now[j])
+        == (are_one_work(a, b) or (is_among(a, works) and is_among(b, works)))
+    }
+  }
+}
+
+// The story counts as itself. If its work was named after it, the rest take the name of one of
+// their own spellings. Every other spelling is as it was.
+pub spec fn is_separation(now: [Spelling], was: [Spelling], story: Story) -> Bool {
+  now.size == was.size and every i, spelling in was {
+    now[i].written == spelling.written
+      and if spelling.written == story {
+        now[i].counts_as == story
+      } else if spelling.counts_as == story {
+        spellings_of(story, was).first_where(other => other != story) == now[i].counts_as
+      } else {
+        now[i] == spelling
+      }
+  }
+}
+
+// The story is alone, and no other spellings were joined or parted.
+pub spec fn parts_only(now: [Spelling], was: [Spelling], story: Story) -> Bool {
+  now.size == was.size and every i, a in was {
+    every j, b in was {
+      are_one_work(now[i], now[j])
+        == (i == j or (are_one_work(a, b) and a.written != story and b.written != story))
+    }
+  }
+}
+
+spec fn are_one_work(a: Spelling, b: Spelling) -> Bool { a.counts_as == b.counts_as }
+
+// ## Lemmas
+
+pub proof fn members_of_work(work: Work, spellings: [Spelling]) {
+  require is_work(work, spellings), spellings.all_distinct(spelling => spelling.written)
+  claim every spelling in spellings {
+    work.spellings.has(spelling.written) == (spelling.counts_as == work.name)
+  }
+
+  claim every story in work.spellings {
+    spellings.has(Spelling { written: story, counts_as: work.name })
+  }
+}
+
+proof fn among_by_name(spellings: [Spelling], works: [Work]) {
+  require is_unambiguous(spellings), works.all(work => is_work(work, spellings))
+  claim every spelling in spellings {
+    is_among(spelling, works) == works.any(work => work.name == spelling.counts_as)
+  }
+
+  prove every work in works {
+    every spelling in spellings {
+      work.spellings.has(spelling.written) == (spelling.counts_as == work.name)
+    }
+  } by {
+    members_of_work(work, spellings)
+  }
+}
+
+pub proof fn rivals_for_name(spellings: [Spelling], all: [Work], chosen: [Work], name: Story) {
+  require is_unambiguous(spellings), are_works_of(all, spellings), chosen.all(work => all.has(work))
+  claim may_merge(spellings, chosen, name) == not all.any(
+    other => not chosen.has(other) and (other.name == name or other.spellings.has(name))
+  )
+
+  among_by_name(spellings, chosen)
+  prove every work in all {
+    every spelling in spellings {
+      work.spellings.has(spelling.written) == (spelling.counts_as == work.name)
+    }
+  } by {
+    members_of_work(work, spellings)
+  }
+
+  prove every work in all {
+    if work.spellings.has(name) {
+      spellings.has(Spelling { written: name, counts_as: work.name })
+    }
+  } by {
+    members_of_work(work, spellings)
+  }
+
+  prove every work in all {
+    every spelling in spellings {
+      if spelling.counts_as == work.name { is_among(spelling, chosen) == chosen.has(work) }
+    }
+  }
+}
+
+pub proof fn merge_is_safe(now: [Spelling], was: [Spelling], works: [Work], name: Story) {
+  require is_unambiguous(was), may_merge(was, works, name), is_merge(now, was, works, name)
+  claim joins_only(now, was, works)
+  claim is_unambiguous(now)
+
+  among_by_name(was, works)
+}
+
+pub proof fn separation_is_safe(now: [Spelling], was: [Spelling], story: Story) {
+  require is_unambiguous(was), is_separation(now, was, story)
+  claim parts_only(now, was, story)
+  claim is_unambiguous(now)
+
+  if spellings_of(story, was).first_where(other => other != story) is some(next) {
+    prove was.has(Spelling { written: next, counts_as: story })
+  }
+}
