@@ -94,7 +94,8 @@ pub fn published(db: State, user: User, id: Str) -> Published {
   Published { saved, ballots, mine }
 }
 
-fn all_ballots(db: State, id: Str) -> List<List<Story>> {
+// Only the functions that main.stet lists can call this.
+pub fn all_ballots(db: State, id: Str) -> List<List<Story>> {
   claim result == papers(db, id)
 
   award_rows.walk(db.ballots, id).map(((_, stored)) => {

@@ -43,3 +43,17 @@ pub proof fn are_all_rows<K: store.SavedKey + Ordered + Equal, V: Copy + Owned +
   prove rows.strictly_sorted((a, b) => a.0 < b.0)
   same_members_sorted(found, rows, (a, b) => a.0 < b.0)
 }
+
+pub proof fn same_rows<K: store.SavedKey + Ordered + Equal, V: Copy + Owned + Equal>(
+  a: AwardTable<K, V>,
+  b: AwardTable<K, V>,
+  id: Str,
+) {
+  claim if every part: K { identical(a.row((id, part)), b.row((id, part))) } {
+    identical(rows_of(a, id), rows_of(b, id))
+  }
+
+  if every part: K { identical(a.row((id, part)), b.row((id, part))) } {
+    are_all_rows(rows_of(a, id), b, id)
+  }
+}

@@ -4,8 +4,7 @@ import sha256
 import ../share/story { Story, Work }
 import ./award_rows
 import ./meaning {
-  are_works_of, is_name, listed, number_of, only_spellings_differ, place_of,
-  spellings_of,
+  are_works_of, is_name, listed, number_of, only_spellings_differ, place_of, spellings_of,
 }
 import ./merges { reassigned }
 import ./state { Spelling, State }

@@ -11,6 +11,7 @@ import ./meaning {
   is_list_of, is_unambiguous, is_work, only_spellings_differ, papers, was_written, written,
 }
 import ./merges { is_among, is_merge, is_separation, joins_only, may_merge, parts_only }
+import ./soundness { is_sound }
 import ./state { Award, Ballot, Distinction, Spelling, State }
 import ./suggestions { Suggestion }
 import ./tidying { tidy }
@@ -28,6 +29,7 @@ export query show(_clerk: Staff, db: State, id: Text) -> Desk {
 
 export mutation close_nominations(_clerk: Staff, edit db: State, id: Text) {
   claim succeeds == ((old db).awards.row(id)?.stage == :nominating)
+  claim if succeeds and is_sound(old db, id) { is_sound(db, id) }
 
   // Each spelling on the award's ballots is listed as a work of its own, and no other is.
   claim if succeeds and meaning.listed(old db, id).is_empty() {
@@ -44,6 +46,7 @@ export mutation close_nominations(_clerk: Staff, edit db: State, id: Text) {
 export mutation merge(_clerk: Staff, edit db: State, id: Text, works: List<Work>, name: Story) {
   spec was = meaning.listed(old db, id)
   claim only_spellings_differ(db, old db, id)
+  claim if succeeds and is_sound(old db, id) { is_sound(db, id) }
   claim if succeeds { is_merge(meaning.listed(db, id), was, works, tidy(name)) }
   claim if is_unambiguous(was) and tidy(name) returns tidied {
     succeeds == (is_merging(old db, id) and may_merge(was, works, tidied))
@@ -78,6 +81,7 @@ export mutation merge(_clerk: Staff, edit db: State, id: Text, works: List<Work>
 export mutation separate(_clerk: Staff, edit db: State, id: Text, work: Work, spelling: Story) {
   spec was = meaning.listed(old db, id)
   claim only_spellings_differ(db, old db, id)
+  claim if succeeds and is_sound(old db, id) { is_sound(db, id) }
   claim succeeds == (is_merging(old db, id) and is_work(work, was) and work.spellings.has(spelling))
   claim if succeeds and is_unambiguous(was) { is_separation(meaning.listed(db, id), was, spelling) }
 

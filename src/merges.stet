@@ -1,7 +1,7 @@
-// What the desk's claims mean by a merge and a separation. `was` is an award's spellings before one,
-// and `now` is those after it. None of this runs.
+// What the desk's claims mean by a merge and a separation. `was` is an award's spellings before
+// one, and `now` is those after it. None of this runs.
 import ../share/story { Story, Work }
-import ./meaning { are_works_of, is_unambiguous, is_work, spellings_of }
+import ./meaning { are_works_of, is_unambiguous, is_work, spellings_of, written }
 import ./state { Spelling }
 
 pub spec fn reassigned(spelling: Spelling, moved: [Story], name: Story) -> Spelling {
@@ -129,7 +129,7 @@ pub proof fn rivals_for_name(spellings: [Spelling], all: [Work], chosen: [Work],
 pub proof fn merge_is_safe(now: [Spelling], was: [Spelling], works: [Work], name: Story) {
   require is_unambiguous(was), may_merge(was, works, name), is_merge(now, was, works, name)
   claim joins_only(now, was, works)
-  claim is_unambiguous(now)
+  claim is_unambiguous(now) and written(now) == written(was)
 
   among_by_name(was, works)
 }
@@ -137,7 +137,7 @@ pub proof fn merge_is_safe(now: [Spelling], was: [Spelling], works: [Work], name
 pub proof fn separation_is_safe(now: [Spelling], was: [Spelling], story: Story) {
   require is_unambiguous(was), is_separation(now, was, story)
   claim parts_only(now, was, story)
-  claim is_unambiguous(now)
+  claim is_unambiguous(now) and written(now) == written(was)
 
   if spellings_of(story, was).first_where(other => other != story) is some(next) {
     prove was.has(Spelling { written: next, counts_as: story })

@@ -8,6 +8,7 @@ import ../share/award { Details, Stage, Terms }
 import ../share/story { Story }
 import ./count { Round }
 import ./roles { Role }
+import ./soundness { is_valid }
 
 // A form shows the message that follows each `where`.
 pub type UserName = Text
@@ -150,12 +151,30 @@ pub State is saved_state.Stored {
     )
     kept_has_count = tx.keeps_rule("no award is published without its count", has_count)
     proved require kept_has_count
+
+    // Every change keeps the rows sound by itself, so the audit below never refuses one.
+    if not tx.skips_proof {
+      proof soundness.untouched_awards(after, before)
+      proved require if is_valid(before) { is_valid(after) }
+    }
+  }
+
+  // This runs after the rules. A start also runs it on all the rows, if another build saved them.
+  fn invariants(before: State, after: State, edit checks: saved_state.Checks) {
+    // A start has an empty `before`. Later, closing and publishing each have their award audited.
+    starts_valid = before.awards.size() > 0 or soundness.audit_all(after)
+    is_audited = after.awards.all_changes(before.awards, (id, _, _) => soundness.audit(after, id))
+    checks.guard_rule(
+      "an award's spellings and count come from its ballots",
+      starts_valid and is_audited,
+    )
+    proved require if is_valid(before) and checks.have_passed() { is_valid(after) }
   }
 }
 
 fn State.stage_of(self, id: Str) -> Stage? { @awards.get(id)?.stage }
 
-fn story_count(stored: Private<Ballot>) -> Int {
+pub fn story_count(stored: Private<Ballot>) -> Int {
   stored.read(private_rows.read_as(stored.owner))?.stories.size else 0
 }
 

@@ -8,11 +8,15 @@ fn award_at(stage: Stage) -> Award {
   Award { details, terms: Terms { ballot_size: 2, places: 1 }, stage }
 }
 
-// There's one award, "best", whose deadline is noon.
+// There's one award, "best", whose deadline is noon. Once that has closed, it has one spelling.
 fn sample_at(stage: Stage) -> State {
   var sample = State {}
   sample.awards.insert("best", award_at(stage))
   if stage != :nominating {
+    sample.ballots.insert(("best", "cy"), Private("cy", Ballot {
+      stories: [Story { title: "Mohts" }],
+    }))
+
     sample.spellings.insert(("best", 0), spelling("Mohts", "Mohts"))
   }
 
@@ -31,6 +35,9 @@ fn is_allowed(
   var after = copy before, tx = saved_state.fake_tx(user_id, now, role.rank())
   make_edit(edit after)
   saved_state.run_rules(before, after, edit tx)
+
+  // The audit comes last, and mustn't hide a gap in a rule. soundness.tests breaks it.
+  if tx.broken_rule is some(broken) { expect not "{broken}".contains("come from its ballots") }
   tx.broken_rule is none
 }
 

@@ -1,0 +1,79 @@
+// These tests spoil an award's rows on purpose, as no mutation can.
+import server/private_rows { Private }
+import server/saved_state
+import ../share/award { Details, Terms }
+import ./roles { Role }
+import ./state { Ballot }
+
+fn put_award(edit db: State, id: Str, stage: Stage) {
+  terms = Terms { ballot_size: 3, places: 1 }
+  db.awards.put(id, Award { details: Details { name: "Best Story" }, terms, stage })
+}
+
+fn put_ballot(edit db: State, id: Str, member: Str, titles: [Str]) {
+  stories = titles.map(title => Story { title })
+  db.ballots.put((id, member), Private(member, Ballot { stories }))
+}
+
+// Each pair is a title as it was written, and the name that it counts as.
+fn put_spellings(edit db: State, id: Str, pairs: [(Str, Str)]) {
+  for number, (title, name) in pairs {
+    spelling = Spelling { written: Story { title }, counts_as: Story { title: name } }
+    db.spellings.put((id, number), spelling)
+  }
+}
+
+// The award "best" is taking nominations, and so is another whose id begins in the same way.
+fn nominated() -> State {
+  var db = State {}
+  for id in ["best", "best2"] { put_award(edit db, id, :nominating) }
+  put_ballot(edit db, "best", "ann", ["Ash", "Mohts", "Moths"])
+  put_ballot(edit db, "best", "bo", ["Moths"])
+  put_ballot(edit db, "best2", "ann", ["Tides"])
+  db
+}
+
+fn may_save(before: State, after: State) -> Bool {
+  var tx = saved_state.fake_tx("clerk", Moment.epoch(), Role.clerk.rank())
+  saved_state.run_rules(before, after, edit tx)
+  tx.broken_rule is none
+}
+
+fn closed_with(pairs: [(Str, Str)]) -> State {
+  var db = nominated()
+  put_award(edit db, "best", :merging)
+  put_spellings(edit db, "best", pairs)
+  db
+}
+
+fn may_close_with(pairs: [(Str, Str)]) -> Bool {
+  before = nominated()
+  var after = copy before
+  put_award(edit after, "best", :merging)
+  put_spellings(edit after, "best", pairs)
+  may_save(before, after)
+}
+
+test may_close_with {
+  [("Ash", "Ash"), ("Mohts", "Mohts"), ("Moths", "Moths")]                     => true
+  [("Ash", "Ash"), ("Moths", "Moths")]                                         => false
+  [("Ash", "Ash"), ("Ash", "Ash"), ("Mohts", "Mohts"), ("Moths", "Moths")]     => false
+  [("Ash", "Ash"), ("Mohts", "Mohts"), ("Moths", "Moths"), ("Tides", "Tides")] => false
+}
+
+test "a build won't start on a work that's named as another is spelled" {
+  expect audit_all(closed_with([("Ash", "Ash"), ("Mohts", "Moths"), ("Moths", "Moths")]))
+  expect not audit_all(closed_with([("Ash", "Mohts"), ("Mohts", "Moths"), ("Moths", "Moths")]))
+}
+
+test "a build won't start on spellings that nobody closed, or a ballot that's too long" {
+  var db = nominated()
+  expect audit_all(db)
+  if each(true, false) {
+    put_spellings(edit db, each("best", "no such award"), [("Ash", "Ash")])
+  } else {
+    put_ballot(edit db, "best", "cy", List.filled(max_ballot_size + 1, "Ash"))
+  }
+
+  expect not audit_all(db)
+}
