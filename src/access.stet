@@ -7,7 +7,8 @@ import ../share/award { Stage }
 import ../share/story { Story }
 import ./award_rows
 import ./catalog
-import ./meaning { is_list_of, listed, merged_papers, papers, picks_of }
+import ./meaning { is_list_of, listed, merged_papers, papers, picks_of, was_written, written }
+import ./soundness { are_names_of, is_catalog }
 import ./state { Award, Count, State }
 import ./tally { Picks }
 
@@ -60,19 +61,35 @@ pub fn stories_named(db: State, id: Str) -> List<Story> {
 }
 
 // Returns the ballots that name anything, as places in `works`. They're sorted, so that their order
-// doesn't say whose they are.
-pub fn counted_ballots(db: State, id: Str, works: [Story]) -> List<Picks> {
+// doesn't say whose they are. It's only none for rows that would fail the audit.
+pub fn counted_ballots(db: State, id: Str, works: [Story]) -> List<Picks>? {
   proved require db.awards.get(id)?.stage == :published
+  claim if is_catalog(listed(db, id), papers(db, id)) and are_names_of(works, listed(db, id)) {
+    result is not none
+  }
 
   // Each of the award's ballots is here once, with each spelling as the work that it was merged
   // into.
-  claim is_permutation(result, merged_papers(papers(db, id), listed(db, id), works))
+  claim if result is some(ballots) {
+    is_permutation(ballots, merged_papers(papers(db, id), listed(db, id), works))
+  }
 
   spellings = catalog.spellings(db, id)
-  numbers = catalog.work_numbers(spellings, works)
+  numbers = try catalog.work_numbers(spellings, works)
+  prove every story in written(spellings) { numbers.has(story) }
   filled_in = all_ballots(db, id).filter(stories => not stories.is_empty())
-  merged = filled_in.map(stories => catalog.picks(stories, numbers))
-  prove every i, paper in filled_in { merged[i] == picks_of(paper, spellings, works) }
+  prove every paper in filled_in {
+    papers(db, id).has(paper) and every story in paper { was_written(story, papers(db, id)) }
+  }
+
+  var merged = List<Picks>()
+  for done, stories in filled_in {
+    invariant merged.size == done
+    invariant every i in 0..done { merged[i] == picks_of(filled_in[i], spellings, works) }
+
+    merged.push(try catalog.picks(stories, numbers))
+  }
+
   prove merged == merged_papers(papers(db, id), spellings, works)
   merged.sorted()
 }
@@ -86,11 +103,11 @@ pub fn published(db: State, user: User, id: Str) -> Published {
   }
 
   saved = db.counts.get(id) else panic("the rules give a published award a count")
-  ballots = counted_ballots(db, id, saved.works)
-  mine = catalog.picks(
-    own_stories(db, user, id),
-    catalog.work_numbers(catalog.spellings(db, id), saved.works),
-  )
+  ballots = counted_ballots(db, id, saved.works) else panic("the audit covers every ballot")
+  numbers = catalog.work_numbers(catalog.spellings(db, id), saved.works)
+    else panic("the audit covers every work")
+  mine =
+    catalog.picks(own_stories(db, user, id), numbers) else panic("the audit covers every ballot")
   Published { saved, ballots, mine }
 }
 

@@ -1,6 +1,7 @@
 // An award's spellings, grouped into works. Nothing here comes from a ballot but the words.
 import codec
 import sha256
+import ../share/award { max_ballot_size }
 import ../share/story { Story, Work }
 import ./award_rows
 import ./meaning {
@@ -99,9 +100,12 @@ pub fn fingerprint(db: State, id: Str) -> Text {
   codec.hex(sha256.sha256(spellings(db, id).map(spelling => spelling.counts_as.id()).join("\n")))
 }
 
-// Gives each spelling its work's place among `names`.
-pub fn work_numbers(spellings: [Spelling], names: [Story]) -> Map<Story, Size> {
-  claim every story: Story { result.get(story) == number_of(story, spellings, names) }
+// Gives each spelling its work's place among `names`, or returns none if a work isn't there.
+pub fn work_numbers(spellings: [Spelling], names: [Story]) -> Map<Story, Size>? {
+  claim (result is not none) == spellings.all(spelling => names.has(spelling.counts_as))
+  claim if result is some(found) {
+    every story: Story { found.get(story) == number_of(story, spellings, names) }
+  }
 
   var places = Map<Story, Size>()
   for place, name in names {
@@ -116,17 +120,22 @@ pub fn work_numbers(spellings: [Spelling], names: [Story]) -> Map<Story, Size> {
       numbers.get(story) == number_of(story, spellings[..done], names)
     }
 
-    numbers[spelling.written] = places.get(spelling.counts_as) else panic("every work is numbered")
+    numbers[spelling.written] = try places.get(spelling.counts_as)
   }
 
   numbers
 }
 
-// Turns a ballot as it was written into the works that it names.
-pub fn picks(stories: [Story], numbers: Map<Story, Size>) -> Picks {
-  claim result.size == stories.size
-  claim every i, story in stories { numbers.get(story) == result[i] }
+// Turns a ballot as it was written into the works that it names. Returns none if it's too long, or
+// has a spelling with no number.
+pub fn picks(stories: [Story], numbers: Map<Story, Size>) -> Picks? {
+  claim (result is not none)
+    == (stories.size <= max_ballot_size and stories.all(story => numbers.has(story)))
+  claim if result is some(found) {
+    found.size == stories.size and every i, story in stories { numbers.get(story) == found[i] }
+  }
 
-  named = stories.map(story => numbers.get(story) else panic("closing lists every spelling"))
-  Picks.of(named) else panic("the rules limit a ballot's size")
+  var named = List<Size>()
+  for story in stories { named.push(try numbers.get(story)) }
+  Picks.of(named)
 }

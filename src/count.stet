@@ -124,6 +124,16 @@ pub proof fn only_one_count(a: [Round], b: [Round], ballots: [[Size]], works: Si
   prove every done in 0..=a.size { a[..done] == b[..done] }
 }
 
+// The order of the ballots makes no difference.
+pub proof fn same_count(rounds: [Round], a: [[Size]], b: [[Size]], works: Size, places: Size) {
+  require is_permutation(a, b), is_count(rounds, a, works, places)
+  claim is_count(rounds, b, works, places)
+
+  prove every i in 0..rounds.size { is_round(rounds[i], b, still_in(works, rounds[..i])) } by {
+    tally.order_is_ignored(a, b, still_in(works, rounds[..i]))
+  }
+}
+
 spec fn is_round(round: Round, ballots: [[Size]], is_in: [Bool]) -> Bool {
   is_fair(round, ballots, is_in) and settles_ties(round, ballots, is_in)
 }

@@ -11,7 +11,7 @@ import ./meaning {
   is_list_of, is_unambiguous, is_work, only_spellings_differ, papers, was_written, written,
 }
 import ./merges { is_among, is_merge, is_separation, joins_only, may_merge, parts_only }
-import ./soundness { is_sound }
+import ./soundness { is_sound, is_valid }
 import ./state { Award, Ballot, Distinction, Spelling, State }
 import ./suggestions { Suggestion }
 import ./tidying { tidy }
@@ -29,7 +29,7 @@ export query show(_clerk: Staff, db: State, id: Text) -> Desk {
 
 export mutation close_nominations(_clerk: Staff, edit db: State, id: Text) {
   claim succeeds == ((old db).awards.row(id)?.stage == :nominating)
-  claim if succeeds and is_sound(old db, id) { is_sound(db, id) }
+  claim if succeeds and is_valid(old db) { is_sound(db, id) }
 
   // Each spelling on the award's ballots is listed as a work of its own, and no other is.
   claim if succeeds and meaning.listed(old db, id).is_empty() {

@@ -2,9 +2,13 @@
 import calls { Seen }
 import random
 import server/backend { After, Staff, Tx }
+import server/store
+import ../share/story { Story, Work }
 import ./access
 import ./catalog
 import ./count
+import ./meaning { listed, merged_papers, papers }
+import ./soundness { are_names_of, is_sound }
 import ./state { Award, Count, State }
 
 // `seen` is the fingerprint of the works that the clerk was shown. A transaction can't draw a
@@ -16,15 +20,50 @@ export mutation publish(_: Staff, id: Text, seen: Seen<Text>) -> After<Publicati
 data Publication { id: Text, seen: Seen<Text>, seed: Int }
 
 Publication is backend.Change {
-  fn save(self, _clerk: Staff, edit db: State, edit tx: Tx) {
+  inline fn save(self, _clerk: Staff, edit db: State, edit tx: Tx) {
+    claim succeeds
+      == ((old db).awards.row(@id)?.stage == :merging
+        and @seen.value == catalog.fingerprint(old db, @id))
+    claim if succeeds { db.awards.row(@id)?.stage == :published }
+    claim if succeeds and is_sound(old db, @id) { is_sound(db, @id) }
+
     award = access.award_at(db, @id, :merging)
     @seen.check_unchanged(catalog.fingerprint(db, @id))
+    works = draw_lots(catalog.works(db, @id), @seed)
+    prove are_names_of(works, listed(db, @id))
 
-    var works = catalog.works(db, @id).map(work => copy work.name), lot = random.new(@seed)
-    lot.shuffle(edit works)
-
+    places = award.terms.places
     db.awards.put(@id, Award { ..award, stage: :published })
-    rounds = count.run(access.counted_ballots(db, @id, works), works.size, award.terms.places)
+    ballots = access.counted_ballots(db, @id, works) else panic("every change keeps an award sound")
+    rounds = count.run(ballots, works.size, places)
+    proof {
+      merged = merged_papers(papers(db, @id), listed(db, @id), works)
+      count.same_count(rounds, ballots, merged, works.size, places)
+    }
+
     db.counts.insert(@id, Count { works, rounds, published_at: tx.now })
   }
+}
+
+fn draw_lots(works: [Work], seed: Int) -> List<Story> {
+  claim is_permutation(result, works.map(work => work.name))
+
+  var names = works.map(work => copy work.name), lot = random.new(seed)
+  lot.shuffle(edit names)
+  names
+}
+
+// Publishing is the only road to a shortlist, so it has to work whatever was written and merged.
+pub fn always_finishes(edit db: State, edit tx: Tx, clerk: Staff, id: Text, seed: Int) -> Bool {
+  proved require is_sound(db, id) and db.awards.row(id)?.stage == :merging
+  claim never panics except [
+    store.panic_too_many_rows,
+    store.panic_missing_row,
+    store.panic_key_has_wrong_type,
+  ]
+  claim terminates
+  claim succeeds and result
+
+  Publication { id, seen: Seen.of(catalog.fingerprint(db, id)), seed }.save(clerk, edit db, edit tx)
+  soundness.audit(db, id)
 }

@@ -1,11 +1,14 @@
 // How an award's rows agree with one another, from its ballots to its count. `State.rules` proves
 // that every change keeps this true, and `State.invariants` audits the rows that a build starts on.
-import ../share/award { Stage, max_ballot_size }
+import ../share/award { Places, Stage, max_ballot_size }
 import ../share/story { Story }
 import ./access
 import ./award_rows { rows_of }
 import ./catalog
-import ./meaning { is_unambiguous, listed, papers, stories_in, was_written, written }
+import ./count { is_count }
+import ./meaning {
+  is_name, is_unambiguous, listed, merged_papers, papers, stories_in, was_written, written,
+}
 import ./state { Award, Count, Spelling, State }
 
 pub spec fn is_valid(db: State) -> Bool {
@@ -16,49 +19,114 @@ pub spec fn is_valid(db: State) -> Bool {
 }
 
 pub spec fn is_sound(db: State, id: Str) -> Bool {
-  stage = db.awards.row(id)?.stage
-  (db.counts.row(id) is not none) == (stage == :published) and match stage {
-    none | some(:nominating) => listed(db, id).is_empty()
-    some(:merging) | some(:published) => is_catalog(listed(db, id), papers(db, id))
-    some(:called_off) => true
+  (spellings, saved) = (listed(db, id), db.counts.row(id))
+  award = db.awards.row(id) else return spellings.is_empty() and saved is none
+  match (award.stage, saved) {
+    (:nominating, none) => spellings.is_empty()
+    (:merging, none) => is_catalog(spellings, papers(db, id))
+    (:published, some(counted)) => is_catalog(spellings, papers(db, id))
+      and is_true_count(counted, papers(db, id), spellings, award.terms.places)
+    (:called_off, none) => true
+    else => false
   }
 }
 
-// Whether just the spellings on the papers are listed, each of them in one work.
+// Whether the count has each work once, in any order, and the rounds that the papers lead to.
+pub spec fn is_true_count(
+  saved: Count,
+  papers: [[Story]],
+  spellings: [Spelling],
+  places: Size,
+) -> Bool {
+  opaque
+  are_names_of(saved.works, spellings)
+    and is_count(
+      saved.rounds,
+      merged_papers(papers, spellings, saved.works),
+      saved.works.size,
+      places,
+    )
+}
+
+pub spec fn are_names_of(names: [Story], spellings: [Spelling]) -> Bool {
+  names.all_distinct(name => name)
+    and every name: Story { names.has(name) == is_name(name, spellings) }
+}
+
+// Whether the papers can be counted: none is too long, and just their spellings are listed.
 pub spec fn is_catalog(spellings: [Spelling], papers: [[Story]]) -> Bool {
-  is_unambiguous(spellings)
+  papers.all(paper => paper.size <= max_ballot_size)
+    and is_unambiguous(spellings)
     and every story: Story { written(spellings).has(story) == was_written(story, papers) }
 }
 
-pub fn audit_all(db: State) -> Bool {
+// A start has an empty `before`, and audits everything. After that, an award is audited whenever
+// its own row changes, as it does at closing and at publishing.
+pub fn audit_change(before: State, after: State) -> Bool {
+  claim if before.awards.size() == 0 { result == is_valid(after) }
+  claim if is_valid(after) { result }
+
+  if before.awards.size() == 0 { return audit_all(after) }
+  after.awards.all_changes(before.awards, (id, _, _) => audit(after, id))
+}
+
+fn audit_all(db: State) -> Bool {
   claim result == is_valid(db)
 
   ids = db.awards.all().keys()
     + db.counts.all().keys()
     + db.spellings.all().keys().map(key => copy key.0)
   prove every id: Text { ids.has(id) or is_sound(db, id) }
-  Set.of(ids).into_list().all(id => audit(db, id))
-    and db.ballots.all().values().all(stored => state.story_count(stored) <= max_ballot_size)
+  db.ballots.all().values().all(stored => state.story_count(stored) <= max_ballot_size)
+    and Set.of(ids).into_list().all(id => audit(db, id))
 }
 
 pub fn audit(db: State, id: Str) -> Bool {
   claim result == is_sound(db, id)
 
-  stage = db.awards.get(id)?.stage
-  if db.counts.has(id) != (stage == :published) { return false }
-  spellings = catalog.spellings(db, id)
-  match stage {
-    none | some(:nominating) => spellings.is_empty()
-    some(:merging) | some(:published) => audit_catalog(spellings, access.all_ballots(db, id))
-    some(:called_off) => true
+  (spellings, saved) = (catalog.spellings(db, id), db.counts.get(id))
+  award = db.awards.get(id) else return spellings.is_empty() and saved is none
+  match (award.stage, saved) {
+    (:nominating, none) => spellings.is_empty()
+    (:merging, none) => audit_catalog(spellings, access.all_ballots(db, id))
+    (:published, some(counted)) => audit_catalog(spellings, access.all_ballots(db, id))
+      and recount(db, id, counted, award.terms.places)
+    (:called_off, none) => true
+    else => false
   }
+}
+
+fn recount(db: State, id: Str, saved: Count, places: Places) -> Bool {
+  proved require db.awards.row(id)?.stage == :published
+  proved require is_catalog(listed(db, id), papers(db, id))
+  claim result == is_true_count(saved, papers(db, id), listed(db, id), places)
+
+  names = Set.of(catalog.spellings(db, id).map(spelling => copy spelling.counts_as))
+  prove every name: Story { names.has(name) == is_name(name, listed(db, id)) }
+  works = Set.of(saved.works)
+  if works.size < saved.works.size or works != names { return false }
+
+  ballots = access.counted_ballots(db, id, saved.works) else panic("both lists have passed")
+  rounds = count.run(ballots, saved.works.size, places)
+  proof {
+    merged = merged_papers(papers(db, id), listed(db, id), saved.works)
+    count.same_count(rounds, ballots, merged, saved.works.size, places)
+    if is_count(saved.rounds, merged, saved.works.size, places) {
+      count.only_one_count(saved.rounds, rounds, merged, saved.works.size, places)
+    }
+  }
+
+  rounds == saved.rounds
 }
 
 fn audit_catalog(spellings: [Spelling], ballots: [List<Story>]) -> Bool {
   claim result == is_catalog(spellings, ballots)
 
   names = Map.of(spellings, spelling => (copy spelling.written, copy spelling.counts_as))
-  if names.size < spellings.size { return false }
+  if names.size < spellings.size or ballots.any(stories => stories.size > max_ballot_size) {
+    return false
+  }
+
   prove every spelling in spellings { names.get(spelling.written) == spelling.counts_as }
   prove every story: Story { names.has(story) == written(spellings).has(story) }
   named = Set.of(ballots.flat_map(stories => stories))

@@ -2,6 +2,7 @@
 import server/private_rows { Private }
 import server/saved_state
 import ../share/award { Details, Terms }
+import ./count { Round }
 import ./roles { Role }
 import ./state { Ballot }
 
@@ -76,4 +77,33 @@ test "a build won't start on spellings that nobody closed, or a ballot that's to
   }
 
   expect not audit_all(db)
+}
+
+// Ann's ballot has Ash and Moths, and Bo's has Moths. So Ash leaves, whichever lot it draws.
+fn may_publish(titles: [Str], rounds: [Round]) -> Bool {
+  before = closed_with([("Ash", "Ash"), ("Mohts", "Moths"), ("Moths", "Moths")])
+  var after = copy before
+  put_award(edit after, "best", :published)
+  works = titles.map(title => Story { title })
+  after.counts.put("best", Count { works, rounds, published_at: Moment.epoch() })
+  may_save(before, after)
+}
+
+test "only the rounds that the ballots lead to can be saved as the count" {
+  (first_leaves, second_leaves) = (Round { leaver: 0, rival: 1 }, Round { leaver: 1, rival: 0 })
+  expect may_publish(["Ash", "Moths"], [first_leaves])
+  expect may_publish(["Moths", "Ash"], [second_leaves])
+  expect not may_publish(["Ash", "Moths"], [second_leaves])
+  expect not may_publish(["Ash", "Moths"], [])
+  expect not may_publish(["Ash", "Moths"], [first_leaves, second_leaves])
+}
+
+test "a count has each work once, under the name that the clerk gave it" {
+  rounds = [Round { leaver: 0, rival: 1 }]
+  expect not may_publish(["Moths"], [])
+  expect not may_publish(["Ash", "Mohts"], rounds)
+  expect not may_publish(
+    ["Ash", each("Ash", "Tides"), "Moths"],
+    rounds + [Round { leaver: 1, rival: 2 }],
+  )
 }

@@ -161,14 +161,9 @@ pub State is saved_state.Stored {
 
   // This runs after the rules. A start also runs it on all the rows, if another build saved them.
   fn invariants(before: State, after: State, edit checks: saved_state.Checks) {
-    // A start has an empty `before`. Later, closing and publishing each have their award audited.
-    starts_valid = before.awards.size() > 0 or soundness.audit_all(after)
-    is_audited = after.awards.all_changes(before.awards, (id, _, _) => soundness.audit(after, id))
-    checks.guard_rule(
-      "an award's spellings and count come from its ballots",
-      starts_valid and is_audited,
-    )
-    proved require if is_valid(before) and checks.have_passed() { is_valid(after) }
+    is_audited = soundness.audit_change(before, after)
+    checks.guard_rule("an award's spellings and count come from its ballots", is_audited)
+    proved require if is_valid(before) and is_audited and checks.have_passed() { is_valid(after) }
   }
 }
 

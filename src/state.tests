@@ -109,15 +109,15 @@ test "no spelling is altered, dropped or added later" {
   expect not is_allowed("clerk", :merging, db => db.spellings.remove(("best", 0)))
 }
 
-const empty_count = Count { works: [], rounds: [], published_at: noon }
+const true_count = Count { works: [Story { title: "Mohts" }], rounds: [], published_at: noon }
 
 test "a count is saved as it's published, and never changes" {
   expect is_allowed("clerk", :merging, db => {
     db.awards.put("best", award_at(:published))
-    db.counts.put("best", empty_count)
+    db.counts.put("best", true_count)
   })
 
   expect not is_allowed("clerk", :merging, db => db.awards.put("best", award_at(:published)))
   stage = each(Stage.merging, Stage.published)
-  expect not is_allowed("clerk", stage, db => db.counts.put("best", empty_count))
+  expect not is_allowed("clerk", stage, db => db.counts.put("best", true_count))
 }

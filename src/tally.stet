@@ -165,3 +165,10 @@ pub proof fn repeats_count_once(a: [Size], b: [Size], is_in: [Bool], work: Size)
     other => is_surviving_on(other, b, is_in),
   )
 }
+
+pub proof fn order_is_ignored(a: [[Size]], b: [[Size]], is_in: [Bool]) {
+  require is_permutation(a, b)
+  claim a.size == b.size and live_count(a, is_in) == live_count(b, is_in)
+  claim every work: Size { times_named(work, a) == times_named(work, b) }
+  claim every work: Size { points_of(work, a, is_in) == points_of(work, b, is_in) }
+}
