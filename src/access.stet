@@ -46,6 +46,7 @@ pub fn award_taking_ballots(db: State, id: Str, now: Moment) -> Award {
 
 pub fn own_stories(db: State, user: User, id: Str) -> List<Story> {
   claim before private_rows.read_as(owner) { owner == user.id }
+  claim result == meaning.own_paper(db, id, user.id)
 
   stored = db.ballots.get((id, user.id)) else return []
   stored.read(private_rows.read_as(user.id))?.stories else []
@@ -98,6 +99,13 @@ pub fn counted_ballots(db: State, id: Str, works: [Story]) -> List<Picks>? {
 pub data Published { saved: Count, ballots: List<Picks>, mine: Picks }
 
 pub fn published(db: State, user: User, id: Str) -> Published {
+  claim succeeds == (db.awards.row(id)?.stage == :published)
+  claim if succeeds {
+    db.counts.row(id) == result.saved
+      and is_permutation(result.ballots, meaning.all_picks(db, id))
+      and result.mine == meaning.own_picks(db, id, user.id)
+  }
+
   if award(db, id).stage != :published {
     fail calls.not_found("This award has no published count.")
   }

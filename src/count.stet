@@ -181,6 +181,13 @@ pub spec fn was_dead_heat(ballots: [[Size]], work_count: Size, rounds: [Round]) 
   }
 }
 
+pub proof fn same_dead_heat(a: [[Size]], b: [[Size]], work_count: Size, rounds: [Round]) {
+  require is_permutation(a, b)
+  claim was_dead_heat(a, work_count, rounds) == was_dead_heat(b, work_count, rounds)
+
+  if not rounds.is_empty() { tally.order_is_ignored(a, b, still_in(work_count, rounds[..rounds.size - 1])) }
+}
+
 spec fn is_favorite(work: Size, ballots: [Picks], work_count: Size) -> Bool {
   every other in 0..work_count {
     other == work or times_named(other, ballots) < times_named(work, ballots)

@@ -13,6 +13,11 @@ pub spec fn papers(db: State, id: Str) -> [[Story]] {
   rows_of(db.ballots, id).map(row => stories_in(row.1))
 }
 
+pub spec fn own_paper(db: State, id: Str, member: Str) -> [Story] {
+  stored = db.ballots.row((id, member)) else return []
+  if stored.owner == member { stories_in(stored) } else { [] }
+}
+
 pub spec fn stories_in(stored: Private<Ballot>) -> [Story] {
   stored.read(private_rows.read_as(stored.owner))?.stories else []
 }
@@ -87,6 +92,15 @@ pub spec fn is_unambiguous(spellings: [Spelling]) -> Bool {
 // The papers that name anything, each as the works that it names.
 pub spec fn merged_papers(papers: [[Story]], spellings: [Spelling], names: [Story]) -> [[Size]] {
   papers.filter(paper => not paper.is_empty()).map(paper => picks_of(paper, spellings, names))
+}
+
+// A published award's saved ballots, and one member's own, as places among its count's works.
+pub spec fn all_picks(db: State, id: Str) -> [[Size]] {
+  merged_papers(papers(db, id), listed(db, id), db.counts.row(id)?.works else [])
+}
+
+pub spec fn own_picks(db: State, id: Str, member: Str) -> [Size] {
+  picks_of(own_paper(db, id, member), listed(db, id), db.counts.row(id)?.works else [])
 }
 
 // The works that a ballot names, as places in `names`.
