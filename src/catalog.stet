@@ -5,7 +5,8 @@ import ../share/award { max_ballot_size }
 import ../share/story { Story, Work }
 import ./award_rows
 import ./meaning {
-  are_works_of, is_name, listed, number_of, only_spellings_differ, place_of, spellings_of,
+  are_works_of, is_alphabetical, is_name, listed, number_of, only_spellings_differ, place_of,
+  spellings_of,
 }
 import ./merges { reassigned }
 import ./state { Spelling, State }
@@ -20,9 +21,8 @@ pub fn spellings(db: State, id: Str) -> List<Spelling> {
 pub fn works(db: State, id: Str) -> List<Work> { grouped(spellings(db, id)) }
 
 // Returns the works in alphabetical order.
-fn grouped(spellings: [Spelling]) -> List<Work> {
-  claim are_works_of(result, spellings)
-  claim every i in 1..result.size { result[i - 1].name.sort_key() <= result[i].name.sort_key() }
+pub fn grouped(spellings: [Spelling]) -> List<Work> {
+  claim are_works_of(result, spellings) and is_alphabetical(result)
 
   var by_name = Map<Story, List<Story>>()
   for done, spelling in spellings {
@@ -96,8 +96,8 @@ pub fn assign(edit db: State, id: Str, moved: [Story], name: Story) {
 }
 
 // This changes whenever a merge does.
-pub fn fingerprint(db: State, id: Str) -> Text {
-  codec.hex(sha256.sha256(spellings(db, id).map(spelling => spelling.counts_as.id()).join("\n")))
+pub fn fingerprint(spellings: [Spelling]) -> Text {
+  codec.hex(sha256.sha256(spellings.map(spelling => spelling.counts_as.id()).join("\n")))
 }
 
 // Gives each spelling its work's place among `names`, or returns none if a work isn't there.

@@ -111,9 +111,11 @@ fn is_below(a: Score, b: Score) -> Bool { (a.points, a.ballots) < (b.points, b.b
 
 // Whether these rounds are the count of these ballots, from its first round to its last.
 pub spec fn is_count(rounds: [Round], ballots: [[Size]], work_count: Size, places: Size) -> Bool {
-  rounds.size == max(0, work_count - places) and every i in 0..rounds.size {
-    is_round(rounds[i], ballots, still_in(work_count, rounds[..i]))
-  }
+  count_in(still_in(work_count, rounds)) == min(places, work_count)
+    and rounds.size == max(0, work_count - places)
+    and every i in 0..rounds.size {
+      is_round(rounds[i], ballots, still_in(work_count, rounds[..i]))
+    }
 }
 
 // The ballots and the lot leave no choice, so a list of rounds that passes `is_count` is the count.
@@ -185,7 +187,9 @@ pub proof fn same_dead_heat(a: [[Size]], b: [[Size]], work_count: Size, rounds: 
   require is_permutation(a, b)
   claim was_dead_heat(a, work_count, rounds) == was_dead_heat(b, work_count, rounds)
 
-  if not rounds.is_empty() { tally.order_is_ignored(a, b, still_in(work_count, rounds[..rounds.size - 1])) }
+  if not rounds.is_empty() {
+    tally.order_is_ignored(a, b, still_in(work_count, rounds[..rounds.size - 1]))
+  }
 }
 
 spec fn is_favorite(work: Size, ballots: [Picks], work_count: Size) -> Bool {
@@ -198,4 +202,4 @@ pub spec fn still_in(work_count: Size, rounds: [Round]) -> [Bool] {
   range_list(0, work_count).map(work => not rounds.any(round => round.leaver == work))
 }
 
-spec fn count_in(is_in: [Bool]) -> Int { is_in.count(is_still_in => is_still_in) }
+pub spec fn count_in(is_in: [Bool]) -> Int { is_in.count(is_still_in => is_still_in) }

@@ -21,10 +21,15 @@ pub data Desk { works: List<Work>, suggestions: List<Suggestion>, fingerprint: T
 // The desk is empty until nominations are closed.
 export query show(_clerk: Staff, db: State, id: Text) -> Desk {
   _ = access.award(db, id)
-  works = catalog.works(db, id)
-  distinctions = db.distinctions.all().under(id).values()
+  desk_of(catalog.spellings(db, id), db.distinctions.all().under(id).values())
+}
+
+fn desk_of(spellings: [Spelling], distinctions: [Distinction]) -> Desk {
+  claim meaning.are_works_of(result.works, spellings)
+
+  works = catalog.grouped(spellings)
   pairs = suggestions.find(works, distinctions)
-  Desk { works, suggestions: pairs, fingerprint: catalog.fingerprint(db, id) }
+  Desk { works, suggestions: pairs, fingerprint: catalog.fingerprint(spellings) }
 }
 
 export mutation close_nominations(_clerk: Staff, edit db: State, id: Text) {

@@ -74,6 +74,10 @@ pub spec fn are_works_of(works: [Work], spellings: [Spelling]) -> Bool {
     and works.all(work => is_work(work, spellings))
 }
 
+pub spec fn is_alphabetical(works: [Work]) -> Bool {
+  every i in 1..works.size { works[i - 1].name.sort_key() <= works[i].name.sort_key() }
+}
+
 pub spec fn is_work(work: Work, spellings: [Spelling]) -> Bool {
   is_name(work.name, spellings) and work.spellings == spellings_of(work.name, spellings)
 }

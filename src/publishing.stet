@@ -23,13 +23,14 @@ Publication is backend.Change {
   inline fn save(self, _clerk: Staff, edit db: State, edit tx: Tx) {
     claim succeeds
       == ((old db).awards.row(@id)?.stage == :merging
-        and @seen.value == catalog.fingerprint(old db, @id))
+        and @seen.value == catalog.fingerprint(catalog.spellings(old db, @id)))
     claim if succeeds { db.awards.row(@id)?.stage == :published }
     claim if succeeds and is_sound(old db, @id) { is_sound(db, @id) }
 
     award = access.award_at(db, @id, :merging)
-    @seen.check_unchanged(catalog.fingerprint(db, @id))
-    works = draw_lots(catalog.works(db, @id), @seed)
+    spellings = catalog.spellings(db, @id)
+    @seen.check_unchanged(catalog.fingerprint(spellings))
+    works = draw_lots(catalog.grouped(spellings), @seed)
     prove are_names_of(works, listed(db, @id))
 
     places = award.terms.places
@@ -64,6 +65,7 @@ pub fn always_finishes(edit db: State, edit tx: Tx, clerk: Staff, id: Text, seed
   claim terminates
   claim succeeds and result
 
-  Publication { id, seen: Seen.of(catalog.fingerprint(db, id)), seed }.save(clerk, edit db, edit tx)
+  seen = Seen.of(catalog.fingerprint(catalog.spellings(db, id)))
+  Publication { id, seen, seed }.save(clerk, edit db, edit tx)
   soundness.audit(db, id)
 }

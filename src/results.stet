@@ -3,8 +3,10 @@ import server/backend { User }
 import ../share/story { Work }
 import ./access
 import ./catalog
-import ./count
-import ./state { State }
+import ./count { still_in }
+import ./meaning { all_picks, are_works_of, is_alphabetical, listed, own_picks }
+import ./soundness { is_sound }
+import ./state { Count, State }
 import ./tally
 
 // `left_in` is a round's number, or none for a work on the shortlist. Only those still have points.
@@ -20,13 +22,57 @@ pub data Outcome {
 
 // Returns none until the count is published. The works are in alphabetical order.
 export query outcome(user: User, db: State, id: Text) -> Outcome? {
+  claim succeeds == (db.awards.row(id) is not none)
+  claim if succeeds {
+    (result is not none) == (db.awards.row(id)?.stage == :published)
+  }
+
+  // Every figure is that of the saved ballots and rounds, and every merge is published.
+  claim if succeeds and result is some(shown) {
+    db.counts.row(id) is some(saved)
+      and is_outcome(shown, saved, all_picks(db, id), own_picks(db, id, user.id))
+      and are_works_of(shown.fates.map(fate => fate.work), listed(db, id))
+  }
+
+  claim if succeeds and result is some(shown) {
+    is_alphabetical(shown.fates.map(fate => fate.work))
+  }
+
+  // Members see a full shortlist, unless too few works were named.
+  claim if succeeds
+      and result is some(shown)
+      and is_sound(db, id)
+      and db.awards.row(id) is some(award) {
+    shown.fates.count(fate => fate.left_in is none) == min(award.terms.places, shown.fates.size)
+  }
+
   if access.award(db, id).stage != :published { return none }
-  access.Published { saved, ballots, mine } = access.published(db, user, id)
+  published = access.published(db, user, id)
+  works = catalog.works(db, id)
+  shown = outcome_of(published, works)
+  proof {
+    (saved, picks) = (published.saved, all_picks(db, id))
+    tally.order_is_ignored(published.ballots, picks, still_in(saved.works.size, saved.rounds))
+    count.same_dead_heat(published.ballots, picks, saved.works.size, saved.rounds)
+    if is_sound(db, id) {
+      prove soundness.are_names_of(saved.works, listed(db, id))
+      one_fate_each(shown, saved, picks, published.mine)
+    }
+  }
+
+  shown
+}
+
+fn outcome_of(published: access.Published, merged: [Work]) -> Outcome {
+  claim is_outcome(result, published.saved, published.ballots, published.mine)
+  claim result.fates.map(fate => fate.work) == merged
+
+  access.Published { saved, ballots, mine } = published
   (works, rounds) = (saved.works[..], saved.rounds[..])
   at_start = tally.scores(ballots, count.survivors(works.size, []))
   at_end = tally.scores(ballots, count.survivors(works.size, rounds))
 
-  fates = catalog.works(db, id).map(work => {
+  fates = merged.map(work => {
     number = works.find(work.name) else panic("every work was counted")
     Fate {
       work,
@@ -45,4 +91,46 @@ export query outcome(user: User, db: State, id: Text) -> Outcome? {
     ended_by_lot: count.ends_in_dead_heat(ballots, works.size, rounds),
     fates,
   }
+}
+
+// ## What the claims mean
+
+spec fn is_outcome(shown: Outcome, saved: Count, ballots: [[Size]], mine: [Size]) -> Bool {
+  shown.published_at == saved.published_at
+    and shown.ballot_count == ballots.size
+    and shown.round_count == saved.rounds.size
+    and shown.ended_by_lot == count.was_dead_heat(ballots, saved.works.size, saved.rounds)
+    and shown.fates.all(fate => is_fate(fate, saved, ballots, mine))
+}
+
+spec fn is_fate(fate: Fate, saved: Count, ballots: [[Size]], mine: [Size]) -> Bool {
+  work = Size.of(fate.lot - 1) else return false
+  is_in = still_in(saved.works.size, saved.rounds)
+  saved.works.get(work) == fate.work.name
+    and fate.ballots == tally.times_named(work, ballots)
+    and fate.points == tally.points_of(work, ballots, is_in)
+    and fate.is_mine == mine.has(work)
+    and match fate.left_in {
+      none => is_in.get(work) == true
+      some(number) => saved.rounds.get(number - 1)?.leaver == work
+    }
+}
+
+proof fn one_fate_each(shown: Outcome, saved: Count, ballots: [[Size]], mine: [Size]) {
+  require shown.fates.all(fate => is_fate(fate, saved, ballots, mine))
+  require shown.fates.all_distinct(fate => fate.work.name), saved.works.all_distinct(name => name)
+  require every name in saved.works { shown.fates.any(fate => fate.work.name == name) }
+  claim shown.fates.size == saved.works.size
+  claim shown.fates.count(fate => fate.left_in is none)
+    == count.count_in(still_in(saved.works.size, saved.rounds))
+
+  is_in = still_in(saved.works.size, saved.rounds)
+  (lots, all) = (shown.fates.map(fate => fate.lot - 1), range_list(0, saved.works.size))
+  prove lots.all_distinct(lot => lot)
+  prove every lot in lots { all.has(lot) }
+  prove every lot in all { lots.has(lot) }
+  prove is_permutation(lots, all)
+  prove every fate in shown.fates { (fate.left_in is none) == (is_in.get(fate.lot - 1) == true) }
+  prove shown.fates.count(fate => fate.left_in is none) == lots.count(lot => is_in.get(lot) == true)
+  prove lots.count(lot => is_in.get(lot) == true) == all.count(lot => is_in.get(lot) == true)
 }
