@@ -1,18 +1,31 @@
 // A member's own ballot. Each change names one story, so two devices can't undo each other's work.
+// `tx.user_id` is the same as `user.id`, which the claims have no way to know.
 import calls { Edit }
 import server/backend { Tx, User }
 import server/private_rows { Private }
 import ../share/story { Story }
 import ./access
+import ./meaning { own_paper }
 import ./state { Award, Ballot, State }
 import ./tidying { tidy }
 
 export query mine(user: User, db: State, id: Text) -> List<Story> {
+  claim if succeeds { result == own_paper(db, id, user.id) }
+
   _ = access.award(db, id)
   access.own_stories(db, user, id)
 }
 
 export mutation nominate(user: User, edit db: State, edit tx: Tx, id: Text, story: Story) {
+  spec was = own_paper(old db, id, user.id)
+  claim if succeeds { own_paper(db, id, old tx.user_id) == was + [tidy(story)] }
+  claim if (old db).awards.row(id) is some(award) and tidy(story) returns tidied {
+    succeeds
+      == (award.is_open_at(old tx.now)
+        and was.size < award.terms.ballot_size
+        and not was.has(tidied))
+  }
+
   award = access.award_taking_ballots(db, id, tx.now)
   var stories = access.own_stories(db, user, id)
   added = tidy(story)
@@ -29,6 +42,12 @@ export mutation correct(
   original: Story,
   change: Edit<Story>,
 ) -> Story {
+  spec was = own_paper(old db, id, user.id)
+  claim if succeeds {
+    was.find(original) is some(at)
+      and own_paper(db, id, old tx.user_id) == was.with_item_at(at, result)
+  }
+
   award = access.award_taking_ballots(db, id, tx.now)
   var stories = access.own_stories(db, user, id)
   position = stories.find(original) else fail calls.invalid("That's no longer on your ballot.")
@@ -40,6 +59,11 @@ export mutation correct(
 }
 
 export mutation remove(user: User, edit db: State, edit tx: Tx, id: Text, story: Story) {
+  claim if succeeds {
+    own_paper(db, id, old tx.user_id)
+      == own_paper(old db, id, user.id).filter(other => other != story)
+  }
+
   award = access.award_taking_ballots(db, id, tx.now)
   stories = access.own_stories(db, user, id)
   if not stories.has(story) { fail calls.invalid("That's no longer on your ballot.") }

@@ -21,6 +21,10 @@ pub fn Award.is_open_at(self, now: Moment) -> Bool {
   // The rules and the mutations both call this, so only these claims would notice a mistake in it.
   claim if @stage != :nominating { not result }
   claim if @details.deadline is some(deadline) and now >= deadline { not result }
+  claim if @stage == :nominating
+      and (@details.deadline is none or @details.deadline is some(deadline) and now < deadline) {
+    result
+  }
 
   if @details.deadline is some(deadline) and deadline <= now { return false }
   @stage == :nominating

@@ -103,6 +103,18 @@ test "only a clerk merges, and only before the count" {
   )
 }
 
+test "only a clerk sets two titles apart, and only before the count" {
+  pair = Distinction { first: Story { title: "Mohts" }, second: Story { title: "Months" } }
+  expect is_allowed("clerk", :merging, db => db.distinctions.put(("best", "1"), pair))
+  expect not is_allowed("ann", :merging, db => db.distinctions.put(("best", "1"), pair))
+  stage = each(Stage.nominating, Stage.published, Stage.called_off)
+  expect not is_allowed("clerk", stage, db => db.distinctions.put(("best", "1"), pair))
+}
+
+test "nobody removes a ballot once it has been listed" {
+  expect not is_allowed(each("cy", "clerk"), :merging, db => db.ballots.remove(("best", "cy")))
+}
+
 test "no spelling is altered, dropped or added later" {
   other = spelling("Tides", "Tides")
   expect not is_allowed("clerk", :merging, db => db.spellings.put(("best", each(0, 1)), other))
@@ -120,4 +132,18 @@ test "a count is saved as it's published, and never changes" {
   expect not is_allowed("clerk", :merging, db => db.awards.put("best", award_at(:published)))
   stage = each(Stage.merging, Stage.published)
   expect not is_allowed("clerk", stage, db => db.counts.put("best", true_count))
+}
+
+test "a count that's been published isn't replaced or removed" {
+  var before = sample_at(:published)
+  before.counts.put("best", true_count)
+  var after = copy before, tx = saved_state.fake_tx("clerk", noon, Role.clerk.rank())
+  if each(true, false) {
+    after.counts.put("best", Count { ..true_count, published_at: noon + 1h })
+  } else {
+    after.counts.remove("best")
+  }
+
+  saved_state.run_rules(before, after, edit tx)
+  expect tx.broken_rule is some(broken) and "{broken}".contains("never changes")
 }
