@@ -1,6 +1,8 @@
+import calls { Edit, Seen }
 import server/access_test { Customer }
-import server/scenarios { anonymous }
+import server/scenarios { TestClient, anonymous }
 import server/two_worlds
+import ../share/story { Work }
 import ./account { joined, signed_in }
 import ./awards { open_award }
 import ./ballots { cast }
@@ -49,6 +51,8 @@ test "while nominations are open, nobody else can tell that a member has a ballo
     _ = worlds.secretly(owner: ann, outsiders: [admin, bo, anonymous()], () => {
       ann.post_call(Server.ballots.nominate(id, Story { title: "Moths" }))
     })
+
+    try_every_write([copy admin, copy bo], id)
   })
 }
 
@@ -74,6 +78,7 @@ test "a clerk who is merging can't tell how often a title was named, or by whom"
       admin.send(Server.desk.keep_apart(id, Suggestion { first: works[0], second: works[1] }))
       merge_as(admin, id, ["Moths", "Tides"], "Moths")
       admin.send(Server.desk.separate(id, works_named(admin, id, ["Moths"])[0], works[1].name))
+      try_every_write([copy admin, copy bo], id)
     },
     except: ["POST /_calls/publishing/publish"],
   )
@@ -98,7 +103,35 @@ test "a published count doesn't say whose ballot is whose" with scenarios {
     )
     admin.send(Server.desk.close_nominations(id))
     publish_now(admin, id)
+    try_every_write([copy admin], id)
   })
+}
+
+// two_worlds can't make up the arguments of these writes. So the outsiders, of whom the first is a
+// clerk, send each to the award with the secret, and then to one where it's accepted.
+fn try_every_write(outsiders: [TestClient], secret_id: Str) {
+  (moths, tides, ash) = (Story { title: "Moths" }, Story { title: "Tides" }, Story { title: "Ash" })
+  (first, second) =
+    (Work { name: moths, spellings: [moths] }, Work { name: tides, spellings: [tides] })
+  clerk = outsiders[0]
+  open_id = open_award(clerk)
+  for outsider in outsiders { cast(outsider, open_id, ["Moths"]) }
+  for id in [secret_id, open_id] {
+    for outsider in outsiders {
+      _ = outsider.post_call(Server.ballots.correct(id, moths, Edit.of(moths, ash)))
+      _ = outsider.post_call(Server.ballots.remove(id, ash))
+    }
+  }
+
+  cast(clerk, open_id, ["Moths", "Tides"])
+  clerk.send(Server.desk.close_nominations(open_id))
+  for id in [secret_id, open_id] {
+    _ = clerk.post_call(Server.desk.keep_apart(id, Suggestion { first, second }))
+    _ = clerk.post_call(Server.desk.separate(id, first, moths))
+    _ = clerk.post_call(Server.desk.merge(id, [first, second], moths))
+  }
+
+  publish_now(clerk, open_id)
 }
 
 // List what a lower role may use after `except`, so that a route that's added later is refused too.

@@ -2,17 +2,13 @@
 // clerk saw them, and is refused if another clerk has changed one since.
 import calls
 import server/backend { Staff, Tx }
-import server/private_rows { Private }
 import ../share/story { Story, Work }
 import ./access
-import ./award_rows { AwardTable }
 import ./catalog
-import ./meaning {
-  is_list_of, is_unambiguous, is_work, only_spellings_differ, papers, was_written, written,
-}
+import ./meaning { is_list_of, is_unambiguous, is_work, only_spellings_differ, papers, written }
 import ./merges { is_among, is_merge, is_separation, joins_only, may_merge, parts_only }
 import ./soundness { is_sound, is_valid }
-import ./state { Award, Ballot, Distinction, Spelling, State }
+import ./state { Award, Distinction, Spelling, State }
 import ./suggestions { Suggestion }
 import ./tidying { tidy }
 
@@ -128,62 +124,4 @@ fn check_unchanged(seen: [Work], current: [Work]) {
   if not seen.all(work => current.has(work)) {
     fail calls.invalid("These titles have changed since you chose them. Please look again.")
   }
-}
-
-// Whatever is put in any ballot, the desk shows the same. So it tells the clerk nothing about the
-// ballots, beyond the list of spellings that was made when nominations closed.
-pub fn hides_ballots(
-  edit db: State,
-  clerk: Staff,
-  id: Text,
-  key: (Text, Text),
-  ballot: Private<Ballot>,
-) -> ProofOnly<Bool> fails nothing {
-  claim result
-
-  before = reply_to(() => show(clerk, db, id))
-  db.ballots.put(key, ballot)
-  after = reply_to(() => show(clerk, db, id))
-  proof_only(identical(before, after))
-}
-
-// Closing nominations leads to the same desk from any ballots that have the same spellings among
-// them, however many ballots there are, and whoever wrote what.
-pub fn closing_hides_ballots(
-  edit db: State,
-  edit other: State,
-  clerk: Staff,
-  id: Text,
-) -> ProofOnly<Bool> fails nothing {
-  proved require identical(other, State { ..db, ballots: other.ballots })
-  proved require meaning.listed(db, id).is_empty()
-  proved require every story: Story {
-    was_written(story, papers(db, id)) == was_written(story, papers(other, id))
-  }
-
-  claim result
-
-  first = reply_to(() => {
-    close_nominations(clerk, edit db, id)
-    show(clerk, db, id)
-  })
-
-  second = reply_to(() => {
-    close_nominations(clerk, edit other, id)
-    show(clerk, other, id)
-  })
-
-  proof if (old db).awards.row(id)?.stage == :nominating {
-    spec (a, b) = (meaning.listed(db, id), meaning.listed(other, id))
-    meaning.only_one_list(written(a), written(b), papers(db, id), papers(other, id))
-    prove a == b
-  }
-
-  proof_only(identical(first, second))
-}
-
-type Reply<E> = shown(Desk) | refused(E)
-
-fn reply_to<E>(query: fn() -> Desk fails E) -> Reply<E> {
-  :shown(query() catch refusal { return :refused(refusal) })
 }
