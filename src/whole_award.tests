@@ -1,0 +1,178 @@
+// Runs generated awards through the real server, beside a plain model that knows only titles. This
+// covers what the proofs stop short of: the calls, and that reading a count doesn't panic.
+import server/scenarios { TestClient }
+import ../share/points { one_point }
+import ../share/story { Story, Work }
+import ./account { joined, signed_in }
+import ./awards { open_award }
+import ./ballots { cast }
+import ./main { play }
+import ./publishing { publish_now }
+import ./desk
+import ./results
+import ./rounds
+
+with scenarios
+
+// With so few titles, ballots overlap and merges collide. No ballot has `fresh`.
+type Title = ash | birch | cedar | dawn | elm | fresh
+type Paper = List<Title> where it.size <= 4
+type Papers = List<Paper> where it.size <= 5
+type Step = merge(Title, Title, Title) | separate(Title)
+type Steps = List<Step> where it.size <= 6
+type FewPlaces = Int where 1 <= it <= 3
+
+// `names` has the name that each spelling counts as.
+data Model { papers: List<List<Title>>, names: Map<Title, Title> }
+
+test "a whole award agrees with a plain model" (papers: Papers, steps: Steps, places: FewPlaces) {
+  set_time_limit(5m)
+  play(() => run_award(papers, steps, places))
+}
+
+test "a work that's spelled three ways is merged, renamed and partly separated" {
+  papers: List<Paper> = [[:ash, :birch, :cedar, :dawn], [:birch, :elm], [:cedar, :ash], [:dawn], []]
+  steps: List<Step> = [
+    :merge(:ash, :birch, :fresh),
+    :merge(:cedar, :dawn, :birch),  // This is refused, since another work is spelled so.
+    :merge(:ash, :cedar, :ash),
+    :separate(each(:ash, :birch, :elm)),
+  ]
+
+  play(() => run_award(papers, steps, 1))
+}
+
+fn run_award(papers: [Paper], steps: [Step], places: Int) {
+  clerk = signed_in("admin")
+  (id, other_id) = (open_award(clerk, ballot_size: 4, places: places), open_award(clerk))
+  var model = Model { papers: [], names: Map() }, members = List<TestClient>()
+  for i, drawn in papers {
+    paper = Set.of(drawn.filter(title => title != :fresh)).into_list()
+    members.push(joined("member{i}"))
+    cast(members[i], id, paper.map(title => title.name))
+    cast(members[i], other_id, ["ash", "fresh"])
+    for title in paper { model.names[title] = title }
+    model.papers.push(paper)
+  }
+
+  for award in [id, other_id] { clerk.send(Server.desk.close_nominations(award)) }
+  expect clerk.send(Server.desk.show(id)).works == model.works()
+  for step in steps {
+    take_step(clerk, id, edit model, step)
+    expect clerk.send(Server.desk.show(id)).works == model.works()
+  }
+
+  publish_now(clerk, id)
+  check_count(clerk, id, model, [], places)
+  if members.first() is some(member) { check_count(member, id, model, model.papers[0], places) }
+}
+
+fn story(title: Title) -> Story { Story { title: title.name } }
+
+fn Model.spelled(self, name: Title) -> List<Title> {
+  Title.all.filter(title => @names.get(title) == name)
+}
+
+fn Model.work(self, name: Title) -> Work {
+  Work { name: story(name), spellings: @spelled(name).map(story) }
+}
+
+fn Model.work_names(self) -> List<Title> { Title.all.filter(name => not @spelled(name).is_empty()) }
+
+fn Model.works(self) -> List<Work> { @work_names().map(name => @work(name)) }
+
+fn take_step(clerk: TestClient, id: Str, edit model: Model, step: Step) {
+  match step {
+    :merge(a, b, name) => {
+      chosen =
+        model.work_names().filter(work => model.names.get(a) == work or model.names.get(b) == work)
+      is_taken =
+        model.names.any((title, work) => not chosen.has(work) and (title == name or work == name))
+      reply =
+        clerk.post_call(Server.desk.merge(id, chosen.map(work => model.work(work)), story(name)))
+      expect reply.contains("Another work goes by that name") == is_taken
+      if is_taken { return }
+      for title in chosen.flat_map(work => model.spelled(work)) { model.names[title] = name }
+    }
+    :separate(title) => {
+      work = copy model.names.get(title) else return
+      clerk.send(Server.desk.separate(id, model.work(work), story(title)))
+      rest = model.spelled(work).filter(other => other != title)
+      if work == title {
+        for other in rest { model.names[other] = rest[0] }
+      }
+
+      model.names[title] = title
+    }
+  }
+}
+
+fn Model.is_on(self, work: Title, paper: [Title]) -> Bool {
+  paper.any(title => @names.get(title) == work)
+}
+
+fn Model.ballots_for(self, work: Title) -> Int { @papers.count(paper => @is_on(work, paper)) }
+
+// It adds twelfths, since a paper has at most four works.
+fn Model.points_for(self, work: Title, left: [Title]) -> Int {
+  if not left.has(work) { return 0 }
+  naming = @papers.filter(paper => @is_on(work, paper))
+  naming.sum(paper => 12 / left.count(other => @is_on(other, paper))) * one_point / 12
+}
+
+fn check_count(reader: TestClient, id: Str, model: Model, mine: [Title], places: Int) {
+  outcome = reader.send(Server.results.outcome(id)) else panic("it's published")
+  names = model.work_names()
+  expect outcome.fates.map(fate => copy fate.work) == model.works()
+  expect outcome.ballot_count == model.papers.count(paper => not paper.is_empty())
+  expect outcome.round_count == max(0, names.size - places)
+
+  var lots = Map<Title, Int>(), left_in = Map<Title, Int>()
+  for i, name in names { lots[name] = outcome.fates[i].lot }
+  var left = copy names, earlier = copy names, was_by_lot = false
+  for number in 1..=outcome.round_count + 1 {
+    shown = reader.send(Server.rounds.show(id, number))
+    rising =
+      left.sorted_by(work => (model.points_for(work, left), model.ballots_for(work), lots[work]))
+    expect shown.standings.reversed()
+        .map(row => (copy row.name, row.points, row.gained, row.ballots, row.is_mine))
+      == rising.map(work => {
+        points = model.points_for(work, left)
+        (
+          story(work),
+          points,
+          points - model.points_for(work, earlier),
+          model.ballots_for(work),
+          model.is_on(work, mine),
+        )
+      })
+
+    expect shown.standings.all(row => row.gained >= 0)
+    expect shown.live_ballots
+      == model.papers.count(paper => left.any(work => model.is_on(work, paper)))
+    expect shown.live_ballots + shown.spent_ballots == outcome.ballot_count
+    expect (shown.duel is none) == (left.size <= places)
+    duel = shown.duel else break
+
+    pair = rising[..2].sorted_by(work => model.ballots_for(work))
+    expect (duel.leaver.name, duel.rival.name) == (story(pair[0]), story(pair[1]))
+    was_by_lot = shown.standings.count(
+      row => (row.points, row.ballots) == (duel.leaver.points, duel.leaver.ballots)
+    ) > 1
+    expect duel.needed_lot == was_by_lot
+    left_in[pair[0]] = number
+    earlier = copy left
+    left.retain(work => work != pair[0])
+  }
+
+  expect outcome.ended_by_lot == was_by_lot
+  expect outcome.fates.map(fate => (fate.left_in, fate.points, fate.ballots, fate.is_mine))
+    == names.map(work => {
+      (
+        copy left_in.get(work),
+        model.points_for(work, left),
+        model.ballots_for(work),
+        model.is_on(work, mine),
+      )
+    })
+}
