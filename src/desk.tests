@@ -95,6 +95,25 @@ test "when two clerks merge the same spelling at once, the second is told to loo
   })
 }
 
+test "a nomination that's sent as nominations close is either listed or refused" {
+  play(() => {
+    simulate(only: [], () => {
+      (clerk, ann) = (signed_in("admin"), joined("ann"))
+      id = open_award(clerk)
+      replies = tasks.map_index(2, i => if i == 0 {
+        ann.post_call(Server.ballots.nominate(id, Story { title: "Moths" }))
+      } else {
+        clerk.post_call(Server.desk.close_nominations(id))
+      })
+
+      is_late = replies[0].contains("have closed")
+      expect listed(clerk, id) == (if is_late { [] } else { ["Moths: Moths"] })
+      expect titles_of(ann, id).is_empty() == is_late
+      expect clerk.send(Server.awards.one(id)).stage == :merging
+    })
+  })
+}
+
 test "a member can't use the desk" {
   play(() => {
     (clerk, ann, id) = closed_award()

@@ -1,10 +1,12 @@
+import tasks
 import server/scenarios { TestClient, anonymous, kill, start }
 import ../share/story { Story }
 import ./account { joined, signed_in }
 import ./awards { open_award }
 import ./ballots { cast }
-import ./desk { merge_as }
+import ./desk { merge_as, works_named }
 import ./main { play }
+import ./people { invited }
 import ./results { Outcome }
 
 with scenarios
@@ -81,6 +83,42 @@ test "a clerk can't publish merges that they haven't seen" {
     seen = seen_by(clerk, id)
     merge_as(clerk, id, ["Ash", "Salt"], "Ash")
     expect clerk.send(Server.publishing.publish(id, seen)) fails e and e.code == "changed_elsewhere"
+  })
+}
+
+test "of a merge and a publication that are sent at once, only one is accepted" {
+  play(() => {
+    simulate(only: [], () => {
+      clerk = signed_in("admin")
+      id = open_award(clerk)
+      cast(clerk, id, ["Ash", "Tides"])
+      clerk.send(Server.desk.close_nominations(id))
+      (seen, works) = (seen_by(clerk, id), works_named(clerk, id, ["Ash", "Tides"]))
+      replies = tasks.map_index(2, i => if i == 0 {
+        clerk.post_call(Server.desk.merge(id, works, works[0].name))
+      } else {
+        clerk.post_call(Server.publishing.publish(id, seen))
+      })
+
+      if clerk.send(Server.results.outcome(id)) is some(outcome) {
+        expect replies[0].contains("already been published") and outcome.fates.size == 2
+      } else {
+        expect replies[1].contains("changed_elsewhere")
+        expect clerk.send(Server.desk.show(id)).works.size == 1
+      }
+    })
+  })
+}
+
+test "the ballot of a member who is later disabled still counts" {
+  play(() => {
+    (clerk, (leaver, leaver_id)) = (signed_in("admin"), invited("bo"))
+    id = open_award(clerk)
+    cast(leaver, id, ["Farewell"])
+    clerk.send(Server.people.set_disabled(leaver_id, true))
+    clerk.send(Server.desk.close_nominations(id))
+    publish_now(clerk, id)
+    expect outcome_for(clerk, id).fates.map(fate => fate.ballots) == [1]
   })
 }
 
