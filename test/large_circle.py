@@ -1,5 +1,5 @@
 #!/usr/bin/env python3
-"""Runs an award for a large circle on the built server, and recounts its rounds in fractions."""
+"""Runs an award for a large circle on the built server, merges its variants, and recounts it."""
 import http.client
 import json
 import os
@@ -10,12 +10,13 @@ import subprocess
 import tempfile
 import time
 import uuid
-from collections import Counter
+from collections import Counter, defaultdict
 from fractions import Fraction
 from pathlib import Path
 
 MEMBERS, BALLOT_SIZE, PLACES = 100, 10, 20
 PASSWORD = "a-long-password"
+SPELLINGS = [str.lower, str.upper, str.capitalize]
 
 
 class Client:
@@ -73,18 +74,38 @@ def invite_circle(clerk, log):
 
 
 def make_ballots():
-    """Each is full, with three popular titles. Every title is as long as one may be."""
+    """Each is full, and has three popular titles, each in one of three spellings that differ only
+    in capitals. Every fourth has one of those twice. Every title is as long as one may be."""
     chance = random.Random(1)
 
     def titles(count):
         return ["".join(chance.choices(string.ascii_lowercase, k=150)) for _ in range(count)]
 
-    popular = titles(40)
-    return [chance.sample(popular, 3) + titles(BALLOT_SIZE - 3) for _ in range(MEMBERS)]
+    popular, ballots = titles(40), []
+    for number in range(MEMBERS):
+        chosen = chance.sample(popular, 3)
+        first, second = chance.sample(SPELLINGS, 2)
+        ballot = [first(title) for title in chosen]
+        if number % 4 == 0:
+            ballot.append(second(chosen[0]))
+        ballots.append(ballot + titles(BALLOT_SIZE - len(ballot)))
+    return ballots
 
 
-def check_round(shown, ballots):
-    """Returns the title that leaves."""
+def merge_variants(clerk, award, ballots):
+    works = clerk.call("desk/show", id=award)["works"]
+    assert sorted(work["name"]["title"] for work in works) == sorted(set().union(*ballots))
+
+    variants = defaultdict(list)
+    for work in works:
+        variants[work["name"]["title"].lower()].append(work)
+    for title, same in variants.items():
+        if [work["name"]["title"] for work in same] != [title]:
+            clerk.call("desk/merge", id=award, works=same, name={"title": title})
+
+
+def check_round(shown, ballots, earlier_points):
+    """Returns the title that leaves, or None in the final standings, and each title's points."""
     points, named = Counter(), Counter()
     for ballot in ballots:
         named.update(ballot)
@@ -93,11 +114,19 @@ def check_round(shown, ballots):
     standings = {row["name"]["title"]: row for row in shown["standings"]}
     assert {title: Fraction(row["points"], 2520) for title, row in standings.items()} == points
     assert {title: row["ballots"] for title, row in standings.items()} == named
+    for title, row in standings.items():
+        assert Fraction(row["gained"], 2520) == points[title] - (earlier_points or points)[title]
+    assert shown["live_ballots"] == sum(points.values()) == MEMBERS - shown["spent_ballots"]
+    if len(points) == PLACES:
+        assert not shown.get("duel")
+        return None, points
 
     lowest = sorted(points, key=lambda title: (points[title], named[title], standings[title]["lot"]))
     leaver = min(lowest[:2], key=named.get)
     assert shown["duel"]["leaver"]["name"]["title"] == leaver
-    return leaver
+    level = [title for title in points if (points[title], named[title]) == (points[leaver], named[leaver])]
+    assert shown["duel"]["needed_lot"] == (len(level) > 1)
+    return leaver, points
 
 
 def run_award(log):
@@ -110,14 +139,20 @@ def run_award(log):
 
     started = time.monotonic()
     clerk.call("desk/close_nominations", id=award)
+    merge_variants(clerk, award, ballots)
     fingerprint = clerk.call("desk/show", id=award)["fingerprint"]
     clerk.call("publishing/publish", id=award, seen=fingerprint)
     outcome = clerk.call("results/outcome", id=award)
-    print(f"Closed and counted {len(outcome['fates'])} works in {time.monotonic() - started:.2f} s.")
+    print(f"Closed, merged and counted {len(outcome['fates'])} works in {time.monotonic() - started:.2f} s.")
 
-    for number in range(1, outcome["round_count"] + 1):
-        leaver = check_round(clerk.call("rounds/show", id=award, number=number), ballots)
-        ballots = [[title for title in ballot if title != leaver] for ballot in ballots]
+    ballots, points, left_in = [{title.lower() for title in ballot} for ballot in ballots], None, {}
+    for number in range(1, outcome["round_count"] + 2):
+        shown = clerk.call("rounds/show", id=award, number=number)
+        leaver, points = check_round(shown, ballots, points)
+        left_in[leaver] = number
+        ballots = [ballot - {leaver} for ballot in ballots]
+    for fate in outcome["fates"]:
+        assert fate.get("left_in") == left_in.get(fate["work"]["name"]["title"])
     shortlist = {fate["work"]["name"]["title"] for fate in outcome["fates"] if not fate.get("left_in")}
     assert len(shortlist) == PLACES and shortlist == set().union(*ballots)
 
