@@ -119,7 +119,7 @@ pub fn published(db: State, user: User, id: Str) -> Published {
   Published { saved, ballots, mine }
 }
 
-// Only the functions that main.stet lists can call this.
+// This is public for the audit. Only the functions that main.stet lists can lead to it.
 pub fn all_ballots(db: State, id: Str) -> List<List<Story>> {
   claim result == papers(db, id)
 

@@ -39,7 +39,7 @@ pub fn grouped(spellings: [Spelling]) -> List<Work> {
 }
 
 // Starts an award's list, with each of these spellings as a work of its own.
-pub fn list(edit db: State, id: Str, stories: [Story]) {
+pub inline fn list(edit db: State, id: Str, stories: [Story]) {
   claim if listed(old db, id).is_empty() { listed(db, id) == stories.map(unmerged) }
   claim only_spellings_differ(db, old db, id)
 

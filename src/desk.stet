@@ -2,6 +2,7 @@
 // clerk saw them, and is refused if another clerk has changed one since.
 import calls
 import server/backend { Staff, Tx }
+import server/store
 import ../share/story { Story, Work }
 import ./access
 import ./catalog
@@ -38,9 +39,32 @@ export mutation close_nominations(_clerk: Staff, edit db: State, id: Text) {
       and meaning.listed(db, id).all(spelling => spelling.counts_as == spelling.written)
   }
 
+  close(edit db, id)
+  proof if is_valid(old db) {
+    prove is_sound(old db, id)
+    soundness.new_list_is_catalog(meaning.listed(db, id), old db, id)
+  }
+}
+
+// This and `catalog.list` are inline so that the proof below can look inside them.
+inline fn close(edit db: State, id: Str) {
   award = access.award_at(db, id, :nominating)
   db.awards.put(id, Award { ..award, stage: :merging })
   catalog.list(edit db, id, access.stories_named(db, id))
+}
+
+// Closing works whatever was written. Nothing calls this. The panics that it leaves out are the
+// store's checks on its own walks.
+pub fn closing_finishes(edit db: State, id: Text) {
+  proved require is_sound(db, id)
+  claim never panics except [
+    store.panic_too_many_rows,
+    store.panic_missing_row,
+    store.panic_key_has_wrong_type,
+  ]
+  claim terminates
+
+  close(edit db, id)
 }
 
 // Merging a single work just gives it a new name.

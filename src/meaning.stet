@@ -1,5 +1,5 @@
-// The words that claims use for an award's saved rows. None of this runs, and it shares no code
-// with the functions that it describes.
+// The words that claims use for an award's saved rows. None of this runs. It shares only
+// `Story.sort_key` with the functions that it describes.
 import server/private_rows { Private }
 import ../share/story { Story, Work }
 import ./award_rows { rows_of }

@@ -20,6 +20,7 @@ export mutation publish(_: Staff, id: Text, seen: Seen<Text>) -> After<Publicati
 data Publication { id: Text, seen: Seen<Text>, seed: Int }
 
 Publication is backend.Change {
+  // It's inline so that the proof of `always_finishes` can look inside it.
   inline fn save(self, _clerk: Staff, edit db: State, edit tx: Tx) {
     claim succeeds
       == ((old db).awards.row(@id)?.stage == :merging
@@ -55,6 +56,7 @@ fn draw_lots(works: [Work], seed: Int) -> List<Story> {
 }
 
 // Publishing is the only road to a shortlist, so it has to work whatever was written and merged.
+// Nothing calls this. The panics that it leaves out are the store's checks on its own walks.
 pub fn always_finishes(edit db: State, edit tx: Tx, clerk: Staff, id: Text, seed: Int) -> Bool {
   proved require is_sound(db, id) and db.awards.row(id)?.stage == :merging
   claim never panics except [

@@ -3,7 +3,7 @@
 import ../share/award { Places, Stage, max_ballot_size }
 import ../share/story { Story }
 import ./access
-import ./award_rows { rows_of }
+import ./award_rows
 import ./catalog
 import ./count { is_count }
 import ./meaning {
@@ -18,6 +18,7 @@ pub spec fn is_valid(db: State) -> Bool {
   }
 }
 
+// Whether the award has just the spellings and the count that its stage calls for.
 pub spec fn is_sound(db: State, id: Str) -> Bool {
   (spellings, saved) = (listed(db, id), db.counts.row(id))
   award = db.awards.row(id) else return spellings.is_empty() and saved is none
@@ -141,6 +142,18 @@ fn audit_catalog(spellings: [Spelling], ballots: [List<Story>]) -> Bool {
 // ## Lemmas
 
 pub proof fn new_state_is_valid() { claim is_valid(State {}) }
+
+pub proof fn new_list_is_catalog(spellings: [Spelling], db: State, id: Str) {
+  require is_valid(db), meaning.is_list_of(written(spellings), papers(db, id))
+  require spellings.all(spelling => spelling.counts_as == spelling.written)
+  claim is_catalog(spellings, papers(db, id))
+
+  prove every row in award_rows.rows_of(db.ballots, id) {
+    stories_in(row.1).size <= max_ballot_size
+  }
+
+  prove written(spellings).all_distinct(story => story)
+}
 
 // A change leaves an award's lists as they were, unless it edits one of their rows.
 pub proof fn untouched_awards(db: State, was: State) {
