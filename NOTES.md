@@ -17,14 +17,15 @@ The brief leaves these open. Each has the answer that the app gives today.
 ## Rules that always hold
 1. Only I can see or change my ballot, and I have one for each award.
 2. No ballot changes once nominations have closed, or holds more stories than the award allows.
-3. The clerk sees each spelling once, and never how often it was written or by whom.
-4. Only a clerk merges titles, and only between the close of nominations and the count. What a member wrote is never altered or dropped.
+3. The clerk sees each spelling that was written once, and no other, and never how often it was written or by whom.
+4. Only a clerk merges titles, and only between the close of nominations and the count. A merge, a renaming or a separation leaves every other work as it was. What a member wrote is never altered or dropped.
 5. Naming a work twice, under any spellings, counts once.
 6. In every round, each ballot with a surviving work gives exactly one point, in equal shares to its surviving works. No fraction is lost.
 7. In every round, of the two works with the fewest points, the one on fewer ballots leaves.
 8. The count stops when as many works remain as the shortlist has places.
 9. Only a clerk runs an award, and it only moves forward. The sizes of its ballot and its shortlist never change.
 10. Nobody sees a count before it's published. After that every member can read it, and it never changes.
+11. A published count, and every figure that's shown with it, comes from that award's saved ballots, each counted once, as the clerk merged them.
 
 ## Other rules
 - The clerk sees no titles until nominations are closed, and can't reopen them. Watching the list grow would show who named what.

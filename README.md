@@ -6,29 +6,55 @@ A writing circle's nominations become a shortlist. Members each name a few stori
 
 Open http://127.0.0.1:8081, sign in as that admin, invite the circle under People, and open an award. `stet run` prints the invitations in the terminal, and so does a built server that's given SMTP=log. `stet run --watch` and the tests need Node 22.15 or later. Admins can demote or disable each other.
 
-NOTES.md has the rules, and the questions that the brief left open, such as ties. Start reading the code at src/tally.stet and src/count.stet for the count, src/state.stet for the data and its rules, and src/access.stet for who sees what. The screens are in site/src/.
+NOTES.md has the rules, and the questions that the brief left open, such as ties. Start reading the code at src/tally.stet and src/count.stet for the count, src/state.stet for the data and its rules, and src/access.stet for who sees what. src/soundness.stet says how an award's rows have to agree, in words that src/meaning.stet defines. The screens are in site/src/.
 
 ## What's proved
-Of every count that finishes, whatever the ballots:
-- Every ballot with a surviving work gives exactly one point, in equal shares. A work that a ballot names twice counts once.
-- In each round, the leaver is one of the two works with the fewest points, and is on no more ballots than the other.
-- The shortlist fills its places if enough works were named. A work that's on more ballots than any other never leaves.
+Of the count, whatever the ballots:
+- It finishes, with no panic, and the shortlist fills its places if enough works were named.
+- Every ballot with a surviving work gives exactly one point, in equal shares.
+- In each round, of the two works with the fewest points, the one on fewer ballots leaves. Ties go as NOTES.md says, so the ballots and the lot allow only one list of rounds.
+- A work that's on more ballots than any other never leaves.
 
-Of every change to the saved data:
+From the ballots to the shortlist:
+- Nominating, correcting and removing a story each change just that story on the ballot. A nomination is accepted exactly when it's in time, fits, is new to the ballot, and is still valid once tidied.
+- Closing lists each spelling on the award's ballots once, as a work of its own, and lists no other.
+- A merge or a renaming moves just the chosen works' spellings. A separation moves one spelling, and only renames the rest if they went by it. Neither joins or splits any other work, and each is accepted exactly when it's valid.
+- Each of the award's ballots that names anything reaches the count once, with each spelling as the work that it was merged into. Two ballots that name the same works give the same shares, so naming one twice under different spellings counts once.
+- A clerk can always close an award that's nominating, and publish one that's merging if they've seen its latest merges. Both finish, and neither panics, unless the store fails its own checks while reading rows.
+
+Of every change to the saved data, including any that's added later:
 - A member has one ballot for each award. Only they can change it, only while nominations are open, and only up to its size.
 - Only a clerk runs an award. It never goes back a stage, or changes the size of its ballot or its shortlist.
 - Only a clerk merges, and only between closing and publishing. Once the spellings are listed, none is altered, dropped or added.
-- A count is saved as it's published, and never changes.
+- An award that's merging or published lists just the spellings on its ballots, and has no work that's named as another is spelled.
+- A count is saved as it's published, and never changes. It has each work once, and the rounds that the saved ballots and merges lead to.
 
-Of secrecy:
-- Once the spellings are listed, the clerk's desk shows the same whatever is in the ballots.
-- Only the rules and three functions can look inside a ballot. One reads a given member's own, one lists the spellings of an award that's being merged, and one gives the ballots of a published award.
+Of what the server sends a member about a published count:
+- In each round, the surviving works and their order, their points, gains and ballots, the live and spent ballots, the two lowest works, and whether the leaver was level with another are all those of the saved ballots and rounds. The points add up to one for each live ballot.
+- The results have each work once, with its spellings, its ballots, its final points and the round in which it left. Those that didn't leave fill the shortlist, and it says whether the last round was a dead heat.
+- A work is marked as mine just when it's on my ballot.
+
+Of secrecy, counting refusals as replies:
+- Closing leads to the same desk, in the same order, from any ballots that have the same spellings among them. After that, the desk shows the same whatever is in the ballots.
+- Until an award is published, its details, my ballot, its results and its rounds are the same for me whatever anyone else's ballots hold, or how many there are. So is the list of awards.
+- Only the rules, the audit and three functions can look inside a ballot. One reads a given member's own, one lists the spellings of an award that's being merged, and one gives the ballots of a published award.
+
+## Where the proofs stop
+- They trust the store and the sign-in to work as Stet's library says, and they end at the value that a query returns. They don't cover running out of memory, disk or time.
+- What members read is proved of each query that answers. That reading a count never panics is only tested.
+- The code and the claims share three helpers, which are only tested: how a title is tidied, how it's filed in the alphabet, and the fingerprint that says whether a clerk has seen the latest merges.
+- The secrecy proofs in src/secrecy.stet name their queries, so a new query has to be added there.
+
+## What's checked at run time
+- Each rule in `State.rules` is also checked at every change. That only a clerk can set someone else's name is checked there, and isn't proved.
+- The audit in src/soundness.stet compares an award's spellings and count with its ballots as it's closed or published. It's proved to accept exactly the rows that agree.
+- A new build audits every award before it serves, and won't start if one fails. So a change to how ties or points work has to allow for the counts that are already published.
 
 ## What's only tested
-- Listing the spellings from the ballots, applying a merge, and handing the merged ballots to the count.
-- How ties are broken, which is compared with a slow model, and the drawing of the lot.
-- That no reply tells anyone who named what, or gives a count before it's published. Timing isn't compared.
-- That the count finishes. test/large_circle.py, which needs Python 3, gives the built server 100 full ballots and recounts each of their 720 rounds.
+- That the lot is random. It's proved to have each work once.
+- That no other reply tells anyone who named what or gives a count early. That covers the mutations' replies, and a published count's not saying whose ballot is whose. Timing isn't compared.
+- The whole server, against a plain model, on generated ballots and merges. test/large_circle.py, which needs Python 3, gives the built server 100 full ballots, merges their variants, and recounts each of their 695 rounds.
+- Members and clerks who act at once, crashes and lost replies.
 - The suggested merges, the accounts, and all that the page shows.
 
 Ballots are hidden from everyone who uses the app, but aren't anonymous. Whoever runs the server can read them on its disk, and its log says who nominated when.
