@@ -79,6 +79,19 @@ test "renaming a work can't merge it with another by accident" {
   })
 }
 
+test "titles that differ only in what can't be seen are one spelling" {
+  play(() => {
+    (clerk, ann) = (signed_in("admin"), joined("ann"))
+    id = open_award(clerk)
+    cast(clerk, id, ["Moths", "Tides"])
+    cast(ann, id, ["Moths\u{fe0f}", "\u{202e}Tides"])
+    clerk.send(Server.desk.close_nominations(id))
+    expect listed(clerk, id) == ["Moths: Moths", "Tides: Tides"]
+    expect merge_as(clerk, id, ["Tides"], "Moths\u{200b}") fails e
+      and e.message.contains("Another work goes by that name")
+  })
+}
+
 test "when two clerks merge the same spelling at once, the second is told to look again" {
   play(() => {
     simulate(only: [], () => {
