@@ -31,7 +31,7 @@ The brief leaves these open. Each has the answer that the app gives today.
 - The clerk sees no titles until nominations are closed, and can't reopen them. Watching the list grow would show who named what.
 - A deadline is optional, and has to be in the future when it's set. Ballots lock at that instant. Until the clerk closes nominations and sees the titles, they can still move it.
 - A ballot holds 1 to 10 stories and a shortlist 1 to 20, as the clerk chooses. If fewer works are named than there are places, all are shortlisted.
-- A spelling is a title with an optional author. Stray spaces are tidied. Any other difference, even of capitals, waits for the clerk.
+- A spelling is a title with an optional author. Stray spaces and invisible characters are tidied away, apart from those that can shape an emoji or a script such as Persian. Any other difference, even of capitals, waits for the clerk.
 - The app suggests merges, and never makes one. The clerk may publish with suggestions unanswered, after a warning.
 - A work can't be given a name that another work has, or is spelled as.
 - A clerk can call off an award that isn't published. Its ballots are never counted.

@@ -1,5 +1,6 @@
 // Guesses whether two titles mean the same work. A guess is only ever offered to a person.
 import text_search
+import ./invisible { is_invisible }
 
 // A title without its capitals, accents, punctuation and small words.
 pub type Gist { words: List<Text>, letters: Text, digits: List<u8> }
@@ -18,6 +19,7 @@ pub fn Gist.new(title: Str) -> Gist {
 fn words_of(title: Str) -> List<Text> {
   var plain = ""
   for c in text_search.fold(title).chars {
+    if is_invisible(c) { continue }
     match c {
       '\'' | '’' => {}
       'a'..='z' | '0'..='9' => plain.push_char(c)

@@ -1,6 +1,7 @@
-// Removes the differences between two spellings that a clerk couldn't see.
+// Removes the spaces and invisible characters that would make two spellings of what looks like one.
 import calls
 import unicode
+import ../share/invisible { is_invisible }
 import ../share/story { Author, Story, Title }
 
 pub fn tidy(story: Story) -> Story {
@@ -12,8 +13,37 @@ pub fn tidy(story: Story) -> Story {
 }
 
 fn tidy_text(text: Str) -> Text {
-  composed = unicode.nfc(text)
+  composed = unicode.nfc(without_invisible(text))
   unicode.words(composed).filter(can_be_seen).join(" ")
+}
+
+fn without_invisible(text: Str) -> Text {
+  var kept = "", base = ' '  // The base is the last character that stands by itself.
+  for c in text.chars {
+    if is_invisible(c) {
+      if is_shaping(c) and can_be_shaped(base) { kept.push_char(c) }
+    } else {
+      kept.push_char(c)
+      if unicode.mark_category(c) is none { base = c }
+    }
+  }
+
+  kept
+}
+
+// Joiners, variation selectors and a flag's tags change how the character before them is drawn.
+fn is_shaping(c: Char) -> Bool {
+  c is '\u{200c}' | '\u{200d}' | '\u{e0020}'..='\u{e007f}' or unicode.mark_category(c) is not none
+}
+
+// Emoji can be, and so can the letters of scripts such as Arabic and Sinhala.
+fn can_be_shaped(c: Char) -> Bool {
+  if unicode.is_letter(c) {
+    return unicode.script(c) is not (:latin | :greek | :cyrillic)
+  }
+
+  is_skin_tone = c is '\u{1f3fb}'..='\u{1f3ff}'
+  is_skin_tone or unicode.category(c) is :other_symbol
 }
 
 fn can_be_seen(word: Str) -> Bool {
