@@ -3,6 +3,7 @@ import server/scenarios { TestClient, anonymous, wait }
 import ./account { joined, signed_in }
 import ./ballots { cast }
 import ./main { play }
+import ./people { invited }
 import ./publishing { publish_now, publish_one_ballot }
 import ./desk
 
@@ -92,5 +93,27 @@ test "an award that's called off takes no ballots and is never counted" with tes
     published = publish_one_ballot(clerk, ["Moths"])
     expect clerk.send(Server.awards.call_off(published)) fails e
       and e.message.contains("can't be called off")
+  })
+}
+
+test "a clerk who is closing nominations is stopped if another has just moved the deadline"
+    with test_tabs {
+  play(() => {
+    (clerk, (other, _)) = (signed_in("admin"), invited("cy", :clerk))
+    id = open_award(clerk, deadline: Clock.now() + 1m)
+    wait(2m)
+    office = clerk.open_tab("/awards/{id}/desk")
+    office.click("Close nominations")
+
+    details = other.send(Server.awards.one(id)).details
+    extended = Details { ..details, deadline: Clock.now() + 168h }
+    _ = other.send(Server.awards.update(id, Edit.of(details, extended)))
+    wait(5s)
+    office.click("Close them")
+    expect clerk.send(Server.awards.one(id)).is_open
+
+    wait(1s)
+    office.click("Close nominations")
+    expect office.has_text(css("dialog"), "The deadline hasn't passed yet.")
   })
 }
