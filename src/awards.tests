@@ -5,7 +5,7 @@ import ./ballots { cast }
 import ./main { play }
 import ./people { invited }
 import ./publishing { publish_now, publish_one_ballot }
-import ./desk
+import ./desk { merge_as }
 
 with scenarios
 
@@ -115,5 +115,58 @@ test "a clerk who is closing nominations is stopped if another has just moved th
     wait(1s)
     office.click("Close nominations")
     expect office.has_text(css("dialog"), "The deadline hasn't passed yet.")
+  })
+}
+
+// These are all that a clerk can do to an award and not undo.
+table Decision | button: Str           | confirmation: Str {
+  close        | "Close nominations"   | "Close them"
+  call_off     | "Call off this award" | "Call it off"
+  publish      | "Count and publish"   | "Publish"
+}
+
+type Meanwhile = new_name | new_guidance | new_deadline | closing | merging
+
+fn make_change(clerk: TestClient, id: Str, change: Meanwhile) {
+  was = clerk.send(Server.awards.one(id)).details
+  edited = match change {
+    :new_name => Details { ..was, name: "Best Fable" }
+    :new_guidance => Details { ..was, guidance: "Fables count too." }
+    :new_deadline => Details { ..was, deadline: Clock.now() + 168h }
+    :closing => return clerk.send(Server.desk.close_nominations(id))
+    :merging => return merge_as(clerk, id, ["Ash", "Tides"], "Ash")
+  }
+
+  _ = clerk.send(Server.awards.update(id, Edit.of(was, edited)))
+}
+
+test "what can't be undone is only done to an award as the clerk saw it" with test_tabs {
+  set_time_limit(5m)
+  (decision, change) = each(
+    (Decision.close, each(Meanwhile.new_name, Meanwhile.new_guidance, Meanwhile.new_deadline)),
+    (Decision.call_off, each(Meanwhile.new_name, Meanwhile.new_deadline, Meanwhile.closing)),
+    (Decision.publish, Meanwhile.merging),
+  )
+  play(() => {
+    (clerk, (other, _)) = (signed_in("admin"), invited("cy", :clerk))
+    id = open_award(clerk)
+    cast(clerk, id, ["Ash", "Tides"])
+    if decision is :publish { make_change(clerk, id, :closing) }
+    office = clerk.open_tab("/awards/{id}/desk")
+    office.click(decision.button)
+
+    // The page may hear of the change before the press, or only after it.
+    if each(false, true) { office.set_network(:offline) }
+    make_change(other, id, change)
+    stage = other.send(Server.awards.one(id)).stage
+    wait(5s)
+    office.click(decision.confirmation)
+    office.set_network(:ok)
+    wait(30s)
+    expect clerk.send(Server.awards.one(id)).stage == stage
+
+    // Once they've seen the change, they can go ahead.
+    for step in [decision.button, decision.confirmation] { office.click(step) }
+    expect clerk.send(Server.awards.one(id)).stage != stage
   })
 }
