@@ -35,5 +35,6 @@ The brief leaves these open. Each has the answer that the app gives today.
 - The app suggests merges, and never makes one. The clerk may publish with suggestions unanswered, after a warning.
 - A work can't be given a name that another work has, or is spelled as.
 - A clerk can call off an award that isn't published. Its ballots are never counted.
+- Closing, calling off and publishing can't be undone. So the first two are refused if the award's details or stage have changed since the clerk saw them, and the last if its merges have.
 - The ballot of a member who is later disabled still counts.
 - The shortlist is in alphabetical order, since the count doesn't rank it. A leading "The", "A" or "An" is ignored. Every merge is published with it.

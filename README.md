@@ -20,7 +20,8 @@ From the ballots to the shortlist:
 - Closing lists each spelling on the award's ballots once, as a work of its own, and lists no other.
 - A merge or a renaming moves just the chosen works' spellings. A separation moves one spelling, and only renames the rest if they went by it. Neither joins or splits any other work, and each is accepted exactly when it's valid.
 - Each of the award's ballots that names anything reaches the count once, with each spelling as the work that it was merged into. Two ballots that name the same works give the same shares, so naming one twice under different spellings counts once.
-- A clerk can always close an award that's nominating, and publish one that's merging if they've seen its latest merges. Both finish, and neither panics, unless the store fails its own checks while reading rows.
+- A clerk can close an award that's nominating just when they've seen its latest details, and publish one that's merging just when they've seen its latest merges. Both finish, and neither panics, unless the store fails its own checks while reading rows.
+- An award is only called off with the details and the stage that the clerk saw.
 
 Of every change to the saved data, including any that's added later:
 - A member has one ballot for each award. Only they can change it, only while nominations are open, and only up to its size.

@@ -16,3 +16,7 @@ pub data Details { name: AwardName, guidance: Guidance = "", deadline: Moment? =
 pub data Terms { ballot_size: BallotSize, places: Places }
 
 pub type Stage = nominating | merging | published | called_off
+
+// What a clerk goes by when they close an award or call it off. The clock isn't part of it, so
+// one who is waiting for the deadline isn't stopped when it passes.
+pub data Status { details: Details, stage: Stage }

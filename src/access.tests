@@ -10,7 +10,7 @@ import ./main { play }
 import ./people { invited }
 import ./publishing { publish_now, publish_one_ballot }
 import ./suggestions { Suggestion }
-import ./desk { merge_as, works_named }
+import ./desk { close_now, merge_as, works_named }
 
 // This fails if a member can see or change what's another's, or use what's only for clerks. It
 // finds each export by itself. What the whole circle is meant to share is listed here.
@@ -72,7 +72,7 @@ test "a clerk who is merging can't tell how often a title was named, or by whom"
         () => ann.post_call(Server.ballots.nominate(id, Story { title: "Tides" })),
       )
       for outsider in [copy admin, copy bo] { cast(outsider, id, ["Moths", "Tides"]) }
-      admin.send(Server.desk.close_nominations(id))
+      close_now(admin, id)
 
       works = works_named(admin, id, ["Moths", "Tides"])
       admin.send(Server.desk.keep_apart(id, Suggestion { first: works[0], second: works[1] }))
@@ -101,7 +101,7 @@ test "a published count doesn't say whose ballot is whose" with scenarios {
         ann.post_call(Server.ballots.nominate(id, Story { title: "Tides" }))
       },
     )
-    admin.send(Server.desk.close_nominations(id))
+    close_now(admin, id)
     publish_now(admin, id)
     try_every_write([copy admin], id)
   })
@@ -124,7 +124,7 @@ fn try_every_write(outsiders: [TestClient], secret_id: Str) {
   }
 
   cast(clerk, open_id, ["Moths", "Tides"])
-  clerk.send(Server.desk.close_nominations(open_id))
+  close_now(clerk, open_id)
   for id in [secret_id, open_id] {
     _ = clerk.post_call(Server.desk.keep_apart(id, Suggestion { first, second }))
     _ = clerk.post_call(Server.desk.separate(id, first, moths))

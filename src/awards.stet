@@ -1,7 +1,7 @@
 // The circle's awards, which clerks open and every member can see.
-import calls { Edit }
+import calls { Edit, Seen }
 import server/backend { Now, Staff, Tx, User }
-import ../share/award { Details, Stage, Terms }
+import ../share/award { Details, Stage, Status, Terms }
 import ./access
 import ./state { Award, State }
 
@@ -50,10 +50,18 @@ export mutation update(
 }
 
 // An award isn't deleted, so that members can see what became of it.
-export mutation call_off(_clerk: Staff, edit db: State, id: Text) {
+export mutation call_off(_clerk: Staff, edit db: State, id: Text, seen: Seen<Status>) {
+  // It's only called off as the clerk saw it.
+  claim if (old db).awards.row(id) is some(was) and db.awards.row(id) != was {
+    seen.value.details == was.details and seen.value.stage == was.stage
+  }
+
   saved = access.award(db, id)
   match saved.stage {
-    :nominating | :merging => db.awards.put(id, Award { ..saved, stage: :called_off })
+    :nominating | :merging => {
+      seen.check_unchanged(saved.status())
+      db.awards.put(id, Award { ..saved, stage: :called_off })
+    }
     :published => fail calls.invalid("A published award can't be called off.")
     :called_off => {}
   }

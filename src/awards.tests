@@ -5,7 +5,7 @@ import ./ballots { cast }
 import ./main { play }
 import ./people { invited }
 import ./publishing { publish_now, publish_one_ballot }
-import ./desk { merge_as }
+import ./desk { close_now, merge_as }
 
 with scenarios
 
@@ -17,6 +17,11 @@ pub fn open_award(
 ) -> Text {
   details = Details { name: "Best Story", deadline }
   clerk.send(Server.awards.open(details, Terms { ballot_size, places }))
+}
+
+pub fn status_seen(reader: TestClient, id: Str) -> Seen<Status> {
+  shown = reader.send(Server.awards.one(id))
+  Seen.of(Status { details: shown.details, stage: shown.stage })
 }
 
 test "a clerk opens an award, and a member sees it with its terms" with test_tabs {
@@ -53,7 +58,8 @@ test "a member can't open, edit or call off an award, and a visitor can't see on
     change = Edit.of(Details { name: "Best Story" }, Details { name: "Ann's Award" })
     expect open_award(ann) fails e and e.kind is :forbidden
     expect ann.send(Server.awards.update(id, change)) fails e and e.kind is :forbidden
-    expect ann.send(Server.awards.call_off(id)) fails e and e.kind is :forbidden
+    expect ann.send(Server.awards.call_off(id, status_seen(ann, id))) fails e
+      and e.kind is :forbidden
     expect anonymous().send(Server.awards.one(id)) fails e and e.kind is :signed_out
   })
 }
@@ -71,7 +77,7 @@ test "a clerk moves a deadline that has passed, but not once they've seen the ti
     expect office.has_text(css(".terms"), "Deadline Apr 1, 2027")
     cast(clerk, id, ["Moths"])
 
-    clerk.send(Server.desk.close_nominations(id))
+    close_now(clerk, id)
     details = clerk.send(Server.awards.one(id)).details
     change = Edit.of(details, Details { ..details, deadline: none })
     expect clerk.send(Server.awards.update(id, change)) fails e
@@ -91,7 +97,7 @@ test "an award that's called off takes no ballots and is never counted" with tes
     expect publish_now(clerk, id) fails e and e.message.contains("called off")
 
     published = publish_one_ballot(clerk, ["Moths"])
-    expect clerk.send(Server.awards.call_off(published)) fails e
+    expect clerk.send(Server.awards.call_off(published, status_seen(clerk, published))) fails e
       and e.message.contains("can't be called off")
   })
 }
@@ -133,7 +139,7 @@ fn make_change(clerk: TestClient, id: Str, change: Meanwhile) {
     :new_name => Details { ..was, name: "Best Fable" }
     :new_guidance => Details { ..was, guidance: "Fables count too." }
     :new_deadline => Details { ..was, deadline: Clock.now() + 168h }
-    :closing => return clerk.send(Server.desk.close_nominations(id))
+    :closing => return close_now(clerk, id)
     :merging => return merge_as(clerk, id, ["Ash", "Tides"], "Ash")
   }
 
@@ -168,5 +174,17 @@ test "what can't be undone is only done to an award as the clerk saw it" with te
     // Once they've seen the change, they can go ahead.
     for step in [decision.button, decision.confirmation] { office.click(step) }
     expect clerk.send(Server.awards.one(id)).stage != stage
+  })
+}
+
+test "neither their own edit nor the deadline's passing stops a clerk from closing" with test_tabs {
+  play(() => {
+    clerk = signed_in("admin")
+    office = clerk.open_tab("/awards/{open_award(clerk, deadline: Clock.now() + 1m)}/desk")
+    office.type("Name", "Best Fable")
+    office.click("Save details")
+    wait(2m)
+    for step in ["Close nominations", "Close them"] { office.click(step) }
+    expect office.is_visible("Titles are being merged")
   })
 }

@@ -1,8 +1,9 @@
 // The clerk's desk, where spellings are merged into works. Each change is given the works as the
 // clerk saw them, and is refused if another clerk has changed one since.
-import calls
+import calls { Seen }
 import server/backend { Staff, Tx }
 import server/store
+import ../share/award { Status }
 import ../share/story { Story, Work }
 import ./access
 import ./catalog
@@ -29,8 +30,12 @@ fn desk_of(spellings: [Spelling], distinctions: [Distinction]) -> Desk {
   Desk { works, suggestions: pairs, fingerprint: catalog.fingerprint(spellings) }
 }
 
-export mutation close_nominations(_clerk: Staff, edit db: State, id: Text) {
-  claim succeeds == ((old db).awards.row(id)?.stage == :nominating)
+export mutation close_nominations(_clerk: Staff, edit db: State, id: Text, seen: Seen<Status>) {
+  claim succeeds
+    == ((old db).awards.row(id) is some(was)
+      and was.stage == :nominating
+      and seen.value.stage == was.stage
+      and seen.value.details == was.details)
   claim if succeeds and is_valid(old db) { is_sound(db, id) }
 
   // Each spelling on the award's ballots is listed as a work of its own, and no other is.
@@ -39,7 +44,7 @@ export mutation close_nominations(_clerk: Staff, edit db: State, id: Text) {
       and meaning.listed(db, id).all(spelling => spelling.counts_as == spelling.written)
   }
 
-  close(edit db, id)
+  close(edit db, id, seen)
   proof if is_valid(old db) {
     prove is_sound(old db, id)
     soundness.new_list_is_catalog(meaning.listed(db, id), old db, id)
@@ -47,15 +52,16 @@ export mutation close_nominations(_clerk: Staff, edit db: State, id: Text) {
 }
 
 // This and `catalog.list` are inline so that the proof below can look inside them.
-inline fn close(edit db: State, id: Str) {
+inline fn close(edit db: State, id: Str, seen: Seen<Status>) {
   award = access.award_at(db, id, :nominating)
+  seen.check_unchanged(award.status())
   db.awards.put(id, Award { ..award, stage: :merging })
   catalog.list(edit db, id, access.stories_named(db, id))
 }
 
 // Closing works whatever was written. Nothing calls this. The panics that it leaves out are the
 // store's checks on its own walks.
-pub fn closing_finishes(edit db: State, id: Text) {
+pub fn closing_finishes(edit db: State, id: Text, seen: Seen<Status>) {
   proved require is_sound(db, id)
   claim never panics except [
     store.panic_too_many_rows,
@@ -64,7 +70,7 @@ pub fn closing_finishes(edit db: State, id: Text) {
   ]
   claim terminates
 
-  close(edit db, id)
+  close(edit db, id, seen)
 }
 
 // Merging a single work just gives it a new name.

@@ -2,7 +2,7 @@ import tasks
 import test_tabs { css }
 import server/scenarios { TestClient, becomes_true, wait }
 import ./account { joined, signed_in }
-import ./awards { open_award }
+import ./awards { open_award, status_seen }
 import ./ballots { cast, titles_of }
 import ./main { play }
 import ./people { invited }
@@ -15,8 +15,12 @@ fn closed_award() -> (TestClient, TestClient, Text) {
   id = open_award(clerk)
   cast(ann, id, ["Tides", "Moths", "mohts"])
   cast(bo, id, ["Moths", "Ash"])
-  clerk.send(Server.desk.close_nominations(id))
+  close_now(clerk, id)
   (clerk, ann, id)
+}
+
+pub fn close_now(clerk: TestClient, id: Str) {
+  clerk.send(Server.desk.close_nominations(id, status_seen(clerk, id)))
 }
 
 pub fn works_named(clerk: TestClient, id: Str, titles: [Str]) -> List<Work> {
@@ -39,8 +43,7 @@ test "closing nominations lists each spelling once, alphabetically, and locks th
     expect listed(clerk, id) == ["Ash: Ash", "mohts: mohts", "Moths: Moths", "Tides: Tides"]
     expect ann.send(Server.ballots.remove(id, Story { title: "Tides" })) fails e
       and e.message.contains("have closed")
-    expect clerk.send(Server.desk.close_nominations(id)) fails e
-      and e.message.contains("have closed")
+    expect close_now(clerk, id) fails e and e.message.contains("have closed")
   })
 }
 
@@ -51,7 +54,7 @@ test "the desk has no titles while nominations are open, and none from another a
     cast(ann, id, ["Winter"])
     expect listed(clerk, id).is_empty()
     expect merge_as(clerk, id, [], "Winter") fails e and e.message.contains("haven't been closed")
-    clerk.send(Server.desk.close_nominations(id))
+    close_now(clerk, id)
     expect listed(clerk, id) == ["Winter: Winter"]
   })
 }
@@ -85,7 +88,7 @@ test "titles that differ only in what can't be seen are one spelling" {
     id = open_award(clerk)
     cast(clerk, id, ["Moths", "Tides"])
     cast(ann, id, ["Moths\u{fe0f}", "\u{202e}Tides"])
-    clerk.send(Server.desk.close_nominations(id))
+    close_now(clerk, id)
     expect listed(clerk, id) == ["Moths: Moths", "Tides: Tides"]
     expect merge_as(clerk, id, ["Tides"], "Moths\u{200b}") fails e
       and e.message.contains("Another work goes by that name")
@@ -113,10 +116,11 @@ test "a nomination that's sent as nominations close is either listed or refused"
     simulate(only: [], () => {
       (clerk, ann) = (signed_in("admin"), joined("ann"))
       id = open_award(clerk)
+      seen = status_seen(clerk, id)
       replies = tasks.map_index(2, i => if i == 0 {
         ann.post_call(Server.ballots.nominate(id, Story { title: "Moths" }))
       } else {
-        clerk.post_call(Server.desk.close_nominations(id))
+        clerk.post_call(Server.desk.close_nominations(id, seen))
       })
 
       is_late = replies[0].contains("have closed")
@@ -137,8 +141,7 @@ test "a member can't use the desk" {
     expect ann.send(Server.desk.merge(id, works, works[0].name)) fails e and e.kind is :forbidden
     expect ann.send(Server.desk.separate(id, works[0], works[0].name)) fails e
       and e.kind is :forbidden
-    expect ann.send(Server.desk.close_nominations(open_award(clerk))) fails e
-      and e.kind is :forbidden
+    expect close_now(ann, open_award(clerk)) fails e and e.kind is :forbidden
   })
 }
 

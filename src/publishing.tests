@@ -4,7 +4,7 @@ import ../share/story { Story }
 import ./account { joined, signed_in }
 import ./awards { open_award }
 import ./ballots { cast }
-import ./desk { merge_as, works_named }
+import ./desk { close_now, merge_as, works_named }
 import ./main { play }
 import ./people { invited }
 import ./results { Outcome }
@@ -43,7 +43,7 @@ pub fn ready_award() -> (TestClient, TestClient, Text) {
   cast(clerk, id, ["Winter"])
   clerk.send(Server.ballots.remove(id, Story { title: "Winter" }))
 
-  clerk.send(Server.desk.close_nominations(id))
+  close_now(clerk, id)
   merge_as(clerk, id, ["mohts", "Moths"], "Moths")
   (clerk, ann, id)
 }
@@ -92,7 +92,7 @@ test "of a merge and a publication that are sent at once, only one is accepted" 
       clerk = signed_in("admin")
       id = open_award(clerk)
       cast(clerk, id, ["Ash", "Tides"])
-      clerk.send(Server.desk.close_nominations(id))
+      close_now(clerk, id)
       (seen, works) = (seen_by(clerk, id), works_named(clerk, id, ["Ash", "Tides"]))
       replies = tasks.map_index(2, i => if i == 0 {
         clerk.post_call(Server.desk.merge(id, works, works[0].name))
@@ -116,7 +116,7 @@ test "the ballot of a member who is later disabled still counts" {
     id = open_award(clerk)
     cast(leaver, id, ["Farewell"])
     clerk.send(Server.people.set_disabled(leaver_id, true))
-    clerk.send(Server.desk.close_nominations(id))
+    close_now(clerk, id)
     publish_now(clerk, id)
     expect outcome_for(clerk, id).fates.map(fate => fate.ballots) == [1]
   })
@@ -136,7 +136,7 @@ test "a count is published whole, even if the server crashes or its disk fails" 
 pub fn publish_one_ballot(clerk: TestClient, titles: [Str]) -> Text {
   id = open_award(clerk, places: 1)
   cast(clerk, id, titles)
-  clerk.send(Server.desk.close_nominations(id))
+  close_now(clerk, id)
   publish_now(clerk, id)
   id
 }

@@ -6,7 +6,7 @@ import ./awards { open_award }
 import ./ballots { cast }
 import ./main { play }
 import ./publishing { publish_now, publish_one_ballot, ready_award }
-import ./desk
+import ./desk { close_now }
 
 with scenarios
 
@@ -77,7 +77,7 @@ test "a round says when it was settled on points, and where a whole point goes" 
     cast(clerk, id, ["Ash"])
     cast(ann, id, ["Moths", "Tides"])
     cast(joined("bo"), id, ["Tides"])
-    clerk.send(Server.desk.close_nominations(id))
+    close_now(clerk, id)
     publish_now(clerk, id)
 
     tab = ann.open_tab("/awards/{id}/works")
@@ -98,7 +98,7 @@ test "a round says when the lot chose which of two level works was at risk" with
     id = open_award(clerk)
     for name in ["ann", "bo"] { cast(joined(name), id, ["Ash", "Moths", "Salt"]) }
     for i, title in ["Ash", "Moths", "Tides", "Winter"] { cast(joined("reader{i}"), id, [title]) }
-    clerk.send(Server.desk.close_nominations(id))
+    close_now(clerk, id)
     publish_now(clerk, id)
 
     tab = clerk.open_tab("/awards/{id}/rounds")

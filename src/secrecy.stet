@@ -1,7 +1,9 @@
 // Proves that replies don't give ballots away. Each function asks the same thing of two states that
 // differ only in their ballots, and compares the answers, including refusals. Nothing calls them.
+import calls { Seen }
 import server/backend { Now, Staff, User }
 import server/private_rows { Private }
+import ../share/award { Status }
 import ../share/story { Story }
 import ./awards
 import ./ballots
@@ -35,6 +37,7 @@ pub fn closing_hides_ballots(
   edit other: State,
   clerk: Staff,
   id: Text,
+  seen: Seen<Status>,
 ) -> ProofOnly<Bool> fails nothing {
   proved require identical(other, State { ..db, ballots: other.ballots })
   proved require listed(db, id).is_empty()
@@ -45,16 +48,16 @@ pub fn closing_hides_ballots(
   claim result
 
   first = reply_to(() => {
-    desk.close_nominations(clerk, edit db, id)
+    desk.close_nominations(clerk, edit db, id, seen)
     desk.show(clerk, db, id)
   })
 
   second = reply_to(() => {
-    desk.close_nominations(clerk, edit other, id)
+    desk.close_nominations(clerk, edit other, id, seen)
     desk.show(clerk, other, id)
   })
 
-  proof if (old db).awards.row(id)?.stage == :nominating {
+  proof if first is :shown(_) {
     spec (a, b) = (listed(db, id), listed(other, id))
     meaning.only_one_list(written(a), written(b), papers(db, id), papers(other, id))
     prove a == b

@@ -4,7 +4,7 @@ import server/members
 import server/private_rows { Private }
 import server/saved_state
 import server/store
-import ../share/award { Details, Stage, Terms }
+import ../share/award { Details, Stage, Status, Terms }
 import ../share/story { Story }
 import ./count { Round }
 import ./roles { Role }
@@ -15,6 +15,8 @@ pub type UserName = Text
   where not it.is_blank() and it.char_count() <= 100, "Enter a name of up to 100 characters."
 
 pub data Award { details: Details, terms: Terms, stage: Stage }
+
+pub fn Award.status(self) -> Status { Status { details: @details, stage: @stage } }
 
 // Whether its ballots can change.
 pub fn Award.is_open_at(self, now: Moment) -> Bool {

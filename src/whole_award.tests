@@ -8,7 +8,7 @@ import ./awards { open_award }
 import ./ballots { cast }
 import ./main { play }
 import ./publishing { publish_now }
-import ./desk
+import ./desk { close_now }
 import ./results
 import ./rounds
 
@@ -55,7 +55,7 @@ fn run_award(papers: [Paper], steps: [Step], places: Int) {
     model.papers.push(paper)
   }
 
-  for award in [id, other_id] { clerk.send(Server.desk.close_nominations(award)) }
+  for award in [id, other_id] { close_now(clerk, award) }
   expect clerk.send(Server.desk.show(id)).works == model.works()
   for step in steps {
     take_step(clerk, id, edit model, step)

@@ -138,7 +138,8 @@ def run_award(log):
             member.call("ballots/nominate", id=award, story={"title": title})
 
     started = time.monotonic()
-    clerk.call("desk/close_nominations", id=award)
+    status = {"details": {"name": "Best Story"}, "stage": "nominating"}
+    clerk.call("desk/close_nominations", id=award, seen=status)
     merge_variants(clerk, award, ballots)
     fingerprint = clerk.call("desk/show", id=award)["fingerprint"]
     clerk.call("publishing/publish", id=award, seen=fingerprint)

@@ -3,6 +3,7 @@ import calls
 import icons { Icon }
 import router
 import widgets/dialog
+import ../../share/award { Status }
 import ../../src/awards { ShownAward }
 import ../../src/desk { Desk }
 import ../../src/publishing
@@ -29,10 +30,14 @@ view DeskScreen(id: Text) at "/awards/{id}/desk" in AwardLayout {
     </p>
     :called_off => <p class="alert">"This award was called off."</p>
   }
-  if @award.stage is :nominating | :merging { <div><CallOffButton id={id}/></div> }
+  if @award.stage is :nominating | :merging { <div><CallOffButton award={@award}/></div> }
 }
 
+fn status_of(award: ShownAward) -> Status { Status { details: award.details, stage: award.stage } }
+
 view ClosingCard(award: ShownAward) {
+  live decision = calls.deciding_on(status_of(award))
+
   action close() {
     skip if running
 
@@ -44,7 +49,7 @@ view ClosingCard(award: ShownAward) {
 
     detail = "{early}Once you've seen the titles, nominations can't be reopened."
     if await dialog.confirm("Close nominations?", detail: detail, accept: "Close them") {
-      await Server.desk.close_nominations(award.id)
+      await Server.desk.close_nominations(award.id, @decision.seen)
     }
   }
 
@@ -85,7 +90,9 @@ view PublishingCard(id: Text, shown: Desk) {
   </div>
 }
 
-view CallOffButton(id: Text) {
+view CallOffButton(award: ShownAward) {
+  live decision = calls.deciding_on(status_of(award))
+
   action call_off() {
     skip if running
 
@@ -96,7 +103,7 @@ view CallOffButton(id: Text) {
       accept: "Call it off",
       is_destructive: true,
     ) {
-      await Server.awards.call_off(id)
+      await Server.awards.call_off(award.id, @decision.seen)
     }
   }
 
