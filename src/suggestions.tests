@@ -34,3 +34,55 @@ test "undoing a mistaken merge brings back a pair that the clerk was never asked
     expect suggested(clerk, id) == [("Mohts", "Moths")]
   })
 }
+
+// Each of these is a typo away from every other, and no ballot has the last.
+const lanterns: [Str] = ["Lantern A", "Lantern B", "Lantern C", "Lantern D", "Lantern Z"]
+
+type Pick = Int where 0 <= it < 60
+type Step = merge(Pick, Pick, name: Pick) | separate(Pick) | different(Pick)
+type Steps = List<Step> where it.size <= 10
+
+test "the desk asks about every pair that looks alike, until it's been answered" (steps: Steps) {
+  set_time_limit(5m)
+  play(() => {
+    (clerk, id) = desk_with(lanterns[..4])
+    var answered = Set<(Story, Story)>()
+    for step in steps {
+      take_step(clerk, id, step, edit answered)
+      shown = clerk.send(Server.desk.show(id))
+      for i, first in shown.works {
+        for second in shown.works[i + 1..] {
+          was_answered = (first.spellings + [first.name]).any(
+            a => (second.spellings + [second.name]).any(b => answered.has((a, b)))
+          )
+          expect shown.suggestions.has(Suggestion { first, second }) == not was_answered
+        }
+      }
+    }
+  })
+}
+
+// `answered` has the names that were on the screen each time that the clerk said "Different".
+fn take_step(clerk: TestClient, id: Str, step: Step, edit answered: Set<(Story, Story)>) {
+  shown = clerk.send(Server.desk.show(id))
+  works = shown.works
+  match step {
+    :merge(a, b, name) => {
+      chosen = [copy works[a % works.size], copy works[b % works.size]]
+      names = chosen.flat_map(work => work.spellings) + [Story { title: lanterns[4] }]
+      _ = clerk.post_call(Server.desk.merge(id, chosen, names[name % names.size]))
+    }
+    :separate(pick) => {
+      spelling = Story { title: lanterns[pick % 4] }
+      work = works.first_where(it => it.spellings.has(spelling)) else panic("it's listed")
+      clerk.send(Server.desk.separate(id, work, spelling))
+    }
+    :different(pick) => {
+      if shown.suggestions.is_empty() { return }
+      pair = shown.suggestions[pick % shown.suggestions.size]
+      clerk.send(Server.desk.keep_apart(id, pair))
+      answered.add((pair.first.name, pair.second.name))
+      answered.add((pair.second.name, pair.first.name))
+    }
+  }
+}
