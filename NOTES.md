@@ -33,6 +33,7 @@ The brief leaves these open. Each has the answer that the app gives today.
 - A ballot holds 1 to 10 stories and a shortlist 1 to 20, as the clerk chooses. If fewer works are named than there are places, all are shortlisted.
 - A spelling is a title with an optional author. Stray spaces and invisible characters are tidied away, apart from those that can shape an emoji or a script such as Persian. Any other difference, even of capitals, waits for the clerk.
 - The app suggests merges, and never makes one. The clerk may publish with suggestions unanswered, after a warning.
+- "Different" is about the two names that the clerk was shown. That pair isn't suggested again while one work has the first as its name or a spelling, and another has the second.
 - A work can't be given a name that another work has, or is spelled as.
 - A clerk can call off an award that isn't published. Its ballots are never counted.
 - Closing, calling off and publishing can't be undone. So the first two are refused if the award's details or stage have changed since the clerk saw them, and the last if its merges have.

@@ -38,3 +38,5 @@ test "a title is filed without its article" {
 
 // The spellings that a clerk has confirmed mean one story, and the name that they count under.
 pub data Work { name: Story, spellings: List<Story> }
+
+pub fn Work.goes_by(self, story: Story) -> Bool { @name == story or @spellings.has(story) }

@@ -94,9 +94,7 @@ export mutation merge(_clerk: Staff, edit db: State, id: Text, works: List<Work>
 
   new_name = tidy(name)
   proof if is_unambiguous(was) { merges.rivals_for_name(was, current, works, new_name) }
-  if current.any(
-    other => not works.has(other) and (other.name == new_name or other.spellings.has(new_name))
-  ) {
+  if current.any(other => not works.has(other) and other.goes_by(new_name)) {
     fail calls.invalid("Another work goes by that name. Merge it too, or choose a different name.")
   }
 
@@ -144,7 +142,7 @@ export mutation keep_apart(_clerk: Staff, edit db: State, edit tx: Tx, id: Text,
 
   _ = access.award_at(db, id, :merging)
   check_unchanged([pair.first, pair.second], catalog.works(db, id))
-  distinction = Distinction { first: pair.first.spellings[0], second: pair.second.spellings[0] }
+  distinction = Distinction { first: pair.first.name, second: pair.second.name }
   db.distinctions.insert((id, tx.new_id()), distinction)
 }
 

@@ -38,7 +38,7 @@ pub data Ballot { stories: List<Story> }
 // one work, so no spelling can be in two works, or in none.
 pub data Spelling { written: Story, counts_as: Story }
 
-// Two spellings that look alike, but that a clerk has said are different works.
+// The names of two works that look alike, as they were when a clerk said that they're different.
 pub data Distinction { first: Story, second: Story }
 
 // The works are in the order of the lot, and a round refers to them by their places in it.

@@ -25,6 +25,5 @@ pub fn find(works: [Work], distinctions: [Distinction]) -> List<Suggestion> {
 
 fn sets_apart(distinction: Distinction, a: Work, b: Work) -> Bool {
   Distinction { first, second } = distinction
-  (a.spellings.has(first) and b.spellings.has(second))
-    or (a.spellings.has(second) and b.spellings.has(first))
+  (a.goes_by(first) and b.goes_by(second)) or (a.goes_by(second) and b.goes_by(first))
 }
