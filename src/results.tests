@@ -1,8 +1,12 @@
 import test_tabs { css }
-import server/scenarios { becomes_true }
+import server/scenarios { TestClient, becomes_true }
+import ../share/story { Story }
 import ./account { joined, signed_in }
+import ./awards { open_award }
+import ./desk { close_now }
 import ./main { play }
 import ./publishing { publish_now, publish_one_ballot, ready_award }
+import ./ballots
 
 with scenarios
 
@@ -49,6 +53,30 @@ test "a shortlist says if it's empty, or was settled by lot" with test_tabs {
     expect tab.texts(css(".stats dd")) == ["1", "2", "2", "1"]
     tab.click("All works")
     expect tab.texts(css("td:nth-child(4)")) == ["2", "1"]  // The lower lot left.
+  })
+}
+
+// Publishes an award with one place, where every story is "Home". A ballot lists their authors.
+fn publish_namesakes(clerk: TestClient, papers: [List<Text>]) -> Text {
+  id = open_award(clerk, places: 1)
+  for i, authors in papers {
+    member = if i == 0 { copy clerk } else { joined("member{i}") }
+    for author in authors {
+      member.send(Server.ballots.nominate(id, Story { title: "Home", author }))
+    }
+  }
+
+  close_now(clerk, id)
+  publish_now(clerk, id)
+  id
+}
+
+test "of two stories with one title, the shortlist says which left by lot" with test_tabs {
+  play(() => {
+    clerk = signed_in("admin")
+    tab = clerk.open_tab("/awards/{publish_namesakes(clerk, [["Lind", "Okafor"]])}")
+    loser = if tab.texts(css(".shortlist .story")) == ["Home by Lind"] { "Okafor" } else { "Lind" }
+    expect tab.is_visible("The last place was a dead heat, and “Home” by {loser} left by lot.")
   })
 }
 
