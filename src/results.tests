@@ -80,6 +80,26 @@ test "of two stories with one title, the shortlist says which left by lot" with 
   })
 }
 
+// The ballots have a work leave by lot, on ballots and on points.
+test "no screen of a count names a work without its author" with test_tabs {
+  papers: List<List<Text>> = each(
+    [["Lind", "Okafor"]],
+    [["Lind", "Okafor"], ["Lind"]],
+    [["Lind", "Okafor"], ["Okafor"], ["Roy"]],
+  )
+  play(() => {
+    clerk = signed_in("admin")
+    id = publish_namesakes(clerk, papers)
+    tab = clerk.open_tab("/")
+    for screen in ["", "/works", "/rounds", "/rounds?round=2"] {
+      tab.visit("/awards/{id}{screen}")
+      after_titles = tab.screen().replace("”", "").split_text("Home").list()[1..]
+      expect not after_titles.is_empty()
+      for text in after_titles { expect text.starts_with(" by ") }
+    }
+  })
+}
+
 test "a member can read how the count works" with test_tabs {
   play(() => {
     tab = joined("ann").open_tab("/")
