@@ -13,6 +13,11 @@ pub fn Story.label(self) -> Text {
   if @author.is_empty() { @title } else { "{@title} by {@author}" }
 }
 
+// This is for use in a sentence. Two works may have one title, so it gives the author too.
+pub fn Story.quoted(self) -> Text {
+  if @author.is_empty() { "“{@title}”" } else { "“{@title}” by {@author}" }
+}
+
 // Unlike its label, this tells a story from every other, even if a title has "by" in it.
 pub fn Story.id(self) -> Text { "{@title.size} {@title} {@author}" }
 

@@ -70,7 +70,7 @@ view Contender(work: Standing, children: view()) {
 
 fn verdict(duel: Duel) -> Text {
   Duel { leaver, rival, needed_lot } = duel
-  leaves = "“{leaver.name.title}” leaves"
+  leaves = "{leaver.name.quoted()} leaves"
   if (leaver.ballots, leaver.points) == (rival.ballots, rival.points) {
     return "They're level on ballots and on points, so {leaves} by lot."
   }
@@ -81,7 +81,7 @@ fn verdict(duel: Duel) -> Text {
 }
 
 view YourPoint(standings: List<Standing>) {
-  live titles = standings.filter(work => work.is_mine).map(work => "“{work.name.title}”")
+  live titles = standings.filter(work => work.is_mine).map(work => work.name.quoted())
 
   <div class="note">
     <h3>"Your point"</h3>

@@ -22,7 +22,7 @@ pub view Shortlist(id: Text, outcome: Outcome) {
   </section>
   if outcome.ended_by_lot and @last_out is some(unlucky) {
     <p class="alert warning">
-      "The last place was a dead heat, and “{unlucky.work.name.title}” left by lot."
+      "The last place was a dead heat, and {unlucky.work.name.quoted()} left by lot."
     </p>
   }
   <dl class="stats">
