@@ -16,7 +16,8 @@ Of the count, whatever the ballots:
 - A work that's on more ballots than any other never leaves.
 
 From the ballots to the shortlist:
-- Nominating, correcting and removing a story each change just that story on the ballot. A nomination is accepted exactly when it's in time, fits, is new to the ballot, and is still valid once tidied.
+- A new award has the details and the sizes that the clerk gave, and is open for nominations.
+- Nominating, correcting and removing a story each change just that story on the ballot. A nomination is accepted exactly when it's in time, fits, is new to the ballot, and is still valid once tidied. So is a correction of a story that's on the ballot, and it saves what was typed, tidied. A story on the ballot can be removed exactly while nominations are open.
 - Closing lists each spelling on the award's ballots once, as a work of its own, and lists no other.
 - A merge or a renaming moves just the chosen works' spellings. A separation moves one spelling, and only renames the rest if they went by it. Neither joins or splits any other work, and each is accepted exactly when it's valid.
 - Each of the award's ballots that names anything reaches the count once, with each spelling as the work that it was merged into. Two ballots that name the same works give the same shares, so naming one twice under different spellings counts once.

@@ -29,6 +29,14 @@ export mutation open(
   details: Details,
   terms: Terms,
 ) -> Text {
+  // An award has the terms that the clerk chose, and takes ballots from the start.
+  claim if succeeds {
+    db.awards.row(result) is some(award)
+      and award.details == details
+      and award.terms == terms
+      and award.is_open_at(old tx.now)
+  }
+
   check_deadline(details.deadline, tx.now)
   id = tx.new_id()
   db.awards.insert(id, Award { details, terms, stage: :nominating })

@@ -48,6 +48,18 @@ export mutation correct(
       and own_paper(db, id, old tx.user_id) == was.with_item_at(at, result)
   }
 
+  // What's saved is what the member typed, and it's only refused if it's late or a repeat.
+  claim if succeeds { result == tidy(change.over(original)) }
+  claim if (old db).awards.row(id) is some(award)
+      and was.size <= award.terms.ballot_size
+      and change.over(original) returns typed
+      and tidy(typed) returns tidied {
+    succeeds
+      == (award.is_open_at(old tx.now)
+        and was.has(original)
+        and (tidied == original or not was.has(tidied)))
+  }
+
   award = access.award_taking_ballots(db, id, tx.now)
   var stories = access.own_stories(db, user, id)
   position = stories.find(original) else fail calls.invalid("That's no longer on your ballot.")
@@ -59,9 +71,13 @@ export mutation correct(
 }
 
 export mutation remove(user: User, edit db: State, edit tx: Tx, id: Text, story: Story) {
+  spec was = own_paper(old db, id, user.id)
   claim if succeeds {
-    own_paper(db, id, old tx.user_id)
-      == own_paper(old db, id, user.id).filter(other => other != story)
+    own_paper(db, id, old tx.user_id) == was.filter(other => other != story)
+  }
+
+  claim if (old db).awards.row(id) is some(award) and was.size <= award.terms.ballot_size {
+    succeeds == (award.is_open_at(old tx.now) and was.has(story))
   }
 
   award = access.award_taking_ballots(db, id, tx.now)
