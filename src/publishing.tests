@@ -81,7 +81,12 @@ test "a clerk can't publish merges that they haven't seen" {
   play(() => {
     (clerk, _, id) = ready_award()
     seen = seen_by(clerk, id)
-    merge_as(clerk, id, ["Ash", "Salt"], "Ash")
+    (titles, author) = each((["Ash", "Salt"][..], ""), (["Ash"][..], "Lind"))
+    clerk.send(Server.desk.merge(id, works_named(clerk, id, titles), Story {
+      title: "Ash",
+      author,
+    }))
+
     expect clerk.send(Server.publishing.publish(id, seen)) fails e and e.code == "changed_elsewhere"
   })
 }
@@ -153,4 +158,11 @@ test "a dead heat is settled by lot, and not by the alphabet" {
 
     expect 0 < ash_wins < 24
   })
+}
+
+test "every order of the lot is about as likely as any other" {
+  works = ["Ash", "Moths", "Tides"].map(title => Work { name: Story { title }, spellings: [] })
+  var draws = Map<List<Story>, Int>()
+  for seed in 0..6000 { draws.get_or_insert(draw_lots(works, seed), 0) += 1 }
+  expect draws.size == 6 and draws.all((_, times) => 900 < times < 1100)
 }

@@ -58,8 +58,11 @@ fn run_award(papers: [Paper], steps: [Step], places: Int) {
   for award in [id, other_id] { close_now(clerk, award) }
   expect clerk.send(Server.desk.show(id)).works == model.works()
   for step in steps {
+    was = clerk.send(Server.desk.show(id))
     take_step(clerk, id, edit model, step)
-    expect clerk.send(Server.desk.show(id)).works == model.works()
+    shown = clerk.send(Server.desk.show(id))
+    expect shown.works == model.works()
+    expect (shown.fingerprint == was.fingerprint) == (shown.works == was.works)
   }
 
   publish_now(clerk, id)
