@@ -3,10 +3,15 @@
 ## Open questions
 The brief leaves these open. Each has the answer that the app gives today.
 
-- **How are ties settled?** Among works with equal points, those on fewer ballots count as lower. If the lowest two are on equally many ballots, the one with fewer points leaves. Works that are level on both are ordered by a lot, drawn at random as the count is published, so no spelling can affect it. The shortlist therefore never grows to hold a tie. The rounds say where the lot was used.
+- **How are ties settled?** Among works with equal points, those on fewer ballots count as lower. If the lowest two are on equally many ballots, the one with fewer points leaves. Works that are level on both are ordered by a lot, drawn at random as the count is published, so no spelling can affect it. The shortlist therefore never grows to hold a tie. The rounds say where the lot was used. The shortlist's own page only says so of the last round, though an earlier lot can decide a place too.
 - **Is turnout one of the "counts" that the clerk mustn't see?** We assume so, since with few titles it gives their counts away. Nobody sees how many ballots there are until the count is published.
-- **How secret can a ballot be in a small circle?** Three spellings of a title tell the clerk that it was written at least three times. And when a work that was on one ballot leaves, the rounds show which works its share went to, so a member who says that they named it gives away more of their ballot. Both follow from the brief.
+- **How secret can a ballot be in a small circle?** Three spellings of a title tell the clerk that it was written at least three times. And when a work that was on one ballot leaves, the rounds show which works its share went to. That often spells out the whole ballot, as it did for 14 of 20 in a trial, so anyone who can guess who named that work learns the rest. Both follow from the brief. Publishing only the later rounds would hide much of it, but then members couldn't read them all.
 - **Can a work be ruled out, or withdrawn by its author?** Not today. The clerk can merge and name works, and can't remove one.
+- **How far is a clerk trusted?** Fully, in three ways that nothing prevents:
+  - They can give a work any name, even another story's, or merge works that are unrelated. Members only find out afterward, under "All works". The alternative is to show members the merges before the count.
+  - They can invite a second address of their own, or disable a member before that member nominates. Members can't see the list of people. The alternative is to fix each award's voters as it opens, and publish that list.
+  - They can rename an award or change what may be nominated after ballots are in, and nobody is told.
+- **Should a disabled member's ballot count?** It does, since otherwise a clerk could strike out ballots. But a member can't change their address, so one who is disabled and invited afresh during an award has two ballots, and a false account's ballot can't be removed.
 
 ## Who may see and do what
 - **A visitor** can only sign in. Nobody joins without an invitation, since a second account would be a second ballot.
@@ -37,5 +42,4 @@ The brief leaves these open. Each has the answer that the app gives today.
 - A work can't be given a name that another work has, or is spelled as.
 - A clerk can call off an award that isn't published. Its ballots are never counted.
 - Closing, calling off and publishing can't be undone. So the first two are refused if the award's details or stage have changed since the clerk saw them, and the last if its merges have.
-- The ballot of a member who is later disabled still counts.
 - The shortlist is in alphabetical order, since the count doesn't rank it. A leading "The", "A" or "An" is ignored. Every merge is published with it.

@@ -50,16 +50,19 @@ Of secrecy, counting refusals as replies:
 ## What's checked at run time
 - Each rule in `State.rules` is also checked at every change. That only a clerk can set someone else's name is checked there, and isn't proved.
 - The audit in src/soundness.stet compares an award's spellings and count with its ballots as it's closed or published. It's proved to accept exactly the rows that agree.
-- A new build audits every award before it serves, and won't start if one fails. So a change to how ties or points work has to allow for the counts that are already published.
+- A new build audits every award before it serves if the audit, the count that it reruns or the saved tables have changed, and won't start if one fails. So a change to how ties or points work has to allow for the counts that are already published.
 
 ## What's only tested
-- That the lot is random. It's proved to have each work once.
+- That the lot is random, and favors no order. It's proved to have each work once.
 - That no other reply tells anyone who named what or gives a count early. That covers the mutations' replies, and a published count's not saying whose ballot is whose. Timing isn't compared.
 - The whole server, against a plain model, on generated ballots and merges. test/large_circle.py, which needs Python 3, gives the built server 100 full ballots, merges their variants, and recounts each of their 695 rounds.
 - Members and clerks who act at once, crashes and lost replies.
+- That invisible characters are tidied out of a title, which is tried with each of them.
 - The suggested merges, the accounts, and all that the page shows.
 
-Ballots are hidden from everyone who uses the app, but aren't anonymous. Whoever runs the server can read them on its disk, and its log says who nominated when.
+The app tells nobody whose ballot is whose, though the published rounds reveal much of what ballots hold, as NOTES.md explains. Nor are they anonymous. Whoever runs the server can read them on its disk, and its log says who nominated when.
+
+It's built for a circle, and the time to suggest merges or to count grows with the square of the works. The desk loads in about 0.1 s with 1,000 works, 1 s with 3,000 and 11 s with 10,000, which take 3 s to publish.
 
 ## Stet's parts
 The page uses the starter's look, data_table, dialog, toasts, icons and avatar. It leaves out tabs, since an award's sections are links with addresses of their own, and combobox, since offering titles as someone types would reveal other ballots. The clerk's desk has its own search box, because data_table's unticks the rows that it hides.

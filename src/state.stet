@@ -165,7 +165,8 @@ pub State is saved_state.Stored {
     }
   }
 
-  // This runs after the rules. A start also runs it on all the rows, if another build saved them.
+  // This runs after the rules. A start also runs it on all the rows, if it has changed since they
+  // were saved.
   fn invariants(before: State, after: State, edit checks: saved_state.Checks) {
     is_audited = soundness.audit_change(before, after)
     checks.guard_rule("an award's spellings and count come from its ballots", is_audited)
