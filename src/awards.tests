@@ -188,3 +188,21 @@ test "neither their own edit nor the deadline's passing stops a clerk from closi
     expect office.is_visible("Titles are being merged")
   })
 }
+
+// The page sends the details back with the decision, so they have to come through unchanged.
+test "an award with odd details can still be closed" with test_tabs {
+  micros = each(1_900_000_000_123_457, 570_000_000_000_123_457)
+  details = Details {
+    name: " Be\u{301}st ",
+    guidance: "One\r\ntwo\u{0}",
+    deadline: Moment.checked_from_micros(micros),
+  }
+
+  play(() => {
+    clerk = signed_in("admin")
+    id = clerk.send(Server.awards.open(details, Terms { ballot_size: 1, places: 1 }))
+    office = clerk.open_tab("/awards/{id}/desk")
+    for step in ["Close nominations", "Close them"] { office.click(step) }
+    expect office.is_visible("Titles are being merged")
+  })
+}
