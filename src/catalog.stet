@@ -71,15 +71,13 @@ fn unmerged(story: Story) -> Spelling { Spelling { written: story, counts_as: st
 pub fn assign(edit db: State, id: Str, moved: [Story], name: Story) {
   claim listed(db, id) == listed(old db, id).map(spelling => reassigned(spelling, moved, name))
   claim only_spellings_differ(db, old db, id)
+  claim meaning.is_written_alike(db, old db)
 
   rows = award_rows.walk(db.spellings, id)
   prove rows.strictly_sorted((a, b) => a.0 < b.0)
   for done, (key, spelling) in rows {
     invariant only_spellings_differ(db, old db, id)
-    invariant every at: (Text, Int) {
-      (db.spellings.row(at) is none) == ((old db).spellings.row(at) is none)
-    }
-
+    invariant meaning.is_written_alike(db, old db)
     invariant every i, row in rows {
       db.spellings.row(row.0) == (if i < done { reassigned(row.1, moved, name) } else { row.1 })
     }

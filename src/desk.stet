@@ -77,6 +77,7 @@ pub fn closing_finishes(edit db: State, id: Text, seen: Seen<Status>) {
 export mutation merge(_clerk: Staff, edit db: State, id: Text, works: List<Work>, name: Story) {
   spec was = meaning.listed(old db, id)
   claim only_spellings_differ(db, old db, id)
+  claim meaning.is_written_alike(db, old db)
   claim if succeeds and is_sound(old db, id) { is_sound(db, id) }
   claim if succeeds { is_merge(meaning.listed(db, id), was, works, tidy(name)) }
   claim if is_unambiguous(was) and tidy(name) returns tidied {
@@ -110,6 +111,7 @@ export mutation merge(_clerk: Staff, edit db: State, id: Text, works: List<Work>
 export mutation separate(_clerk: Staff, edit db: State, id: Text, work: Work, spelling: Story) {
   spec was = meaning.listed(old db, id)
   claim only_spellings_differ(db, old db, id)
+  claim meaning.is_written_alike(db, old db)
   claim if succeeds and is_sound(old db, id) { is_sound(db, id) }
   claim succeeds == (is_merging(old db, id) and is_work(work, was) and work.spellings.has(spelling))
   claim if succeeds and is_unambiguous(was) { is_separation(meaning.listed(db, id), was, spelling) }

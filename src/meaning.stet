@@ -55,6 +55,13 @@ pub spec fn only_spellings_differ(db: State, was: State, id: Str) -> Bool {
   }
 }
 
+// Whether no spelling has been added, dropped or rewritten, whatever each now counts as.
+pub spec fn is_written_alike(db: State, was: State) -> Bool {
+  every key: (Text, Int) {
+    db.spellings.row(key)?.written == was.spellings.row(key)?.written
+  }
+}
+
 pub spec fn written(spellings: [Spelling]) -> [Story] {
   spellings.map(spelling => spelling.written)
 }
