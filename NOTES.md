@@ -1,17 +1,7 @@
 # Notes
 
 ## Open questions
-The brief leaves these open. Each has the answer that the app gives today.
-
-- **How are ties settled?** Among works with equal points, those on fewer ballots count as lower. If the lowest two are on equally many ballots, the one with fewer points leaves. Works that are level on both are ordered by a lot, drawn at random as the count is published, so no spelling can affect it. The shortlist therefore never grows to hold a tie. The rounds say where the lot was used. The shortlist's own page only says so of the last round, though an earlier lot can decide a place too.
-- **Is turnout one of the "counts" that the clerk mustn't see?** We assume so, since with few titles it gives their counts away. Nobody sees how many ballots there are until the count is published.
-- **How secret can a ballot be in a small circle?** Three spellings of a title tell the clerk that it was written at least three times. And when a work that was on one ballot leaves, the rounds show which works its share went to. That often spells out the whole ballot, as it did for 14 of 20 in a trial, so anyone who can guess who named that work learns the rest. Both follow from the brief. Publishing only the later rounds would hide much of it, but then members couldn't read them all.
 - **Can a work be ruled out, or withdrawn by its author?** Not today. The clerk can merge and name works, and can't remove one.
-- **How far is a clerk trusted?** Fully, in three ways that nothing prevents:
-  - They can give a work any name, even another story's, or merge works that are unrelated. Members only find out afterward, under "All works". The alternative is to show members the merges before the count.
-  - They can invite a second address of their own, or disable a member before that member nominates. Members can't see the list of people. The alternative is to fix each award's voters as it opens, and publish that list.
-  - They can rename an award or change what may be nominated after ballots are in, and nobody is told.
-- **Should a disabled member's ballot count?** It does, since otherwise a clerk could strike out ballots. But a member can't change their address, so one who is disabled and invited afresh during an award has two ballots, and a false account's ballot can't be removed.
 
 ## Who may see and do what
 - **A visitor** can only sign in. Nobody joins without an invitation, since a second account would be a second ballot.
@@ -29,17 +19,31 @@ The brief leaves these open. Each has the answer that the app gives today.
 7. In every round, of the two works with the fewest points, the one on fewer ballots leaves.
 8. The count stops when as many works remain as the shortlist has places.
 9. Only a clerk runs an award, and it only moves forward. The sizes of its ballot and its shortlist never change.
-10. Nobody sees a count before it's published. After that every member can read it, and it never changes.
+10. Nobody sees a count before it's published, or even how many ballots there are. After that every member can read all of its rounds, and it never changes.
 11. A published count, and every figure that's shown with it, comes from that award's saved ballots, each counted once, as the clerk merged them.
 
 ## Other rules
 - The clerk sees no titles until nominations are closed, and can't reopen them. Watching the list grow would show who named what.
 - A deadline is optional, and has to be in the future when it's set. Ballots lock at that instant. Until the clerk closes nominations and sees the titles, they can still move it.
 - A ballot holds 1 to 10 stories and a shortlist 1 to 20, as the clerk chooses. If fewer works are named than there are places, all are shortlisted.
+- A ballot isn't a ranking, so its lines have no numbers. In a published count, the reader's own choices are marked "On your ballot".
+- A disabled member's ballot counts, since otherwise a clerk could strike out ballots.
 - A spelling is a title with an optional author. Stray spaces and invisible characters are tidied away, apart from those that can shape an emoji or a script such as Persian. Any other difference, even of capitals, waits for the clerk.
 - The app suggests merges, and never makes one. The clerk may publish with suggestions unanswered, after a warning.
 - "Different" is about the two names that the clerk was shown. That pair isn't suggested again while one work has the first as its name or a spelling, and another has the second.
 - A work can't be given a name that another work has, or is spelled as.
 - A clerk can call off an award that isn't published. Its ballots are never counted.
 - Closing, calling off and publishing can't be undone. So the first two are refused if the award's details or stage have changed since the clerk saw them, and the last if its merges have.
+- Among works with equal points, those on fewer ballots count as lower. If the lowest two are on equally many ballots, the one with fewer points leaves. Works that are level on both are ordered by a lot, drawn at random as the count is published, so no spelling can affect it. The shortlist therefore never grows to hold a tie. The rounds say where the lot was used.
 - The shortlist is in alphabetical order, since the count doesn't rank it. A leading "The", "A" or "An" is ignored. Every merge is published with it.
+
+## Known limits
+The owner has accepted these.
+
+- **The rounds can give a ballot away.** They never give names. But when a work that was on one ballot leaves, they show which works its share went to. That often spells out the whole ballot, as it did for 14 of 20 in a trial, so anyone who can guess who named that work learns the rest.
+- **The spellings hint at counts.** Three spellings of a title tell the clerk that it was written at least three times.
+- **A clerk is trusted with names, merges, invitations and an award's details.** Nothing prevents these:
+  - They can give a work any name, even another story's, or merge works that are unrelated. Members only find out afterward, under "All works".
+  - They can invite a second address of their own, or disable a member before that member nominates. Members can't see the list of people.
+  - They can rename an award or change what may be nominated after ballots are in, and nobody is told.
+- **One person can have two ballots.** A member can't change their address, so one who is disabled and invited afresh during an award has two. A false account's ballot can't be removed.

@@ -6,7 +6,7 @@ A writing circle's nominations become a shortlist. Members each name a few stori
 
 Open http://127.0.0.1:8081, sign in as that admin, invite the circle under People, and open an award. `stet run` prints the invitations in the terminal, and so does a built server that's given SMTP=log. `stet run --watch` and the tests need Node 22.15 or later. Admins can demote or disable each other.
 
-NOTES.md has the rules, and the questions that the brief left open, such as ties. Start reading the code at src/tally.stet and src/count.stet for the count, src/state.stet for the data and its rules, and src/access.stet for who sees what. src/soundness.stet says how an award's rows have to agree, in words that src/meaning.stet defines. The screens are in site/src/.
+NOTES.md has the rules, such as how ties go, the known limits, and the one question that's still open. Start reading the code at src/tally.stet and src/count.stet for the count, src/state.stet for the data and its rules, and src/access.stet for who sees what. src/soundness.stet says how an award's rows have to agree, in words that src/meaning.stet defines. The screens are in site/src/.
 
 ## What's proved
 Of the count, whatever the ballots:
