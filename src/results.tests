@@ -6,7 +6,8 @@ import ./awards { open_award }
 import ./desk { close_now }
 import ./main { play }
 import ./publishing { publish_now, publish_one_ballot, ready_award }
-import ./ballots
+import ./ballots { cast }
+import ./rounds
 
 with scenarios
 
@@ -53,6 +54,32 @@ test "a shortlist says if it's empty, or was settled by lot" with test_tabs {
     expect tab.texts(css(".stats dd")) == ["1", "2", "2", "1"]
     tab.click("All works")
     expect tab.texts(css("td:nth-child(4)")) == ["2", "1"]  // The lower lot left.
+  })
+}
+
+// Publishes an award with two places. Each paper is one ballot's titles, with spaces between them.
+fn publish_papers(clerk: TestClient, papers: [Str]) -> Text {
+  id = open_award(clerk)
+  for i, paper in papers { cast(joined("member{i}"), id, paper.words().list()) }
+  close_now(clerk, id)
+  publish_now(clerk, id)
+  id
+}
+
+test "the shortlist owns up to a lot in the first round that decided both places" with test_tabs {
+  play(() => {
+    clerk = signed_in("admin")
+    id = publish_papers(clerk, ["Ash Birch", "Birch Cedar", "Cedar Dune", "Dune Ash"])
+    leaver = clerk.send(Server.rounds.show(id, 1)).duel?.leaver.name.title else panic("one leaves")
+    tab = clerk.open_tab("/awards/{id}")
+    expect tab.texts(css(".shortlist .story"))
+      == (if leaver is "Ash" | "Cedar" { ["Birch", "Dune"] } else { ["Ash", "Cedar"] })
+    expect tab.texts(css(".lot-note")) == [
+      "1 of 2 rounds needed the lot to settle a tie. That was round 1, where “{leaver}” left. Another draw might have given a different shortlist.",
+    ]
+    expect not tab.has_text(css("body"), "dead heat")
+    tab.click("round 1")
+    expect tab.is_visible("Round 1 of 2")
   })
 }
 
