@@ -83,6 +83,63 @@ test "the shortlist owns up to a lot in the first round that decided both places
   })
 }
 
+// With so few titles and ballots, some counts have ties and some have none.
+type Tree = ash | birch | cedar | dune | elm
+type Paper = List<Tree> where it.size <= 3
+type Papers = List<Paper> where it.size <= 6
+
+test "the shortlist's note counts just the rounds that needed the lot" (papers: Papers)
+    with test_tabs {
+  set_time_limit(5m)
+  play(() => {
+    clerk = signed_in("admin")
+    titles = papers.map(paper => Set.of(paper).into_list().map(tree => tree.name).join(" "))
+    id = publish_papers(clerk, titles.map(paper => paper[..]))
+    round_count = clerk.send(Server.rounds.show(id, 1)).round_count
+    var by_lot = List<(Int, Story)>()
+    for number in 1..=round_count {
+      duel = clerk.send(Server.rounds.show(id, number)).duel else panic("a work leaves")
+      if duel.needed_lot { by_lot.push((number, duel.leaver.name)) }
+    }
+
+    tab = clerk.open_tab("/awards/{id}")
+    if by_lot.last() is some((latest, leaver)) {
+      share = if round_count == 1 {
+        "The only round"
+      } else {
+        "{by_lot.size} of {round_count} rounds"
+      }
+
+      expect tab.texts(css(".lot-note")).map(note => note.cut_text(" needed").0) == [share]
+      expect tab.has_text(css(".lot-note"), "round {latest}, where “{leaver.title}” left.")
+      expect tab.attribute(css(".lot-note a"), "href") == "/awards/{id}/rounds?round={latest}"
+    } else {
+      expect tab.count(css(".lot-note")) == 0
+      shortlist = Set.of(tab.texts(css(".shortlist .story")))
+      for draw in every_order(Tree.all.filter(tree => papers.any(paper => paper.has(tree)))) {
+        expect shortlist_from(papers, draw) == shortlist
+      }
+    }
+  })
+}
+
+fn every_order(trees: [Tree]) -> List<List<Tree>> {
+  if trees.is_empty() { return [[]] }
+  trees.flat_map(last => {
+    every_order(trees.filter(tree => tree != last)).map(others => others + [last])
+  })
+}
+
+fn shortlist_from(papers: [Paper], draw: [Tree]) -> Set<Text> {
+  ballots = papers.map(paper => {
+    tally.Picks.of(paper.filter_map(tree => draw.find(tree))) else panic("three works fit")
+  })
+
+  var left = Set.of(draw.map(tree => Text(tree.name)))
+  for round in count.run(ballots, draw.size, 2) { left.swap_remove(draw[round.leaver].name) }
+  left
+}
+
 // Publishes an award with one place, where every story is "Home". A ballot lists their authors.
 fn publish_namesakes(clerk: TestClient, papers: [List<Text>]) -> Text {
   id = open_award(clerk, places: 1)
