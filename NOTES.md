@@ -21,6 +21,7 @@
 9. Only a clerk runs an award, and it only moves forward. The sizes of its ballot and its shortlist never change.
 10. Nobody sees a count before it's published, or even how many ballots there are. After that every member can read all of its rounds, and it never changes.
 11. A published count, and every figure that's shown with it, comes from that award's saved ballots, each counted once, as the clerk merged them.
+12. A round needs the lot when its leaver is level with another surviving work on both points and ballots. The shortlist's page counts exactly those rounds, so where it has no note, every draw gives the same shortlist.
 
 ## Other rules
 - The clerk sees no titles until nominations are closed, and can't reopen them. Watching the list grow would show who named what.
@@ -35,6 +36,7 @@
 - A clerk can call off an award that isn't published. Its ballots are never counted.
 - Closing, calling off and publishing can't be undone. So the first two are refused if the award's details or stage have changed since the clerk saw them, and the last if its merges have.
 - Among works with equal points, those on fewer ballots count as lower. If the lowest two are on equally many ballots, the one with fewer points leaves. Works that are level on both are ordered by a lot, drawn at random as the count is published, so no spelling can affect it. The shortlist therefore never grows to hold a tie. The rounds say where the lot was used.
+- If any round needed the lot, a quiet note under the shortlist says how many did, out of how many, and that another draw might have given a different shortlist. It links to the latest of them, and names the work that left in it. A dead heat in the last round also gets a warning.
 - The shortlist is in alphabetical order, since the count doesn't rank it. A leading "The", "A" or "An" is ignored. Every merge is published with it.
 
 ## Known limits

@@ -34,6 +34,7 @@ Of every change to the saved data, including any that's added later:
 Of what the server sends a member about a published count:
 - In each round, the surviving works and their order, their points, gains and ballots, the live and spent ballots, the two lowest works, and whether the leaver was level with another are all those of the saved ballots and rounds. The points add up to one for each live ballot.
 - The results have each work once, with its spellings, its ballots, its final points and the round in which it left. Those that didn't leave fill the shortlist, and it says whether the last round was a dead heat.
+- The results list exactly the rounds that needed the lot, which are those whose leaver was level with another surviving work on both points and ballots.
 - A work is marked as mine just when it's on my ballot.
 
 Of secrecy, counting refusals as replies:
@@ -59,6 +60,8 @@ Of secrecy, counting refusals as replies:
 - Members and clerks who act at once, crashes and lost replies.
 - That invisible characters are tidied out of a title, which is tried with each of them.
 - The suggested merges, the accounts, and all that the page shows.
+
+The shortlist's page says how many rounds needed the lot, and that another draw might have given a different shortlist. It doesn't work out whether one really would have, so the note also appears where the lot only decided the order in which works left.
 
 The app tells nobody whose ballot is whose, though the published rounds reveal much of what ballots hold, as NOTES.md explains. Nor are they anonymous. Whoever runs the server can read them on its disk, and its log says who nominated when.
 

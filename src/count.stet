@@ -55,10 +55,39 @@ pub fn ends_in_dead_heat(ballots: [Picks], work_count: Size, rounds: [Round]) ->
 
   last = rounds.last() else return false
   is_in = survivors(work_count, rounds[..rounds.size - 1])
-  if not is_in[last.leaver] { panic("a work only leaves once") }
-  totals = scores(ballots, is_in)
+  is_level(last.leaver, scores(ballots, is_in), is_in)
+}
+
+// Returns the numbers, from 1, of the rounds that needed the lot. It runs whenever a shortlist is
+// read, so it carries one tally from round to round.
+pub fn rounds_by_lot(ballots: [Picks], work_count: Size, rounds: [Round]) -> List<Int> {
+  claim result == dead_heats(ballots, work_count, rounds)
+
+  var is_in = List.filled(work_count, true), totals = scores(ballots, is_in), found = List<Int>()
+  for done, round in rounds {
+    invariant is_in == still_in(work_count, rounds[..done])
+    invariant tally.is_tally(totals, ballots, is_in)
+    invariant found == range_list(1, done + 1)
+      .filter(number => was_dead_heat(ballots, work_count, rounds[..number]))
+
+    proof one_more_round(ballots, work_count, rounds, done)
+    if is_level(round.leaver, totals, is_in) { found.push(done + 1) }
+    tally.remove_work(edit totals, edit is_in, round.leaver, ballots)
+  }
+
+  found
+}
+
+fn is_level(leaver: Size, totals: [Score], is_in: [Bool]) -> Bool {
+  proved require totals.size == is_in.size
+  claim is_in.get(leaver) == true
+  claim result == any other in 0..totals.size {
+    other != leaver and is_in[other] and totals[other] == totals[leaver]
+  }
+
+  if not is_in[leaver] { panic("a work only leaves once") }
   for work, score in totals {
-    if work != last.leaver and is_in[work] and score == totals[last.leaver] { return true }
+    if work != leaver and is_in[work] and score == totals[leaver] { return true }
   }
 
   false
@@ -174,12 +203,15 @@ spec fn rank(work: Size, ballots: [[Size]], is_in: [Bool]) -> (Int, Int, Int) {
 // Whether the last round's leaver was level with another survivor, on both points and ballots.
 pub spec fn was_dead_heat(ballots: [[Size]], work_count: Size, rounds: [Round]) -> Bool {
   last = rounds.last() else return false
-  is_in = still_in(work_count, rounds[..rounds.size - 1])
-  any other in 0..work_count {
-    other != last.leaver
+  has_equal(last.leaver, ballots, still_in(work_count, rounds[..rounds.size - 1]))
+}
+
+spec fn has_equal(work: Size, ballots: [[Size]], is_in: [Bool]) -> Bool {
+  any other in 0..is_in.size {
+    other != work
       and is_in[other]
-      and points_of(other, ballots, is_in) == points_of(last.leaver, ballots, is_in)
-      and times_named(other, ballots) == times_named(last.leaver, ballots)
+      and points_of(other, ballots, is_in) == points_of(work, ballots, is_in)
+      and times_named(other, ballots) == times_named(work, ballots)
   }
 }
 
@@ -189,6 +221,41 @@ pub proof fn same_dead_heat(a: [[Size]], b: [[Size]], work_count: Size, rounds: 
 
   if not rounds.is_empty() {
     tally.order_is_ignored(a, b, still_in(work_count, rounds[..rounds.size - 1]))
+  }
+}
+
+// The number of each round that was a dead heat, in order.
+pub spec fn dead_heats(ballots: [[Size]], work_count: Size, rounds: [Round]) -> [Int] {
+  range_list(1, rounds.size + 1)
+    .filter(number => was_dead_heat(ballots, work_count, rounds[..number]))
+}
+
+proof fn one_more_round(ballots: [[Size]], work_count: Size, rounds: [Round], done: Size) {
+  require done < rounds.size
+
+  spec earlier = dead_heats(ballots, work_count, rounds[..done])
+  spec needed_lot = has_equal(rounds[done].leaver, ballots, still_in(work_count, rounds[..done]))
+  claim dead_heats(ballots, work_count, rounds[..done + 1])
+    == (if needed_lot { earlier + [done + 1] } else { earlier })
+
+  prove rounds[..done + 1][..done] == rounds[..done]
+  prove every number in 1..=done + 1 { rounds[..done + 1][..number] == rounds[..number] }
+  prove every number in 1..=done { rounds[..done][..number] == rounds[..number] }
+  filter_same(
+    range_list(1, done + 1),
+    number => was_dead_heat(ballots, work_count, rounds[..done][..number]),
+    number => was_dead_heat(ballots, work_count, rounds[..done + 1][..number]),
+  )
+}
+
+pub proof fn same_dead_heats(a: [[Size]], b: [[Size]], work_count: Size, rounds: [Round]) {
+  require is_permutation(a, b)
+  claim dead_heats(a, work_count, rounds) == dead_heats(b, work_count, rounds)
+
+  prove every number in 1..=rounds.size {
+    was_dead_heat(a, work_count, rounds[..number]) == was_dead_heat(b, work_count, rounds[..number])
+  } by {
+    same_dead_heat(a, b, work_count, rounds[..number])
   }
 }
 

@@ -57,9 +57,11 @@ test "a round is said to need the lot just when another lot would remove another
   ballots = ballots_from(named)
   reversed = ballots_from(named.map(works => works.map(work => SmallWork(6 - work))))
   rounds = run(ballots, 7, 1)
+  by_lot = rounds_by_lot(ballots, 7, rounds)
   for done, round in rounds {
     other_leaver = 6 - decide_round(reversed, survivors(7, rounds[..done]).reversed()).leaver
     expect ends_in_dead_heat(ballots, 7, rounds[..done + 1]) == (other_leaver != round.leaver)
+    expect by_lot.has(done + 1) == (other_leaver != round.leaver)
   }
 }
 

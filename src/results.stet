@@ -12,10 +12,12 @@ import ./tally
 // `left_in` is a round's number, or none for a work on the shortlist. Only those still have points.
 pub data Fate { work: Work, lot: Int, ballots: Int, points: Int, left_in: Int?, is_mine: Bool }
 
+// `rounds_by_lot` has the number of each round that needed the lot, in order.
 pub data Outcome {
   published_at: Moment,
   ballot_count: Int,
   round_count: Int,
+  rounds_by_lot: List<Int>,
   ended_by_lot: Bool,
   fates: List<Fate>,
 }
@@ -54,6 +56,7 @@ export query outcome(user: User, db: State, id: Text) -> Outcome? {
     (saved, picks) = (published.saved, all_picks(db, id))
     tally.order_is_ignored(published.ballots, picks, still_in(saved.works.size, saved.rounds))
     count.same_dead_heat(published.ballots, picks, saved.works.size, saved.rounds)
+    count.same_dead_heats(published.ballots, picks, saved.works.size, saved.rounds)
     if is_sound(db, id) {
       prove soundness.are_names_of(saved.works, listed(db, id))
       one_fate_each(shown, saved, picks, published.mine)
@@ -88,6 +91,7 @@ fn outcome_of(published: access.Published, merged: [Work]) -> Outcome {
     published_at: saved.published_at,
     ballot_count: ballots.size,
     round_count: rounds.size,
+    rounds_by_lot: count.rounds_by_lot(ballots, works.size, rounds),
     ended_by_lot: count.ends_in_dead_heat(ballots, works.size, rounds),
     fates,
   }
@@ -99,6 +103,7 @@ spec fn is_outcome(shown: Outcome, saved: Count, ballots: [[Size]], mine: [Size]
   shown.published_at == saved.published_at
     and shown.ballot_count == ballots.size
     and shown.round_count == saved.rounds.size
+    and shown.rounds_by_lot == count.dead_heats(ballots, saved.works.size, saved.rounds)
     and shown.ended_by_lot == count.was_dead_heat(ballots, saved.works.size, saved.rounds)
     and shown.fates.all(fate => is_fate(fate, saved, ballots, mine))
 }

@@ -83,6 +83,45 @@ test "the shortlist owns up to a lot in the first round that decided both places
   })
 }
 
+test "the shortlist's note links to the latest round that needed the lot" with test_tabs {
+  play(() => {
+    clerk = signed_in("admin")
+    id = publish_papers(clerk, ["Ash", "Ash", "Ash", "Birch", "Birch", "Cedar", "Dune", "Elm"])
+    leaver = clerk.send(Server.rounds.show(id, 2)).duel?.leaver.name.title else panic("one leaves")
+    tab = clerk.open_tab("/awards/{id}")
+    expect tab.texts(css(".shortlist .story")) == ["Ash", "Birch"]
+    expect tab.texts(css(".lot-note")) == [
+      "2 of 3 rounds needed the lot to settle a tie. The latest was round 2, where “{leaver}” left. Another draw might have given a different shortlist.",
+    ]
+
+    expect not tab.has_text(css("body"), "dead heat")
+    tab.click("round 2")
+    expect tab.is_visible("Round 2 of 3")
+  })
+}
+
+test "there's no note if only the works that stay are level, or none leaves" with test_tabs {
+  papers: List<Str> = each(["Ash", "Ash", "Birch", "Birch", "Cedar"], ["Ash Birch"])
+  play(() => {
+    clerk = signed_in("admin")
+    tab = clerk.open_tab("/awards/{publish_papers(clerk, papers)}")
+    expect tab.texts(css(".shortlist .story")) == ["Ash", "Birch"]
+    expect tab.count(css(".lot-note")) == 0 and not tab.has_text(css("body"), "dead heat")
+  })
+}
+
+test "a dead heat in the only round gets both the note and the warning" with test_tabs {
+  play(() => {
+    clerk = signed_in("admin")
+    tab = clerk.open_tab("/awards/{publish_papers(clerk, ["Ash", "Ash", "Birch", "Cedar"])}")
+    loser = if tab.texts(css(".shortlist .story")) == ["Ash", "Birch"] { "Cedar" } else { "Birch" }
+    expect tab.is_visible("The last place was a dead heat, and “{loser}” left by lot.")
+    expect tab.texts(css(".lot-note")) == [
+      "The only round needed the lot to settle a tie. That was round 1, where “{loser}” left. Another draw might have given a different shortlist.",
+    ]
+  })
+}
+
 // With so few titles and ballots, some counts have ties and some have none.
 type Tree = ash | birch | cedar | dune | elm
 type Paper = List<Tree> where it.size <= 3
@@ -161,6 +200,7 @@ test "of two stories with one title, the shortlist says which left by lot" with 
     tab = clerk.open_tab("/awards/{publish_namesakes(clerk, [["Lind", "Okafor"]])}")
     loser = if tab.texts(css(".shortlist .story")) == ["Home by Lind"] { "Okafor" } else { "Lind" }
     expect tab.is_visible("The last place was a dead heat, and “Home” by {loser} left by lot.")
+    expect tab.has_text(css(".lot-note"), "round 1, where “Home” by {loser} left.")
   })
 }
 

@@ -42,6 +42,79 @@ pub fn scores(ballots: [Picks], is_in: [Bool]) -> List<Score> {
   totals
 }
 
+// Takes a work out of a tally. Only the ballots that name it have to divide their points again.
+pub fn remove_work(
+  edit totals: List<Score>,
+  edit is_in: List<Bool>,
+  leaver: Size,
+  ballots: [Picks],
+) {
+  proved require is_tally(totals, ballots, is_in) and is_in.get(leaver) == true
+  claim is_in.size == old is_in.size
+  claim every work in 0..is_in.size { is_in[work] == ((old is_in)[work] and work != leaver) }
+  claim is_tally(totals, ballots, is_in)
+
+  is_in[leaver] = false
+  totals[leaver] = Score {}
+  for done, ballot in ballots {
+    invariant totals.size == is_in.size and totals[leaver] == Score {}
+    invariant every work in 0..is_in.size {
+      if work != leaver {
+        totals[work].ballots == (old totals)[work].ballots
+          and totals[work].points - (old totals)[work].points
+            == points_of(work, ballots[..done], is_in) - points_of(work, ballots[..done], old is_in)
+      }
+    }
+
+    proof one_work_fewer(ballot, old is_in, is_in, leaver)
+    if ballot.has(leaver) {
+      prove surviving(ballot, old is_in).size <= ballot.size
+      pass_on_share(edit totals, surviving(ballot, is_in))
+    }
+  }
+}
+
+// Gives these works the share of one other work that was on their ballot.
+fn pass_on_share(edit totals: List<Score>, heirs: [Size]) {
+  proved require heirs.size < max_ballot_size and has_no_repeats(heirs)
+  claim totals.size == old totals.size
+  claim every work in 0..totals.size {
+    has_inherited((old totals)[work], totals[work], heirs.has(work), heirs.size)
+  }
+
+  for done, heir in heirs {
+    invariant totals.size == old totals.size
+    invariant every work in 0..totals.size {
+      has_inherited((old totals)[work], totals[work], heirs[..done].has(work), heirs.size)
+    }
+
+    totals[heir].points += share_among(heirs.size) - share_among(heirs.size + 1)
+  }
+}
+
+spec fn has_inherited(before: Score, after: Score, is_heir: Bool, heirs: Int) -> Bool {
+  if not is_heir { return after == before }
+  heirs > 0
+    and after.points == before.points + one_point / heirs - one_point / (heirs + 1)
+    and after.ballots == before.ballots
+}
+
+proof fn one_work_fewer(ballot: [Size], was_in: [Bool], is_in: [Bool], leaver: Size) {
+  require is_in.size == was_in.size, was_in.get(leaver) == true
+  require every work in 0..is_in.size { is_in[work] == (was_in[work] and work != leaver) }
+  claim survivors_on(ballot, was_in) == survivors_on(ballot, is_in) + Int(ballot.has(leaver))
+
+  works = range_list(0, is_in.size)
+  if ballot.has(leaver) {
+    count_differs_at(
+      works,
+      leaver,
+      work => is_surviving_on(work, ballot, was_in),
+      work => is_surviving_on(work, ballot, is_in),
+    )
+  }
+}
+
 // Returns the ballot's surviving works, each of them once.
 pub fn surviving(ballot: Picks, is_in: [Bool]) -> List<Size> {
   claim every work in result { ballot.has(work) and work < is_in.size and is_in[work] }
@@ -114,6 +187,13 @@ spec fn has_gained(before: Score, after: Score, is_named: Bool, among: Int) -> B
 
 // ## What the claims mean
 // These look at a ballot only to ask whether it has a work, so naming one twice counts once.
+
+pub spec fn is_tally(totals: [Score], ballots: [[Size]], is_in: [Bool]) -> Bool {
+  totals.size == is_in.size and every work in 0..is_in.size {
+    totals[work].points == points_of(work, ballots, is_in)
+      and totals[work].ballots == (if is_in[work] { times_named(work, ballots) } else { 0 })
+  }
+}
 
 spec fn total_points(totals: [Score]) -> Int { totals.sum(score => score.points) }
 

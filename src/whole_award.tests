@@ -132,7 +132,7 @@ fn check_count(reader: TestClient, id: Str, model: Model, mine: [Title], places:
 
   var lots = Map<Title, Int>(), left_in = Map<Title, Int>()
   for i, name in names { lots[name] = outcome.fates[i].lot }
-  var left = copy names, earlier = copy names, was_by_lot = false
+  var left = copy names, earlier = copy names, was_by_lot = false, by_lot = List<Int>()
   for number in 1..=outcome.round_count + 1 {
     shown = reader.send(Server.rounds.show(id, number))
     rising =
@@ -163,12 +163,13 @@ fn check_count(reader: TestClient, id: Str, model: Model, mine: [Title], places:
       row => (row.points, row.ballots) == (duel.leaver.points, duel.leaver.ballots)
     ) > 1
     expect duel.needed_lot == was_by_lot
+    if was_by_lot { by_lot.push(number) }
     left_in[pair[0]] = number
     earlier = copy left
     left.retain(work => work != pair[0])
   }
 
-  expect outcome.ended_by_lot == was_by_lot
+  expect outcome.ended_by_lot == was_by_lot and outcome.rounds_by_lot == by_lot
   expect outcome.fates.map(fate => (fate.left_in, fate.points, fate.ballots, fate.is_mine))
     == names.map(work => {
       (

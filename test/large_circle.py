@@ -151,6 +151,7 @@ def run_award(log):
         shown = clerk.call("rounds/show", id=award, number=number)
         leaver, points = check_round(shown, ballots, points)
         left_in[leaver] = number
+        assert (number in outcome["rounds_by_lot"]) == bool(leaver and shown["duel"]["needed_lot"])
         ballots = [ballot - {leaver} for ballot in ballots]
     for fate in outcome["fates"]:
         assert fate.get("left_in") == left_in.get(fate["work"]["name"]["title"])

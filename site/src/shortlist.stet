@@ -25,12 +25,32 @@ pub view Shortlist(id: Text, outcome: Outcome) {
       "The last place was a dead heat, and {unlucky.work.name.quoted()} left by lot."
     </p>
   }
+  <LotNote id={id} outcome={outcome}/>
   <dl class="stats">
     <div><dt>"Ballots"</dt><dd>"{outcome.ballot_count}"</dd></div>
     <div><dt>"Spellings"</dt><dd>"{outcome.fates.sum(fate => fate.work.spellings.size)}"</dd></div>
     <div><dt>"Works"</dt><dd>"{outcome.fates.size}"</dd></div>
     <div><dt>"Rounds counted"</dt><dd>"{outcome.round_count}"</dd></div>
   </dl>
+}
+
+// Ties are common in a count, so this is quieter than the warning of a dead heat.
+view LotNote(id: Text, outcome: Outcome) {
+  latest = outcome.rounds_by_lot.last() else return
+  leaver = outcome.fates.first_where(fate => fate.left_in == latest)
+    else panic("a work leaves in every round")
+
+  <p class="muted lot-note">
+    if outcome.round_count == 1 {
+      "The only round"
+    } else {
+      "{outcome.rounds_by_lot.size} of {outcome.round_count} rounds"
+    }
+    " needed the lot to settle a tie. "
+    if outcome.rounds_by_lot.size == 1 { "That was " } else { "The latest was " }
+    <a href="/awards/{id}/rounds?round={latest}">"round {latest}"</a>
+    ", where {leaver.work.name.quoted()} left. Another draw might have given a different shortlist."
+  </p>
 }
 
 view Finalist(fate: Fate) {
