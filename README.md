@@ -14,6 +14,7 @@ Of the count, whatever the ballots:
 - Every ballot with a surviving work gives exactly one point, in equal shares.
 - In each round, of the two works with the fewest points, the one on fewer ballots leaves. Ties go as NOTES.md says, so the ballots and the lot allow only one list of rounds.
 - A work that's on more ballots than any other never leaves.
+- If no round needed the lot, every draw has the same work leave in each round, and so gives the same shortlist.
 
 From the ballots to the shortlist:
 - A new award has the details and the sizes that the clerk gave, and is open for nominations.

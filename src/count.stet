@@ -165,7 +165,7 @@ pub proof fn same_count(rounds: [Round], a: [[Size]], b: [[Size]], works: Size, 
   }
 }
 
-spec fn is_round(round: Round, ballots: [[Size]], is_in: [Bool]) -> Bool {
+pub spec fn is_round(round: Round, ballots: [[Size]], is_in: [Bool]) -> Bool {
   is_fair(round, ballots, is_in) and settles_ties(round, ballots, is_in)
 }
 
@@ -206,7 +206,7 @@ pub spec fn was_dead_heat(ballots: [[Size]], work_count: Size, rounds: [Round]) 
   has_equal(last.leaver, ballots, still_in(work_count, rounds[..rounds.size - 1]))
 }
 
-spec fn has_equal(work: Size, ballots: [[Size]], is_in: [Bool]) -> Bool {
+pub spec fn has_equal(work: Size, ballots: [[Size]], is_in: [Bool]) -> Bool {
   any other in 0..is_in.size {
     other != work
       and is_in[other]
@@ -230,7 +230,7 @@ pub spec fn dead_heats(ballots: [[Size]], work_count: Size, rounds: [Round]) -> 
     .filter(number => was_dead_heat(ballots, work_count, rounds[..number]))
 }
 
-proof fn one_more_round(ballots: [[Size]], work_count: Size, rounds: [Round], done: Size) {
+pub proof fn one_more_round(ballots: [[Size]], work_count: Size, rounds: [Round], done: Size) {
   require done < rounds.size
 
   spec earlier = dead_heats(ballots, work_count, rounds[..done])

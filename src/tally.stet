@@ -218,7 +218,7 @@ pub spec fn survivors_on(ballot: [Size], is_in: [Bool]) -> Int {
   range_list(0, is_in.size).count(work => is_surviving_on(work, ballot, is_in))
 }
 
-spec fn is_surviving_on(work: Int, ballot: [Size], is_in: [Bool]) -> Bool {
+pub spec fn is_surviving_on(work: Int, ballot: [Size], is_in: [Bool]) -> Bool {
   is_in.get(work) == true and ballot.any(named => named == work)
 }
 
