@@ -194,6 +194,49 @@ test "a merge that another clerk has overtaken is refused in its dialog" with te
   })
 }
 
+test "a merge takes the ticked works as they are after the clerk's own separation" with test_tabs {
+  play(() => {
+    (clerk, _, id) = closed_award()
+    merge_as(clerk, id, ["mohts", "Moths"], "Moths")
+    tab = clerk.open_tab("/awards/{id}/desk")
+    for step in ["Select Ash", "Select Moths", "Separate mohts", "Merge selected"] {
+      tab.click(step)
+    }
+
+    expect tab.texts(css("dialog .choice")) == ["Ash", "Moths"]
+    for step in ["Use Moths", "Merge"] { tab.click(step) }
+    expect listed(clerk, id) == ["mohts: mohts", "Moths: Ash, Moths", "Tides: Tides"]
+  })
+}
+
+test "a work that another clerk renames is unticked, even if its name comes back" with test_tabs {
+  play(() => {
+    (clerk, _, id) = closed_award()
+    (tab, other) = (clerk.open_tab("/awards/{id}/desk"), invited("cy", :clerk).0)
+    for step in ["Select Ash", "Select Moths"] { tab.click(step) }
+    for (was, name) in [("Ash", "Embers"), ("Embers", "Ash")] {
+      merge_as(other, id, [was], name)
+      expect becomes_true(15s, () => tab.texts(css("td .story")).has(name))
+      expect tab.is_checked("Select Moths") and not tab.is_checked("Select {name}")
+      expect tab.is_disabled("Merge selected")
+    }
+  })
+}
+
+test "a ticked work stays in view when it loses the spelling that was searched for" with test_tabs {
+  play(() => {
+    (clerk, _, id) = closed_award()
+    merge_as(clerk, id, ["mohts", "Moths"], "Moths")
+    tab = clerk.open_tab("/awards/{id}/desk")
+    tab.click("Select Ash")
+    tab.type(css("input[type=search]"), "mohts")
+    for step in ["Select Moths", "Separate mohts"] { tab.click(step) }
+    expect tab.texts(css("td .story")) == ["Ash", "mohts", "Moths"]
+    tab.click("Merge selected")
+    expect tab.texts(css("dialog .choice")) == ["Ash", "Moths"]
+  })
+}
+
 test "a suggestion changes nothing until it's confirmed, and isn't made again" with test_tabs {
   play(() => {
     (clerk, _, id) = closed_award()
