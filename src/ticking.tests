@@ -1,0 +1,95 @@
+// Ticks works on the clerk's desk while they change, and then merges what's ticked.
+import test_tabs { css }
+import server/scenarios { TestClient, wait }
+import ../share/story { Story, Work }
+import ./account { signed_in }
+import ./awards { open_award }
+import ./ballots { cast }
+import ./desk { close_now, merge_as }
+import ./main { play }
+import ./people { invited }
+
+with scenarios
+
+// No ballot has `fresh`. A change names each work by one of its spellings.
+type Title = ash | birch | cedar | dune | elm | fresh
+type Change = merge(Title, Title, name: Title) | separate(Title)
+type Step = tick(Title) | search(Title) | change(Change)
+type Steps = List<Step> where it.size <= 6
+
+// `late` is made while the dialog is open.
+test "a merge joins the ticked works as the table showed them" (steps: Steps, late: Change?)
+    with test_tabs {
+  set_time_limit(5m)
+  play(() => {
+    (clerk, other) = (signed_in("admin"), invited("cy", :clerk).0)
+    id = open_award(clerk, ballot_size: 5)
+    cast(clerk, id, Title.all[..5].map(title => title.name))
+    close_now(clerk, id)
+    merge_as(clerk, id, ["ash", "birch"], "ash")
+
+    tab = clerk.open_tab("/awards/{id}/desk")
+    var ticked: List<Text> = ["ash", "cedar", "dune"]
+    for name in ticked { tab.click("Select {name}") }
+    for step in steps {
+      match step {
+        :tick(title) => if tab.is_visible("Select {title.name}") {
+          tab.click("Select {title.name}")
+          if ticked.find(title.name) is some(at) {
+            ticked.remove(at)
+          } else {
+            ticked.push(title.name)
+          }
+        }
+        :search(title) => tab.type(css("input[type=search]"), title.name)
+        :change(change) => make(other, id, change)
+      }
+
+      wait(5s)
+      names = works_of(clerk, id).map(work => Text(work.name.title))
+      ticked.retain(name => names.has(name))
+      expect names.filter(
+        name => tab.is_visible("Select {name}") and tab.is_checked("Select {name}")
+      ) == ticked.sorted()
+    }
+
+    expect tab.is_disabled("Merge selected") == (ticked.size < 2)
+    if ticked.size < 2 { return }
+    chosen = works_of(clerk, id).filter(work => ticked.has(work.name.title))
+    offered = chosen.flat_map(work => work.spellings).map(story => Text(story.title))
+    tab.click("Merge selected")
+    if late is some(change) { make(other, id, change) }
+    wait(5s)
+    expect tab.texts(css("dialog .choice")) == offered
+
+    before = works_of(clerk, id)
+    tab.click("Merge")
+    after = works_of(clerk, id)
+    if chosen.all(work => before.has(work)) {
+      joined = after.filter(work => not before.has(work))
+      expect joined.map(work => work.spellings.map(story => Text(story.title)))
+        == [offered.sorted()]
+      expect after.size == before.size - chosen.size + 1
+    } else {
+      expect tab.has_text(css("dialog"), "These titles have changed") and after == before
+    }
+  })
+}
+
+fn works_of(clerk: TestClient, id: Str) -> List<Work> { clerk.send(Server.desk.show(id)).works }
+
+fn story(title: Title) -> Story { Story { title: title.name } }
+
+fn make(clerk: TestClient, id: Str, change: Change) {
+  works = works_of(clerk, id)
+  match change {
+    :merge(a, b, name) => {
+      chosen = works.filter(work => work.spellings.has(story(a)) or work.spellings.has(story(b)))
+      _ = clerk.post_call(Server.desk.merge(id, chosen, story(name)))  // The name may be taken.
+    }
+    :separate(title) => {
+      work = works.first_where(it => it.spellings.has(story(title))) else return
+      clerk.send(Server.desk.separate(id, work, story(title)))
+    }
+  }
+}
