@@ -13,7 +13,7 @@
 1. Only I can see or change my ballot, and I have one for each award.
 2. No ballot changes once nominations have closed, or holds more stories than the award allows.
 3. The clerk sees each spelling that was written once, and no other, and never how often it was written or by whom.
-4. Only a clerk merges titles, and only between the close of nominations and the count. A merge, a renaming or a separation leaves every other work as it was. What a member wrote is never altered or dropped.
+4. Only a clerk merges titles, and only between the close of nominations and the count. A merge, a renaming or a separation leaves every other work as it was. A merge joins just the spellings that its dialog showed. What a member wrote is never altered or dropped.
 5. Naming a work twice, under any spellings, counts once.
 6. In every round, each ballot with a surviving work gives exactly one point, in equal shares to its surviving works. No fraction is lost.
 7. In every round, of the two works with the fewest points, the one on fewer ballots leaves.
@@ -31,6 +31,7 @@
 - A disabled member's ballot counts, since otherwise a clerk could strike out ballots.
 - A spelling is a title with an optional author. Stray spaces and invisible characters are tidied away, apart from those that can shape an emoji or a script such as Persian. Any other difference, even of capitals, waits for the clerk.
 - The app suggests merges, and never makes one. The clerk may publish with suggestions unanswered, after a warning.
+- "Merge selected" opens its dialog with the ticked works as the table shows them at that moment. If one changes after that, the merge is refused. A work stays ticked and in view, whatever is searched for, until it's no longer listed under its name.
 - "Different" is about the two names that the clerk was shown. That pair isn't suggested again while one work has the first as its name or a spelling, and another has the second.
 - A work can't be given a name that another work has, or is spelled as.
 - A clerk can call off an award that isn't published. Its ballots are never counted.

@@ -60,6 +60,7 @@ Of secrecy, counting refusals as replies:
 - The whole server, against a plain model, on generated ballots and merges. test/large_circle.py, which needs Python 3, gives the built server 100 full ballots, merges their variants, and recounts each of their 695 rounds.
 - Members and clerks who act at once, crashes and lost replies.
 - That invisible characters are tidied out of a title, which is tried with each of them.
+- That the merge dialog offers the ticked works as the table shows them, and sends just those. That's tried on generated ticks, searches and changes.
 - The suggested merges, the accounts, and all that the page shows.
 
 The shortlist's page says how many rounds needed the lot, and that another draw might have given a different shortlist. It doesn't work out whether one really would have, so the note also appears where the lot only decided the order in which works left.

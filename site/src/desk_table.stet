@@ -40,7 +40,15 @@ pub view WorksTable(id: Text, works: List<Work>) {
   live rows =
     works.map(row_for).filter(row => @kept.has(row.work.name.id()) or row.matches(@search))
   live table = data_table.table(@rows, row => row.work.name.id(), @columns, selectable: true)
-  live ticked = @table.rows_when_selected().map(row => copy row.work)
+  live ticked = @table.selected_rows().map(row => copy row.work)
+
+  // A ticked work can also stop matching, by losing the spelling that was searched for.
+  task keep_ticked {
+    run while not @search.is_blank()
+    restart on @table.selected
+
+    for ticked_id in @table.selected { @kept.add(ticked_id) }
+  }
 
   fn search_for(text: Text) {
     @kept = @table.selected
