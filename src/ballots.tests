@@ -115,6 +115,15 @@ test "a nomination that arrives after the deadline is refused, and says why" wit
   })
 }
 
+test "a member is told what the rounds can reveal before they nominate" with test_tabs {
+  play(() => {
+    tab = joined("ann").open_tab("/awards/{open_award(signed_in("admin"))}")
+    expect tab.is_visible("Nominate") and tab.has_text(css(".advice"), rounds_warning)
+  })
+}
+
+const rounds_warning = "The published rounds never give names, but they can show which stories were named together. So someone who guesses that you named one story may work out your others."
+
 test "a member is warned if two of their stories look like one" with test_tabs {
   play(() => {
     (ann, id) = (joined("ann"), open_award(signed_in("admin")))
