@@ -122,6 +122,19 @@ test "a member is told what the rounds can reveal before they nominate" with tes
   })
 }
 
+test "every open ballot and the method give the warning, and promise no more" with test_tabs {
+  play(() => {
+    clerk = signed_in("admin")
+    (id, member) =
+      (open_award(clerk, ballot_size: 2), if each(true, false) { joined("ann") } else { clerk })
+    cast(member, id, ["Ash", "Moths"][..each(0..=2)])
+    for screen in ["/awards/{id}", "/how-it-works"] {
+      tab = member.open_tab(screen)
+      expect tab.is_visible(rounds_warning) and not tab.has_text(css("body"), "Only you see")
+    }
+  })
+}
+
 const rounds_warning = "The published rounds never give names, but they can show which stories were named together. So someone who guesses that you named one story may work out your others."
 
 test "a member is warned if two of their stories look like one" with test_tabs {
