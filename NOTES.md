@@ -43,7 +43,7 @@
 ## Known limits
 The owner has accepted these.
 
-- **The rounds can give a ballot away.** They never give names. But when a work that was on one ballot leaves, they show which works its share went to. That often spells out the whole ballot, as it did for 14 of 20 in a trial, so anyone who can guess who named that work learns the rest.
+- **The rounds can give a ballot away.** They never give names. But when a work that was on one ballot leaves, they show which works its share went to. That often spells out the whole ballot, as it did for 14 of 20 in a trial, so anyone who can guess who named that work learns the rest. Members are told so beside the open ballot, and under "How it works".
 - **The spellings hint at counts.** Three spellings of a title tell the clerk that it was written at least three times.
 - **A clerk is trusted with names, merges, invitations and an award's details.** Nothing prevents these:
   - They can give a work any name, even another story's, or merge works that are unrelated. Members only find out afterward, under "All works".

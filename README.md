@@ -65,7 +65,7 @@ Of secrecy, counting refusals as replies:
 
 The shortlist's page says how many rounds needed the lot, and that another draw might have given a different shortlist. It doesn't work out whether one really would have, so the note also appears where the lot only decided the order in which works left.
 
-The app tells nobody whose ballot is whose, though the published rounds reveal much of what ballots hold, as NOTES.md explains. Nor are they anonymous. Whoever runs the server can read them on its disk, and its log says who nominated when.
+The app tells nobody whose ballot is whose, though the published rounds reveal much of what ballots hold, as NOTES.md explains and the open ballot warns. Nor are ballots anonymous. Whoever runs the server can read them on its disk, and its log says who nominated when.
 
 It's built for a circle, and the time to suggest merges or to count grows with the square of the works. The desk loads in about 0.1 s with 1,000 works, 1 s with 3,000 and 11 s with 10,000, which take 3 s to publish.
 

@@ -110,8 +110,12 @@ view CorrectionForm(id: Text, story: Story, on.close) {
   </form>
 }
 
+pub const rounds_warning = "The published rounds never give names, but they can show which stories were named together. So someone who guesses that you named one story may work out your others."
+
 pub view BallotAdvice() {
   <aside class="advice">
+    <h3><Icon name={icons.eye}/>"The rounds can reveal your choices"</h3>
+    <p>{rounds_warning}</p>
     <h3><Icon name={icons.spell_check}/>"Spell it as you remember it"</h3>
     <p>
       "The clerk confirms which spellings mean the same work. If you name a work twice, it counts once."
@@ -120,7 +124,7 @@ pub view BallotAdvice() {
     <p>
       "It's shared equally among your stories, so their order doesn't matter. When one leaves the count, its share goes to your others."
     </p>
-    <h3><Icon name={icons.lock}/>"Only you see your ballot"</h3>
-    <p>"The clerk gets one alphabetical list of titles, with no names and no counts."</p>
+    <h3><Icon name={icons.lock}/>"The clerk sees only titles"</h3>
+    <p>"They get one alphabetical list, with no names and no counts."</p>
   </aside>
 }

@@ -1,5 +1,6 @@
 // Explains the count. The example's figures are checked in src/count.tests.
 import icons { Icon }
+import ./ballot { rounds_warning }
 import ./layout { Shell }
 
 view MethodScreen() at "/how-it-works" in Shell {
@@ -33,6 +34,10 @@ view MethodScreen() at "/how-it-works" in Shell {
       <p>
         "Among works with equal points, those on fewer ballots count as lower. If the two that meet are on equally many ballots, the one with fewer points leaves. Works that are level on both go by a lot, which is drawn at random as the count begins."
       </p>
+    </section>
+    <section>
+      <h2>"What the rounds can reveal"</h2>
+      <p>{rounds_warning}</p>
     </section>
   </main>
 }
