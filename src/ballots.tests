@@ -3,7 +3,9 @@ import test_tabs { css }
 import server/scenarios { TestClient, kill, start, wait }
 import ./account { joined, signed_in }
 import ./awards { open_award }
+import ./desk { close_now }
 import ./main { play }
+import ./publishing { publish_now }
 
 with scenarios
 
@@ -136,6 +138,26 @@ test "every open ballot and the method give the warning, and promise no more" wi
 }
 
 const rounds_warning = "The published rounds never give names, but they can show which stories were named together. So someone who guesses that you named one story may work out your others."
+
+test "a ballot isn't a ranking, and its works are marked once they're counted" with test_tabs {
+  play(() => {
+    (clerk, ann) = (signed_in("admin"), joined("ann"))
+    id = open_award(clerk)
+    cast(ann, id, ["Ash", "Moths"])
+    cast(clerk, id, ["Tides"])
+    tab = ann.open_tab("/awards/{id}")
+    expect tab.texts(css(".ballot ul > li"))[..2] == ["Ash", "Moths"]
+    expect tab.count(css(".ballot ol")) == 0 and tab.is_visible(rounds_warning)
+
+    close_now(clerk, id)
+    publish_now(clerk, id)
+    for screen in ["rounds?round=1", "works"] {
+      tab.visit("/awards/{id}/{screen}")
+      marked = tab.texts(css("td:nth-child(1)")).filter(cell => cell.contains("On your ballot"))
+      expect marked.map(cell => cell.cut(' ').0).sorted() == ["Ash", "Moths"]
+    }
+  })
+}
 
 test "a member is warned if two of their stories look like one" with test_tabs {
   play(() => {

@@ -34,7 +34,8 @@ test "every work is listed with its merges, its ballots and how far it got" with
     publish_now(clerk, id)
     tab = ann.open_tab("/awards/{id}")
     tab.click("All works")
-    expect tab.texts(css("td:nth-child(1)")) == ["Ash Yours", "Moths Yours", "Salt Yours", "Tides"]
+    expect tab.texts(css("td:nth-child(1)"))
+      == ["Ash On your ballot", "Moths On your ballot", "Salt On your ballot", "Tides"]
     expect tab.texts(css("td:nth-child(2)")) == ["", "mohts", "", ""]
     expect tab.texts(css("td:nth-child(3)")) == ["3", "3", "2", "1"]
     expect tab.texts(css(".result"))

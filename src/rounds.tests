@@ -20,7 +20,8 @@ test "a member reads every round" with test_tabs {
     expect tab.texts(css("td .story")) == ["Ash", "Moths", "Tides", "Salt"]
     expect tab.texts(css("td strong")) == ["1 5/6", "1 1/3", "1", "5/6"]
     expect tab.texts(css("td:nth-child(3)")) == ["3", "3", "1", "2"]
-    expect tab.texts(css("td .badge")) == ["Yours", "Yours", "Leaves", "Yours", "Stays"]
+    expect tab.texts(css("td .badge"))
+      == ["On your ballot", "On your ballot", "Leaves", "On your ballot", "Stays"]
     expect tab.texts(css(".contender p")) == ["5/6 point, on 2 ballots", "1 point, on 1 ballot"]
     expect tab.is_visible("“Tides” leaves, since it's on fewer ballots.")
     expect tab.is_visible("1/3 each to “Ash”, “Moths”, and “Salt”.")

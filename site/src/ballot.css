@@ -1,5 +1,5 @@
 .ballot { border-top: 4px solid var(--primary); align-self: start }
-ol { padding: 0; list-style: none; counter-reset: line }
+ul { padding: 0; list-style: none }
 
 li {
   display: flex;
@@ -8,17 +8,8 @@ li {
   margin: 0;
   padding-block: 0.8rem;
   border-bottom: 1px dashed var(--border);
-  counter-increment: line;
 }
 
-li::before {
-  content: counter(line);
-  flex: 0 0 1.9rem;
-  color: var(--primary-text);
-  font: italic 1.3rem var(--font-heading);
-}
-
-li:has(form) { align-items: start }
 li > :global(.story), form { flex: 1; min-width: 0 }
 form { display: grid; grid-template-columns: repeat(auto-fit, minmax(min(100%, 14rem), 1fr)); gap: 0.75rem }
 form .row { grid-column: 1 / -1 }

@@ -16,14 +16,14 @@ pub view BallotPaper(award: ShownAward, stories: List<Story>) {
       <h2>"Your ballot"</h2>
       <span class="end muted">"{stories.size} of {award.terms.ballot_size} named"</span>
     </header>
-    <ol tabindex="-1">
+    <ul tabindex="-1">
       for story in stories key story.id() {
         <BallotLine award={award} story={story}/>
       }
       if award.is_open and @room > 0 {
         <li><NominationForm id={award.id} is_last={@room == 1}/></li>
       }
-    </ol>
+    </ul>
     if award.is_open and first_repeat(stories) is some(repeat) {
       <p class="alert warning">
         "You may have named “{repeat.title}” twice. If it's the same work, it will count once."

@@ -48,7 +48,7 @@ pub view StandingsTable(shown: ShownRound) {
 view WorkBar(work: Standing, most: Int, shown: ShownRound) {
   <div class="name">
     <StoryName story={work.name}/>
-    if work.is_mine { <span class="badge">"Yours"</span> }
+    if work.is_mine { <span class="badge">"On your ballot"</span> }
     if shown.duel?.rival.lot == work.lot { <span class="badge success">"Stays"</span> }
     if shown.duel?.leaver.lot == work.lot { <span class="badge danger">"Leaves"</span> }
   </div>

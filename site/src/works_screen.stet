@@ -51,7 +51,7 @@ view FatesTable(id: Text, fates: List<Fate>) {
       match field {
         "name" => {
           <StoryName story={row.fate.work.name}/>
-          if row.fate.is_mine { " " <span class="badge">"Yours"</span> }
+          if row.fate.is_mine { " " <span class="badge">"On your ballot"</span> }
         }
         "spellings" => <span class="muted also">{row.spellings}</span>
         "lasted" => <Result id={id} left_in={row.fate.left_in}/>
