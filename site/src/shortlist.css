@@ -15,4 +15,4 @@ li :global(.story) { display: grid; gap: 0.2rem }
 li :global(cite) { font-size: 1.55rem; line-height: 1.2; text-wrap: balance }
 li :global(.author) { color: var(--foreground); font: italic 1.05rem var(--font-heading) }
 p.muted { margin-top: 0.4rem; font-size: 0.85rem }
-.lot-note { max-width: none; overflow-wrap: anywhere }
+.lot-note { margin-bottom: 1.5rem; max-width: none; overflow-wrap: anywhere }
