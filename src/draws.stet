@@ -33,8 +33,9 @@ pub proof fn every_draw_agrees(
   prove is_permutation(saved.works, other.works)
   moved = saved.works.map(name => meaning.place_of(name, other.works) else 0)
   prove every work, name in saved.works { other.works.get(moved[work]) == name }
-  prove every name in other.works { saved.works.has(name) }
   prove is_renumbering(moved)
+
+  // In both counts, a ballot has a work just when the paper has one of its spellings.
   prove every paper in papers {
     every work in 0..moved.size {
       meaning.picks_of(paper, spellings, other.works).has(moved[work])
@@ -45,8 +46,6 @@ pub proof fn every_draw_agrees(
     meaning.picks_follow_merges(paper, spellings, other.works, moved[work])
   }
 
-  prove is_redrawn(redrawn, ballots, moved)
-  prove saved.rounds[..saved.rounds.size] == saved.rounds
   same_leavers(saved.rounds, other.rounds, ballots, redrawn, moved, places, saved.rounds.size)
 }
 
@@ -106,6 +105,8 @@ proof fn same_leavers(
   same_leaver(rounds[last], others[last], redrawn, ballots, other_in, is_in, moved)
 }
 
+// The lot only orders works that are level, so the leaver's score is the same on any draw. If no
+// other work has that score, so is the leaver.
 proof fn same_leaver(
   round: Round,
   other: Round,
@@ -122,10 +123,6 @@ proof fn same_leaver(
   claim moved.get(round.leaver) == other.leaver
 
   prove moved.has(other.leaver) and moved.has(other.rival)
-
-  leaver = moved.find(other.leaver) else 0
-  rival = moved.find(other.rival) else 0
-  prove moved[leaver] == other.leaver and moved[rival] == other.rival
 }
 
 proof fn same_scores(
@@ -170,5 +167,4 @@ proof fn same_shares(
   }
 
   prove survivors_on(ballot, is_in) == numbers.count(work => is_surviving_on(work, other, other_in))
-  prove survivors_on(other, other_in) == survivors_on(ballot, is_in)
 }

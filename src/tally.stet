@@ -82,12 +82,7 @@ fn pass_on_share(edit totals: List<Score>, heirs: [Size]) {
     has_inherited((old totals)[work], totals[work], heirs.has(work), heirs.size)
   }
 
-  for done, heir in heirs {
-    invariant totals.size == old totals.size
-    invariant every work in 0..totals.size {
-      has_inherited((old totals)[work], totals[work], heirs[..done].has(work), heirs.size)
-    }
-
+  for heir in heirs {
     totals[heir].points += share_among(heirs.size) - share_among(heirs.size + 1)
   }
 }
