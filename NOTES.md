@@ -41,7 +41,7 @@
 - The shortlist is in alphabetical order, since the count doesn't rank it. A leading "The", "A" or "An" is ignored. Every merge is published with it.
 
 ## Known limits
-The owner has accepted these.
+These follow from the brief and from the owner's decisions.
 
 - **The rounds can give a ballot away.** They never give names. But when a work that was on one ballot leaves, they show which works its share went to. That often spells out the whole ballot, as it did for 14 of 20 in a trial, so anyone who can guess who named that work learns the rest. Members are told so beside the open ballot, and under "How it works".
 - **The spellings hint at counts.** Three spellings of a title tell the clerk that it was written at least three times.
