@@ -41,7 +41,22 @@ test "a title is filed without its article" {
     == ["Ants", "Moths", "The Moths", "Salt", "Theory", "A Winter"]
 }
 
-// The spellings that a clerk has confirmed mean one story, and the name that they count under.
-pub data Work { name: Story, spellings: List<Story> }
+// Why a clerk ruled a work out, or withdrew it.
+pub type Reason = Text where not it.is_blank() and it.char_count() <= 200
+
+// The spellings that a clerk has confirmed mean one story, and the name that they count under. It
+// only has a ruling while it's ruled out.
+pub data Work { name: Story, spellings: List<Story>, ruling: Reason? = none }
 
 pub fn Work.goes_by(self, story: Story) -> Bool { @name == story or @spellings.has(story) }
+
+// Returns each of the reasons for which these works are ruled out, once.
+pub fn reasons_among(works: [Work]) -> List<Reason> {
+  claim every reason: Reason {
+    result.has(reason) == works.any(work => work.ruling == reason)
+  }
+
+  claim result.all_distinct(reason => reason)
+
+  Set.of(works.filter_map(work => work.ruling)).into_list()
+}

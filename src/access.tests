@@ -128,6 +128,8 @@ fn try_every_write(outsiders: [TestClient], secret_id: Str) {
   for id in [secret_id, open_id] {
     _ = clerk.post_call(Server.desk.keep_apart(id, Suggestion { first, second }))
     _ = clerk.post_call(Server.desk.separate(id, first, moths))
+    _ = clerk.post_call(Server.desk.rule_out(id, first, "Too long"))
+    _ = clerk.post_call(Server.desk.reinstate(id, Work { ..first, ruling: "Too long" }))
     _ = clerk.post_call(Server.desk.merge(id, [first, second], moths))
   }
 

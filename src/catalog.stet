@@ -2,11 +2,11 @@
 import codec
 import sha256
 import ../share/award { max_ballot_size }
-import ../share/story { Story, Work }
+import ../share/story { Reason, Story, Work }
 import ./award_rows
 import ./meaning {
   are_works_of, is_alphabetical, is_name, listed, number_of, only_spellings_differ, place_of,
-  spellings_of,
+  ruling_on, spellings_of,
 }
 import ./merges { reassigned }
 import ./state { Spelling, State }
@@ -24,18 +24,23 @@ pub fn works(db: State, id: Str) -> List<Work> { grouped(spellings(db, id)) }
 pub fn grouped(spellings: [Spelling]) -> List<Work> {
   claim are_works_of(result, spellings) and is_alphabetical(result)
 
-  var by_name = Map<Story, List<Story>>()
+  var by_name = Map<Story, Work>()
   for done, spelling in spellings {
     invariant every name: Story { by_name.has(name) == is_name(name, spellings[..done]) }
     invariant every name: Story {
-      (by_name.get(name) else []) == spellings_of(name, spellings[..done])
+      if by_name.get(name) is some(work) {
+        work.name == name
+          and work.spellings == spellings_of(name, spellings[..done])
+          and work.ruling == ruling_on(name, spellings[..done])
+      }
     }
 
-    by_name.get_or_insert(spelling.counts_as, []).push(spelling.written)
+    Spelling { written, counts_as, ruling } = spelling
+    edit work = by_name.get_or_insert(counts_as, Work { name: counts_as, spellings: [], ruling })
+    work.spellings.push(written)
   }
 
-  found = by_name.keys().map(name => Work { name, spellings: by_name[name] })
-  found.sorted_by(work => work.name.sort_key())
+  by_name.values().sorted_by(work => work.name.sort_key())
 }
 
 // Starts an award's list, with each of these spellings as a work of its own.
@@ -67,9 +72,10 @@ pub inline fn list(edit db: State, id: Str, stories: [Story]) {
 
 fn unmerged(story: Story) -> Spelling { Spelling { written: story, counts_as: story } }
 
-// Has each of these spellings count as the work with this name.
-pub fn assign(edit db: State, id: Str, moved: [Story], name: Story) {
-  claim listed(db, id) == listed(old db, id).map(spelling => reassigned(spelling, moved, name))
+// Has each of these spellings count as the work with this name and this ruling.
+pub fn assign(edit db: State, id: Str, moved: [Story], name: Story, ruling: Reason?) {
+  claim listed(db, id)
+    == listed(old db, id).map(spelling => reassigned(spelling, moved, name, ruling))
   claim only_spellings_differ(db, old db, id)
   claim meaning.is_written_alike(db, old db)
 
@@ -79,23 +85,25 @@ pub fn assign(edit db: State, id: Str, moved: [Story], name: Story) {
     invariant only_spellings_differ(db, old db, id)
     invariant meaning.is_written_alike(db, old db)
     invariant every i, row in rows {
-      db.spellings.row(row.0) == (if i < done { reassigned(row.1, moved, name) } else { row.1 })
+      db.spellings.row(row.0)
+        == (if i < done { reassigned(row.1, moved, name, ruling) } else { row.1 })
     }
 
     if moved.has(spelling.written) {
-      db.spellings.put(key, Spelling { ..spelling, counts_as: name })
+      db.spellings.put(key, Spelling { ..spelling, counts_as: name, ruling })
     }
   }
 
   proof {
-    edited = rows.map(row => (row.0, reassigned(row.1, moved, name)))
+    edited = rows.map(row => (row.0, reassigned(row.1, moved, name, ruling)))
     award_rows.are_all_rows(edited, db.spellings, id)
   }
 }
 
-// This changes whenever a merge does.
+// This changes whenever a merge or a ruling does. No tidied text has a line break in it.
 pub fn fingerprint(spellings: [Spelling]) -> Text {
-  codec.hex(sha256.sha256(spellings.map(spelling => spelling.counts_as.id()).join("\n")))
+  entries = spellings.map(spelling => "{spelling.counts_as.id()}\n{spelling.ruling else ""}")
+  codec.hex(sha256.sha256(entries.join("\n")))
 }
 
 // Gives each spelling its work's place among `names`, or returns none if a work isn't there.

@@ -1,18 +1,21 @@
-// The clerk's desk, where spellings are merged into works. Each change is given the works as the
-// clerk saw them, and is refused if another clerk has changed one since.
+// The clerk's desk, where spellings are merged into works and works are ruled out. Each change is
+// given the works as the clerk saw them, and is refused if another clerk has changed one since.
 import calls { Seen }
 import server/backend { Staff, Tx }
 import server/store
 import ../share/award { Status }
-import ../share/story { Story, Work }
+import ../share/story { Reason, Story, Work, reasons_among }
 import ./access
 import ./catalog
 import ./meaning { is_list_of, is_unambiguous, is_work, only_spellings_differ, papers, written }
-import ./merges { is_among, is_merge, is_separation, joins_only, may_merge, parts_only }
+import ./merges {
+  is_among, is_merge, is_ruling, is_separation, joins_only, joint_ruling, may_merge, parts_only,
+  rulings_agree,
+}
 import ./soundness { is_sound, is_valid }
 import ./state { Award, Distinction, Spelling, State }
 import ./suggestions { Suggestion }
-import ./tidying { tidy }
+import ./tidying { tidy, tidy_reason }
 
 pub data Desk { works: List<Work>, suggestions: List<Suggestion>, fingerprint: Text }
 
@@ -73,15 +76,19 @@ pub fn closing_finishes(edit db: State, id: Text, seen: Seen<Status>) {
   close(edit db, id, seen)
 }
 
-// Merging a single work just gives it a new name.
+// Merging a single work just gives it a new name. If any of the works is ruled out, so is the
+// whole.
 export mutation merge(_clerk: Staff, edit db: State, id: Text, works: List<Work>, name: Story) {
   spec was = meaning.listed(old db, id)
   claim only_spellings_differ(db, old db, id)
   claim meaning.is_written_alike(db, old db)
   claim if succeeds and is_sound(old db, id) { is_sound(db, id) }
-  claim if succeeds { is_merge(meaning.listed(db, id), was, works, tidy(name)) }
+  claim if succeeds {
+    is_merge(meaning.listed(db, id), was, works, tidy(name), joint_ruling(works))
+  }
+
   claim if is_unambiguous(was) and tidy(name) returns tidied {
-    succeeds == (is_merging(old db, id) and may_merge(was, works, tidied))
+    succeeds == (is_merging(old db, id) and may_merge(was, works, tidied) and rulings_agree(works))
   }
 
   // It can't disturb a work that the clerk didn't choose, even by taking its name.
@@ -93,6 +100,11 @@ export mutation merge(_clerk: Staff, edit db: State, id: Text, works: List<Work>
   current = catalog.works(db, id)
   check_unchanged(works, current)
 
+  reasons = reasons_among(works)
+  if reasons.size > 1 {
+    fail calls.invalid("Works that were ruled out for different reasons can't be merged.")
+  }
+
   new_name = tidy(name)
   proof if is_unambiguous(was) { merges.rivals_for_name(was, current, works, new_name) }
   if current.any(other => not works.has(other) and other.goes_by(new_name)) {
@@ -101,9 +113,9 @@ export mutation merge(_clerk: Staff, edit db: State, id: Text, works: List<Work>
 
   moved = works.flat_map(work => work.spellings)
   prove every spelling in was { moved.has(spelling.written) == is_among(spelling, works) }
-  catalog.assign(edit db, id, moved, new_name)
+  catalog.assign(edit db, id, moved, new_name, reasons.first())
   proof if is_unambiguous(was) {
-    merges.merge_is_safe(meaning.listed(db, id), was, works, new_name)
+    merges.merge_is_safe(meaning.listed(db, id), was, works, new_name, joint_ruling(works))
   }
 }
 
@@ -128,14 +140,55 @@ export mutation separate(_clerk: Staff, edit db: State, id: Text, work: Work, sp
   // If the work was named after that spelling, the rest need another name.
   rest = work.spellings.filter(other => other != spelling)
   if work.name == spelling and rest.first() is some(next) {
-    catalog.assign(edit db, id, rest, next)
+    catalog.assign(edit db, id, rest, next, work.ruling)
   }
 
-  catalog.assign(edit db, id, [spelling], spelling)
+  catalog.assign(edit db, id, [spelling], spelling, work.ruling)
   proof if is_unambiguous(was) {
     merges.members_of_work(work, was)
     merges.separation_is_safe(meaning.listed(db, id), was, spelling)
   }
+}
+
+export mutation rule_out(_clerk: Staff, edit db: State, id: Text, work: Work, reason: Text) {
+  spec was = meaning.listed(old db, id)
+  claim succeeds
+    == (is_merging(old db, id)
+      and is_work(work, was)
+      and work.ruling is none
+      and tidy_reason(reason) returns _)
+  claim if succeeds and is_unambiguous(was) {
+    is_ruling(meaning.listed(db, id), was, work.name, tidy_reason(reason))
+  }
+
+  if work.ruling is not none { fail calls.invalid("That work has already been ruled out.") }
+  set_ruling(edit db, id, work, tidy_reason(reason))
+}
+
+export mutation reinstate(_clerk: Staff, edit db: State, id: Text, work: Work) {
+  spec was = meaning.listed(old db, id)
+  claim succeeds == (is_merging(old db, id) and is_work(work, was) and work.ruling is not none)
+  claim if succeeds and is_unambiguous(was) {
+    is_ruling(meaning.listed(db, id), was, work.name, none)
+  }
+
+  if work.ruling is none { fail calls.invalid("That work isn't ruled out.") }
+  set_ruling(edit db, id, work, none)
+}
+
+fn set_ruling(edit db: State, id: Str, work: Work, ruling: Reason?) {
+  spec was = meaning.listed(old db, id)
+  claim only_spellings_differ(db, old db, id)
+  claim meaning.is_written_alike(db, old db)
+  claim if succeeds and is_sound(old db, id) { is_sound(db, id) }
+  claim succeeds == (is_merging(old db, id) and is_work(work, was))
+  claim if succeeds and is_unambiguous(was) {
+    is_ruling(meaning.listed(db, id), was, work.name, ruling)
+  }
+
+  _ = access.award_at(db, id, :merging)
+  check_unchanged([work], catalog.works(db, id))
+  catalog.assign(edit db, id, work.spellings, work.name, ruling)
 }
 
 // Stops a pair from being suggested again. A clerk can still merge it by hand.

@@ -1,7 +1,7 @@
 // The words that claims use for an award's saved rows. None of this runs. It shares only
 // `Story.sort_key` with the functions that it describes.
 import server/private_rows { Private }
-import ../share/story { Story, Work }
+import ../share/story { Reason, Story, Work }
 import ./award_rows { rows_of }
 import ./state { Ballot, Spelling, State }
 import ./tally { share_for }
@@ -74,6 +74,14 @@ pub spec fn spellings_of(name: Story, spellings: [Spelling]) -> [Story] {
   written(spellings.filter(spelling => spelling.counts_as == name))
 }
 
+pub spec fn ruling_on(name: Story, spellings: [Spelling]) -> Reason? {
+  (try spellings.first_where(spelling => spelling.counts_as == name)).ruling
+}
+
+pub spec fn is_spelling_of(story: Story, name: Story, spellings: [Spelling]) -> Bool {
+  spellings.any(spelling => spelling.written == story and spelling.counts_as == name)
+}
+
 // Whether there's one work for each name, with just the spellings that count as it.
 pub spec fn are_works_of(works: [Work], spellings: [Spelling]) -> Bool {
   works.all_distinct(work => work.name)
@@ -86,14 +94,18 @@ pub spec fn is_alphabetical(works: [Work]) -> Bool {
 }
 
 pub spec fn is_work(work: Work, spellings: [Spelling]) -> Bool {
-  is_name(work.name, spellings) and work.spellings == spellings_of(work.name, spellings)
+  is_name(work.name, spellings)
+    and work.spellings == spellings_of(work.name, spellings)
+    and work.ruling == ruling_on(work.name, spellings)
 }
 
-// Whether no spelling is listed twice, and no work is named as another is spelled.
+// Whether no spelling is listed twice, no work is named as another is spelled, and each work's
+// spellings agree on its ruling.
 pub spec fn is_unambiguous(spellings: [Spelling]) -> Bool {
   spellings.all_distinct(spelling => spelling.written) and every a in spellings {
     every b in spellings {
-      if a.counts_as == b.written { a.counts_as == b.counts_as }
+      (if a.counts_as == b.written { a.counts_as == b.counts_as })
+        and (if a.counts_as == b.counts_as { a.ruling == b.ruling })
     }
   }
 }
@@ -130,7 +142,7 @@ pub spec fn place_of(name: Story, names: [Story]) -> Size? {
 
 // Whether the paper has any of the spellings that count as this name.
 spec fn is_on(name: Story, paper: [Story], spellings: [Spelling]) -> Bool {
-  paper.any(story => spellings.has(Spelling { written: story, counts_as: name }))
+  paper.any(story => is_spelling_of(story, name, spellings))
 }
 
 // A ballot reaches the count with each work that it has a spelling of, and with no other.
@@ -145,8 +157,7 @@ pub proof fn picks_follow_merges(
   claim picks_of(paper, spellings, names).has(work) == is_on(names[work], paper, spellings)
 
   prove every story in paper {
-    (number_of(story, spellings, names) == work)
-      == spellings.has(Spelling { written: story, counts_as: names[work] })
+    (number_of(story, spellings, names) == work) == is_spelling_of(story, names[work], spellings)
   }
 }
 

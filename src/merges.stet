@@ -1,11 +1,20 @@
-// What the desk's claims mean by a merge and a separation. `was` is an award's spellings before
-// one, and `now` is those after it. None of this runs.
-import ../share/story { Story, Work }
-import ./meaning { are_works_of, is_unambiguous, is_work, spellings_of, written }
+// What the desk's claims mean by a merge, a separation and a ruling. `was` is an award's spellings
+// before one, and `now` is those after it. None of this runs.
+import ../share/story { Reason, Story, Work }
+import ./meaning { are_works_of, is_spelling_of, is_unambiguous, is_work, spellings_of, written }
 import ./state { Spelling }
 
-pub spec fn reassigned(spelling: Spelling, moved: [Story], name: Story) -> Spelling {
-  if moved.has(spelling.written) { Spelling { ..spelling, counts_as: name } } else { spelling }
+pub spec fn reassigned(
+  spelling: Spelling,
+  moved: [Story],
+  name: Story,
+  ruling: Reason?,
+) -> Spelling {
+  if moved.has(spelling.written) {
+    Spelling { ..spelling, counts_as: name, ruling }
+  } else {
+    spelling
+  }
 }
 
 pub spec fn is_among(spelling: Spelling, works: [Work]) -> Bool {
@@ -19,15 +28,40 @@ pub spec fn may_merge(spellings: [Spelling], works: [Work], name: Story) -> Bool
   }
 }
 
-// The chosen works' spellings count as this name, and every other is as it was.
-pub spec fn is_merge(now: [Spelling], was: [Spelling], works: [Work], name: Story) -> Bool {
+// Whether those of the works that are ruled out all have one reason.
+pub spec fn rulings_agree(works: [Work]) -> Bool {
+  every a in works {
+    every b in works { a.ruling is none or b.ruling is none or a.ruling == b.ruling }
+  }
+}
+
+pub spec fn joint_ruling(works: [Work]) -> Reason? {
+  (try works.first_where(work => work.ruling is not none)).ruling
+}
+
+// The chosen works' spellings count as this name and have this ruling, and every other is as it
+// was.
+pub spec fn is_merge(
+  now: [Spelling],
+  was: [Spelling],
+  works: [Work],
+  name: Story,
+  ruling: Reason?,
+) -> Bool {
   now.size == was.size and every i, spelling in was {
     now[i]
       == (if is_among(spelling, works) {
-        Spelling { ..spelling, counts_as: name }
+        Spelling { ..spelling, counts_as: name, ruling }
       } else {
         spelling
       })
+  }
+}
+
+// The spellings that count as this name have this ruling, and nothing else has changed.
+pub spec fn is_ruling(now: [Spelling], was: [Spelling], name: Story, ruling: Reason?) -> Bool {
+  now.size == was.size and every i, spelling in was {
+    now[i] == (if spelling.counts_as == name { Spelling { ..spelling, ruling } } else { spelling })
   }
 }
 
@@ -42,10 +76,11 @@ pub spec fn joins_only(now: [Spelling], was: [Spelling], works: [Work]) -> Bool 
 }
 
 // The story counts as itself. If its work was named after it, the rest take the name of one of
-// their own spellings. Every other spelling is as it was.
+// their own spellings. Every other spelling is as it was, and so is every ruling.
 pub spec fn is_separation(now: [Spelling], was: [Spelling], story: Story) -> Bool {
   now.size == was.size and every i, spelling in was {
     now[i].written == spelling.written
+      and now[i].ruling == spelling.ruling
       and if spelling.written == story {
         now[i].counts_as == story
       } else if spelling.counts_as == story {
@@ -76,9 +111,7 @@ pub proof fn members_of_work(work: Work, spellings: [Spelling]) {
     work.spellings.has(spelling.written) == (spelling.counts_as == work.name)
   }
 
-  claim every story in work.spellings {
-    spellings.has(Spelling { written: story, counts_as: work.name })
-  }
+  claim every story in work.spellings { is_spelling_of(story, work.name, spellings) }
 }
 
 proof fn among_by_name(spellings: [Spelling], works: [Work]) {
@@ -112,9 +145,7 @@ pub proof fn rivals_for_name(spellings: [Spelling], all: [Work], chosen: [Work],
   }
 
   prove every work in all {
-    if work.spellings.has(name) {
-      spellings.has(Spelling { written: name, counts_as: work.name })
-    }
+    if work.spellings.has(name) { is_spelling_of(name, work.name, spellings) }
   } by {
     members_of_work(work, spellings)
   }
@@ -126,8 +157,14 @@ pub proof fn rivals_for_name(spellings: [Spelling], all: [Work], chosen: [Work],
   }
 }
 
-pub proof fn merge_is_safe(now: [Spelling], was: [Spelling], works: [Work], name: Story) {
-  require is_unambiguous(was), may_merge(was, works, name), is_merge(now, was, works, name)
+pub proof fn merge_is_safe(
+  now: [Spelling],
+  was: [Spelling],
+  works: [Work],
+  name: Story,
+  ruling: Reason?,
+) {
+  require is_unambiguous(was), may_merge(was, works, name), is_merge(now, was, works, name, ruling)
   claim joins_only(now, was, works)
   claim is_unambiguous(now) and written(now) == written(was)
 
@@ -140,6 +177,6 @@ pub proof fn separation_is_safe(now: [Spelling], was: [Spelling], story: Story) 
   claim is_unambiguous(now) and written(now) == written(was)
 
   if spellings_of(story, was).first_where(other => other != story) is some(next) {
-    prove was.has(Spelling { written: next, counts_as: story })
+    prove is_spelling_of(next, story, was)
   }
 }

@@ -11,8 +11,9 @@ import ./meaning { listed, merged_papers, papers }
 import ./soundness { are_names_of, is_sound }
 import ./state { Award, Count, State }
 
-// `seen` is the fingerprint of the works that the clerk was shown. A transaction can't draw a
-// random number, so the lot's seed is drawn here, and Publication's `save` is the transaction.
+// `seen` is the fingerprint of the works and rulings that the clerk was shown. A transaction can't
+// draw a random number, so the lot's seed is drawn here, and Publication's `save` is the
+// transaction.
 export mutation publish(_: Staff, id: Text, seen: Seen<Text>) -> After<Publication, ()> {
   After(Publication { id, seen, seed: Random.below(Int.max_value()) })
 }

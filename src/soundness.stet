@@ -130,11 +130,13 @@ fn audit_catalog(spellings: [Spelling], ballots: [List<Story>]) -> Bool {
 
   prove every spelling in spellings { names.get(spelling.written) == spelling.counts_as }
   prove every story: Story { names.has(story) == written(spellings).has(story) }
+  rulings = Map.of(spellings, spelling => (copy spelling.counts_as, copy spelling.ruling))
   named = Set.of(ballots.flat_map(stories => stories))
   prove every story: Story { named.has(story) == was_written(story, ballots) }
   spellings.all(
     spelling => (names.get(spelling.counts_as) else spelling.counts_as) == spelling.counts_as
   )
+    and spellings.all(spelling => rulings[spelling.counts_as] == spelling.ruling)
     and spellings.all(spelling => named.has(spelling.written))
     and ballots.all(stories => stories.all(story => names.has(story)))
 }

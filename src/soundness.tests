@@ -67,6 +67,20 @@ test "a build won't start on a work that's named as another is spelled" {
   expect not audit_all(closed_with([("Ash", "Mohts"), ("Mohts", "Moths"), ("Moths", "Moths")]))
 }
 
+fn rule_out(edit db: State, numbers: [Int]) {
+  for number in numbers {
+    expect db.spellings.update(("best", number), spelling => { spelling.ruling = "Too long" })
+  }
+}
+
+test "a build won't start on a work that's only partly ruled out" {
+  var db = closed_with([("Ash", "Ash"), ("Mohts", "Moths"), ("Moths", "Moths")])
+  rule_out(edit db, [each(1, 2)])
+  expect not audit_all(db)
+  rule_out(edit db, [1, 2])
+  expect audit_all(db)
+}
+
 test "a build won't start on spellings that nobody closed, or a ballot that's too long" {
   var db = nominated()
   expect audit_all(db)

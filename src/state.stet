@@ -5,7 +5,7 @@ import server/private_rows { Private }
 import server/saved_state
 import server/store
 import ../share/award { Details, Stage, Status, Terms }
-import ../share/story { Story }
+import ../share/story { Reason, Story }
 import ./count { Round }
 import ./roles { Role }
 import ./soundness { is_valid }
@@ -35,8 +35,9 @@ pub fn Award.is_open_at(self, now: Moment) -> Bool {
 pub data Ballot { stories: List<Story> }
 
 // One way in which a story was written on the ballots. Spellings that count as the same name are
-// one work, so no spelling can be in two works, or in none.
-pub data Spelling { written: Story, counts_as: Story }
+// one work, so no spelling can be in two works, or in none. Each has its work's ruling, so that
+// goes with it through a renaming or a separation.
+pub data Spelling { written: Story, counts_as: Story, ruling: Reason? = none }
 
 // The names of two works that look alike, as they were when a clerk said that they're different.
 pub data Distinction { first: Story, second: Story }
@@ -130,7 +131,7 @@ pub State is saved_state.Stored {
     })
 
     kept_merging = tx.keeps_rule(
-      "only a clerk merges, and only before the count",
+      "only a clerk merges or rules out, and only before the count",
       only_clerk_merges and only_clerk_sets_apart,
     )
     proved require kept_merging

@@ -103,6 +103,14 @@ test "only a clerk merges, and only before the count" {
   )
 }
 
+test "only a clerk rules a work out, and only before the count" {
+  ruled_out = Spelling { ..spelling("Mohts", "Mohts"), ruling: "Too long" }
+  expect is_allowed("clerk", :merging, db => db.spellings.put(("best", 0), ruled_out))
+  expect not is_allowed("ann", :merging, db => db.spellings.put(("best", 0), ruled_out))
+  stage = each(Stage.nominating, Stage.published, Stage.called_off)
+  expect not is_allowed("clerk", stage, db => db.spellings.put(("best", 0), ruled_out))
+}
+
 test "only a clerk sets two titles apart, and only before the count" {
   pair = Distinction { first: Story { title: "Mohts" }, second: Story { title: "Months" } }
   expect is_allowed("clerk", :merging, db => db.distinctions.put(("best", "1"), pair))

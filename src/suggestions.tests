@@ -9,7 +9,7 @@ import ./main { play }
 with scenarios
 
 // Returns the clerk, and an award whose nominations have closed with these titles.
-fn desk_with(titles: [Str]) -> (TestClient, Text) {
+pub fn desk_with(titles: [Str]) -> (TestClient, Text) {
   clerk = signed_in("admin")
   id = open_award(clerk, ballot_size: 10)
   cast(clerk, id, titles)

@@ -2,7 +2,7 @@
 import calls
 import unicode
 import ../share/invisible { is_invisible }
-import ../share/story { Author, Story, Title }
+import ../share/story { Author, Reason, Story, Title }
 
 pub fn tidy(story: Story) -> Story {
   title = Title.of(tidy_text(story.title))
@@ -10,6 +10,11 @@ pub fn tidy(story: Story) -> Story {
   author = Author.of(tidy_text(story.author))
     else fail calls.invalid("Keep the author's name to 80 characters.", field: "author")
   Story { title, author }
+}
+
+pub fn tidy_reason(typed: Str) -> Reason {
+  Reason.of(tidy_text(typed))
+    else fail calls.invalid("Give a reason of up to 200 characters.", field: "reason")
 }
 
 fn tidy_text(text: Str) -> Text {

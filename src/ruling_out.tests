@@ -1,0 +1,126 @@
+// Rules works out and reinstates them, before the count.
+import calls { Seen }
+import tasks
+import server/scenarios { TestClient }
+import ../share/story { Story }
+import ./account { joined, signed_in }
+import ./desk { merge_as, works_named }
+import ./main { play }
+import ./people { invited }
+import ./publishing { publish_now }
+import ./suggestions { desk_with }
+
+with scenarios
+
+pub fn rule_out(clerk: TestClient, id: Str, title: Str, reason: Str) {
+  clerk.send(Server.desk.rule_out(id, works_named(clerk, id, [title])[0], reason))
+}
+
+pub fn reinstate(clerk: TestClient, id: Str, title: Str) {
+  clerk.send(Server.desk.reinstate(id, works_named(clerk, id, [title])[0]))
+}
+
+fn rulings(clerk: TestClient, id: Str) -> List<Text> {
+  works = clerk.send(Server.desk.show(id)).works
+  works.map(work => "{work.name.title}: {work.ruling else "in"}")
+}
+
+test "a ruling goes with a work through merges, renamings and separations" {
+  play(() => {
+    (clerk, id) = desk_with(["Ash", "mohts", "Moths"])
+    rule_out(clerk, id, "Moths", "Too long")
+    rule_out(clerk, id, "Ash", "Published last year")
+    expect merge_as(clerk, id, ["Ash", "Moths"], "Moths") fails e
+      and e.message.contains("different reasons")
+    expect clerk.send(Server.desk.show(id)).suggestions.size == 1
+
+    name = each("Moths", "mohts", "The Moths")
+    merge_as(clerk, id, ["mohts", "Moths"], name)
+    merge_as(clerk, id, ["Ash"], "Ashes")
+    expect rulings(clerk, id) == ["Ashes: Published last year", "{name}: Too long"]
+
+    merge_as(clerk, id, [name], "Moths")
+    spelling = Story { title: each("mohts", "Moths") }
+    clerk.send(Server.desk.separate(id, works_named(clerk, id, ["Moths"])[0], spelling))
+    expect rulings(clerk, id)[1..] == ["mohts: Too long", "Moths: Too long"]
+    reinstate(clerk, id, "mohts")
+    expect rulings(clerk, id) == ["Ashes: Published last year", "mohts: in", "Moths: Too long"]
+  })
+}
+
+test "a reason is tidied, and then has to have 1 to 200 characters" {
+  play(() => {
+    (clerk, id) = desk_with(["Ash", "Birch", "Cedar"])
+    for reason in ["", "   ", "\u{200b}", "é".repeat(201)] {
+      expect rule_out(clerk, id, "Ash", reason) fails e and e.message.contains("Give a reason")
+    }
+
+    rule_out(clerk, id, "Ash", " {"e\u{301}".repeat(200)} ")
+    rule_out(clerk, id, "Birch", " Too \n lo\u{200b}ng")
+    rule_out(clerk, id, "Cedar", "Too long")
+    merge_as(clerk, id, ["Birch", "Cedar"], "Birch")
+    expect rulings(clerk, id) == ["Ash: {"é".repeat(200)}", "Birch: Too long"]
+  })
+}
+
+test "nothing is done to a work whose ruling has changed since the clerk saw it" {
+  play(() => {
+    (clerk, id) = desk_with(["Ash", "Birch"])
+    (was_out, is_out) = each((false, true), (true, false), (true, true))
+    if was_out { rule_out(clerk, id, "Ash", "Too long") }
+    seen = clerk.send(Server.desk.show(id))
+    if was_out { reinstate(clerk, id, "Ash") }
+    if is_out { rule_out(clerk, id, "Ash", "Too short") }
+
+    (ash, now) = (seen.works[0], rulings(clerk, id))
+    reply = if was_out {
+      clerk.post_call(Server.desk.reinstate(id, ash))
+    } else {
+      clerk.post_call(Server.desk.rule_out(id, ash, "Too long"))
+    }
+
+    expect reply.contains("Please look again")
+    expect clerk.send(Server.desk.merge(id, seen.works, ash.name)) fails e
+      and e.message.contains("Please look again")
+    expect clerk.send(Server.publishing.publish(id, Seen.of(seen.fingerprint))) fails e
+      and e.code == "changed_elsewhere"
+    expect rulings(clerk, id) == now
+  })
+}
+
+test "only a clerk rules on a work, once, and only until the count" {
+  play(() => {
+    ((clerk, id), ann) = (desk_with(["Ash", "Birch"]), joined("ann"))
+    rule_out(clerk, id, "Ash", "Too long")
+    works = works_named(clerk, id, ["Ash", "Birch"])
+    expect ann.send(Server.desk.reinstate(id, works[0])) fails e and e.kind is :forbidden
+    expect ann.send(Server.desk.rule_out(id, works[1], "Dull")) fails e and e.kind is :forbidden
+    expect rule_out(clerk, id, "Ash", "Dull") fails e and e.message.contains("already been ruled")
+    expect reinstate(clerk, id, "Birch") fails e and e.message.contains("isn't ruled out")
+
+    publish_now(clerk, id)
+    expect reinstate(clerk, id, "Ash") fails e and e.message.contains("already been published")
+    expect rule_out(clerk, id, "Birch", "Dull") fails e
+      and e.message.contains("already been published")
+    expect rulings(clerk, id) == ["Ash: Too long", "Birch: in"]
+  })
+}
+
+test "of a ruling and a merge that are sent at once, only one is accepted" {
+  play(() => {
+    ((clerk, id), other) = (desk_with(["Ash", "Birch"]), invited("cy", :clerk).0)
+    works = works_named(clerk, id, ["Ash", "Birch"])
+    simulate(only: [], () => {
+      replies = tasks.map_index(2, i => if i == 0 {
+        clerk.post_call(Server.desk.rule_out(id, works[0], "Too long"))
+      } else {
+        other.post_call(Server.desk.merge(id, works, works[0].name))
+      })
+
+      expect replies.count(reply => reply.contains("Please look again")) == 1
+      is_merged = replies[0].contains("Please look again")
+      expect rulings(clerk, id)
+        == (if is_merged { ["Ash: in"] } else { ["Ash: Too long", "Birch: in"] })
+    })
+  })
+}
