@@ -7,8 +7,8 @@ import ../share/award { Stage }
 import ../share/story { Story }
 import ./award_rows
 import ./catalog
-import ./meaning { is_list_of, listed, merged_papers, papers, picks_of, was_written, written }
-import ./soundness { are_names_of, is_catalog }
+import ./meaning { is_list_of, listed, merged_papers, papers, picks_of }
+import ./soundness { is_catalog }
 import ./state { Award, Count, State }
 import ./tally { Picks }
 
@@ -61,13 +61,12 @@ pub fn stories_named(db: State, id: Str) -> List<Story> {
   Set.of(named).into_list().sorted_by(story => story.sort_key())
 }
 
-// Returns the ballots that name anything, as places in `works`. They're sorted, so that their order
-// doesn't say whose they are. It's only none for rows that would fail the audit.
+// Returns the ballots that name anything, as places in `works`, leaving out any other work. They're
+// sorted, so that their order doesn't say whose they are. It's only none for rows that would fail
+// the audit.
 pub fn counted_ballots(db: State, id: Str, works: [Story]) -> List<Picks>? {
   proved require db.awards.get(id)?.stage == :published
-  claim if is_catalog(listed(db, id), papers(db, id)) and are_names_of(works, listed(db, id)) {
-    result is not none
-  }
+  claim if is_catalog(listed(db, id), papers(db, id)) { result is not none }
 
   // Each of the award's ballots is here once, with each spelling as the work that it was merged
   // into.
@@ -76,12 +75,9 @@ pub fn counted_ballots(db: State, id: Str, works: [Story]) -> List<Picks>? {
   }
 
   spellings = catalog.spellings(db, id)
-  numbers = try catalog.work_numbers(spellings, works)
-  prove every story in written(spellings) { numbers.has(story) }
+  numbers = catalog.work_numbers(spellings, works)
   filled_in = all_ballots(db, id).filter(stories => not stories.is_empty())
-  prove every paper in filled_in {
-    papers(db, id).has(paper) and every story in paper { was_written(story, papers(db, id)) }
-  }
+  prove every paper in filled_in { papers(db, id).has(paper) }
 
   var merged = List<Picks>()
   for done, stories in filled_in {
@@ -113,7 +109,6 @@ pub fn published(db: State, user: User, id: Str) -> Published {
   saved = db.counts.get(id) else panic("the rules give a published award a count")
   ballots = counted_ballots(db, id, saved.works) else panic("the audit covers every ballot")
   numbers = catalog.work_numbers(catalog.spellings(db, id), saved.works)
-    else panic("the audit covers every work")
   mine =
     catalog.picks(own_stories(db, user, id), numbers) else panic("the audit covers every ballot")
   Published { saved, ballots, mine }

@@ -106,12 +106,9 @@ pub fn fingerprint(spellings: [Spelling]) -> Text {
   codec.hex(sha256.sha256(entries.join("\n")))
 }
 
-// Gives each spelling its work's place among `names`, or returns none if a work isn't there.
-pub fn work_numbers(spellings: [Spelling], names: [Story]) -> Map<Story, Size>? {
-  claim (result is not none) == spellings.all(spelling => names.has(spelling.counts_as))
-  claim if result is some(found) {
-    every story: Story { found.get(story) == number_of(story, spellings, names) }
-  }
+// Gives each spelling its work's place among `names`, if it's there.
+pub fn work_numbers(spellings: [Spelling], names: [Story]) -> Map<Story, Size> {
+  claim every story: Story { result.get(story) == number_of(story, spellings, names) }
 
   var places = Map<Story, Size>()
   for place, name in names {
@@ -126,22 +123,17 @@ pub fn work_numbers(spellings: [Spelling], names: [Story]) -> Map<Story, Size>? 
       numbers.get(story) == number_of(story, spellings[..done], names)
     }
 
-    numbers[spelling.written] = try places.get(spelling.counts_as)
+    if places.get(spelling.counts_as) is some(place) { numbers[spelling.written] = place }
   }
 
   numbers
 }
 
-// Turns a ballot as it was written into the works that it names. Returns none if it's too long, or
-// has a spelling with no number.
+// Turns a ballot as it was written into the numbered works that it names. Returns none if there are
+// too many.
 pub fn picks(stories: [Story], numbers: Map<Story, Size>) -> Picks? {
-  claim (result is not none)
-    == (stories.size <= max_ballot_size and stories.all(story => numbers.has(story)))
-  claim if result is some(found) {
-    found.size == stories.size and every i, story in stories { numbers.get(story) == found[i] }
-  }
+  claim if stories.size <= max_ballot_size { result is not none }
+  claim if result is some(found) { found == stories.filter_map(story => numbers.get(story)) }
 
-  var named = List<Size>()
-  for story in stories { named.push(try numbers.get(story)) }
-  Picks.of(named)
+  Picks.of(stories.filter_map(story => numbers.get(story)))
 }

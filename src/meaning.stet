@@ -70,6 +70,11 @@ pub spec fn is_name(name: Story, spellings: [Spelling]) -> Bool {
   spellings.any(spelling => spelling.counts_as == name)
 }
 
+// Whether this is the name of a work that isn't ruled out.
+pub spec fn is_eligible(name: Story, spellings: [Spelling]) -> Bool {
+  spellings.any(spelling => spelling.counts_as == name and spelling.ruling is none)
+}
+
 pub spec fn spellings_of(name: Story, spellings: [Spelling]) -> [Story] {
   written(spellings.filter(spelling => spelling.counts_as == name))
 }
@@ -112,7 +117,8 @@ pub spec fn is_unambiguous(spellings: [Spelling]) -> Bool {
 
 // ## From spellings to numbers
 
-// The papers that name anything, each as the works that it names.
+// The papers that name anything, each as those of `names` that it has. A count's names leave out
+// the works that were ruled out, so a paper may have none.
 pub spec fn merged_papers(papers: [[Story]], spellings: [Spelling], names: [Story]) -> [[Size]] {
   papers.filter(paper => not paper.is_empty()).map(paper => picks_of(paper, spellings, names))
 }
@@ -132,7 +138,8 @@ pub spec fn picks_of(paper: [Story], spellings: [Spelling], names: [Story]) -> [
 }
 
 pub spec fn number_of(story: Story, spellings: [Spelling], names: [Story]) -> Size? {
-  spelling = try spellings.last_where(other => other.written == story)
+  spelling =
+    try spellings.last_where(other => other.written == story and names.has(other.counts_as))
   place_of(spelling.counts_as, names)
 }
 
@@ -141,7 +148,7 @@ pub spec fn place_of(name: Story, names: [Story]) -> Size? {
 }
 
 // Whether the paper has any of the spellings that count as this name.
-spec fn is_on(name: Story, paper: [Story], spellings: [Spelling]) -> Bool {
+pub spec fn is_on(name: Story, paper: [Story], spellings: [Spelling]) -> Bool {
   paper.any(story => is_spelling_of(story, name, spellings))
 }
 

@@ -32,7 +32,7 @@ Publication is backend.Change {
     award = access.award_at(db, @id, :merging)
     spellings = catalog.spellings(db, @id)
     @seen.check_unchanged(catalog.fingerprint(spellings))
-    works = draw_lots(catalog.grouped(spellings), @seed)
+    works = draw_lots(catalog.grouped(spellings).filter(work => work.ruling is none), @seed)
     prove are_names_of(works, listed(db, @id))
 
     places = award.terms.places

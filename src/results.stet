@@ -4,13 +4,18 @@ import ../share/story { Work }
 import ./access
 import ./catalog
 import ./count { still_in }
-import ./meaning { all_picks, are_works_of, is_alphabetical, listed, own_picks }
+import ./meaning {
+  all_picks, are_works_of, is_alphabetical, is_on, listed, own_paper, own_picks, papers,
+}
 import ./soundness { is_sound }
 import ./state { Count, State }
 import ./tally
 
 // `left_in` is a round's number, or none for a work on the shortlist. Only those still have points.
 pub data Fate { work: Work, lot: Int, ballots: Int, points: Int, left_in: Int?, is_mine: Bool }
+
+// A work that was ruled out drew no lot, and was in no round.
+pub data RuledOut { work: Work, ballots: Int, is_mine: Bool }
 
 // `rounds_by_lot` has the number of each round that needed the lot, in order.
 pub data Outcome {
@@ -20,6 +25,7 @@ pub data Outcome {
   rounds_by_lot: List<Int>,
   ended_by_lot: Bool,
   fates: List<Fate>,
+  ruled_out: List<RuledOut>,
 }
 
 // Returns none until the count is published. The works are in alphabetical order.
@@ -33,11 +39,21 @@ export query outcome(user: User, db: State, id: Text) -> Outcome? {
   claim if succeeds and result is some(shown) {
     db.counts.row(id) is some(saved)
       and is_outcome(shown, saved, all_picks(db, id), own_picks(db, id, user.id))
-      and are_works_of(shown.fates.map(fate => fate.work), listed(db, id))
+      and are_works_of(shown.counted_works() + shown.ruled_out_works(), listed(db, id))
   }
 
   claim if succeeds and result is some(shown) {
-    is_alphabetical(shown.fates.map(fate => fate.work))
+    is_alphabetical(shown.counted_works()) and is_alphabetical(shown.ruled_out_works())
+  }
+
+  // Every work is either counted, or listed with the reason why it wasn't.
+  claim if succeeds and result is some(shown) {
+    shown.counted_works().all(work => work.ruling is none)
+      and shown.ruled_out_works().all(work => work.ruling is not none)
+  }
+
+  claim if succeeds and result is some(shown) and is_sound(db, id) {
+    shown.ruled_out.all(entry => is_ruled_out(entry, db, id, user.id))
   }
 
   // Members see a full shortlist, unless too few works were named.
@@ -51,7 +67,8 @@ export query outcome(user: User, db: State, id: Text) -> Outcome? {
   if access.award(db, id).stage != :published { return none }
   published = access.published(db, user, id)
   works = catalog.works(db, id)
-  shown = outcome_of(published, works)
+  ruled_out = tally_ruled_out(db, user, id, works.filter(work => work.ruling is not none))
+  shown = outcome_of(published, works.filter(work => work.ruling is none), ruled_out)
   proof {
     (saved, picks) = (published.saved, all_picks(db, id))
     tally.order_is_ignored(published.ballots, picks, still_in(saved.works.size, saved.rounds))
@@ -66,9 +83,32 @@ export query outcome(user: User, db: State, id: Text) -> Outcome? {
   shown
 }
 
-fn outcome_of(published: access.Published, merged: [Work]) -> Outcome {
+fn tally_ruled_out(db: State, user: User, id: Str, works: [Work]) -> List<RuledOut> {
+  proved require db.awards.row(id)?.stage == :published
+  proved require works.all_distinct(work => work.name)
+  proved require works.all(work => meaning.is_work(work, listed(db, id)))
+  claim result.map(entry => entry.work) == works
+  claim if is_sound(db, id) { result.all(entry => is_ruled_out(entry, db, id, user.id)) }
+
+  if works.is_empty() { return [] }
+  ballots = access.counted_ballots(db, id, works.map(work => copy work.name))
+    else panic("the audit covers every ballot")
+  totals = tally.scores(ballots, List.filled(works.size, true))
+  mine = access.own_stories(db, user, id)
+  List.filled_by(works.size, number => RuledOut {
+    work: works[number],
+    ballots: totals[number].ballots,
+    is_mine: mine.any(story => works[number].spellings.has(story)),
+  })
+}
+
+fn outcome_of(
+  published: access.Published,
+  merged: [Work],
+  take ruled_out: List<RuledOut>,
+) -> Outcome {
   claim is_outcome(result, published.saved, published.ballots, published.mine)
-  claim result.fates.map(fate => fate.work) == merged
+  claim result.counted_works() == merged and result.ruled_out == ruled_out
 
   access.Published { saved, ballots, mine } = published
   (works, rounds) = (saved.works[..], saved.rounds[..])
@@ -76,7 +116,7 @@ fn outcome_of(published: access.Published, merged: [Work]) -> Outcome {
   at_end = tally.scores(ballots, count.survivors(works.size, rounds))
 
   fates = merged.map(work => {
-    number = works.find(work.name) else panic("every work was counted")
+    number = works.find(work.name) else panic("every work that isn't ruled out was counted")
     Fate {
       work,
       lot: number + 1,
@@ -94,10 +134,21 @@ fn outcome_of(published: access.Published, merged: [Work]) -> Outcome {
     rounds_by_lot: count.rounds_by_lot(ballots, works.size, rounds),
     ended_by_lot: count.ends_in_dead_heat(ballots, works.size, rounds),
     fates,
+    ruled_out,
   }
 }
 
 // ## What the claims mean
+
+spec fn Outcome.counted_works(self) -> [Work] { @fates.map(fate => fate.work) }
+
+spec fn Outcome.ruled_out_works(self) -> [Work] { @ruled_out.map(entry => entry.work) }
+
+spec fn is_ruled_out(entry: RuledOut, db: State, id: Str, reader: Str) -> Bool {
+  (name, spellings) = (entry.work.name, listed(db, id))
+  entry.ballots == papers(db, id).count(paper => is_on(name, paper, spellings))
+    and entry.is_mine == is_on(name, own_paper(db, id, reader), spellings)
+}
 
 spec fn is_outcome(shown: Outcome, saved: Count, ballots: [[Size]], mine: [Size]) -> Bool {
   shown.published_at == saved.published_at

@@ -7,7 +7,7 @@ import ./award_rows
 import ./catalog
 import ./count { is_count }
 import ./meaning {
-  is_name, is_unambiguous, listed, merged_papers, papers, stories_in, was_written, written,
+  is_eligible, is_unambiguous, listed, merged_papers, papers, stories_in, was_written, written,
 }
 import ./state { Award, Count, Spelling, State }
 
@@ -32,7 +32,8 @@ pub spec fn is_sound(db: State, id: Str) -> Bool {
   }
 }
 
-// Whether the count has each work once, in any order, and the rounds that the papers lead to.
+// Whether the count has each work that isn't ruled out once, in any order, and the rounds that the
+// papers lead to.
 pub spec fn is_true_count(
   saved: Count,
   papers: [[Story]],
@@ -51,7 +52,7 @@ pub spec fn is_true_count(
 
 pub spec fn are_names_of(names: [Story], spellings: [Spelling]) -> Bool {
   names.all_distinct(name => name)
-    and every name: Story { names.has(name) == is_name(name, spellings) }
+    and every name: Story { names.has(name) == is_eligible(name, spellings) }
 }
 
 // Whether the papers can be counted: none is too long, and just their spellings are listed.
@@ -102,8 +103,9 @@ fn recount(db: State, id: Str, saved: Count, places: Places) -> Bool {
   proved require is_catalog(listed(db, id), papers(db, id))
   claim result == is_true_count(saved, papers(db, id), listed(db, id), places)
 
-  names = Set.of(catalog.spellings(db, id).map(spelling => copy spelling.counts_as))
-  prove every name: Story { names.has(name) == is_name(name, listed(db, id)) }
+  eligible = catalog.spellings(db, id).filter(spelling => spelling.ruling is none)
+  names = Set.of(eligible.map(spelling => copy spelling.counts_as))
+  prove every name: Story { names.has(name) == is_eligible(name, listed(db, id)) }
   works = Set.of(saved.works)
   if works.size < saved.works.size or works != names { return false }
 

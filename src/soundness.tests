@@ -94,8 +94,9 @@ test "a build won't start on spellings that nobody closed, or a ballot that's to
 }
 
 // Ann's ballot has Ash and Moths, and Bo's has Moths. So Ash leaves, whichever lot it draws.
-fn may_publish(titles: [Str], rounds: [Round]) -> Bool {
-  before = closed_with([("Ash", "Ash"), ("Mohts", "Moths"), ("Moths", "Moths")])
+fn may_publish(titles: [Str], rounds: [Round], ruled_out: List<Int> = []) -> Bool {
+  var before = closed_with([("Ash", "Ash"), ("Mohts", "Moths"), ("Moths", "Moths")])
+  rule_out(edit before, ruled_out)
   var after = copy before
   put_award(edit after, "best", :published)
   works = titles.map(title => Story { title })
@@ -120,4 +121,10 @@ test "a count has each work once, under the name that the clerk gave it" {
     ["Ash", each("Ash", "Tides"), "Moths"],
     rounds + [Round { leaver: 1, rival: 2 }],
   )
+}
+
+test "a count has no work that was ruled out, even as its first leaver" {
+  expect may_publish(["Moths"], [], ruled_out: [0])
+  expect not may_publish(["Ash", "Moths"], [Round { leaver: 0, rival: 1 }], ruled_out: [0])
+  expect not may_publish([], [], ruled_out: [0])
 }

@@ -2,7 +2,7 @@
 // covers what the proofs stop short of: the calls, and that reading a count doesn't panic.
 import server/scenarios { TestClient }
 import ../share/points { one_point }
-import ../share/story { Story, Work }
+import ../share/story { Reason, Story, Work }
 import ./account { joined, signed_in }
 import ./awards { open_award }
 import ./ballots { cast }
@@ -18,12 +18,17 @@ with scenarios
 type Title = ash | birch | cedar | dawn | elm | fresh
 type Paper = List<Title> where it.size <= 4
 type Papers = List<Paper> where it.size <= 5
-type Step = merge(Title, Title, Title) | separate(Title)
+type Fault = too_long | too_old
+type Step = merge(Title, Title, Title) | separate(Title) | rule_out(Title, Fault) | reinstate(Title)
 type Steps = List<Step> where it.size <= 6
 type FewPlaces = Int where 1 <= it <= 3
 
-// `names` has the name that each spelling counts as.
-data Model { papers: List<List<Title>>, names: Map<Title, Title> }
+// `names` has the name that each spelling counts as, and `faults` is by a work's name.
+data Model {
+  papers: List<List<Title>>,
+  names: Map<Title, Title>,
+  faults: Map<Title, Fault> = Map(),
+}
 
 test "a whole award agrees with a plain model" (papers: Papers, steps: Steps, places: FewPlaces) {
   set_time_limit(5m)
@@ -37,6 +42,20 @@ test "a work that's spelled three ways is merged, renamed and partly separated" 
     :merge(:cedar, :dawn, :birch),  // This is refused, since another work is spelled so.
     :merge(:ash, :cedar, :ash),
     :separate(each(:ash, :birch, :elm)),
+  ]
+
+  play(() => run_award(papers, steps, 1))
+}
+
+test "works that are ruled out are merged, separated and reinstated" {
+  papers: List<Paper> = [[:ash, :birch, :cedar, :dawn], [:birch, :elm], [:cedar, :ash], [:dawn], []]
+  steps: List<Step> = [
+    :rule_out(:birch, :too_long),
+    :rule_out(:dawn, :too_old),
+    :merge(:birch, :dawn, :dawn),  // This is refused, since their reasons differ.
+    :merge(:ash, :birch, each(:ash, :birch, :fresh)),
+    each(:separate(:ash), :separate(:elm)),
+    :reinstate(each(:birch, :dawn)),
   ]
 
   play(() => run_award(papers, steps, 1))
@@ -77,7 +96,11 @@ fn Model.spelled(self, name: Title) -> List<Title> {
 }
 
 fn Model.work(self, name: Title) -> Work {
-  Work { name: story(name), spellings: @spelled(name).map(story) }
+  Work {
+    name: story(name),
+    spellings: @spelled(name).map(story),
+    ruling: @faults.get(name).map(fault => Reason(fault.name)),
+  }
 }
 
 fn Model.work_names(self) -> List<Title> { Title.all.filter(name => not @spelled(name).is_empty()) }
@@ -93,8 +116,13 @@ fn take_step(clerk: TestClient, id: Str, edit model: Model, step: Step) {
         model.names.any((title, work) => not chosen.has(work) and (title == name or work == name))
       reply =
         clerk.post_call(Server.desk.merge(id, chosen.map(work => model.work(work)), story(name)))
-      expect reply.contains("Another work goes by that name") == is_taken
-      if is_taken { return }
+      faults = chosen.filter_map(work => model.faults.get(work))
+      is_mixed = faults.any(fault => fault != faults[0])
+      expect reply.contains("different reasons") == is_mixed
+      expect reply.contains("Another work goes by that name") == (is_taken and not is_mixed)
+      if is_taken or is_mixed { return }
+      for work in chosen { model.faults.swap_remove(work) }
+      if faults.first() is some(fault) { model.faults[name] = fault }
       for title in chosen.flat_map(work => model.spelled(work)) { model.names[title] = name }
     }
     :separate(title) => {
@@ -106,6 +134,20 @@ fn take_step(clerk: TestClient, id: Str, edit model: Model, step: Step) {
       }
 
       model.names[title] = title
+      fault = model.faults.swap_remove(work) else return
+      for part in rest + [title] { model.faults[model.names[part]] = fault }
+    }
+    :rule_out(title, fault) => {
+      work = copy model.names.get(title) else return
+      reply = clerk.post_call(Server.desk.rule_out(id, model.work(work), fault.name))
+      expect reply.contains("already been ruled out") == model.faults.has(work)
+      if not model.faults.has(work) { model.faults[work] = fault }
+    }
+    :reinstate(title) => {
+      work = copy model.names.get(title) else return
+      reply = clerk.post_call(Server.desk.reinstate(id, model.work(work)))
+      expect reply.contains("isn't ruled out") == not model.faults.has(work)
+      model.faults.swap_remove(work)
     }
   }
 }
@@ -125,8 +167,17 @@ fn Model.points_for(self, work: Title, left: [Title]) -> Int {
 
 fn check_count(reader: TestClient, id: Str, model: Model, mine: [Title], places: Int) {
   outcome = reader.send(Server.results.outcome(id)) else panic("it's published")
-  names = model.work_names()
-  expect outcome.fates.map(fate => copy fate.work) == model.works()
+  names = model.work_names().filter(work => not model.faults.has(work))
+  expect outcome.fates.map(fate => copy fate.work) == names.map(name => model.work(name))
+  expect outcome.ruled_out
+    == model.work_names().filter(work => model.faults.has(work)).map(work => {
+      results.RuledOut {
+        work: model.work(work),
+        ballots: model.ballots_for(work),
+        is_mine: model.is_on(work, mine),
+      }
+    })
+
   expect outcome.ballot_count == model.papers.count(paper => not paper.is_empty())
   expect outcome.round_count == max(0, names.size - places)
 
