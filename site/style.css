@@ -44,6 +44,7 @@ main.narrow > form { max-width: none }
 .story { min-width: 0; overflow-wrap: anywhere }
 :where(.story) cite { font: 600 1.08em var(--font-heading) }
 :where(.story .author) { color: var(--muted-foreground); font-size: 0.88em }
+.ruling { margin: 0.2rem 0 0; color: var(--muted-foreground); font-size: 0.88em; overflow-wrap: anywhere }
 
 .points { white-space: nowrap; font-variant-numeric: tabular-nums }
 .fraction sup, .fraction sub { position: static; font-size: 0.75em; line-height: 0 }

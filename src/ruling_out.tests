@@ -1,7 +1,8 @@
 // Rules works out and reinstates them, before the count.
 import calls { Seen }
 import tasks
-import server/scenarios { TestClient }
+import test_tabs { css }
+import server/scenarios { TestClient, wait }
 import ../share/story { Story }
 import ./account { joined, signed_in }
 import ./desk { merge_as, works_named }
@@ -9,6 +10,7 @@ import ./main { play }
 import ./people { invited }
 import ./publishing { publish_now }
 import ./suggestions { desk_with }
+import ./awards
 
 with scenarios
 
@@ -122,5 +124,85 @@ test "of a ruling and a merge that are sent at once, only one is accepted" {
       expect rulings(clerk, id)
         == (if is_merged { ["Ash: in"] } else { ["Ash: Too long", "Birch: in"] })
     })
+  })
+}
+
+// ## Through the page
+
+test "a clerk rules out two works, merges one with its look-alike, and parts them" with test_tabs {
+  play(() => {
+    (clerk, id) = desk_with(["Ash", "mohts", "Moths"])
+    tab = clerk.open_tab("/awards/{id}/desk")
+    for (title, reason) in [("Moths", "Too long"), ("Ash", "Published last year")] {
+      tab.click("Rule out {title}")
+      expect tab.value("Reason") == ""
+      tab.type("Reason", reason)
+      tab.click("Rule it out")
+    }
+
+    expect tab.texts(css("td .ruling")) == ["Ruled out Published last year", "Ruled out Too long"]
+    for step in ["Select Ash", "Select Moths", "Merge selected"] { tab.click(step) }
+    expect tab.has_text(css("dialog"), "different reasons") and tab.is_disabled("Merge")
+    tab.click("Cancel")
+
+    expect tab.texts(css(".pair .ruling")) == ["Ruled out Too long"]
+    tab.click("Same work: mohts and Moths")
+    expect tab.is_visible("Merging rules out both of these, for this reason: Too long")
+    for step in ["Use Moths", "Merge"] { tab.click(step) }
+    expect rulings(clerk, id) == ["Ash: Published last year", "Moths: Too long"]
+    tab.click("Separate mohts")
+    expect rulings(clerk, id)[1..] == ["mohts: Too long", "Moths: Too long"]
+    tab.click("Reinstate mohts")
+    expect rulings(clerk, id)[1..] == ["mohts: in", "Moths: Too long"]
+
+    for step in ["Count and publish", "Publish"] { tab.click(step) }
+    expect tab.texts(css(".shortlist .story")) == ["mohts"]
+  })
+}
+
+test "a ruling is refused in its dialog if it has no reason, or was overtaken" with test_tabs {
+  play(() => {
+    (clerk, id) = desk_with(["Ash", "Birch"])
+    tab = clerk.open_tab("/awards/{id}/desk")
+    tab.click("Rule out Ash")
+    tab.type("Reason", "   ")
+    tab.click("Rule it out")
+    expect tab.has_text(css("dialog"), "Give a reason of up to 200 characters.")
+
+    merge_as(invited("cy", :clerk).0, id, ["Ash", "Birch"], "Ash")
+    wait(5s)
+    tab.type("Reason", "Too long")
+    tab.click("Rule it out")
+    expect tab.has_text(css("dialog"), "Please look again.") and rulings(clerk, id) == ["Ash: in"]
+  })
+}
+
+test "a merge is refused if a work is ruled out while its dialog is open" with test_tabs {
+  play(() => {
+    (clerk, id) = desk_with(["mohts", "Moths"])
+    tab = clerk.open_tab("/awards/{id}/desk")
+    tab.click("Same work: mohts and Moths")
+    rule_out(invited("cy", :clerk).0, id, "Moths", "Too long")
+    wait(5s)
+    tab.click("Merge")
+    expect tab.has_text(css("dialog"), "Please look again.")
+    expect rulings(clerk, id) == ["mohts: in", "Moths: Too long"]
+  })
+}
+
+test "a ruling stops a publication that's being confirmed, and no member sees it" with test_tabs {
+  play(() => {
+    ((clerk, id), ann) = (desk_with(["Ash", "Birch", "Cedar"]), joined("ann"))
+    (office, home) = (clerk.open_tab("/awards/{id}/desk"), ann.open_tab("/awards/{id}"))
+    before = home.screen()
+    office.click("Count and publish")
+    rule_out(invited("cy", :clerk).0, id, "Ash", "Too long")
+    wait(each(0s, 15s))  // The first clerk's page may or may not have heard of it.
+    office.click("Publish")
+    expect clerk.send(Server.awards.one(id)).stage == :merging
+    expect office.has_text(css("body"), "changed")
+
+    home.reload()
+    expect home.screen() == before and not home.received_text().contains("Too long")
   })
 }

@@ -73,8 +73,7 @@ view PublishingCard(id: Text, shown: Desk) {
   action publish() {
     skip if running
 
-    detail =
-      "{@warning}Everyone sees the result at once, and the merges can't be changed afterward."
+    detail = "{@warning}Everyone sees the result at once, and the merges and rulings can't be changed afterward."
     if await dialog.confirm("Count and publish?", detail: detail, accept: "Publish") {
       await Server.publishing.publish(id, @decision.seen)
       router.push("/awards/{id}")

@@ -3,7 +3,7 @@ import ../../share/story { Work }
 import ../../src/desk
 import ../../src/suggestions { Suggestion }
 import ./merge_dialog { MergeDialog }
-import ./story_parts { StoryName }
+import ./story_parts { Ruling, StoryName }
 
 pub view Suggestions(id: Text, pairs: List<Suggestion>) {
   var merging: List<Work> = []
@@ -36,9 +36,9 @@ view Pair(id: Text, pair: Suggestion, on.merge) {
   live both = "{pair.first.name.label()} and {pair.second.name.label()}"
 
   <li class="card pair">
-    <StoryName story={pair.first.name}/>
+    <div><StoryName story={pair.first.name}/><Ruling ruling={pair.first.ruling}/></div>
     <span class="muted wide-only" aria-hidden="true">"≈"</span>
-    <StoryName story={pair.second.name}/>
+    <div><StoryName story={pair.second.name}/><Ruling ruling={pair.second.ruling}/></div>
     <div class="row">
       <button aria-label="Same work: {@both}" on.click={on.merge()}>"Same work"</button>
       <button

@@ -1,4 +1,4 @@
-// Every work on the clerk's desk, to merge, rename or take apart.
+// Every work on the clerk's desk, to merge, rename, take apart or rule out.
 import fields
 import icons { Icon }
 import text_search
@@ -6,7 +6,8 @@ import extra/data_table
 import ../../share/story { Work }
 import ../../src/desk
 import ./merge_dialog { MergeDialog }
-import ./story_parts { StoryName }
+import ./reason_dialog { ReasonDialog }
+import ./story_parts { Ruling, StoryName }
 
 // The texts are what the table searches and sorts by.
 data WorkRow { name: Text, spellings: Text, work: Work }
@@ -27,10 +28,11 @@ fn WorkRow.matches(self, search: Str) -> Bool {
 
 pub view WorksTable(id: Text, works: List<Work>) {
   var merging: List<Work> = []
+  var ruling_out: Work? = none
   live columns = [
     data_table.column("name", "Work", cell_class: "wrap"),
     data_table.column("spellings", "Merged from", sortable: false, cell_class: "wrap"),
-    data_table.actions_column("Rename"),
+    data_table.actions_column("Actions"),
   ]
 
   // The table's own search unticks the rows that it hides. This one keeps them in view, so that two
@@ -59,7 +61,7 @@ pub view WorksTable(id: Text, works: List<Work>) {
     <hgroup>
       <h2>"All titles"</h2>
       <p>
-        "Tick the titles that mean the same work, and merge them. You can undo a merge until you publish."
+        "Tick the titles that mean the same work, and merge them. Rule out any that aren't eligible. You can undo either until you publish."
       </p>
     </hgroup>
     <div class="row">
@@ -81,15 +83,18 @@ pub view WorksTable(id: Text, works: List<Work>) {
     >
       view cell(row, field) {
         match field {
-          "name" => <StoryName story={row.work.name}/>
+          "name" => <div><StoryName story={row.work.name}/><Ruling ruling={row.work.ruling}/></div>
           "spellings" => <MergedSpellings id={id} work={row.work}/>
-          else => <button
-            class="ghost icon"
-            aria-label="Rename {row.name}"
-            on.click={@merging = [row.work]}
-          >
-            <Icon name={icons.pencil}/>
-          </button>
+          else => {
+            <RulingButton id={id} work={row.work} on.rule_out={@ruling_out = row.work}/>
+            <button
+              class="ghost icon"
+              aria-label="Rename {row.name}"
+              on.click={@merging = [row.work]}
+            >
+              <Icon name={icons.pencil}/>
+            </button>
+          }
         }
       }
     </data_table.Table>
@@ -104,6 +109,32 @@ pub view WorksTable(id: Text, works: List<Work>) {
         @table.clear_selection()
       }
     />
+  }
+  if @ruling_out is some(work) {
+    <ReasonDialog
+      question="Rule out {work.name.quoted()}?"
+      accept="Rule it out"
+      on.confirm={await Server.desk.rule_out(id, work, value)}
+      on.close={@ruling_out = none}
+    >
+      "It won't be counted. You can reinstate it until you publish, and then every member can read your reason."
+    </ReasonDialog>
+  }
+}
+
+view RulingButton(id: Text, work: Work, on.rule_out) {
+  if work.ruling is none {
+    <button class="ghost small" aria-label="Rule out {work.name.label()}" on.click={on.rule_out()}>
+      "Rule out"
+    </button>
+  } else {
+    <button
+      class="ghost small"
+      aria-label="Reinstate {work.name.label()}"
+      on.click={await Server.desk.reinstate(id, work)}
+    >
+      "Reinstate"
+    </button>
   }
 }
 

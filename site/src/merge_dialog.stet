@@ -1,12 +1,13 @@
 // Asks what to call the works that are being merged. With one work, that renames it.
 import editing { Draft }
 import widgets/dialog
-import ../../share/story { Story, Work }
+import ../../share/story { Story, Work, reasons_among }
 import ../../src/desk
 import ./story_parts { StoryFields, StoryName }
 
 pub view MergeDialog(id: Text, works: List<Work>, on.close) {
   live heading = if works.size == 1 { "Rename this work" } else { "Merge into one work" }
+  live reasons = reasons_among(works)
 
   // allow(unchecked-edit): the server refuses the merge if any of `works` has changed.
   var name = Draft.of(fullest_name(works))
@@ -37,8 +38,17 @@ pub view MergeDialog(id: Text, works: List<Work>, on.close) {
         }
       </div>
       <StoryFields story={edit @name}/>
+      if @reasons.size > 1 {
+        <p class="alert danger">
+          "These works were ruled out for different reasons, so they can't be merged. Reinstate one first."
+        </p>
+      } else if @reasons.first() is some(reason) and works.size > 1 {
+        <p class="alert warning">
+          "Merging rules out {if works.size == 2 { "both" } else { "all" }} of these, for this reason: {reason}"
+        </p>
+      }
       <footer>
-        <button class="primary">
+        <button class="primary" disabled={@reasons.size > 1}>
           if works.size == 1 { "Rename" } else { "Merge" }
         </button>
         <button type="button" on.click={on.close()}>"Cancel"</button>

@@ -1,7 +1,7 @@
 // How a story and its points are shown, wherever they appear.
 import editing { Draft }
 import ../../share/points { as_mixed_number, one_point }
-import ../../share/story { Story }
+import ../../share/story { Reason, Story }
 import ./layout { Field }
 
 pub view StoryName(story: Story) {
@@ -9,6 +9,13 @@ pub view StoryName(story: Story) {
     <cite>{story.title}</cite>
     if not story.author.is_empty() { <span class="author">" by {story.author}"</span> }
   </span>
+}
+
+// Shows nothing for a work that isn't ruled out.
+pub view Ruling(ruling: Reason?) {
+  reason = ruling else return
+
+  <p class="ruling"><span class="badge danger">"Ruled out"</span>" {reason}"</p>
 }
 
 pub view StoryFields(edit story: Draft<Story>) {
