@@ -58,11 +58,18 @@ test "a shortlist says if it's empty, or was settled by lot" with test_tabs {
   })
 }
 
-// Publishes an award with two places. Each paper is one ballot's titles, with spaces between them.
-fn publish_papers(clerk: TestClient, papers: [Str]) -> Text {
+// Closes an award with two places, and returns it with the member who cast each paper. A paper is
+// one ballot's titles, with spaces between them.
+pub fn close_papers(clerk: TestClient, papers: [Str]) -> (Text, List<TestClient>) {
   id = open_award(clerk)
-  for i, paper in papers { cast(joined("member{i}"), id, paper.words().list()) }
+  members = List.filled_by(papers.size, i => joined("member{i}"))
+  for i, paper in papers { cast(members[i], id, paper.words().list()) }
   close_now(clerk, id)
+  (id, members)
+}
+
+pub fn publish_papers(clerk: TestClient, papers: [Str]) -> Text {
+  (id, _) = close_papers(clerk, papers)
   publish_now(clerk, id)
   id
 }

@@ -1,4 +1,4 @@
-// Rules works out and reinstates them, before the count.
+// Rules works out and reinstates them, and reads the count that follows.
 import calls { Seen }
 import tasks
 import test_tabs { css }
@@ -9,6 +9,7 @@ import ./desk { merge_as, works_named }
 import ./main { play }
 import ./people { invited }
 import ./publishing { publish_now }
+import ./results { close_papers }
 import ./suggestions { desk_with }
 import ./awards
 
@@ -204,5 +205,104 @@ test "a ruling stops a publication that's being confirmed, and no member sees it
 
     home.reload()
     expect home.screen() == before and not home.received_text().contains("Too long")
+  })
+}
+
+// ## What's published
+
+pub const eleven_papers: [Str] = [
+  "Ash Moths", "Ash Moths", "Ash Moths", "Birch", "Birch", "Birch", "Birch", "Cedar", "Cedar",
+  "Dune", "Moths",
+]
+
+test "a ruled-out work is in no round, and is published with its reason" with test_tabs {
+  play(() => {
+    clerk = signed_in("admin")
+    (id, members) = close_papers(clerk, eleven_papers)
+    rule_out(clerk, id, "Moths", "Too long")
+    publish_now(clerk, id)
+
+    tab = members[10].open_tab("/awards/{id}")
+    expect tab.texts(css(".shortlist .story")) == ["Ash", "Birch"]
+    expect tab.texts(css(".stats dd")) == ["11", "5", "5", "2"]
+    expect tab.texts(css(".ruled-out .story")) == ["Moths"]
+    expect tab.texts(css(".ruled-out small")) == ["Too long"]
+    expect tab.texts(css(".ballot .story")) == ["Moths"]
+    expect tab.texts(css(".ballot .badge")) == ["Ruled out"]
+
+    tab.click("Rounds")
+    expect tab.texts(css("td .story")) == ["Birch", "Ash", "Cedar", "Dune"]
+    expect tab.texts(css("td strong")) == ["4", "3", "2", "1"]
+    expect tab.texts(css(".balance")) == [
+      "10 ballots have a surviving work, and the table adds up to 10 points. 1 ballot has none left.",
+    ]
+
+    tab.click("All works")
+    expect tab.texts(css("td:nth-child(1)"))
+      == ["Ash", "Birch", "Cedar", "Dune", "Moths On your ballot"]
+    expect tab.texts(css("td:nth-child(3)")) == ["3", "4", "2", "1", "4"]
+    expect tab.texts(css("td:nth-child(5)"))
+      == ["Shortlisted", "Shortlisted", "Left in round 2", "Left in round 1", "Ruled out Too long"]
+  })
+}
+
+test "a work that's reinstated is counted as if it had never been ruled out" with test_tabs {
+  play(() => {
+    clerk = signed_in("admin")
+    (id, members) = close_papers(clerk, eleven_papers)
+    rule_out(clerk, id, "Moths", "Too long")
+    reinstate(clerk, id, "Moths")
+    publish_now(clerk, id)
+
+    tab = members[10].open_tab("/awards/{id}")
+    expect tab.texts(css(".shortlist .story")) == ["Birch", "Moths"]
+    expect not tab.has_text(css("body"), "Ruled out")
+    tab.click("Rounds")
+    expect tab.texts(css("td .story")) == ["Birch", "Moths", "Cedar", "Ash", "Dune"]
+    expect tab.texts(css("td strong")) == ["4", "2 1/2", "2", "1 1/2", "1"]
+    for leaver in ["Dune", "Cedar", "Ash"] {
+      expect tab.has_text(css(".verdict"), "“{leaver}” leaves")
+      tab.click("Next round")
+    }
+  })
+}
+
+test "a ballot keeps its own spellings of a ruled-out work, and counts for it once" with test_tabs {
+  play(() => {
+    clerk = signed_in("admin")
+    (id, members) = close_papers(clerk, ["mohts Ash Moths", "Tides Birch"])
+    merge_as(clerk, id, ["mohts", "Moths"], "The Moths")
+    for title in ["Tides", "The Moths", "Birch"] { rule_out(clerk, id, title, "Too long") }
+    publish_now(clerk, id)
+
+    tab = members[0].open_tab("/awards/{id}")
+    expect tab.texts(css(".ruled-out .story")) == ["Birch", "The Moths", "Tides"]
+    expect tab.texts(css(".stats dd")) == ["2", "5", "4", "0"]
+    expect tab.texts(css(".ballot .story")) == ["mohts", "Ash", "Moths"]
+    expect tab.texts(css(".ballot li:has(.badge) .story")) == ["mohts", "Moths"]
+    tab.click("All works")
+    expect tab.texts(css("td:nth-child(2)")) == ["", "", "mohts · Moths", ""]
+    expect tab.texts(css("td:nth-child(3)")) == ["1", "1", "1", "1"]
+  })
+}
+
+test "rulings can leave too few works for a round, or none at all" with test_tabs {
+  play(() => {
+    clerk = signed_in("admin")
+    (id, _) = close_papers(clerk, ["Ash Birch", "Birch"])
+    is_all_out = each(false, true)
+    rule_out(clerk, id, "Birch", "Too long")
+    if is_all_out { rule_out(clerk, id, "Ash", "Too short") }
+    publish_now(clerk, id)
+
+    tab = clerk.open_tab("/awards/{id}")
+    expect tab.texts(css(".stats dd")) == ["2", "2", "2", "0"]
+    expect tab.is_visible("Every work was ruled out, so the shortlist is empty.") == is_all_out
+    expect tab.texts(css(".shortlist .story")) == (if is_all_out { [] } else { ["Ash"] })
+    if not is_all_out { expect tab.is_visible("On 1 ballot · 1 point") }
+    for section in ["Rounds", "All works", "Shortlist"] {
+      tab.click(section)
+      expect not tab.has_text(css("body"), "Nobody nominated")
+    }
   })
 }

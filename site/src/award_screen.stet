@@ -46,6 +46,7 @@ view AwardScreen(id: Text) at "/awards/{id}" in AwardLayout {
   live award = await Server.awards.one(id)
   live stories = await Server.ballots.mine(id)
   live outcome = await Server.results.outcome(id)
+  live ruled_out = (@outcome?.ruled_out else []).flat_map(entry => entry.work.spellings)
 
   if @outcome is some(outcome) {
     <Shortlist id={id} outcome={outcome}/>
@@ -55,7 +56,7 @@ view AwardScreen(id: Text) at "/awards/{id}" in AwardLayout {
     <p class="alert">"The shortlist will appear here once the clerk has merged the titles."</p>
   }
   <div class="columns">
-    <BallotPaper award={@award} stories={@stories}/>
+    <BallotPaper award={@award} stories={@stories} ruled_out={@ruled_out}/>
     if @award.is_open { <BallotAdvice/> }
   </div>
 }

@@ -8,7 +8,8 @@ import ../../src/ballots
 import ./layout { Field }
 import ./story_parts { StoryFields, StoryName }
 
-pub view BallotPaper(award: ShownAward, stories: List<Story>) {
+// `ruled_out` has every spelling of the works that a published count left out.
+pub view BallotPaper(award: ShownAward, stories: List<Story>, ruled_out: List<Story>) {
   live room = award.terms.ballot_size - stories.size
 
   <section class="card stack wide ballot" data-never-store="">
@@ -18,7 +19,7 @@ pub view BallotPaper(award: ShownAward, stories: List<Story>) {
     </header>
     <ul tabindex="-1">
       for story in stories key story.id() {
-        <BallotLine award={award} story={story}/>
+        <BallotLine award={award} story={story} is_ruled_out={ruled_out.has(story)}/>
       }
       if award.is_open and @room > 0 {
         <li><NominationForm id={award.id} is_last={@room == 1}/></li>
@@ -67,7 +68,7 @@ view NominationForm(id: Text, is_last: Bool) {
   </form>
 }
 
-view BallotLine(award: ShownAward, story: Story) {
+view BallotLine(award: ShownAward, story: Story, is_ruled_out: Bool) {
   var is_editing = false
 
   <li tabindex="-1">
@@ -75,6 +76,7 @@ view BallotLine(award: ShownAward, story: Story) {
       <CorrectionForm id={award.id} story={story} on.close={@is_editing = false}/>
     } else {
       <StoryName story={story}/>
+      if is_ruled_out { <span class="badge danger">"Ruled out"</span> }
       if award.is_open {
         <button class="ghost icon" aria-label="Edit {story.label()}" on.click={@is_editing = true}>
           <Icon name={icons.pencil}/>

@@ -2,16 +2,21 @@
 import icons { Icon }
 import locale
 import ../../src/results { Fate, Outcome }
+import ./shortlist_notes { RuledOutList }
 import ./story_parts { Points, StoryName }
 
 pub view Shortlist(id: Text, outcome: Outcome) {
   live chosen = outcome.fates.filter(fate => fate.left_in is none)
   live last_out = outcome.fates.first_where(fate => fate.left_in == outcome.round_count)
+  live spelling_counts = outcome.fates.map(fate => fate.work.spellings.size)
+    + outcome.ruled_out.map(entry => entry.work.spellings.size)
 
   <section class="card shortlist">
     <h2 class="eyebrow"><Icon name={icons.award}/>"The shortlist"</h2>
-    if @chosen.is_empty() {
+    if outcome.ballot_count == 0 {
       <p class="lead">"Nobody nominated anything, so the shortlist is empty."</p>
+    } else if outcome.fates.is_empty() {
+      <p class="lead">"Every work was ruled out, so the shortlist is empty."</p>
     }
     <ul>
       for fate in @chosen key fate.lot { <Finalist fate={fate}/> }
@@ -26,10 +31,11 @@ pub view Shortlist(id: Text, outcome: Outcome) {
     </p>
   }
   <LotNote id={id} outcome={outcome}/>
+  if not outcome.ruled_out.is_empty() { <RuledOutList entries={outcome.ruled_out}/> }
   <dl class="stats">
     <div><dt>"Ballots"</dt><dd>"{outcome.ballot_count}"</dd></div>
-    <div><dt>"Spellings"</dt><dd>"{outcome.fates.sum(fate => fate.work.spellings.size)}"</dd></div>
-    <div><dt>"Works"</dt><dd>"{outcome.fates.size}"</dd></div>
+    <div><dt>"Spellings"</dt><dd>"{@spelling_counts.sum()}"</dd></div>
+    <div><dt>"Works"</dt><dd>"{outcome.fates.size + outcome.ruled_out.size}"</dd></div>
     <div><dt>"Rounds counted"</dt><dd>"{outcome.round_count}"</dd></div>
   </dl>
 }

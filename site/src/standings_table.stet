@@ -22,7 +22,13 @@ pub view StandingsTable(shown: ShownRound) {
     <data_table.Table
       table={@table}
       label="Standings"
-      empty="Nobody nominated anything."
+      empty={
+        if shown.spent_ballots > 0 {
+          "Every work was ruled out."
+        } else {
+          "Nobody nominated anything."
+        }
+      }
       cards={false}
     >
       view cell(row, field) {

@@ -1,23 +1,41 @@
-// Every work in a published count, with the spellings that the clerk merged into it.
+// Every work that was named for a published award, with the spellings that the clerk merged into
+// it.
 import fields
 import extra/data_table { DataTable }
-import ../../src/results { Fate }
+import ../../share/story { Work }
+import ../../src/results { Fate, Outcome }
 import ./award_screen { AwardLayout }
-import ./story_parts { StoryName }
+import ./story_parts { Ruling, StoryName }
 
-// These fields are what the table searches and sorts by.
-data FateRow { name: Text, spellings: Text, ballots: Int, lasted: Int, lot: Int, fate: Fate }
+// The first five fields are what the table searches and sorts by. A ruled-out work has no fate.
+data FateRow {
+  name: Text,
+  spellings: Text,
+  ballots: Int,
+  lasted: Int,
+  lot: Int?,
+  work: Work,
+  is_mine: Bool,
+  fate: Fate?,
+}
 
 FateRow is fields.Fields
 
-fn row_for(fate: Fate) -> FateRow {
-  others = fate.work.spellings.filter(story => story != fate.work.name)
+fn rows_for(outcome: Outcome) -> List<FateRow> {
+  outcome.fates.map(fate => row_for(fate.work, fate.ballots, fate.is_mine, fate))
+    + outcome.ruled_out.map(entry => row_for(entry.work, entry.ballots, entry.is_mine, none))
+}
+
+fn row_for(work: Work, ballots: Int, is_mine: Bool, take fate: Fate?) -> FateRow {
+  others = work.spellings.filter(story => story != work.name)
   FateRow {
-    name: fate.work.name.label(),
+    name: work.name.label(),
     spellings: others.map(story => story.label()).join(" · "),
-    ballots: fate.ballots,
-    lasted: fate.left_in else Int.max_value(),
-    lot: fate.lot,
+    ballots,
+    lasted: if fate is some(counted) { counted.left_in else Int.max_value() } else { 0 },
+    lot: fate?.lot,
+    work,
+    is_mine,
     fate,
   }
 }
@@ -26,16 +44,16 @@ view WorksScreen(id: Text) at "/awards/{id}/works" in AwardLayout {
   live outcome = await Server.results.outcome(id)
 
   if @outcome is some(outcome) {
-    <FatesTable id={id} fates={outcome.fates}/>
+    <FatesTable id={id} rows={rows_for(outcome)}/>
     <p class="muted">
-      "Each work drew a lot as the count began. In a dead heat, the lower one leaves."
+      "Each work in the count drew a lot as it began. In a dead heat, the lower one leaves."
     </p>
   } else {
     <p class="alert">"This award has no published count."</p>
   }
 }
 
-view FatesTable(id: Text, fates: List<Fate>) {
+view FatesTable(id: Text, rows: List<FateRow>) {
   live columns = [
     data_table.column("name", "Work", cell_class: "wrap"),
     data_table.column("spellings", "Also written as", sortable: false, cell_class: "wrap"),
@@ -43,18 +61,21 @@ view FatesTable(id: Text, fates: List<Fate>) {
     data_table.column("lot", "Lot", searchable: false),
     data_table.column("lasted", "Result", searchable: false),
   ]
-  live table =
-    data_table.table(fates.map(row_for), row => "{row.lot}", @columns, default_sort: "-lasted")
+  live table = data_table.table(rows, row => row.work.name.id(), @columns, default_sort: "-lasted")
 
   <DataTable table={@table} label="Works" empty="Nobody nominated anything.">
     view cell(row, field) {
       match field {
         "name" => {
-          <StoryName story={row.fate.work.name}/>
-          if row.fate.is_mine { " " <span class="badge">"On your ballot"</span> }
+          <StoryName story={row.work.name}/>
+          if row.is_mine { " " <span class="badge">"On your ballot"</span> }
         }
         "spellings" => <span class="muted also">{row.spellings}</span>
-        "lasted" => <Result id={id} left_in={row.fate.left_in}/>
+        "lasted" => if row.fate is some(fate) {
+          <Result id={id} left_in={fate.left_in}/>
+        } else {
+          <Ruling ruling={row.work.ruling}/>
+        }
         else => "{@table.cell_text(row, field)}"
       }
     }
