@@ -11,6 +11,7 @@ import ./people { invited }
 import ./publishing { publish_now, publish_one_ballot }
 import ./suggestions { Suggestion }
 import ./desk { close_now, merge_as, works_named }
+import ./withdrawing
 
 // This fails if a member can see or change what's another's, or use what's only for clerks. It
 // finds each export by itself. What the whole circle is meant to share is listed here.
@@ -39,6 +40,10 @@ test "only a clerk can tell what a member's email address is" with scenarios {
       () => admin.post_call(Server.people.invite("Ann", "ann@example.com", :member)),
       () => admin.post_call(Server.people.invite("Ann", "amy@example.com", :member)),
     )
+
+    // two_worlds can't make up the arguments of this write.
+    ash = Work { name: Story { title: "Ash" }, spellings: [Story { title: "Ash" }] }
+    _ = bo.post_call(Server.desk.rule_out(open_award(admin), ash, "Too long"))
   })
 }
 
@@ -133,7 +138,9 @@ fn try_every_write(outsiders: [TestClient], secret_id: Str) {
     _ = clerk.post_call(Server.desk.merge(id, [first, second], moths))
   }
 
+  _ = clerk.post_call(Server.withdrawing.withdraw(secret_id, moths, Seen.of(0), "Declined"))
   publish_now(clerk, open_id)
+  clerk.send(Server.withdrawing.withdraw(open_id, moths, Seen.of(0), "Declined"))
 }
 
 // List what a lower role may use after `except`, so that a route that's added later is refused too.
@@ -158,7 +165,7 @@ fn set_up_users(name: Str) -> Customer {
     staff: [copy admin, copy clerk],  // They may see every user's data.
     staff_only: [
       "/_calls/people/*", "/_calls/awards/open", "/_calls/awards/update", "/_calls/awards/call_off",
-      "/_calls/desk/*", "/_calls/publishing/*",
+      "/_calls/desk/*", "/_calls/publishing/*", "/_calls/withdrawing/*",
     ],
     refused: [(signed_out, "/_calls/account/my_name"), (clerk, only_for_admins)],
     leavers: [(leaver, admin.new_call(Server.people.set_disabled(leaver_id, true)))],

@@ -3,7 +3,7 @@
 import server/private_rows { Private }
 import ../share/story { Reason, Story, Work }
 import ./award_rows { rows_of }
-import ./state { Ballot, Spelling, State }
+import ./state { Ballot, Spelling, State, Withdrawal }
 import ./tally { share_for }
 
 // ## Ballots
@@ -114,6 +114,10 @@ pub spec fn is_unambiguous(spellings: [Spelling]) -> Bool {
     }
   }
 }
+
+// ## Withdrawals
+
+pub spec fn withdrawals_of(db: State, id: Str) -> [Withdrawal] { db.withdrawals.row(id) else [] }
 
 // ## From spellings to numbers
 

@@ -1,21 +1,37 @@
-// What became of each work in a published count.
+// What became of each work once its award was published.
 import server/backend { User }
-import ../share/story { Work }
+import ../share/story { Reason, Story, Work }
 import ./access
 import ./catalog
 import ./count { still_in }
 import ./meaning {
   all_picks, are_works_of, is_alphabetical, is_on, listed, own_paper, own_picks, papers,
+  withdrawals_of,
 }
+import ./reserves { Placing, all_reserves, is_shortlisted, was_withdrawn }
 import ./soundness { is_sound }
-import ./state { Count, State }
+import ./state { Count, State, Withdrawal }
 import ./tally
 
-// `left_in` is a round's number, or none for a work on the shortlist. Only those still have points.
-pub data Fate { work: Work, lot: Int, ballots: Int, points: Int, left_in: Int?, is_mine: Bool }
+// `left_in` is a round's number, or none for a work that the count shortlisted. Only those still
+// have points. A withdrawal changes nothing here but `placing`.
+pub data Fate {
+  work: Work,
+  lot: Int,
+  ballots: Int,
+  points: Int,
+  left_in: Int?,
+  placing: Placing,
+  is_mine: Bool,
+}
 
 // A work that was ruled out drew no lot, and was in no round.
 pub data RuledOut { work: Work, ballots: Int, is_mine: Bool }
+
+// There's no replacement if the reserves had run out.
+pub data ShownWithdrawal { name: Story, reason: Reason, made_at: Moment, replacement: Story? }
+
+const reserves_shown = 3
 
 // `rounds_by_lot` has the number of each round that needed the lot, in order.
 pub data Outcome {
@@ -26,6 +42,8 @@ pub data Outcome {
   ended_by_lot: Bool,
   fates: List<Fate>,
   ruled_out: List<RuledOut>,
+  withdrawals: List<ShownWithdrawal>,
+  next_reserves: List<Story>,
 }
 
 // Returns none until the count is published. The works are in alphabetical order.
@@ -46,6 +64,11 @@ export query outcome(user: User, db: State, id: Text) -> Outcome? {
     is_alphabetical(shown.counted_works()) and is_alphabetical(shown.ruled_out_works())
   }
 
+  // The shortlist, the withdrawals and the reserves are those of the saved rounds and withdrawals.
+  claim if succeeds and result is some(shown) {
+    db.counts.row(id) is some(saved) and shows_withdrawals(shown, saved, withdrawals_of(db, id))
+  }
+
   // Every work is either counted, or listed with the reason why it wasn't.
   claim if succeeds and result is some(shown) {
     shown.counted_works().all(work => work.ruling is none)
@@ -56,7 +79,7 @@ export query outcome(user: User, db: State, id: Text) -> Outcome? {
     shown.ruled_out.all(entry => is_ruled_out(entry, db, id, user.id))
   }
 
-  // Members see a full shortlist, unless too few works were named.
+  // The count fills the shortlist, unless it had too few works.
   claim if succeeds
       and result is some(shown)
       and is_sound(db, id)
@@ -68,7 +91,12 @@ export query outcome(user: User, db: State, id: Text) -> Outcome? {
   published = access.published(db, user, id)
   works = catalog.works(db, id)
   ruled_out = tally_ruled_out(db, user, id, works.filter(work => work.ruling is not none))
-  shown = outcome_of(published, works.filter(work => work.ruling is none), ruled_out)
+  shown = outcome_of(
+    published,
+    works.filter(work => work.ruling is none),
+    ruled_out,
+    db.withdrawals.get(id) else [],
+  )
   proof {
     (saved, picks) = (published.saved, all_picks(db, id))
     tally.order_is_ignored(published.ballots, picks, still_in(saved.works.size, saved.rounds))
@@ -106,9 +134,11 @@ fn outcome_of(
   published: access.Published,
   merged: [Work],
   take ruled_out: List<RuledOut>,
+  withdrawals: [Withdrawal],
 ) -> Outcome {
   claim is_outcome(result, published.saved, published.ballots, published.mine)
   claim result.counted_works() == merged and result.ruled_out == ruled_out
+  claim shows_withdrawals(result, published.saved, withdrawals)
 
   access.Published { saved, ballots, mine } = published
   (works, rounds) = (saved.works[..], saved.rounds[..])
@@ -117,12 +147,14 @@ fn outcome_of(
 
   fates = merged.map(work => {
     number = works.find(work.name) else panic("every work that isn't ruled out was counted")
+    left_in = rounds.find_where(round => round.leaver == number).map(index => index + 1)
     Fate {
       work,
       lot: number + 1,
       ballots: at_start[number].ballots,
       points: at_end[number].points,
-      left_in: rounds.find_where(round => round.leaver == number).map(index => index + 1),
+      left_in,
+      placing: reserves.placing_of(number, left_in is not none, rounds, withdrawals),
       is_mine: mine.has(number),
     }
   })
@@ -135,7 +167,24 @@ fn outcome_of(
     ended_by_lot: count.ends_in_dead_heat(ballots, works.size, rounds),
     fates,
     ruled_out,
+    withdrawals: List.filled_by(withdrawals.size, turn => ShownWithdrawal {
+      name: works[withdrawals[turn].work],
+      reason: withdrawals[turn].reason,
+      made_at: withdrawals[turn].made_at,
+      replacement: reserves.reserve_at(turn, rounds).map(work => copy works[work]),
+    }),
+    next_reserves: next_reserves(saved, withdrawals.size),
   }
+}
+
+fn next_reserves(saved: Count, called_up: Size) -> List<Story> {
+  claim are_next_reserves(result, saved, called_up)
+
+  waiting = max(0, saved.rounds.size - called_up)
+  List.filled_by(
+    min(reserves_shown, waiting),
+    ahead => copy saved.works[saved.rounds[waiting - 1 - ahead].leaver],
+  )
 }
 
 // ## What the claims mean
@@ -170,6 +219,38 @@ spec fn is_fate(fate: Fate, saved: Count, ballots: [[Size]], mine: [Size]) -> Bo
       none => is_in.get(work) == true
       some(number) => saved.rounds.get(number - 1)?.leaver == work
     }
+}
+
+spec fn shows_withdrawals(shown: Outcome, saved: Count, withdrawals: [Withdrawal]) -> Bool {
+  shown.fates.all(fate => is_placed(fate, saved, withdrawals))
+    and are_next_reserves(shown.next_reserves, saved, withdrawals.size)
+    and shown.withdrawals.size == withdrawals.size
+    and every turn, entry in shown.withdrawals {
+      saved.works.get(withdrawals[turn].work) == entry.name
+        and entry.reason == withdrawals[turn].reason
+        and entry.made_at == withdrawals[turn].made_at
+        and match all_reserves(saved.rounds).get(turn) {
+          none => entry.replacement is none
+          some(work) => entry.replacement is some(name) and saved.works.get(work) == name
+        }
+    }
+}
+
+spec fn is_placed(fate: Fate, saved: Count, withdrawals: [Withdrawal]) -> Bool {
+  work = Size.of(fate.lot - 1) else return false
+  match fate.placing {
+    :finalist => is_shortlisted(work, saved, withdrawals) and fate.left_in is none
+    :called_up => is_shortlisted(work, saved, withdrawals) and fate.left_in is not none
+    :reserve =>
+      not is_shortlisted(work, saved, withdrawals) and not was_withdrawn(work, withdrawals)
+    :withdrawn => was_withdrawn(work, withdrawals)
+  }
+}
+
+spec fn are_next_reserves(names: [Story], saved: Count, called_up: Size) -> Bool {
+  line = all_reserves(saved.rounds)
+  names.size == min(3, max(0, line.size - called_up))
+    and every i, name in names { saved.works.get(line[called_up + i]) == name }
 }
 
 proof fn one_fate_each(shown: Outcome, saved: Count, ballots: [[Size]], mine: [Size]) {

@@ -1,5 +1,6 @@
-// How an award's rows agree with one another, from its ballots to its count. `State.rules` proves
-// that every change keeps this true, and `State.invariants` audits the rows that a build starts on.
+// How an award's rows agree with one another, from its ballots to its shortlist. `State.rules`
+// proves that every change keeps this true, and `State.invariants` audits the rows that a build
+// starts on.
 import ../share/award { Places, Stage, max_ballot_size }
 import ../share/story { Story }
 import ./access
@@ -9,6 +10,7 @@ import ./count { is_count }
 import ./meaning {
   is_eligible, is_unambiguous, listed, merged_papers, papers, stories_in, was_written, written,
 }
+import ./reserves { are_withdrawals_from }
 import ./state { Award, Count, Spelling, State }
 
 pub spec fn is_valid(db: State) -> Bool {
@@ -18,8 +20,10 @@ pub spec fn is_valid(db: State) -> Bool {
   }
 }
 
-// Whether the award has just the spellings and the count that its stage calls for.
+// Whether the award has just the spellings and the count that its stage calls for, and no
+// withdrawal but from its shortlist.
 pub spec fn is_sound(db: State, id: Str) -> Bool {
+  if not has_sound_withdrawals(db, id) { return false }
   (spellings, saved) = (listed(db, id), db.counts.row(id))
   award = db.awards.row(id) else return spellings.is_empty() and saved is none
   match (award.stage, saved) {
@@ -30,6 +34,11 @@ pub spec fn is_sound(db: State, id: Str) -> Bool {
     (:called_off, none) => true
     else => false
   }
+}
+
+spec fn has_sound_withdrawals(db: State, id: Str) -> Bool {
+  withdrawals = db.withdrawals.row(id) else return true
+  db.counts.row(id) is some(saved) and are_withdrawals_from(withdrawals, saved)
 }
 
 // Whether the count has each work that isn't ruled out once, in any order, and the rounds that the
@@ -63,13 +72,18 @@ pub spec fn is_catalog(spellings: [Spelling], papers: [[Story]]) -> Bool {
 }
 
 // A start has an empty `before`, and audits everything. After that, an award is audited whenever
-// its own row changes, as it does at closing and at publishing.
+// its own row changes, as it does at closing and at publishing. A withdrawal is audited with no
+// recount.
 pub fn audit_change(before: State, after: State) -> Bool {
   claim if before.awards.size() == 0 { result == is_valid(after) }
   claim if is_valid(after) { result }
 
   if before.awards.size() == 0 { return audit_all(after) }
   after.awards.all_changes(before.awards, (id, _, _) => audit(after, id))
+    and after.withdrawals.all_changes(
+      before.withdrawals,
+      (id, _, _) => audit_withdrawals(after, id),
+    )
 }
 
 fn audit_all(db: State) -> Bool {
@@ -77,6 +91,7 @@ fn audit_all(db: State) -> Bool {
 
   ids = db.awards.all().keys()
     + db.counts.all().keys()
+    + db.withdrawals.all().keys()
     + db.spellings.all().keys().map(key => copy key.0)
   prove every id: Text { ids.has(id) or is_sound(db, id) }
   db.ballots.all().values().all(stored => state.story_count(stored) <= max_ballot_size)
@@ -86,6 +101,7 @@ fn audit_all(db: State) -> Bool {
 pub fn audit(db: State, id: Str) -> Bool {
   claim result == is_sound(db, id)
 
+  if not audit_withdrawals(db, id) { return false }
   (spellings, saved) = (catalog.spellings(db, id), db.counts.get(id))
   award = db.awards.get(id) else return spellings.is_empty() and saved is none
   match (award.stage, saved) {
@@ -96,6 +112,18 @@ pub fn audit(db: State, id: Str) -> Bool {
     (:called_off, none) => true
     else => false
   }
+}
+
+fn audit_withdrawals(db: State, id: Str) -> Bool {
+  claim result == has_sound_withdrawals(db, id)
+
+  withdrawals = db.withdrawals.get(id) else return true
+  saved = db.counts.get(id) else return false
+  for turn, withdrawal in withdrawals {
+    if not reserves.may_withdraw(withdrawal.work, saved, withdrawals[..turn]) { return false }
+  }
+
+  true
 }
 
 fn recount(db: State, id: Str, saved: Count, places: Places) -> Bool {

@@ -42,8 +42,11 @@ pub data Spelling { written: Story, counts_as: Story, ruling: Reason? = none }
 // The names of two works that look alike, as they were when a clerk said that they're different.
 pub data Distinction { first: Story, second: Story }
 
-// The works are in the order of the lot, and a round refers to them by their places in it.
+// The works are those that weren't ruled out, in the order of the lot. A round or a withdrawal
+// refers to them by their places in it.
 pub data Count { works: List<Story>, rounds: List<Round>, published_at: Moment }
+
+pub data Withdrawal { work: Size, reason: Reason, made_at: Moment }
 
 pub type State {
   // By user id. Show these to others, and not email addresses.
@@ -59,6 +62,9 @@ pub type State {
   // By award and id.
   pub distinctions: store.Table<(Text, Text), Distinction> = store.Table(),
   pub counts: store.Table<Text, Count> = store.Table(),  // by award
+
+  // By award, in the order in which they were made.
+  pub withdrawals: store.Table<Text, List<Withdrawal>> = store.Table(),
 }
 
 pub State is store.Tables
@@ -85,7 +91,7 @@ pub State is saved_state.Stored {
   // nothing is saved. Those with a `proved require` are also proved of every mutation.
   fn rules(before: State, after: State, edit tx: saved_state.Tx) {
     // A new table won't compile until it's listed here. Give it a rule, or write `name: _`.
-    State { names, awards, ballots, spellings, distinctions, counts } = after
+    State { names, awards, ballots, spellings, distinctions, counts, withdrawals } = after
 
     is_clerk = tx.role >= Role.clerk.rank()
 
@@ -159,6 +165,22 @@ pub State is saved_state.Stored {
     kept_has_count = tx.keeps_rule("no award is published without its count", has_count)
     proved require kept_has_count
 
+    only_clerk_withdraws = withdrawals.all_changes(before.withdrawals, (id, _, _) => {
+      is_clerk and before.stage_of(id) == :published
+    })
+
+    kept_withdrawing =
+      tx.keeps_rule("only a clerk withdraws a work, and only after the count", only_clerk_withdraws)
+    proved require kept_withdrawing
+
+    is_added_to = withdrawals.all_changes(before.withdrawals, (_, old_list, new_list) => {
+      earlier = old_list else return true
+      new_list is some(later) and earlier.size <= later.size and later[..earlier.size] == earlier
+    })
+
+    kept_withdrawals = tx.keeps_rule("no withdrawal is altered or undone", is_added_to)
+    proved require kept_withdrawals
+
     // Every change keeps the rows sound by itself, so the audit below never refuses one.
     if not tx.skips_proof {
       proof soundness.untouched_awards(after, before)
@@ -170,7 +192,7 @@ pub State is saved_state.Stored {
   // were saved.
   fn invariants(before: State, after: State, edit checks: saved_state.Checks) {
     is_audited = soundness.audit_change(before, after)
-    checks.guard_rule("an award's spellings and count come from its ballots", is_audited)
+    checks.guard_rule("an award's spellings, count and shortlist come from its ballots", is_audited)
     proved require if is_valid(before) and is_audited and checks.have_passed() { is_valid(after) }
   }
 }

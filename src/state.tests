@@ -155,3 +155,44 @@ test "a count that's been published isn't replaced or removed" {
   saved_state.run_rules(before, after, edit tx)
   expect tx.broken_rule is some(broken) and "{broken}".contains("never changes")
 }
+
+const declined = Withdrawal { work: 0, reason: "The author declined", made_at: noon }
+
+// Returns the rule that someone would break by taking the award's withdrawals from `was` to `now`.
+fn rule_broken_by(
+  role: Role,
+  stage: Stage,
+  was: List<Withdrawal>?,
+  now: List<Withdrawal>?,
+) -> Text {
+  var before = sample_at(stage)
+  if stage == :published { before.counts.put("best", true_count) }
+  if was is some(list) { before.withdrawals.put("best", list) }
+  var after = copy before, tx = saved_state.fake_tx("cy", noon, role.rank())
+  if now is some(list) {
+    after.withdrawals.put("best", list)
+  } else {
+    after.withdrawals.remove("best")
+  }
+
+  saved_state.run_rules(before, after, edit tx)
+  if tx.broken_rule is some(broken) { "{broken}" } else { "" }
+}
+
+test "only a clerk withdraws a work, and only after the count" {
+  expect rule_broken_by(:clerk, :published, none, [declined]) == ""
+  expect rule_broken_by(:member, :published, none, [declined]).contains("only a clerk withdraws")
+  stage = each(Stage.nominating, Stage.merging, Stage.called_off)
+  expect rule_broken_by(:clerk, stage, none, [declined]).contains("only after the count")
+}
+
+test "no withdrawal is altered or undone" {
+  now: List<Withdrawal>? = each(none, some([]), some([Withdrawal { ..declined, reason: "Dull" }]))
+  expect rule_broken_by(:clerk, :published, [declined], now).contains("altered or undone")
+}
+
+test "only a work that's on the shortlist is withdrawn" {
+  second = each(declined, Withdrawal { ..declined, work: 1 })
+  expect rule_broken_by(:clerk, :published, [declined], [declined, second])
+    .contains("shortlist come from")
+}

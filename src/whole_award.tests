@@ -1,5 +1,6 @@
 // Runs generated awards through the real server, beside a plain model that knows only titles. This
 // covers what the proofs stop short of: the calls, and that reading a count doesn't panic.
+import calls { Seen }
 import server/scenarios { TestClient }
 import ../share/points { one_point }
 import ../share/story { Reason, Story, Work }
@@ -11,6 +12,7 @@ import ./publishing { publish_now }
 import ./desk { close_now }
 import ./results
 import ./rounds
+import ./withdrawing
 
 with scenarios
 
@@ -21,6 +23,7 @@ type Papers = List<Paper> where it.size <= 5
 type Fault = too_long | too_old
 type Step = merge(Title, Title, Title) | separate(Title) | rule_out(Title, Fault) | reinstate(Title)
 type Steps = List<Step> where it.size <= 6
+type Titles = List<Title> where it.size <= 6
 type FewPlaces = Int where 1 <= it <= 3
 
 // `names` has the name that each spelling counts as, and `faults` is by a work's name.
@@ -30,9 +33,14 @@ data Model {
   faults: Map<Title, Fault> = Map(),
 }
 
-test "a whole award agrees with a plain model" (papers: Papers, steps: Steps, places: FewPlaces) {
+test "a whole award agrees with a plain model" (
+  papers: Papers,
+  steps: Steps,
+  places: FewPlaces,
+  withdrawn: Titles,
+) {
   set_time_limit(5m)
-  play(() => run_award(papers, steps, places))
+  play(() => run_award(papers, steps, places, withdrawn))
 }
 
 test "a work that's spelled three ways is merged, renamed and partly separated" {
@@ -44,7 +52,7 @@ test "a work that's spelled three ways is merged, renamed and partly separated" 
     :separate(each(:ash, :birch, :elm)),
   ]
 
-  play(() => run_award(papers, steps, 1))
+  play(() => run_award(papers, steps, 1, Title.all[..] + Title.all))
 }
 
 test "works that are ruled out are merged, separated and reinstated" {
@@ -58,10 +66,10 @@ test "works that are ruled out are merged, separated and reinstated" {
     :reinstate(each(:birch, :dawn)),
   ]
 
-  play(() => run_award(papers, steps, 1))
+  play(() => run_award(papers, steps, 1, Title.all[..] + Title.all))
 }
 
-fn run_award(papers: [Paper], steps: [Step], places: Int) {
+fn run_award(papers: [Paper], steps: [Step], places: Int, withdrawn: [Title]) {
   clerk = signed_in("admin")
   (id, other_id) = (open_award(clerk, ballot_size: 4, places: places), open_award(clerk))
   var model = Model { papers: [], names: Map() }, members = List<TestClient>()
@@ -86,6 +94,7 @@ fn run_award(papers: [Paper], steps: [Step], places: Int) {
 
   publish_now(clerk, id)
   check_count(clerk, id, model, [], places)
+  check_withdrawals(clerk, id, withdrawn)
   if members.first() is some(member) { check_count(member, id, model, model.papers[0], places) }
 }
 
@@ -230,4 +239,36 @@ fn check_count(reader: TestClient, id: Str, model: Model, mine: [Title], places:
         model.is_on(work, mine),
       )
     })
+}
+
+// Tries to withdraw each of these in turn, beside a shortlist and a queue of reserves.
+fn check_withdrawals(clerk: TestClient, id: Str, titles: [Title]) {
+  fates = clerk.send(Server.results.outcome(id))?.fates else panic("it's published")
+  var shortlist = fates.filter(fate => fate.left_in is none).map(fate => copy fate.work.name)
+  var queue = fates
+    .filter(fate => fate.left_in is not none)
+    .sorted_by(fate => -(fate.left_in else 0))
+    .map(fate => copy fate.work.name)
+  var history = List<(Story, Story?)>()
+  for name in titles.map(story) {
+    reply =
+      clerk.post_call(Server.withdrawing.withdraw(id, name, Seen.of(history.size), "Declined"))
+    expect reply.contains("isn't on the shortlist") == not shortlist.has(name)
+    if shortlist.find(name) is some(at) {
+      shortlist.remove(at)
+      replacement = if queue.is_empty() { none } else { some(queue.remove(0)) }
+      if replacement is some(next) { shortlist.push(next) }
+      history.push((name, replacement))
+    }
+
+    shown = clerk.send(Server.results.outcome(id)) else panic("it's published")
+    expect shown.next_reserves == queue[..min(3, queue.size)]
+    expect shown.withdrawals.map(entry => (copy entry.name, copy entry.replacement)) == history
+    for fate in shown.fates {
+      expect (fate.placing is :finalist | :called_up) == shortlist.has(fate.work.name)
+      expect (fate.placing == :reserve) == queue.has(fate.work.name)
+      if fate.placing == :called_up { expect history.any(entry => entry.1 == fate.work.name) }
+      if fate.placing == :finalist { expect fate.left_in is none }
+    }
+  }
 }
