@@ -111,6 +111,14 @@ export query outcome(user: User, db: State, id: Text) -> Outcome? {
   shown
 }
 
+// The rounds' screen asks this, which is much cheaper than the outcome.
+export query has_withdrawals(_user: User, db: State, id: Text) -> Bool {
+  claim if succeeds { result == not withdrawals_of(db, id).is_empty() }
+
+  _ = access.award(db, id)
+  db.withdrawals.get(id) is some(withdrawals) and not withdrawals.is_empty()
+}
+
 fn tally_ruled_out(db: State, user: User, id: Str, works: [Work]) -> List<RuledOut> {
   proved require db.awards.row(id)?.stage == :published
   proved require works.all_distinct(work => work.name)

@@ -224,9 +224,10 @@ test "a ruled-out work is in no round, and is published with its reason" with te
 
     tab = members[10].open_tab("/awards/{id}")
     expect tab.texts(css(".shortlist .story")) == ["Ash", "Birch"]
+    expect tab.texts(css(".reserves .story")) == ["Cedar", "Dune"]
     expect tab.texts(css(".stats dd")) == ["11", "5", "5", "2"]
     expect tab.texts(css(".ruled-out .story")) == ["Moths"]
-    expect tab.texts(css(".ruled-out small")) == ["Too long"]
+    expect tab.texts(css(".ruled-out li p")) == ["Too long"]
     expect tab.texts(css(".ballot .story")) == ["Moths"]
     expect tab.texts(css(".ballot .badge")) == ["Ruled out"]
 
@@ -256,6 +257,7 @@ test "a work that's reinstated is counted as if it had never been ruled out" wit
 
     tab = members[10].open_tab("/awards/{id}")
     expect tab.texts(css(".shortlist .story")) == ["Birch", "Moths"]
+    expect tab.texts(css(".reserves .story")) == ["Ash", "Cedar", "Dune"]
     expect not tab.has_text(css("body"), "Ruled out")
     tab.click("Rounds")
     expect tab.texts(css("td .story")) == ["Birch", "Moths", "Cedar", "Ash", "Dune"]
@@ -296,7 +298,7 @@ test "rulings can leave too few works for a round, or none at all" with test_tab
     publish_now(clerk, id)
 
     tab = clerk.open_tab("/awards/{id}")
-    expect tab.texts(css(".stats dd")) == ["2", "2", "2", "0"]
+    expect tab.texts(css(".stats dd")) == ["2", "2", "2", "0"] and tab.count(css(".reserves")) == 0
     expect tab.is_visible("Every work was ruled out, so the shortlist is empty.") == is_all_out
     expect tab.texts(css(".shortlist .story")) == (if is_all_out { [] } else { ["Ash"] })
     if not is_all_out { expect tab.is_visible("On 1 ballot · 1 point") }

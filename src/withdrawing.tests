@@ -1,5 +1,6 @@
 import tasks
-import server/scenarios { TestClient, kill, start }
+import test_tabs { BrowserTab, css }
+import server/scenarios { TestClient, becomes_true, kill, move_clock, start, wait }
 import ./account { joined, signed_in }
 import ./main { play }
 import ./people { invited }
@@ -109,5 +110,137 @@ test "a withdrawal is made once, even if the server crashes or its reply is lost
     same_call.send(call)
     expect shortlist(clerk, id) == ["Birch", "Cedar"]
       and outcome_for(clerk, id).withdrawals.size == 1
+  })
+}
+
+// ## Through the page
+
+fn propose(tab: BrowserTab, title: Str) {
+  tab.click("Withdraw {title}")
+  tab.type("Reason", "The author declined")
+}
+
+test "a clerk withdraws works until the reserves run out, and a member sees each" with test_tabs {
+  play(() => {
+    clerk = signed_in("admin")
+    id = publish_papers(clerk, eleven_papers)
+    (office, home) = (clerk.open_tab("/awards/{id}"), joined("ann").open_tab("/awards/{id}"))
+    expect not home.is_visible("Withdraw Moths")
+    propose(office, "Moths")
+    expect office.has_text(css("dialog"), "“Ash” will be called up in its place.")
+    office.click("Withdraw it")
+    expect becomes_true(15s, () => home.texts(css(".shortlist .story")) == ["Ash", "Birch"])
+    expect home.texts(css(".shortlist li p"))
+      == ["Called up On 3 ballots", "On 4 ballots · 4 points"]
+    expect home.texts(css(".reserves .story")) == ["Cedar", "Dune"]
+
+    move_clock(24h)
+    for (title, told, left) in [
+      ("Ash", "“Cedar” will be called up", "Birch Cedar"),
+      ("Birch", "“Dune” will be called up", "Cedar Dune"),
+      ("Cedar", "its place will stay empty", "Dune"),
+    ] {
+      expect not office.has_text(css(".shortlist"), "empty")
+      propose(office, title)
+      expect office.has_text(css("dialog"), told)
+      office.click("Withdraw it")
+      expect office.texts(css(".shortlist .story")).join(" ") == left
+    }
+
+    home.reload()
+    expect home.is_visible("1 place is empty, since no reserve was left.")
+    expect home.count(css(".reserves")) == 0
+    expect home.texts(css(".withdrawals .story")) == ["Moths", "Ash", "Birch", "Cedar"]
+    expect home.texts(css(".withdrawals li p")) == List.filled(4, Text("The author declined"))
+    expect home.texts(css(".withdrawals small")) == [
+      "March 1, 2027 · Replaced by “Ash”",
+      "March 2, 2027 · Replaced by “Cedar”",
+      "March 2, 2027 · Replaced by “Dune”",
+      "March 2, 2027 · Not replaced",
+    ]
+
+    home.click("All works")
+    expect home.texts(css("td:nth-child(1)")) == ["Birch", "Moths", "Ash", "Cedar", "Dune"]
+    expect home.texts(css("td:nth-child(5)")) == [
+      "Shortlisted Withdrawn",
+      "Shortlisted Withdrawn",
+      "Left in round 3 Called up Withdrawn",
+      "Left in round 2 Called up Withdrawn",
+      "Left in round 1 Called up",
+    ]
+
+    withdraw_now(clerk, id, "Dune")
+    home.click("Shortlist")
+    expect home.texts(css(".shortlist .lead")) == ["2 places are empty, since no reserve was left."]
+  })
+}
+
+test "a withdrawal is refused if the shortlist changes while it's being confirmed" with test_tabs {
+  play(() => {
+    clerk = signed_in("admin")
+    id = publish_papers(clerk, eleven_papers)
+    (first, second) =
+      (clerk.open_tab("/awards/{id}"), invited("cy", :clerk).0.open_tab("/awards/{id}"))
+    propose(first, "Birch")
+    propose(second, "Moths")
+    first.click("Withdraw it")
+    wait(each(0s, 15s))  // The second clerk's page may or may not have heard of it.
+    for _ in 0..2 {
+      expect second.has_text(css("dialog"), "“Ash” will be called up")
+      second.click("Withdraw it")
+      expect second.has_text(css("dialog"), "The shortlist has changed")
+      expect shortlist(clerk, id) == ["Ash", "Moths"]
+    }
+
+    second.click("Cancel")
+    propose(second, "Moths")
+    expect second.has_text(css("dialog"), "“Cedar” will be called up")
+  })
+}
+
+test "a dead heat's warning goes once its loser is called up, and the note stays" with test_tabs {
+  play(() => {
+    clerk = signed_in("admin")
+    id = publish_papers(clerk, ["Ash", "Ash", "Birch", "Cedar"])
+    (tab, rounds_tab) =
+      (clerk.open_tab("/awards/{id}"), clerk.open_tab("/awards/{id}/rounds?round=2"))
+    (reserves, note) = (tab.texts(css(".reserves .story")), tab.texts(css(".lot-note")))
+    expect reserves.size == 1 and note[0].starts_with("The only round needed the lot")
+    expect tab.is_visible("The last place was a dead heat, and “{reserves[0]}” left by lot.")
+    expect not rounds_tab.has_text(css("body"), "has since changed")
+    standings = rounds_tab.texts(css("td"))
+
+    propose(tab, "Ash")
+    tab.click("Withdraw it")
+    expect tab.texts(css(".shortlist .story")) == ["Birch", "Cedar"]
+    expect not tab.has_text(css("body"), "dead heat") and tab.texts(css(".lot-note")) == note
+
+    // It doesn't come back if that work is withdrawn in turn.
+    propose(tab, reserves[0])
+    tab.click("Withdraw it")
+    expect tab.count(css(".shortlist .story")) == 1 and not tab.has_text(css("body"), "dead heat")
+
+    expect becomes_true(
+      15s,
+      () => rounds_tab.has_text(css(".alert"), "The shortlist has since changed."),
+    )
+    expect rounds_tab.texts(css("td")) == standings
+  })
+}
+
+test "the page names only the next three reserves" with test_tabs {
+  play(() => {
+    clerk = signed_in("admin")
+    id = publish_papers(clerk, ["Ash Birch Cedar", "Ash Birch Dune", "Ash Elm Fir"])
+    fates = outcome_for(clerk, id).fates
+    leavers = List.filled_by(
+      4,
+      i => Text(fates.first_where(fate => fate.left_in == 4 - i)?.work.name.title else ""),
+    )
+    tab = clerk.open_tab("/awards/{id}")
+    expect tab.texts(css(".reserves .story")) == leavers[..3]
+    propose(tab, "Ash")
+    tab.click("Withdraw it")
+    expect tab.texts(css(".reserves .story")) == leavers[1..]
   })
 }

@@ -46,10 +46,11 @@ view AwardScreen(id: Text) at "/awards/{id}" in AwardLayout {
   live award = await Server.awards.one(id)
   live stories = await Server.ballots.mine(id)
   live outcome = await Server.results.outcome(id)
+  live is_clerk = await Server.account.is_clerk()
   live ruled_out = (@outcome?.ruled_out else []).flat_map(entry => entry.work.spellings)
 
   if @outcome is some(outcome) {
-    <Shortlist id={id} outcome={outcome}/>
+    <Shortlist id={id} outcome={outcome} may_withdraw={@is_clerk}/>
   } else if @award.stage == :called_off {
     <p class="alert">"This award was called off, so its ballots will never be counted."</p>
   } else if not @award.is_open {

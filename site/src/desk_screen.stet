@@ -26,7 +26,10 @@ view DeskScreen(id: Text) at "/awards/{id}/desk" in AwardLayout {
       <WorksTable id={id} works={@shown.works}/>
     }
     :published => <p class="alert success">
-      "The shortlist is published, so your work here is done."
+      <span>
+        "The count is published. You can still withdraw a work from "
+        <a href="/awards/{id}">"the shortlist"</a>"."
+      </span>
     </p>
     :called_off => <p class="alert">"This award was called off."</p>
   }

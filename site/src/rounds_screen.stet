@@ -2,6 +2,7 @@
 import icons { Icon }
 import locale
 import ../../share/points { share_among }
+import ../../src/results
 import ../../src/rounds { Duel, ShownRound, Standing }
 import ./award_screen { AwardLayout }
 import ./standings_table { StandingsTable }
@@ -9,6 +10,7 @@ import ./story_parts { Points, StoryName }
 
 view RoundsScreen(id: Text, edit round: Int = 1) at "/awards/{id}/rounds" in AwardLayout {
   live shown = await Server.rounds.show(id, @round)
+  live has_withdrawals = await Server.results.has_withdrawals(id)
   live end = @shown.round_count + 1
 
   <div class="row stepper">
@@ -38,6 +40,14 @@ view RoundsScreen(id: Text, edit round: Int = 1) at "/awards/{id}/rounds" in Awa
     <div class="stack">
       if @shown.duel is some(duel) {
         <DuelCard duel={duel}/>
+      } else if @has_withdrawals {
+        <p class="alert">
+          <span>
+            "The count is over, and it chose the works that remain. "
+            <a href="/awards/{id}">"The shortlist"</a>
+            " has since changed."
+          </span>
+        </p>
       } else {
         <p class="alert success">"The count is over. The works that remain are the shortlist."</p>
       }

@@ -1,12 +1,30 @@
 // A published shortlist.
+import calls { Seen }
 import icons { Icon }
 import locale
+import ../../share/story { Story }
 import ../../src/results { Fate, Outcome }
-import ./shortlist_notes { RuledOutList }
+import ../../src/withdrawing
+import ./reason_dialog { ReasonDialog }
+import ./shortlist_notes { Reserves, RuledOutList, Withdrawals }
 import ./story_parts { Points, StoryName }
 
-pub view Shortlist(id: Text, outcome: Outcome) {
-  live chosen = outcome.fates.filter(fate => fate.left_in is none)
+// A withdrawal that a clerk is being asked to confirm. It doesn't follow the shortlist, so the
+// server refuses it if that changes.
+data Proposal { name: Story, replacement: Story?, withdrawals_seen: Int }
+
+fn propose(name: Story, outcome: Outcome) -> Proposal {
+  Proposal {
+    name,
+    replacement: outcome.next_reserves.first(),
+    withdrawals_seen: outcome.withdrawals.size,
+  }
+}
+
+pub view Shortlist(id: Text, outcome: Outcome, may_withdraw: Bool) {
+  var proposal: Proposal? = none
+  live chosen = outcome.fates.filter(fate => fate.placing is :finalist | :called_up)
+  live empty_places = outcome.withdrawals.count(entry => entry.replacement is none)
   live last_out = outcome.fates.first_where(fate => fate.left_in == outcome.round_count)
   live spelling_counts = outcome.fates.map(fate => fate.work.spellings.size)
     + outcome.ruled_out.map(entry => entry.work.spellings.size)
@@ -19,19 +37,37 @@ pub view Shortlist(id: Text, outcome: Outcome) {
       <p class="lead">"Every work was ruled out, so the shortlist is empty."</p>
     }
     <ul>
-      for fate in @chosen key fate.lot { <Finalist fate={fate}/> }
+      for fate in @chosen key fate.lot {
+        <Finalist
+          fate={fate}
+          may_withdraw={may_withdraw}
+          on.withdraw={@proposal = propose(fate.work.name, outcome)}
+        />
+      }
     </ul>
+    if @empty_places > 0 {
+      <p class="lead">
+        "{@empty_places.with_noun("place is", "places are")} empty, since no reserve was left."
+      </p>
+    }
     <p class="muted">
       "In alphabetical order. Published {locale.moment_date(outcome.published_at, :long)}."
     </p>
   </section>
-  if outcome.ended_by_lot and @last_out is some(unlucky) {
+  if @proposal is some(proposal) {
+    <WithdrawalDialog id={id} proposal={proposal} on.close={@proposal = none}/>
+  }
+  if outcome.ended_by_lot and @last_out is some(unlucky) and unlucky.placing == :reserve {
     <p class="alert warning">
       "The last place was a dead heat, and {unlucky.work.name.quoted()} left by lot."
     </p>
   }
   <LotNote id={id} outcome={outcome}/>
-  if not outcome.ruled_out.is_empty() { <RuledOutList entries={outcome.ruled_out}/> }
+  <div class="columns">
+    if not outcome.withdrawals.is_empty() { <Withdrawals entries={outcome.withdrawals}/> }
+    if not outcome.next_reserves.is_empty() { <Reserves names={outcome.next_reserves}/> }
+    if not outcome.ruled_out.is_empty() { <RuledOutList entries={outcome.ruled_out}/> }
+  </div>
   <dl class="stats">
     <div><dt>"Ballots"</dt><dd>"{outcome.ballot_count}"</dd></div>
     <div><dt>"Spellings"</dt><dd>"{@spelling_counts.sum()}"</dd></div>
@@ -59,14 +95,38 @@ view LotNote(id: Text, outcome: Outcome) {
   </p>
 }
 
-view Finalist(fate: Fate) {
+view Finalist(fate: Fate, may_withdraw: Bool, on.withdraw) {
   <li>
     <StoryName story={fate.work.name}/>
     <p class="muted">
+      if fate.placing == :called_up { <span class="badge">"Called up"</span> " " }
       "On {fate.ballots.with_noun("ballot", "ballots")}"
       if fate.is_mine { ", including yours" }
-      " · "
-      <Points parts={fate.points} has_noun={true}/>
+      if fate.placing == :finalist { " · " <Points parts={fate.points} has_noun={true}/> }
     </p>
+    if may_withdraw {
+      <button class="small" aria-label="Withdraw {fate.work.name.label()}" on.click={on.withdraw()}>
+        "Withdraw"
+      </button>
+    }
   </li>
+}
+
+view WithdrawalDialog(id: Text, proposal: Proposal, on.close) {
+  // allow(unchecked-edit): no refresh changes a Proposal.
+  live seen = Seen.of(proposal.withdrawals_seen)
+
+  <ReasonDialog
+    question="Withdraw {proposal.name.quoted()}?"
+    accept="Withdraw it"
+    on.confirm={await Server.withdrawing.withdraw(id, proposal.name, @seen, value)}
+    on.close={on.close()}
+  >
+    if proposal.replacement is some(name) {
+      "{name.quoted()} will be called up in its place."
+    } else {
+      "No reserve is left, so its place will stay empty."
+    }
+    " Every member can read your reason, and this can't be undone."
+  </ReasonDialog>
 }

@@ -72,7 +72,7 @@ view FatesTable(id: Text, rows: List<FateRow>) {
         }
         "spellings" => <span class="muted also">{row.spellings}</span>
         "lasted" => if row.fate is some(fate) {
-          <Result id={id} left_in={fate.left_in}/>
+          <Result id={id} fate={fate}/>
         } else {
           <Ruling ruling={row.work.ruling}/>
         }
@@ -82,10 +82,14 @@ view FatesTable(id: Text, rows: List<FateRow>) {
   </DataTable>
 }
 
-view Result(id: Text, left_in: Int?) {
-  if left_in is some(number) {
+view Result(id: Text, fate: Fate) {
+  if fate.left_in is some(number) {
     <a class="result" href="/awards/{id}/rounds?round={number}">"Left in round {number}"</a>
+    if fate.placing != :reserve {
+      " " <span class="badge" class.success={fate.placing == :called_up}>"Called up"</span>
+    }
   } else {
-    <span class="result badge success">"Shortlisted"</span>
+    <span class="result badge" class.success={fate.placing == :finalist}>"Shortlisted"</span>
   }
+  if fate.placing == :withdrawn { " " <span class="badge danger">"Withdrawn"</span> }
 }
