@@ -15,6 +15,7 @@ h2 { font-size: 1.4rem }
 h3 { font-size: 1.1rem }
 .flow section:not(.card) { border-top: 1px solid var(--border) }
 .alert { max-width: none }
+dialog p { overflow-wrap: anywhere }
 main.flow:not(.narrow) { max-width: 68rem }
 main.narrow { max-width: 40rem }
 main.narrow > form { max-width: none }
@@ -44,7 +45,7 @@ main.narrow > form { max-width: none }
 .story { min-width: 0; overflow-wrap: anywhere }
 :where(.story) cite { font: 600 1.08em var(--font-heading) }
 :where(.story .author) { color: var(--muted-foreground); font-size: 0.88em }
-.ruling { margin: 0.2rem 0 0; color: var(--muted-foreground); font-size: 0.88em; overflow-wrap: anywhere }
+.ruling { margin: 0.2rem 0 0; color: var(--muted-foreground); font-size: 0.88em; font-weight: normal; overflow-wrap: anywhere }
 
 .points { white-space: nowrap; font-variant-numeric: tabular-nums }
 .fraction sup, .fraction sub { position: static; font-size: 0.75em; line-height: 0 }

@@ -32,7 +32,7 @@ pub view WorksTable(id: Text, works: List<Work>) {
   live columns = [
     data_table.column("name", "Work", cell_class: "wrap"),
     data_table.column("spellings", "Merged from", sortable: false, cell_class: "wrap"),
-    data_table.actions_column("Actions"),
+    data_table.actions_column("Actions", width: 140),
   ]
 
   // The table's own search unticks the rows that it hides. This one keeps them in view, so that two

@@ -99,7 +99,7 @@ view Finalist(fate: Fate, may_withdraw: Bool, on.withdraw) {
   <li>
     <StoryName story={fate.work.name}/>
     <p class="muted">
-      if fate.placing == :called_up { <span class="badge">"Called up"</span> " " }
+      if fate.placing == :called_up { <span class="badge success">"Called up"</span> " " }
       "On {fate.ballots.with_noun("ballot", "ballots")}"
       if fate.is_mine { ", including yours" }
       if fate.placing == :finalist { " · " <Points parts={fate.points} has_noun={true}/> }
