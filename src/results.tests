@@ -237,5 +237,7 @@ test "a member can read how the count works" with test_tabs {
     tab = joined("ann").open_tab("/")
     tab.click("How it works")
     expect tab.is_visible("How the count works") and tab.is_visible("Ties")
+    expect tab.has_text(css("main"), "the ballots as the clerk merged and ruled on them")
+    expect tab.has_text(css("main"), "A published count never changes, but its shortlist can.")
   })
 }

@@ -13,7 +13,7 @@ view MethodScreen() at "/how-it-works" in Shell {
     <ol>
       <li>
         <strong>"Titles are merged. "</strong>
-        "The clerk confirms which spellings mean the same work, without seeing counts or names."
+        "The clerk confirms which spellings mean the same work, and rules out any that isn't eligible, without seeing counts or names."
       </li>
       <li>
         <strong>"Each ballot has one point, "</strong>
@@ -33,6 +33,24 @@ view MethodScreen() at "/how-it-works" in Shell {
       <h2>"Ties"</h2>
       <p>
         "Among works with equal points, those on fewer ballots count as lower. If the two that meet are on equally many ballots, the one with fewer points leaves. Works that are level on both go by a lot, which is drawn at random as the count begins."
+      </p>
+    </section>
+    <section>
+      <h2>"Works that are ruled out"</h2>
+      <p>
+        "The count comes from the ballots as the clerk merged and ruled on them. A work that's ruled out is in no round, just as if nobody had named it, so each ballot shares its whole point among its other works. A ballot with no others is spent from the start."
+      </p>
+      <p>
+        "The clerk has to give a reason, which is published with the shortlist. Rulings can't change after that."
+      </p>
+    </section>
+    <section>
+      <h2>"Withdrawals and reserves"</h2>
+      <p>
+        "A published count never changes, but its shortlist can. A clerk can withdraw a work from it, as when an author declines, and has to give a reason that every member can read. A withdrawal can't be undone."
+      </p>
+      <p>
+        "The reserves are the works that left the count, with the last to leave first. The first reserve takes the withdrawn work's place, and if none is left, the place stays empty. Nothing is recounted, since a recount can cost another finalist their place."
       </p>
     </section>
     <section>
