@@ -1,76 +1,15 @@
 #!/usr/bin/env python3
 """Runs an award for a large circle on the built server, merges its variants, and recounts it."""
-import http.client
-import json
-import os
 import random
-import re
 import string
-import subprocess
-import tempfile
 import time
-import uuid
 from collections import Counter, defaultdict
 from fractions import Fraction
-from pathlib import Path
+
+from circle import invite_circle, serving, sign_in, wait_for
 
 MEMBERS, BALLOT_SIZE, PLACES = 100, 10, 20
-PASSWORD = "a-long-password"
 SPELLINGS = [str.lower, str.upper, str.capitalize]
-
-
-class Client:
-    def __init__(self):
-        self.cookies = {}
-
-    def call(self, export, **arguments):
-        connection = http.client.HTTPConnection("127.0.0.1", int(os.environ["PORT"]), timeout=60)
-        headers = {
-            "Content-Type": "application/json",
-            "Idempotency-Key": str(uuid.uuid4()),
-            "Cookie": "; ".join(f"{name}={value}" for name, value in self.cookies.items()),
-        }
-        connection.request("POST", f"/_calls/{export}", json.dumps(arguments), headers)
-        reply = connection.getresponse()
-        body = reply.read()
-        connection.close()
-        assert reply.status < 300, f"{export} gave {reply.status} {body}"
-        for cookie in reply.headers.get_all("Set-Cookie", []):
-            name, value = cookie.split(";")[0].split("=", 1)
-            self.cookies[name] = value
-        return json.loads(body or "null")
-
-
-def wait_for(find):
-    for _ in range(3000):
-        try:
-            if found := find():
-                return found
-        except ConnectionRefusedError:
-            pass  # The server is still starting.
-        time.sleep(0.02)
-    raise TimeoutError
-
-
-def sign_in(name):
-    client = Client()
-    client.call("account/sign_in", email=f"{name}@example.com", password=PASSWORD)
-    return client
-
-
-def invite_circle(clerk, log):
-    """With SMTP=log, the server prints each invitation's link."""
-    def all_codes():
-        codes = set(re.findall(r'/reset#(\w+)"', log.read_text()))
-        return len(codes) == MEMBERS and codes
-
-    names = [f"member{number}" for number in range(MEMBERS)]
-    for name in names:
-        clerk.call("people/invite", name=name, email=f"{name}@example.com", role="member")
-    for code in wait_for(all_codes):
-        Client().call("reset/set_password", code=code, password=PASSWORD)
-    assert len(clerk.call("people/list")) == MEMBERS + 1
-    return [sign_in(name) for name in names]
 
 
 def make_ballots():
@@ -133,7 +72,7 @@ def run_award(log):
     clerk, ballots = wait_for(lambda: sign_in("admin")), make_ballots()
     terms = {"ballot_size": BALLOT_SIZE, "places": PLACES}
     award = clerk.call("awards/open", details={"name": "Best Story"}, terms=terms)
-    for member, ballot in zip(invite_circle(clerk, log), ballots):
+    for member, ballot in zip(invite_circle(clerk, log, MEMBERS), ballots):
         for title in ballot:
             member.call("ballots/nominate", id=award, story={"title": title})
 
@@ -159,20 +98,5 @@ def run_award(log):
     assert len(shortlist) == PLACES and shortlist == set().union(*ballots)
 
 
-with tempfile.TemporaryDirectory() as folder:
-    log_file = Path(folder, "log")
-    settings = {
-        "DATA": f"{folder}/data",
-        "SMTP": "log",
-        "ADMIN_EMAIL": "admin@example.com",
-        "ADMIN_PASSWORD": PASSWORD,
-    }
-    with log_file.open("w") as output:
-        server = subprocess.Popen(
-            [os.environ["PROGRAM"]], env=os.environ | settings, stdout=output, stderr=output
-        )
-    try:
-        run_award(log_file)
-    finally:
-        server.kill()
-        server.wait()
+with serving() as log_file:
+    run_award(log_file)
