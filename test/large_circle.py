@@ -1,5 +1,6 @@
 #!/usr/bin/env python3
-"""Runs an award for a large circle on the built server, merges its variants, and recounts it."""
+"""Runs an award for a large circle on the built server. It merges the variants, rules some works
+out, recounts the rest as if nobody had named those, and then withdraws every one."""
 import random
 import string
 import time
@@ -9,6 +10,7 @@ from fractions import Fraction
 from circle import invite_circle, serving, sign_in, wait_for
 
 MEMBERS, BALLOT_SIZE, PLACES = 100, 10, 20
+REASON = "é" * 200
 SPELLINGS = [str.lower, str.upper, str.capitalize]
 
 
@@ -41,6 +43,32 @@ def merge_variants(clerk, award, ballots):
     for title, same in variants.items():
         if [work["name"]["title"] for work in same] != [title]:
             clerk.call("desk/merge", id=award, works=same, name={"title": title})
+
+
+def rule_out(clerk, award, titles):
+    for work in clerk.call("desk/show", id=award)["works"]:
+        if work["name"]["title"] in titles:
+            clerk.call("desk/rule_out", id=award, work=work, reason=REASON)
+
+
+def withdraw_all(clerk, award, shortlist, reserves):
+    chance, history = random.Random(2), []
+    while shortlist:
+        title = chance.choice(sorted(shortlist))
+        clerk.call("withdrawing/withdraw", id=award, name={"title": title}, seen=len(history), reason=REASON)
+        replacement = reserves.pop(0) if reserves else None
+        history.append((title, replacement))
+        shortlist = (shortlist | {replacement}) - {title, None}
+        if len(history) % 50 and len(shortlist) == PLACES:
+            continue
+
+        outcome = clerk.call("results/outcome", id=award)
+        chosen = [fate for fate in outcome["fates"] if fate["placing"] in ("finalist", "called_up")]
+        assert {fate["work"]["name"]["title"] for fate in chosen} == shortlist
+        assert [name["title"] for name in outcome["next_reserves"]] == reserves[:3]
+        assert history == [
+            (entry["name"]["title"], entry.get("replacement", {}).get("title")) for entry in outcome["withdrawals"]
+        ]
 
 
 def check_round(shown, ballots, earlier_points):
@@ -80,12 +108,19 @@ def run_award(log):
     status = {"details": {"name": "Best Story"}, "stage": "nominating"}
     clerk.call("desk/close_nominations", id=award, seen=status)
     merge_variants(clerk, award, ballots)
+    ruled_out = {title.lower() for title in ballots[0]}  # So that ballot is spent from the start.
+    rule_out(clerk, award, ruled_out)
     fingerprint = clerk.call("desk/show", id=award)["fingerprint"]
     clerk.call("publishing/publish", id=award, seen=fingerprint)
     outcome = clerk.call("results/outcome", id=award)
     print(f"Closed, merged and counted {len(outcome['fates'])} works in {time.monotonic() - started:.2f} s.")
 
-    ballots, points, left_in = [{title.lower() for title in ballot} for ballot in ballots], None, {}
+    ballots = [{title.lower() for title in ballot} for ballot in ballots]
+    assert {entry["work"]["name"]["title"]: entry["ballots"] for entry in outcome["ruled_out"]} == {
+        title: sum(title in ballot for ballot in ballots) for title in ruled_out
+    }
+
+    ballots, points, left_in = [ballot - ruled_out for ballot in ballots], None, {}
     for number in range(1, outcome["round_count"] + 2):
         shown = clerk.call("rounds/show", id=award, number=number)
         leaver, points = check_round(shown, ballots, points)
@@ -96,6 +131,8 @@ def run_award(log):
         assert fate.get("left_in") == left_in.get(fate["work"]["name"]["title"])
     shortlist = {fate["work"]["name"]["title"] for fate in outcome["fates"] if not fate.get("left_in")}
     assert len(shortlist) == PLACES and shortlist == set().union(*ballots)
+    withdraw_all(clerk, award, shortlist, [title for title in reversed(left_in) if title])
+    assert clerk.call("rounds/show", id=award, number=number) == shown
 
 
 with serving() as log_file:
