@@ -43,6 +43,27 @@ pub fn grouped(spellings: [Spelling]) -> List<Work> {
   by_name.values().sorted_by(work => work.name.sort_key())
 }
 
+// Returns the works that are eligible, and then those that are ruled out.
+pub fn by_ruling(spellings: [Spelling]) -> (List<Work>, List<Work>) {
+  claim are_works_of(result.0 + result.1, spellings)
+  claim result.0.all(work => work.ruling is none) and result.1.all(work => work.ruling is not none)
+  claim is_alphabetical(result.0) and is_alphabetical(result.1)
+  claim result.0.all_distinct(work => work.name) and result.1.all_distinct(work => work.name)
+  claim result.1.all(work => meaning.is_work(work, spellings))
+  claim if meaning.is_unambiguous(spellings) {
+    every name: Story {
+      result.0.any(work => work.name == name) == meaning.is_eligible(name, spellings)
+    }
+  }
+
+  all = grouped(spellings)
+  proof if meaning.is_unambiguous(spellings) { meaning.eligible_works(all, spellings) }
+  eligible = all.filter(work => work.ruling is none)
+  ruled_out = all.filter(work => work.ruling is not none)
+  prove is_permutation(eligible + ruled_out, all)
+  (eligible, ruled_out)
+}
+
 // Starts an award's list, with each of these spellings as a work of its own.
 pub inline fn list(edit db: State, id: Str, stories: [Story]) {
   claim if listed(old db, id).is_empty() { listed(db, id) == stories.map(unmerged) }

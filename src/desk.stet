@@ -100,11 +100,7 @@ export mutation merge(_clerk: Staff, edit db: State, id: Text, works: List<Work>
   current = catalog.works(db, id)
   check_unchanged(works, current)
 
-  reasons = reasons_among(works)
-  if reasons.size > 1 {
-    fail calls.invalid("Works that were ruled out for different reasons can't be merged.")
-  }
-
+  ruling = ruling_for(works)
   new_name = tidy(name)
   proof if is_unambiguous(was) { merges.rivals_for_name(was, current, works, new_name) }
   if current.any(other => not works.has(other) and other.goes_by(new_name)) {
@@ -113,10 +109,28 @@ export mutation merge(_clerk: Staff, edit db: State, id: Text, works: List<Work>
 
   moved = works.flat_map(work => work.spellings)
   prove every spelling in was { moved.has(spelling.written) == is_among(spelling, works) }
-  catalog.assign(edit db, id, moved, new_name, reasons.first())
+  catalog.assign(edit db, id, moved, new_name, ruling)
   proof if is_unambiguous(was) {
-    merges.merge_is_safe(meaning.listed(db, id), was, works, new_name, joint_ruling(works))
+    merges.merge_is_safe(meaning.listed(db, id), was, works, new_name, ruling)
   }
+}
+
+fn ruling_for(merged: [Work]) -> Reason? {
+  claim succeeds == rulings_agree(merged)
+  claim if succeeds { result == joint_ruling(merged) }
+
+  reasons = reasons_among(merged)
+  if reasons.size > 1 {
+    prove reasons.has(reasons[0]) and reasons.has(reasons[1]) and reasons[0] != reasons[1]
+    fail calls.invalid("Works that were ruled out for different reasons can't be merged.")
+  }
+
+  prove every work in merged {
+    if work.ruling is some(reason) { reasons.has(reason) and reasons[0] == reason }
+  }
+
+  prove if reasons.first() is some(reason) { reasons.has(reason) }
+  reasons.first()
 }
 
 // Makes one spelling a work of its own again.
@@ -189,6 +203,9 @@ fn set_ruling(edit db: State, id: Str, work: Work, ruling: Reason?) {
   _ = access.award_at(db, id, :merging)
   check_unchanged([work], catalog.works(db, id))
   catalog.assign(edit db, id, work.spellings, work.name, ruling)
+  proof if is_unambiguous(was) {
+    merges.ruling_is_safe(meaning.listed(db, id), was, work, ruling)
+  }
 }
 
 // Stops a pair from being suggested again. A clerk can still merge it by hand.

@@ -95,7 +95,9 @@ pub spec fn are_works_of(works: [Work], spellings: [Spelling]) -> Bool {
 }
 
 pub spec fn is_alphabetical(works: [Work]) -> Bool {
-  every i in 1..works.size { works[i - 1].name.sort_key() <= works[i].name.sort_key() }
+  every j in 0..works.size {
+    every i in 0..j { works[i].name.sort_key() <= works[j].name.sort_key() }
+  }
 }
 
 pub spec fn is_work(work: Work, spellings: [Spelling]) -> Bool {
@@ -111,6 +113,20 @@ pub spec fn is_unambiguous(spellings: [Spelling]) -> Bool {
     every b in spellings {
       (if a.counts_as == b.written { a.counts_as == b.counts_as })
         and (if a.counts_as == b.counts_as { a.ruling == b.ruling })
+    }
+  }
+}
+
+// The works with no ruling are those whose spellings have none.
+pub proof fn eligible_works(works: [Work], spellings: [Spelling]) {
+  require is_unambiguous(spellings), are_works_of(works, spellings)
+  claim every name: Story {
+    is_eligible(name, spellings) == works.any(work => work.name == name and work.ruling is none)
+  }
+
+  prove every work in works {
+    every spelling in spellings {
+      if spelling.counts_as == work.name { spelling.ruling == work.ruling }
     }
   }
 }
@@ -170,6 +186,24 @@ pub proof fn picks_follow_merges(
   prove every story in paper {
     (number_of(story, spellings, names) == work) == is_spelling_of(story, names[work], spellings)
   }
+}
+
+// So a work is on as many ballots as there are papers with any of its spellings.
+pub proof fn ballots_follow_merges(
+  papers: [[Story]],
+  spellings: [Spelling],
+  names: [Story],
+  work: Size,
+) {
+  require spellings.all_distinct(spelling => spelling.written)
+  require names.all_distinct(name => name), work < names.size
+  claim tally.times_named(work, merged_papers(papers, spellings, names))
+    == papers.count(paper => is_on(names[work], paper, spellings))
+
+  if papers.is_empty() { return }
+  last = papers.size - 1
+  ballots_follow_merges(papers[..last], spellings, names, work)
+  picks_follow_merges(papers[last], spellings, names, work)
 }
 
 // Two ballots that name the same works give each the same share, whichever spellings they use, and

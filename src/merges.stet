@@ -171,6 +171,15 @@ pub proof fn merge_is_safe(
   among_by_name(was, works)
 }
 
+pub proof fn ruling_is_safe(now: [Spelling], was: [Spelling], work: Work, ruling: Reason?) {
+  require is_unambiguous(was), is_work(work, was)
+  require now == was.map(spelling => reassigned(spelling, work.spellings, work.name, ruling))
+  claim is_ruling(now, was, work.name, ruling)
+  claim is_unambiguous(now) and written(now) == written(was)
+
+  members_of_work(work, was)
+}
+
 pub proof fn separation_is_safe(now: [Spelling], was: [Spelling], story: Story) {
   require is_unambiguous(was), is_separation(now, was, story)
   claim parts_only(now, was, story)

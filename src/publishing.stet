@@ -32,8 +32,9 @@ Publication is backend.Change {
     award = access.award_at(db, @id, :merging)
     spellings = catalog.spellings(db, @id)
     @seen.check_unchanged(catalog.fingerprint(spellings))
-    works = draw_lots(catalog.grouped(spellings).filter(work => work.ruling is none), @seed)
-    prove are_names_of(works, listed(db, @id))
+    (eligible, _) = catalog.by_ruling(spellings)
+    works = draw_lots(eligible, @seed)
+    prove if meaning.is_unambiguous(spellings) { are_names_of(works, listed(db, @id)) }
 
     places = award.terms.places
     db.awards.put(@id, Award { ..award, stage: :published })

@@ -8,6 +8,7 @@ import ./meaning {
   all_picks, are_works_of, is_alphabetical, is_on, listed, own_paper, own_picks, papers,
   withdrawals_of,
 }
+import ./merges
 import ./reserves { Placing, all_reserves, is_shortlisted, was_withdrawn }
 import ./soundness { is_sound }
 import ./state { Count, State, Withdrawal }
@@ -89,14 +90,9 @@ export query outcome(user: User, db: State, id: Text) -> Outcome? {
 
   if access.award(db, id).stage != :published { return none }
   published = access.published(db, user, id)
-  works = catalog.works(db, id)
-  ruled_out = tally_ruled_out(db, user, id, works.filter(work => work.ruling is not none))
-  shown = outcome_of(
-    published,
-    works.filter(work => work.ruling is none),
-    ruled_out,
-    db.withdrawals.get(id) else [],
-  )
+  (eligible, left_out) = catalog.by_ruling(catalog.spellings(db, id))
+  ruled_out = tally_ruled_out(db, user, id, left_out)
+  shown = outcome_of(published, eligible, ruled_out, db.withdrawals.get(id) else [])
   proof {
     (saved, picks) = (published.saved, all_picks(db, id))
     tally.order_is_ignored(published.ballots, picks, still_in(saved.works.size, saved.rounds))
@@ -127,10 +123,30 @@ fn tally_ruled_out(db: State, user: User, id: Str, works: [Work]) -> List<RuledO
   claim if is_sound(db, id) { result.all(entry => is_ruled_out(entry, db, id, user.id)) }
 
   if works.is_empty() { return [] }
-  ballots = access.counted_ballots(db, id, works.map(work => copy work.name))
-    else panic("the audit covers every ballot")
+  names = works.map(work => copy work.name)
+  ballots = access.counted_ballots(db, id, names) else panic("the audit covers every ballot")
   totals = tally.scores(ballots, List.filled(works.size, true))
   mine = access.own_stories(db, user, id)
+  proof if is_sound(db, id) {
+    spellings = listed(db, id)
+    prove spellings.all_distinct(spelling => spelling.written)
+    tally.order_is_ignored(ballots, meaning.merged_papers(papers(db, id), spellings, names), [])
+    prove every number in 0..works.size {
+      totals[number].ballots
+        == papers(db, id).count(paper => is_on(names[number], paper, spellings))
+    } by {
+      meaning.ballots_follow_merges(papers(db, id), spellings, names, number)
+    }
+
+    prove every work in works {
+      every story: Story {
+        work.spellings.has(story) == meaning.is_spelling_of(story, work.name, spellings)
+      }
+    } by {
+      merges.members_of_work(work, spellings)
+    }
+  }
+
   List.filled_by(works.size, number => RuledOut {
     work: works[number],
     ballots: totals[number].ballots,
