@@ -16,6 +16,7 @@ import ./access
 import ./draws
 import ./people
 import ./routes
+import ./rulings
 import ./secrecy
 import ./state { database }
 

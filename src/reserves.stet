@@ -1,7 +1,9 @@
 // What withdrawals do to a published shortlist. Only the withdrawals are saved. The reserves are
 // read from the rounds, and the nth withdrawal calls up the nth of them.
+import ../share/story { Story }
 import ./count { Round, still_in, survivors }
-import ./state { Count, Withdrawal }
+import ./soundness { is_true_count }
+import ./state { Count, Spelling, Withdrawal }
 
 // A finalist is a work that the count itself shortlisted.
 pub type Placing = finalist | called_up | reserve | withdrawn
@@ -62,5 +64,45 @@ pub spec fn is_shortlisted(work: Size, saved: Count, withdrawals: [Withdrawal]) 
 pub spec fn are_withdrawals_from(withdrawals: [Withdrawal], saved: Count) -> Bool {
   every turn, withdrawal in withdrawals {
     is_shortlisted(withdrawal.work, saved, withdrawals[..turn])
+  }
+}
+
+// ## Lemmas
+
+// A reserve that's still waiting has never been on the shortlist, so calling it up fills a place,
+// and brings back no work that was withdrawn.
+pub proof fn reserve_is_fresh(saved: Count, withdrawals: [Withdrawal], turn: Size, work: Size) {
+  require has_each_leaver_once(saved), are_withdrawals_from(withdrawals, saved)
+  require turn >= withdrawals.size, all_reserves(saved.rounds).get(turn) == work
+  claim work < saved.works.size
+  claim not was_withdrawn(work, withdrawals) and not is_shortlisted(work, saved, withdrawals)
+
+  prove saved.rounds[saved.rounds.size - 1 - turn].leaver == work
+  prove not was_called_up(work, saved.rounds, withdrawals)
+  prove every earlier in 0..withdrawals.size {
+    not is_shortlisted(work, saved, withdrawals[..earlier])
+  }
+}
+
+pub spec fn has_each_leaver_once(saved: Count) -> Bool {
+  saved.rounds.all_distinct(round => round.leaver)
+    and saved.rounds.all(round => round.leaver < saved.works.size)
+}
+
+pub proof fn leavers_leave_once(
+  saved: Count,
+  papers: [[Story]],
+  spellings: [Spelling],
+  places: Size,
+) {
+  require is_true_count(saved, papers, spellings, places)
+  claim has_each_leaver_once(saved)
+
+  prove every i, round in saved.rounds {
+    still_in(saved.works.size, saved.rounds[..i]).get(round.leaver) == true
+  }
+
+  prove every j in 0..saved.rounds.size {
+    every i in 0..j { saved.rounds[..j][i].leaver != saved.rounds[j].leaver }
   }
 }

@@ -1,5 +1,6 @@
-// Proves that replies don't give ballots away. Each function asks the same thing of two states that
-// differ only in their ballots, and compares the answers, including refusals. Nothing calls them.
+// Proves that replies don't give ballots away, or rulings before their time. Each function asks the
+// same thing of two states that differ only in those, and compares the answers, including refusals.
+// Nothing calls them.
 import calls { Seen }
 import server/backend { Now, Staff, User }
 import server/private_rows { Private }
@@ -67,7 +68,7 @@ pub fn closing_hides_ballots(
 }
 
 // Until an award is published, nothing that I read about it depends on anyone else's ballots, or
-// even on how many there are.
+// even on how many there are. Nor does it depend on the clerk's merges and rulings.
 pub fn awards_hide_ballots(
   db: State,
   other: State,
@@ -76,7 +77,12 @@ pub fn awards_hide_ballots(
   id: Text,
   round: Int,
 ) -> ProofOnly<Bool> fails nothing {
-  proved require identical(other, State { ..db, ballots: other.ballots })
+  proved require identical(other, State {
+    ..db,
+    ballots: other.ballots,
+    spellings: other.spellings,
+  })
+
   proved require identical(other.ballots.row((id, me.id)), db.ballots.row((id, me.id)))
   proved require db.awards.row(id)?.stage != :published
   claim result
@@ -92,12 +98,17 @@ pub fn awards_hide_ballots(
     reply_to(() => rounds.show(me, db, id, round)),
     reply_to(() => rounds.show(me, other, id, round)),
   )
+  changes = (
+    reply_to(() => results.has_withdrawals(me, db, id)),
+    reply_to(() => results.has_withdrawals(me, other, id)),
+  )
   proof_only(
     identical(award_list.0, award_list.1)
       and identical(award.0, award.1)
       and identical(ballot.0, ballot.1)
       and identical(outcome.0, outcome.1)
       and identical(standings.0, standings.1)
+      and identical(changes.0, changes.1)
   )
 }
 

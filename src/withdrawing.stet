@@ -5,9 +5,9 @@ import server/backend { Staff, Tx }
 import ../share/story { Story }
 import ./access
 import ./meaning { withdrawals_of }
-import ./reserves { all_reserves, is_shortlisted }
+import ./reserves { all_reserves, is_shortlisted, was_withdrawn }
 import ./soundness { is_sound }
-import ./state { State, Withdrawal }
+import ./state { Count, State, Withdrawal }
 import ./tidying { tidy_reason }
 
 // `seen` is how many withdrawals the clerk was shown. None is ever undone, so that settles both the
@@ -40,14 +40,9 @@ export mutation withdraw(
         == was + [Withdrawal { work, reason: tidy_reason(reason), made_at: old tx.now }]
   }
 
-  // Every other work keeps its place, and only the first reserve gains one.
-  claim if succeeds and db.counts.row(id) is some(saved) {
-    every work, other in saved.works {
-      if other != name and not reserves.was_withdrawn(work, was) {
-        is_shortlisted(work, saved, withdrawals_of(db, id))
-          == (is_shortlisted(work, saved, was) or all_reserves(saved.rounds).get(was.size) == work)
-      }
-    }
+  // The work goes, every other keeps its place, and the first reserve alone gains one.
+  claim if succeeds and is_sound(old db, id) and db.counts.row(id) is some(saved) {
+    is_replaced(name, saved, was, withdrawals_of(db, id))
   }
 
   if access.award(db, id).stage != :published { fail calls.invalid("This award has no shortlist.") }
@@ -60,7 +55,42 @@ export mutation withdraw(
   work = saved.works.find(name) else fail not_shortlisted()
   if not reserves.may_withdraw(work, saved, earlier) { fail not_shortlisted() }
   withdrawal = Withdrawal { work, reason: tidy_reason(reason), made_at: tx.now }
+  proof if is_sound(old db, id) and db.awards.row(id) is some(award) {
+    reserves.leavers_leave_once(
+      saved,
+      meaning.papers(old db, id),
+      meaning.listed(old db, id),
+      award.terms.places,
+    )
+    prove soundness.are_names_of(saved.works, meaning.listed(old db, id))
+    one_replacement(saved, earlier, withdrawal)
+  }
+
   db.withdrawals.put(id, earlier + [withdrawal])
 }
 
 fn not_shortlisted() -> calls.CallError { calls.invalid("That work isn't on the shortlist.") }
+
+// ## What the claims mean
+
+spec fn is_replaced(name: Story, saved: Count, was: [Withdrawal], now: [Withdrawal]) -> Bool {
+  every work, other in saved.works {
+    if all_reserves(saved.rounds).get(was.size) == work {
+      is_shortlisted(work, saved, now)
+        and not is_shortlisted(work, saved, was)
+        and not was_withdrawn(work, was)
+    } else {
+      is_shortlisted(work, saved, now) == (is_shortlisted(work, saved, was) and other != name)
+    }
+  }
+}
+
+proof fn one_replacement(saved: Count, was: [Withdrawal], added: Withdrawal) {
+  require reserves.has_each_leaver_once(saved), saved.works.all_distinct(name => name)
+  require reserves.are_withdrawals_from(was, saved), is_shortlisted(added.work, saved, was)
+  claim is_replaced(saved.works[added.work], saved, was, was + [added])
+
+  if all_reserves(saved.rounds).get(was.size) is some(next) {
+    reserves.reserve_is_fresh(saved, was, was.size, next)
+  }
+}
