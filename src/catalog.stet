@@ -60,7 +60,6 @@ pub fn by_ruling(spellings: [Spelling]) -> (List<Work>, List<Work>) {
   proof if meaning.is_unambiguous(spellings) { meaning.eligible_works(all, spellings) }
   eligible = all.filter(work => work.ruling is none)
   ruled_out = all.filter(work => work.ruling is not none)
-  prove is_permutation(eligible + ruled_out, all)
   (eligible, ruled_out)
 }
 

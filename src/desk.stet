@@ -121,15 +121,9 @@ fn ruling_for(merged: [Work]) -> Reason? {
 
   reasons = reasons_among(merged)
   if reasons.size > 1 {
-    prove reasons.has(reasons[0]) and reasons.has(reasons[1]) and reasons[0] != reasons[1]
     fail calls.invalid("Works that were ruled out for different reasons can't be merged.")
   }
 
-  prove every work in merged {
-    if work.ruling is some(reason) { reasons.has(reason) and reasons[0] == reason }
-  }
-
-  prove if reasons.first() is some(reason) { reasons.has(reason) }
   reasons.first()
 }
 

@@ -123,12 +123,6 @@ pub proof fn eligible_works(works: [Work], spellings: [Spelling]) {
   claim every name: Story {
     is_eligible(name, spellings) == works.any(work => work.name == name and work.ruling is none)
   }
-
-  prove every work in works {
-    every spelling in spellings {
-      if spelling.counts_as == work.name { spelling.ruling == work.ruling }
-    }
-  }
 }
 
 // ## Withdrawals

@@ -76,12 +76,6 @@ pub proof fn reserve_is_fresh(saved: Count, withdrawals: [Withdrawal], turn: Siz
   require turn >= withdrawals.size, all_reserves(saved.rounds).get(turn) == work
   claim work < saved.works.size
   claim not was_withdrawn(work, withdrawals) and not is_shortlisted(work, saved, withdrawals)
-
-  prove saved.rounds[saved.rounds.size - 1 - turn].leaver == work
-  prove not was_called_up(work, saved.rounds, withdrawals)
-  prove every earlier in 0..withdrawals.size {
-    not is_shortlisted(work, saved, withdrawals[..earlier])
-  }
 }
 
 pub spec fn has_each_leaver_once(saved: Count) -> Bool {
@@ -97,12 +91,4 @@ pub proof fn leavers_leave_once(
 ) {
   require is_true_count(saved, papers, spellings, places)
   claim has_each_leaver_once(saved)
-
-  prove every i, round in saved.rounds {
-    still_in(saved.works.size, saved.rounds[..i]).get(round.leaver) == true
-  }
-
-  prove every j in 0..saved.rounds.size {
-    every i in 0..j { saved.rounds[..j][i].leaver != saved.rounds[j].leaver }
-  }
 }

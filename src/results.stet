@@ -129,7 +129,6 @@ fn tally_ruled_out(db: State, user: User, id: Str, works: [Work]) -> List<RuledO
   mine = access.own_stories(db, user, id)
   proof if is_sound(db, id) {
     spellings = listed(db, id)
-    prove spellings.all_distinct(spelling => spelling.written)
     tally.order_is_ignored(ballots, meaning.merged_papers(papers(db, id), spellings, names), [])
     prove every number in 0..works.size {
       totals[number].ballots

@@ -31,11 +31,6 @@ pub proof fn as_if_never_named(
     has_same_scores(ballots, other_ballots, still_in(saved.works.size, saved.rounds[..done]))
   }
 
-  prove are_names_of(saved.works, spellings)
-  prove every name: Story {
-    is_eligible(name, other_spellings) == is_eligible(name, spellings)
-  }
-
   prove every done in 0..=saved.rounds.size {
     has_same_scores(ballots, other_ballots, still_in(saved.works.size, saved.rounds[..done]))
   } by {
@@ -103,6 +98,4 @@ proof fn same_number(story: Story, spellings: [Spelling], names: [Story]) {
   claim if spellings.any(it => it.written == story and it.ruling is not none) {
     number_of(story, spellings, names) is none
   }
-
-  prove every spelling in spellings { names.has(spelling.counts_as) == (spelling.ruling is none) }
 }

@@ -62,7 +62,6 @@ export mutation withdraw(
       meaning.listed(old db, id),
       award.terms.places,
     )
-    prove soundness.are_names_of(saved.works, meaning.listed(old db, id))
     one_replacement(saved, earlier, withdrawal)
   }
 
@@ -90,6 +89,7 @@ proof fn one_replacement(saved: Count, was: [Withdrawal], added: Withdrawal) {
   require reserves.are_withdrawals_from(was, saved), is_shortlisted(added.work, saved, was)
   claim is_replaced(saved.works[added.work], saved, was, was + [added])
 
+  // No earlier withdrawal can be of the work that's called up, since that was still waiting.
   if all_reserves(saved.rounds).get(was.size) is some(next) {
     reserves.reserve_is_fresh(saved, was, was.size, next)
   }
