@@ -1,7 +1,7 @@
 // What withdrawals do to a published shortlist. Only the withdrawals are saved. The reserves are
 // read from the rounds, and the nth withdrawal calls up the nth of them.
 import ../share/story { Story }
-import ./count { Round, still_in, survivors }
+import ./count { Round, still_in }
 import ./soundness { is_true_count }
 import ./state { Count, Spelling, Withdrawal }
 
