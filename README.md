@@ -75,7 +75,7 @@ The shortlist's page says how many rounds needed the lot, and that another draw 
 
 The app tells nobody whose ballot is whose, though the published rounds reveal much of what ballots hold, as NOTES.md explains and the open ballot warns. Nor are ballots anonymous. Whoever runs the server can read them on its disk, and its log says who nominated when.
 
-It's built for a circle, and the time to suggest merges or to count grows with the square of the works. The desk loads in about 0.1 s with 1,000 works, 1 s with 3,000 and 11 s with 10,000, which take 3 s to publish. Their shortlist then loads in about 0.3 s. Titles of the full 150 characters can double that. A ruling takes about 30 ms at that size, and a withdrawal under 0.1 s, even after 2,000 others.
+It's built for a circle, and the time to suggest merges or to count grows with the square of the works. The desk loads in about 0.1 s with 1,000 works, 1 s with 3,000 and 11 s with 10,000, which take 3 s to publish. Their shortlist then loads in about 0.3 s, or up to 0.9 s with the longest titles and reasons. A ruling takes about 30 ms at that size, and a withdrawal under 0.1 s, even after 2,000 others.
 
 ## Stet's parts
 The page uses the starter's look, data_table, dialog, toasts, icons and avatar. It leaves out tabs, since an award's sections are links with addresses of their own, and combobox, since offering titles as someone types would reveal other ballots. The clerk's desk has its own search box, because data_table's unticks the rows that it hides.
