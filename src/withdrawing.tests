@@ -2,8 +2,12 @@ import tasks
 import test_tabs { BrowserTab, css }
 import server/scenarios { TestClient, becomes_true, kill, move_clock, start, wait }
 import ./account { joined, signed_in }
+import ./awards { open_award }
+import ./ballots { cast }
+import ./desk { close_now }
 import ./main { play }
 import ./people { invited }
+import ./publishing { publish_now }
 import ./results { Outcome, close_papers, publish_papers }
 import ./rounds
 import ./ruling_out { eleven_papers, rule_out }
@@ -85,7 +89,11 @@ test "nothing is withdrawn before the count" {
 test "of two withdrawals that are sent at once, only one is accepted" {
   play(() => {
     clerks = [signed_in("admin"), invited("cy", :clerk).0]
-    (id, titles) = (publish_papers(clerks[0], eleven_papers), ["Birch", "Moths"])
+    (id, titles) = (open_award(clerks[0]), ["Birch", "Moths"])
+    cast(clerks[0], id, ["Ash", "Birch", "Moths"])
+    cast(clerks[1], id, titles)
+    close_now(clerks[0], id)
+    publish_now(clerks[0], id)
     simulate(only: [], () => {
       replies = tasks.map_index(2, i => {
         clerks[i].post_call(
