@@ -1,12 +1,12 @@
 # Notes
 
 ## Open questions
-None.
+- **Should the desk say how many members a reminder went to before the count is published?** The reminders ticket asks for the number on every reminder, but that breaks rule 10. A clerk can see the list of people, so "Sent to 2 members" in a circle of four says that there are two ballots. By disabling the others for a moment, they could also learn whether one member has nominated. So the number is saved with each reminder, and shown once the count is published. Until then, and for good if the award is called off, the desk gives just the date and time. To show it sooner, rule 10 has to be relaxed.
 
 ## Who may see and do what
 - **A visitor** can only sign in. Nobody joins without an invitation, since a second account would be a second ballot.
 - **A member** sees every award, fills in their own ballot, and reads every published count.
-- **A clerk** is a member who also opens awards, closes nominations, merges titles, rules works out, publishes the count, withdraws works from the shortlist, and invites or disables members.
+- **A clerk** is a member who also opens awards, sends reminders, closes nominations, merges titles, rules works out, publishes the count, withdraws works from the shortlist, and invites or disables members.
 - **An admin** is a clerk who also gives out roles. They see no more of the ballots than a clerk does.
 
 ## Rules that always hold
@@ -26,12 +26,20 @@ None.
 14. No work is ruled out or withdrawn without a clerk's reason that every member can read with the shortlist.
 15. Only a clerk withdraws a work, and only one that's on the shortlist. A withdrawal changes no round, costs no other finalist their place, and is never undone.
 16. The reserves are the works that left the count, with the last to leave first. Each withdrawal calls up the first of them, if any remains. A withdrawn work never returns.
+17. Only a clerk sends a reminder, only while ballots can change, and never within 24 hours of that award's last. A refused reminder sends nothing, and isn't listed.
+18. A reminder goes to just the members whose ballots for that award are empty at that moment, whatever their roles, apart from those who are disabled or haven't accepted their invitations. That holds even if the server restarts as it's being sent. Each mail is addressed to one member alone.
+19. A reminder changes no ballot, deadline or count.
 
 ## Other rules
 - The clerk sees no titles until nominations are closed, and can't reopen them. Watching the list grow would show who named what.
 - A deadline is optional, and has to be in the future when it's set. Ballots lock at that instant. Until the clerk closes nominations and sees the titles, they can still move it.
 - A ballot holds 1 to 10 stories and a shortlist 1 to 20, as the clerk chooses. If fewer works are named than there are places, all are shortlisted.
 - A ballot isn't a ranking, so its lines have no numbers. In a published count, the reader's own choices are marked "On your ballot".
+- A clerk sends a reminder from the desk, after confirming. It's refused where the site can't send mail. One that comes too soon is told when the next can go, in UTC, rounded up to the minute.
+- A reminder's subject is "Reminder: " and the award's name, with a space for any line break or other control character. It says that the member hasn't nominated yet, gives any deadline in UTC, and links to the award.
+- A reminder's mail is tried again for three days, as an invitation's is. Whom it goes to and what it says are fixed when the clerk confirms, so a late one still goes to a member who has since nominated or been disabled, and has the deadline of that time.
+- A reminder is accepted and listed even if everyone has nominated, since a refusal would say how many ballots there are.
+- The desk lists an award's reminders at every stage, oldest first, each with its date and time. Once the count is published, each also says how many members it went to, which includes any whose mail was never delivered. Clerks have a link to the desk at every stage.
 - A disabled member's ballot counts, since otherwise a clerk could strike out ballots.
 - A spelling is a title with an optional author. Stray spaces and invisible characters are tidied away, apart from those that can shape an emoji or a script such as Persian. Any other difference, even of capitals, waits for the clerk.
 - The app suggests merges, and never makes one. The clerk may publish with suggestions unanswered, after a warning.
@@ -57,6 +65,7 @@ These follow from the brief and from the owner's decisions.
 
 - **The rounds can give a ballot away.** They never give names. But when a work that was on one ballot leaves, they show which works its share went to. That often spells out the whole ballot, as it did for 14 of 20 in a trial, so anyone who can guess who named that work learns the rest. Members are told so beside the open ballot, and under "How it works".
 - **The spellings hint at counts.** Three spellings of a title tell the clerk that it was written at least three times.
+- **Reminders hint at who nominated when.** Once the count is published, their numbers tell a clerk how many members had yet to nominate at each. In a small circle, or where the clerk had disabled the others, that can say whether one member had, though not what they named. Whoever runs the mail relay sees who was reminded.
 - **A clerk is trusted with names, merges, rulings, withdrawals, invitations and an award's details.** Nothing prevents these:
   - They can give a work any name, even another story's, or merge works that are unrelated. Members only find out afterward, under "All works".
   - They can rule out or withdraw any work, and they withdraw knowing which reserve is next. Members can read each reason, but nothing checks that it's true.
