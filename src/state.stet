@@ -48,6 +48,10 @@ pub data Count { works: List<Story>, rounds: List<Round>, published_at: Moment }
 
 pub data Withdrawal { work: Size, reason: Reason, made_at: Moment }
 
+// `recipients` is how many members it went to. It would give away how many ballots there are, so no
+// reply has it until the count is published.
+pub data Reminder { sent_at: Moment, recipients: Size }
+
 pub type State {
   // By user id. Show these to others, and not email addresses.
   pub names: store.Table<Text, UserName> = store.Table(),
@@ -65,6 +69,9 @@ pub type State {
 
   // By award, in the order in which they were made.
   pub withdrawals: store.Table<Text, List<Withdrawal>> = store.Table(),
+
+  // By award, oldest first.
+  pub reminders: store.Table<Text, List<Reminder>> = store.Table(),
 }
 
 pub State is store.Tables
@@ -91,7 +98,8 @@ pub State is saved_state.Stored {
   // nothing is saved. Those with a `proved require` are also proved of every mutation.
   fn rules(before: State, after: State, edit tx: saved_state.Tx) {
     // A new table won't compile until it's listed here. Give it a rule, or write `name: _`.
-    State { names, awards, ballots, spellings, distinctions, counts, withdrawals } = after
+    State { names, awards, ballots, spellings, distinctions, counts, withdrawals, reminders } =
+      after
 
     is_clerk = tx.role >= Role.clerk.rank()
 
@@ -181,6 +189,22 @@ pub State is saved_state.Stored {
     kept_withdrawals = tx.keeps_rule("no withdrawal is altered or undone", is_added_to)
     proved require kept_withdrawals
 
+    only_clerk_reminds = reminders.all_changes(before.reminders, (id, _, _) => {
+      is_clerk and before.awards.get(id) is some(award) and award.is_open_at(tx.now)
+    })
+
+    kept_reminding =
+      tx.keeps_rule("only a clerk reminds, and only while ballots can change", only_clerk_reminds)
+    proved require kept_reminding
+
+    is_spaced_out = reminders.all_changes(before.reminders, (_, old_list, new_list) => {
+      is_next_reminder(old_list else [], new_list else [], tx.now)
+    })
+
+    kept_spacing =
+      tx.keeps_rule("a reminder is only added, 24 hours or more after the last", is_spaced_out)
+    proved require kept_spacing
+
     // Every change keeps the rows sound by itself, so the audit below never refuses one.
     if not tx.skips_proof {
       proof soundness.untouched_awards(after, before)
@@ -207,6 +231,13 @@ fn is_next_step(old_award: Award?, new_award: Award?) -> Bool {
   next = new_award else return false
   previous = old_award else return next.stage == :nominating
   next.terms == previous.terms and may_move(previous.stage, next.stage)
+}
+
+fn is_next_reminder(earlier: [Reminder], later: [Reminder], now: Moment) -> Bool {
+  if earlier.last() is some(last) and now - last.sent_at < 24h { return false }
+  later.size == earlier.size + 1
+    and later[..earlier.size] == earlier
+    and later[earlier.size].sent_at == now
 }
 
 table may_move(from: Stage, to: Stage) -> Bool {

@@ -196,3 +196,48 @@ test "only a work that's on the shortlist is withdrawn" {
   expect rule_broken_by(:clerk, :published, [declined], [declined, second])
     .contains("shortlist come from")
 }
+
+fn reminder_at(sent_at: Moment) -> Reminder { Reminder { sent_at, recipients: 2 } }
+
+test "only a clerk reminds, and only while ballots can change" {
+  (early, late) = ([reminder_at(noon - 1ms)], [reminder_at(noon)])
+  expect is_allowed("clerk", :nominating, noon - 1ms, db => db.reminders.put("best", early))
+  expect not is_allowed("ann", :nominating, noon - 1ms, db => db.reminders.put("best", early))
+  expect not is_allowed("clerk", :nominating, noon - 1ms, db => db.reminders.put("other", early))
+  expect not is_allowed("clerk", :nominating, noon, db => db.reminders.put("best", late))
+  stage = each(Stage.merging, Stage.published, Stage.called_off)
+  expect not is_allowed("clerk", stage, noon - 1ms, db => db.reminders.put("best", early))
+}
+
+const first_reminder = reminder_at(noon - 48h)
+
+// Returns whether a clerk may give these reminders to an award that has had its first.
+fn may_list(reminders: List<Reminder>?, now: Moment) -> Bool {
+  var before = sample_at(:nominating)
+  before.reminders.put("best", [first_reminder])
+  var after = copy before, tx = saved_state.fake_tx("clerk", now, Role.clerk.rank())
+  if reminders is some(list) {
+    after.reminders.put("best", list)
+  } else {
+    after.reminders.remove("best")
+  }
+
+  saved_state.run_rules(before, after, edit tx)
+  tx.broken_rule is none
+}
+
+test "a reminder comes 24 hours or more after the last" {
+  due = first_reminder.sent_at + 24h
+  expect may_list([first_reminder, reminder_at(due)], due)
+  now = due - each(1ms, 24h, 48h)
+  expect not may_list([first_reminder, reminder_at(now)], now)
+}
+
+test "no reminder is altered, dropped, misdated or doubled" {
+  now = noon - 1h
+  (next, altered) = (reminder_at(now), Reminder { ..first_reminder, recipients: 3 })
+  expect not may_list(none, now) and not may_list([next], now)
+  expect not may_list([altered, next], now)
+  expect not may_list([first_reminder, reminder_at(now - 1ms)], now)
+  expect not may_list([first_reminder, next, next], now)
+}
