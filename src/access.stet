@@ -2,6 +2,7 @@
 // user themselves. Those that are only for clerks take a `Staff`.
 import calls
 import server/backend { User }
+import server/members { Member }
 import server/private_rows
 import ../share/award { Stage }
 import ../share/story { Story }
@@ -50,6 +51,15 @@ pub fn own_stories(db: State, user: User, id: Str) -> List<Story> {
 
   stored = db.ballots.get((id, user.id)) else return []
   stored.read(private_rows.read_as(user.id))?.stories else []
+}
+
+// Returns those of the circle whom a reminder is for. No reply may say who they are.
+pub fn yet_to_nominate(db: State, id: Str, circle: [Member]) -> List<Member> {
+  circle.filter(member => {
+    if member.disabled or member.invited { return false }
+    stored = db.ballots.get((id, member.id)) else return true
+    state.story_count(stored) == 0
+  })
 }
 
 // This is all that the clerk learns from the ballots. It has each spelling once, alphabetically.

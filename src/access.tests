@@ -165,7 +165,7 @@ fn set_up_users(name: Str) -> Customer {
     staff: [copy admin, copy clerk],  // They may see every user's data.
     staff_only: [
       "/_calls/people/*", "/_calls/awards/open", "/_calls/awards/update", "/_calls/awards/call_off",
-      "/_calls/desk/*", "/_calls/publishing/*", "/_calls/withdrawing/*",
+      "/_calls/desk/*", "/_calls/publishing/*", "/_calls/withdrawing/*", "/_calls/reminders/*",
     ],
     refused: [(signed_out, "/_calls/account/my_name"), (clerk, only_for_admins)],
     leavers: [(leaver, admin.new_call(Server.people.set_disabled(leaver_id, true)))],

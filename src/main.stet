@@ -15,6 +15,7 @@ import server/saved_state
 import ./access
 import ./draws
 import ./people
+import ./reminders
 import ./routes
 import ./rulings
 import ./secrecy
@@ -24,10 +25,14 @@ import ./state { database }
 claim never uses private_rows.read_as except [
   access.own_stories,
   access.stories_named,
+  access.yet_to_nominate,
   access.counted_ballots,
   state.State.rules,
   state.State.invariants,
 ]
+
+// Nothing but a reminder can ask who has nominated.
+claim never uses access.yet_to_nominate except [reminders.Sending.save]
 
 fn main() {
   system.private_file_modes()  // so that this machine's other users can't read what it saves

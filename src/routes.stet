@@ -8,6 +8,8 @@ import ./ballots
 import ./desk
 import ./people
 import ./publishing
+import ./reminder_mail
+import ./reminders
 import ./reset
 import ./results
 import ./rounds
@@ -29,6 +31,7 @@ pub fn add(edit router: backend.Router) {
   desk.add_routes(edit router)
   people.add_routes(edit router)
   publishing.add_routes(edit router)
+  reminders.add_routes(edit router)
   reset.add_routes(edit router)
   results.add_routes(edit router)
   rounds.add_routes(edit router)
@@ -36,6 +39,7 @@ pub fn add(edit router: backend.Router) {
   backend.add_sign_out(edit router, database)
   router.background(() => account_mail.send_codes(database))
   router.background(() => account_mail.send_links(database))
+  router.background(() => reminder_mail.send_letters())
 }
 
 // Says who sent each request.

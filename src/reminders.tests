@@ -1,0 +1,146 @@
+import time
+import server/scenarios {
+  Checkpoint, TestClient, anonymous, checkpoint, kill, move_clock, start, wait,
+}
+import ../share/award { Details, Terms }
+import ../share/story { Story }
+import ./account { joined, signed_in }
+import ./awards { open_award, status_seen }
+import ./ballots { cast }
+import ./desk { close_now }
+import ./main { play }
+import ./people { invited }
+
+with scenarios
+
+pub data Circle { clerk: TestClient, ann_id: Text, bo: TestClient, id: Text }
+
+// The clerk has named Birch, and Ann Ash. Bo has named nothing, and Cy has removed his only story.
+// Di is disabled, and Ed hasn't accepted his invitation.
+pub fn gather_circle(deadline: Moment? = none) -> Circle {
+  (clerk, (ann, ann_id), bo, cy) = (signed_in("admin"), invited("ann"), joined("bo"), joined("cy"))
+  clerk.send(Server.people.set_disabled(invited("di").1, true))
+  clerk.send(Server.people.invite("ed", "ed@example.com", :member))
+  id = open_award(clerk, deadline: deadline)
+  cast(clerk, id, ["Birch"])
+  cast(ann, id, ["Ash"])
+  cast(cy, id, ["Cedar"])
+  cy.send(Server.ballots.remove(id, Story { title: "Cedar" }))
+  wait(2s)  // for Ed's invitation to arrive
+  Circle { clerk, ann_id, bo, id }
+}
+
+pub fn remind(clerk: TestClient, id: Str) { clerk.send(Server.reminders.send(id)) }
+
+// Waits for the mail, and returns whom each went to, in alphabetical order.
+pub fn mailed(since: Checkpoint) -> Text {
+  wait(5s)
+  names = since.outgoing_calls("MAIL").map(call => Text(call.header("to").cut('@').0))
+  names.sorted().join(" ")
+}
+
+pub fn moment(text: Str) -> Moment { time.parse(text) else panic("that isn't a time") }
+
+fn move_clock_to(when: Moment) { move_clock(when - Moment.from_ms(checkpoint().at)) }
+
+test "a reminder goes to each member whose ballot is empty, and to them alone" {
+  (deadline, sentence) = each(
+    (some(moment("2027-03-15T19:00:00+01:00")), " The deadline is 15 March 2027 at 18:00 UTC."),
+    (none, ""),
+  )
+  play(() => {
+    circle = gather_circle(deadline: deadline)
+    since = checkpoint()
+    remind(circle.clerk, circle.id)
+    expect mailed(since) == "bo cy"
+    for (name, other) in [("bo", "cy"), ("cy", "bo")] {
+      [letter] = since.outgoing_calls("MAIL {name}@example.com") else panic("each gets one")
+      expect letter.header("subject") == "Reminder: Best Story" and not letter.contains("{other}@")
+      expect letter.body.lines() == [
+        "You haven't nominated yet for Best Story.{sentence}",
+        "",
+        "To nominate, open this link:",
+        "https://app.example/awards/{circle.id}",
+      ]
+    }
+  })
+}
+
+test "the next reminder waits 24 hours, even after a restart, and skips who has since nominated" {
+  play(() => {
+    Circle { clerk, bo, id, .. } = gather_circle()
+    move_clock_to(moment("2027-03-01T10:00:30Z"))
+    remind(clerk, id)
+    wait(5s)
+    cast(bo, id, ["Ash"])
+    kill()
+    start([])
+
+    since = checkpoint()
+    move_clock_to(moment("2027-03-02T09:59:30Z"))
+    expect remind(clerk, id) fails e
+      and e.message.contains("The next can go on 2 March 2027 at 10:01 UTC.")
+    expect mailed(since) == ""
+    move_clock_to(moment("2027-03-02T10:00:30Z"))
+    remind(clerk, id)
+    expect mailed(since) == "cy"
+  })
+}
+
+test "each award has its own reminders, which go to clerks too" {
+  play(() => {
+    Circle { clerk, id, .. } = gather_circle()
+    remind(clerk, id)
+    wait(5s)
+    move_clock(1h)
+    poem = clerk.send(
+      Server.awards.open(Details { name: "Best Poem" }, Terms { ballot_size: 1, places: 1 })
+    )
+    since = checkpoint()
+    remind(clerk, poem)
+    expect mailed(since) == "admin ann bo cy"
+    for letter in since.outgoing_calls("MAIL") {
+      expect letter.header("subject") == "Reminder: Best Poem" and letter.contains("/awards/{poem}")
+    }
+  })
+}
+
+pub type Ending = deadline | closing | calling_off
+
+pub fn end_nominations(clerk: TestClient, id: Str, ending: Ending) {
+  match ending {
+    :deadline => move_clock_to(
+      clerk.send(Server.awards.one(id)).details.deadline else panic("it has no deadline")
+    )
+    :closing => close_now(clerk, id)
+    :calling_off => clerk.send(Server.awards.call_off(id, status_seen(clerk, id)))
+  }
+}
+
+test "only a clerk sends a reminder, and only while ballots can change" {
+  (ending, refusal) =
+    each((each(Ending.deadline, Ending.closing), "have closed"), (Ending.calling_off, "called off"))
+  play(() => {
+    Circle { clerk, bo, id, .. } = gather_circle(deadline: moment("2027-03-01T18:00:00Z"))
+    since = checkpoint()
+    expect remind(bo, id) fails e and e.kind is :forbidden
+    expect remind(anonymous(), id) fails e and e.kind is :signed_out
+    expect remind(clerk, "no-such-award") fails e and e.kind is :not_found
+    end_nominations(clerk, id, ending)
+    expect remind(clerk, id) fails e and e.message.contains(refusal)
+    expect mailed(since) == ""
+  })
+}
+
+test "a reminder is refused where the site can't send mail, and doesn't hold up the next" {
+  play(() => {
+    Circle { clerk, id, .. } = gather_circle()
+    since = checkpoint()
+    start(["MAIL_FROM=nobody"])
+    expect remind(clerk, id) fails e and e.message.contains("can't send email")
+    start(["MAIL_FROM=app@example.com"])
+    expect mailed(since) == ""
+    remind(clerk, id)
+    expect mailed(since) == "bo cy"
+  })
+}
