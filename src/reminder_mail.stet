@@ -2,6 +2,7 @@
 import error
 import json { Json }
 import smtp
+import time
 import zone
 import server/backend { Tx }
 import server/jobs
@@ -67,4 +68,8 @@ fn on_one_line(name: Str) -> Text {
   line
 }
 
-pub fn in_utc(moment: Moment) -> Text { zone.format("%-d %B %Y at %H:%M UTC", moment) }
+pub fn in_utc(moment: Moment) -> Text {
+  // A deadline may be later than the year 9999, where `zone.format` stops.
+  if moment.ms() > time.max_millis { return "{moment} (UTC)" }
+  zone.format("%-d %B %Y at %H:%M UTC", moment)
+}

@@ -1,6 +1,7 @@
+import tasks
 import time
 import server/scenarios {
-  Checkpoint, TestClient, anonymous, checkpoint, kill, move_clock, start, wait,
+  Checkpoint, TestClient, anonymous, checkpoint, kill, move_clock, set_peer, start, wait,
 }
 import ../share/award { Details, Terms }
 import ../share/story { Story }
@@ -142,5 +143,76 @@ test "a reminder is refused where the site can't send mail, and doesn't hold up 
     expect mailed(since) == ""
     remind(clerk, id)
     expect mailed(since) == "bo cy"
+  })
+}
+
+test "of two reminders that are sent at once, only one is accepted" {
+  play(() => {
+    Circle { clerk, ann_id, id, .. } = gather_circle()
+    clerk.send(Server.people.set_role(ann_id, :clerk))
+    (clerks, since) = ([clerk, signed_in("ann")], checkpoint())
+    replies = simulate(only: [], () => {
+      tasks.map_index(2, i => clerks[i].post_call(Server.reminders.send(id)))
+    })
+
+    expect replies.count(reply => reply.status() < 300) == 1
+    expect replies.count(reply => reply.contains("The next can go on")) == 1
+    expect mailed(since) == "bo cy"
+  })
+}
+
+test "a reminder outlasts a relay that's down and a restart, and goes to whom it was meant for" {
+  play(() => {
+    Circle { clerk, bo, id, .. } = gather_circle()
+    since = checkpoint()
+    set_peer("smtp", :down)
+    remind(clerk, id)
+    expect mailed(since) == ""
+
+    // Whose ballots are empty was settled when the clerk confirmed.
+    cast(bo, id, ["Ash"])
+    clerk.send(Server.ballots.remove(id, Story { title: "Birch" }))
+    kill()
+    start([])
+    wait(each(1m, 48h))
+    set_peer("smtp", :ok)
+    wait(2h)
+    expect mailed(since) == "bo cy"
+  })
+}
+
+// A mail is sent again if the server dies before it hears that the relay has it. That one has the
+// same id, so that the mailbox can hide it.
+test "whatever fails as a reminder is sent, it goes to just its members" {
+  set_time_limit(5m)
+  play(() => {
+    Circle { clerk, id, .. } = gather_circle()
+    (same_call, since) = (clerk.with_header("idempotency-key", "remind"), checkpoint())
+    simulate(() => {
+      _ = same_call.post_call(Server.reminders.send(id))
+      wait(1s)
+    })
+
+    remind(same_call, id)
+    wait(2h, jumps: 20)
+    letters = since.outgoing_calls("MAIL")
+    addresses = Map.of(letters, letter => (letter.header("message-id"), letter.header("to")))
+    expect addresses.values().sorted() == ["bo@example.com", "cy@example.com"]
+  })
+}
+
+test "an odd name or address doesn't stop a reminder" {
+  (name, shown) = each(
+    ("Best\r\nBcc: x@example.com\u{0}\u{7f}\t.", "Best  Bcc: x@example.com   ."),
+    ("é".repeat(80), "é".repeat(80)),
+    ("Best\u{85}\u{2028}=?utf-8?q?x?=", "Best\u{85}\u{2028}=?utf-8?q?x?="),
+  )
+  play(() => {
+    (clerk, _) = (signed_in("admin"), joined("zoë"))
+    id = clerk.send(Server.awards.open(Details { name }, Terms { ballot_size: 1, places: 1 }))
+    since = checkpoint()
+    remind(clerk, id)
+    expect mailed(since) == "admin zoë"
+    expect since.outgoing_calls("MAIL").all(it => it.header("subject") == "Reminder: {shown}")
   })
 }
