@@ -9,6 +9,7 @@ import ./ballots { cast }
 import ./main { play }
 import ./people { invited }
 import ./publishing { publish_now, publish_one_ballot }
+import ./reminders { Ending, end_nominations, remind }
 import ./suggestions { Suggestion }
 import ./desk { close_now, merge_as, works_named }
 import ./withdrawing
@@ -59,6 +60,30 @@ test "while nominations are open, nobody else can tell that a member has a ballo
 
     try_every_write([copy admin, copy bo], id)
   })
+}
+
+// Ann's ballot decides whether the reminder goes to anyone. Only she gets the mail, and the
+// spellings are the same either way.
+test "until the count is published, a reminder doesn't tell a clerk who has nominated"
+    with scenarios {
+  set_time_limit(5m)
+  ending: Ending? = each(none, some(Ending.closing), some(Ending.calling_off))
+  two_worlds.run(
+    play,
+    worlds => {
+      (admin, ann) = (signed_in("admin"), joined("ann"))
+      id = open_award(admin)
+      cast(admin, id, ["Moths"])
+      _ = worlds.secretly(owner: ann, outsiders: [admin, anonymous()], () => {
+        ann.post_call(Server.ballots.nominate(id, Story { title: "Moths" }))
+      })
+
+      remind(admin, id)
+      if ending is some(how) { end_nominations(admin, id, how) }
+      try_every_write([copy admin], id)
+    },
+    except: ["POST /_calls/publishing/publish"],
+  )
 }
 
 // Ann's choice changes both the counts and who named what, but not which spellings there are.

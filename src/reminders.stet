@@ -1,11 +1,22 @@
-// Reminds the members who haven't nominated. How many there are says how many ballots there are, so
-// a reminder's reply is the same whoever it goes to, even if that's nobody.
+// Reminds the members who haven't nominated. Their number would tell a clerk how many ballots there
+// are, so no reply depends on it until the count is published, even if it's zero.
 import calls
 import server/backend { After, Staff, Tx }
 import ./access
 import ./account_mail
 import ./reminder_mail { Letter, in_utc }
 import ./state { Reminder, State }
+
+pub data ShownReminder { sent_at: Moment, recipients: Size? }
+
+// Gives the oldest first.
+export query list(_clerk: Staff, db: State, id: Text) -> List<ShownReminder> {
+  is_published = access.award(db, id).stage == :published
+  (db.reminders.get(id) else []).map(reminder => ShownReminder {
+    sent_at: reminder.sent_at,
+    recipients: if is_published { reminder.recipients } else { none },
+  })
+}
 
 // Checking the mail settings needs a port, so Sending's `save` is the transaction.
 export mutation send(_: Staff, id: Text) -> After<Sending, ()> {

@@ -11,6 +11,8 @@ import ./ballots { cast }
 import ./desk { close_now }
 import ./main { play }
 import ./people { invited }
+import ./publishing { publish_now }
+import ./results
 
 with scenarios
 
@@ -32,6 +34,10 @@ pub fn gather_circle(deadline: Moment? = none) -> Circle {
 }
 
 pub fn remind(clerk: TestClient, id: Str) { clerk.send(Server.reminders.send(id)) }
+
+fn listed(clerk: TestClient, id: Str) -> List<ShownReminder> {
+  clerk.send(Server.reminders.list(id))
+}
 
 // Waits for the mail, and returns whom each went to, in alphabetical order.
 pub fn mailed(since: Checkpoint) -> Text {
@@ -67,7 +73,7 @@ test "a reminder goes to each member whose ballot is empty, and to them alone" {
   })
 }
 
-test "the next reminder waits 24 hours, even after a restart, and skips who has since nominated" {
+test "the next reminder waits 24 hours, even after a restart, and both are listed for good" {
   play(() => {
     Circle { clerk, bo, id, .. } = gather_circle()
     move_clock_to(moment("2027-03-01T10:00:30Z"))
@@ -85,6 +91,15 @@ test "the next reminder waits 24 hours, even after a restart, and skips who has 
     move_clock_to(moment("2027-03-02T10:00:30Z"))
     remind(clerk, id)
     expect mailed(since) == "cy"
+
+    close_now(clerk, id)
+    publish_now(clerk, id)
+    kill()
+    start([])
+    expect clerk.send(Server.results.outcome(id))?.ballot_count == 3
+    [first, second] = listed(clerk, id) else panic("two were sent")
+    expect second.sent_at - first.sent_at == 24h
+    expect (first.recipients, second.recipients) == (some(2), some(1))
   })
 }
 
@@ -129,7 +144,8 @@ test "only a clerk sends a reminder, and only while ballots can change" {
     expect remind(clerk, "no-such-award") fails e and e.kind is :not_found
     end_nominations(clerk, id, ending)
     expect remind(clerk, id) fails e and e.message.contains(refusal)
-    expect mailed(since) == ""
+    expect mailed(since) == "" and listed(clerk, id).is_empty()
+    expect listed(bo, id) fails e and e.kind is :forbidden
   })
 }
 
@@ -140,7 +156,7 @@ test "a reminder is refused where the site can't send mail, and doesn't hold up 
     start(["MAIL_FROM=nobody"])
     expect remind(clerk, id) fails e and e.message.contains("can't send email")
     start(["MAIL_FROM=app@example.com"])
-    expect mailed(since) == ""
+    expect mailed(since) == "" and listed(clerk, id).is_empty()
     remind(clerk, id)
     expect mailed(since) == "bo cy"
   })
@@ -157,7 +173,7 @@ test "of two reminders that are sent at once, only one is accepted" {
 
     expect replies.count(reply => reply.status() < 300) == 1
     expect replies.count(reply => reply.contains("The next can go on")) == 1
-    expect mailed(since) == "bo cy"
+    expect mailed(since) == "bo cy" and listed(clerk, id).size == 1
   })
 }
 
@@ -198,6 +214,7 @@ test "whatever fails as a reminder is sent, it goes to just its members" {
     letters = since.outgoing_calls("MAIL")
     addresses = Map.of(letters, letter => (letter.header("message-id"), letter.header("to")))
     expect addresses.values().sorted() == ["bo@example.com", "cy@example.com"]
+    expect listed(clerk, id).size == 1
   })
 }
 
