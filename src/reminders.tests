@@ -1,4 +1,5 @@
 import tasks
+import test_tabs { css }
 import time
 import server/scenarios {
   Checkpoint, TestClient, anonymous, checkpoint, kill, move_clock, set_peer, start, wait,
@@ -231,5 +232,68 @@ test "an odd name or address doesn't stop a reminder" {
     remind(clerk, id)
     expect mailed(since) == "admin zoë"
     expect since.outgoing_calls("MAIL").all(it => it.header("subject") == "Reminder: {shown}")
+  })
+}
+
+// ## Through the page
+
+test "a clerk sends reminders from the desk, which lists them at every stage" with test_tabs {
+  play(() => {
+    Circle { clerk, bo, id, .. } = gather_circle()
+    (office, since) = (clerk.open_tab("/awards/{id}/desk"), checkpoint())
+    expect office.is_visible("None has been sent.")
+    for step in ["Send a reminder", "Cancel"] { office.click(step) }
+    expect mailed(since) == ""
+    move_clock_to(moment("2027-03-01T10:00:30Z"))
+    for step in ["Send a reminder", "Send it"] { office.click(step) }
+    expect mailed(since) == "bo cy"
+
+    link = since.outgoing_calls("MAIL bo@example.com")[0].body.lines().last() else ""
+    home = bo.open_tab(link.strip_prefix("https://app.example") else panic("it leads elsewhere"))
+    expect home.texts(css("h1")) == ["Best Story"]
+    home.type("Title", "Ash")
+    home.click("Nominate")
+
+    for step in ["Send a reminder", "Send it"] { office.click(step) }
+    expect office.has_text(css("body"), "The next can go on 2 March 2027 at 10:01 UTC.")
+    move_clock_to(moment("2027-03-02T10:01:00Z"))
+    for step in ["Send a reminder", "Send it"] { office.click(step) }
+    (first, second) = ("Mar 1, 2027, 10:00 AM", "Mar 2, 2027, 10:01 AM")
+    expect office.texts(css(".reminders li")) == [first, second]
+    for step in ["Close nominations", "Close them"] { office.click(step) }
+    expect office.texts(css(".reminders li")) == [first, second]
+
+    for step in ["Count and publish", "Publish", "Clerk's desk"] { office.click(step) }
+    expect office.texts(css(".reminders li"))
+      == ["{first} Sent to 2 members", "{second} Sent to 1 member"]
+    expect not office.is_visible("Send a reminder")
+    home.reload()
+    expect home.is_visible("All works") and not home.is_visible("Clerk's desk")
+  })
+}
+
+test "once ballots can't change, the desk offers no reminder, and keeps its list" with test_tabs {
+  ending = each(Ending.deadline, Ending.closing, Ending.calling_off)
+  was_sent = each(false, true)
+  play(() => {
+    clerk = signed_in("admin")
+    id = open_award(clerk, deadline: moment("2027-03-01T18:00:00Z"))
+    if was_sent { remind(clerk, id) }
+    end_nominations(clerk, id, ending)
+    office = clerk.open_tab("/awards/{id}")
+    office.click("Clerk's desk")
+    expect not office.is_visible("Send a reminder")
+    expect office.texts(css(".reminders li")).join("")
+      == if was_sent { "Mar 1, 2027, 9:00 AM" } else { "" }
+  })
+}
+
+test "a desk that's left open stops offering a reminder at the deadline" with test_tabs {
+  play(() => {
+    clerk = signed_in("admin")
+    office = clerk.open_tab("/awards/{open_award(clerk, deadline: Clock.now() + 1m)}/desk")
+    expect office.is_visible("Send a reminder")
+    wait(2m)
+    expect not office.is_visible("Send a reminder")
   })
 }

@@ -25,11 +25,12 @@ pub view AwardLayout(id: Text, children: view()) at "/awards/{id}" in Shell {
         <SectionLink href="/awards/{id}" segment={id}>"Shortlist"</SectionLink>
         <SectionLink href="/awards/{id}/rounds" segment="rounds">"Rounds"</SectionLink>
         <SectionLink href="/awards/{id}/works" segment="works">"All works"</SectionLink>
+        if @is_clerk { <DeskLink id={id}/> }
       </nav>
-    } else if @is_clerk and @award.stage != :called_off {
+    } else if @is_clerk {
       <nav class="sections" aria-label="This award">
         <SectionLink href="/awards/{id}" segment={id}>"Your ballot"</SectionLink>
-        <SectionLink href="/awards/{id}/desk" segment="desk">"Clerk's desk"</SectionLink>
+        <DeskLink id={id}/>
       </nav>
     }
     children()
@@ -40,6 +41,10 @@ view SectionLink(segment: Str, children: view(), ...a) {
   <a aria-current={if is_at(segment) { "page" }} ...>
     children()
   </a>
+}
+
+view DeskLink(id: Text) {
+  <SectionLink href="/awards/{id}/desk" segment="desk">"Clerk's desk"</SectionLink>
 }
 
 view AwardScreen(id: Text) at "/awards/{id}" in AwardLayout {

@@ -7,14 +7,17 @@ import ../../share/award { Status }
 import ../../src/awards { ShownAward }
 import ../../src/desk { Desk }
 import ../../src/publishing
+import ../../src/reminders
 import ./award_forms { DetailsForm }
 import ./award_screen { AwardLayout }
+import ./desk_reminders { Reminders }
 import ./desk_suggestions { Suggestions }
 import ./desk_table { WorksTable }
 
 view DeskScreen(id: Text) at "/awards/{id}/desk" in AwardLayout {
   live award = await Server.awards.one(id)
   live shown = await Server.desk.show(id)
+  live sent = await Server.reminders.list(id)
 
   match @award.stage {
     :nominating => <div class="columns">
@@ -33,6 +36,7 @@ view DeskScreen(id: Text) at "/awards/{id}/desk" in AwardLayout {
     </p>
     :called_off => <p class="alert">"This award was called off."</p>
   }
+  if @award.is_open or not @sent.is_empty() { <Reminders award={@award} sent={@sent}/> }
   if @award.stage is :nominating | :merging { <div><CallOffButton award={@award}/></div> }
 }
 
