@@ -68,6 +68,15 @@ def invite_circle(clerk, log, size):
     return [sign_in(name) for name in names]
 
 
+def reminded(log, count):
+    """Waits for that many reminders to be printed, and returns whom each went to."""
+    def names():
+        found = re.findall(r'to "(\w+)@example.com": "Reminder: ', log.read_text())
+        return len(found) >= count and sorted(found)
+
+    return wait_for(names)
+
+
 @contextlib.contextmanager
 def serving(saved=None):
     """Runs the server, on a copy of the folder `saved` if there is one, and gives its log's path."""

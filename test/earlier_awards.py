@@ -1,13 +1,18 @@
 #!/usr/bin/env python3
-"""Opens awards that were saved before a work could be ruled out or withdrawn, and does both.
+"""Opens awards that earlier builds saved, and does to them what those builds couldn't.
 
-The build of that time wrote saved_before_rulings/. Each of its awards has two places:
+saved_before_rulings/ is from before a work could be ruled out or withdrawn. Each award has two places:
 - "Published" has the ballots Ash, Ash, Birch and Cedar, and Birch left by lot.
 - "Merging" has Ash and Moths, Birch and "mohts", Birch, and Cedar. "mohts" is merged into Moths.
+
+saved_before_reminders/ has the admin, member0 and member1, and two awards with two places:
+- "Published" has Ash, Birch and Moths, then Ash, Birch and Cedar, and then Ash. Moths was ruled out,
+  and Birch withdrawn.
+- "Open" has only member0's ballot.
 """
 from pathlib import Path
 
-from circle import serving, sign_in, wait_for
+from circle import reminded, serving, sign_in, wait_for
 
 
 def shortlist(outcome):
@@ -45,8 +50,28 @@ def rule_on(clerk, award):
     assert entry["work"] == moths | {"ruling": "Too long"} and entry["ballots"] == 2
 
 
-with serving(saved=Path(__file__).parent / "saved_before_rulings"):
+def check_as_it_was(clerk, award):
+    assert figures(clerk, award, 1) == [("Ash", 1, 11 / 6, 3), ("Birch", 3, 5 / 6, 2), ("Cedar", 2, 1 / 3, 1)]
+    outcome = clerk.call("results/outcome", id=award)
+    assert shortlist(outcome) == ["Ash", "Cedar"] and outcome["ballot_count"] == 3
+    [ruling], [withdrawal] = outcome["ruled_out"], outcome["withdrawals"]
+    assert (ruling["work"]["name"]["title"], ruling["work"]["ruling"]) == ("Moths", "Too long")
+    assert (withdrawal["name"]["title"], withdrawal["reason"]) == ("Birch", "Declined")
+    assert clerk.call("reminders/list", id=award) == []
+
+
+def admin_and_awards():
     admin = wait_for(lambda: sign_in("admin"))
-    awards = {award["details"]["name"]: award["id"] for award in admin.call("awards/list")}
+    return admin, {award["details"]["name"]: award["id"] for award in admin.call("awards/list")}
+
+
+with serving(saved=Path(__file__).parent / "saved_before_rulings"):
+    admin, awards = admin_and_awards()
     withdraw_from(admin, awards["Published"])
     rule_on(admin, awards["Merging"])
+
+with serving(saved=Path(__file__).parent / "saved_before_reminders") as log:
+    admin, awards = admin_and_awards()
+    admin.call("reminders/send", id=awards["Open"])
+    assert reminded(log, 2) == ["admin", "member1"]
+    check_as_it_was(admin, awards["Published"])

@@ -1,13 +1,13 @@
 #!/usr/bin/env python3
-"""Runs an award for a large circle on the built server. It merges the variants, rules some works
-out, recounts the rest as if nobody had named those, and then withdraws every one."""
+"""Runs an award for a large circle on the built server. It reminds them all, merges the variants,
+rules some works out, recounts the rest as if nobody had named those, and then withdraws every one."""
 import random
 import string
 import time
 from collections import Counter, defaultdict
 from fractions import Fraction
 
-from circle import invite_circle, serving, sign_in, wait_for
+from circle import invite_circle, reminded, serving, sign_in, wait_for
 
 MEMBERS, BALLOT_SIZE, PLACES = 100, 10, 20
 REASON = "é" * 200
@@ -100,7 +100,10 @@ def run_award(log):
     clerk, ballots = wait_for(lambda: sign_in("admin")), make_ballots()
     terms = {"ballot_size": BALLOT_SIZE, "places": PLACES}
     award = clerk.call("awards/open", details={"name": "Best Story"}, terms=terms)
-    for member, ballot in zip(invite_circle(clerk, log, MEMBERS), ballots):
+    members = invite_circle(clerk, log, MEMBERS)
+    clerk.call("reminders/send", id=award)
+    assert reminded(log, MEMBERS + 1) == sorted(["admin"] + [f"member{number}" for number in range(MEMBERS)])
+    for member, ballot in zip(members, ballots):
         for title in ballot:
             member.call("ballots/nominate", id=award, story={"title": title})
 
@@ -114,6 +117,7 @@ def run_award(log):
     clerk.call("publishing/publish", id=award, seen=fingerprint)
     outcome = clerk.call("results/outcome", id=award)
     print(f"Closed, merged and counted {len(outcome['fates'])} works in {time.monotonic() - started:.2f} s.")
+    assert [reminder["recipients"] for reminder in clerk.call("reminders/list", id=award)] == [MEMBERS + 1]
 
     ballots = [{title.lower() for title in ballot} for ballot in ballots]
     assert {entry["work"]["name"]["title"]: entry["ballots"] for entry in outcome["ruled_out"]} == {
