@@ -55,6 +55,8 @@ pub fn own_stories(db: State, user: User, id: Str) -> List<Story> {
 
 // Returns those of the circle whom a reminder is for. No reply may say who they are.
 pub fn yet_to_nominate(db: State, id: Str, circle: [Member]) -> List<Member> {
+  claim result == circle.filter(member => meaning.needs_reminding(member, db, id))
+
   circle.filter(member => {
     if member.disabled or member.invited { return false }
     stored = db.ballots.get((id, member.id)) else return true

@@ -15,6 +15,7 @@ import server/saved_state
 import ./access
 import ./draws
 import ./people
+import ./reminder_mail
 import ./reminders
 import ./routes
 import ./rulings
@@ -31,8 +32,9 @@ claim never uses private_rows.read_as except [
   state.State.invariants,
 ]
 
-// Nothing but a reminder can ask who has nominated.
+// Nothing but a reminder can ask who has nominated, or mail those who haven't.
 claim never uses access.yet_to_nominate except [reminders.Sending.save]
+claim never uses reminder_mail.post except [reminders.Sending.save]
 
 fn main() {
   system.private_file_modes()  // so that this machine's other users can't read what it saves

@@ -1,9 +1,10 @@
 // The words that claims use for an award's saved rows. None of this runs. It shares only
 // `Story.sort_key` with the functions that it describes.
+import server/members { Member }
 import server/private_rows { Private }
 import ../share/story { Reason, Story, Work }
 import ./award_rows { rows_of }
-import ./state { Ballot, Spelling, State, Withdrawal }
+import ./state { Ballot, Reminder, Spelling, State, Withdrawal }
 import ./tally { share_for }
 
 // ## Ballots
@@ -128,6 +129,15 @@ pub proof fn eligible_works(works: [Work], spellings: [Spelling]) {
 // ## Withdrawals
 
 pub spec fn withdrawals_of(db: State, id: Str) -> [Withdrawal] { db.withdrawals.row(id) else [] }
+
+// ## Reminders
+
+pub spec fn reminders_of(db: State, id: Str) -> [Reminder] { db.reminders.row(id) else [] }
+
+pub spec fn needs_reminding(member: Member, db: State, id: Str) -> Bool {
+  has_nominated = db.ballots.row((id, member.id)) is some(stored) and stories_in(stored).size > 0
+  not (has_nominated or member.disabled or member.invited)
+}
 
 // ## From spellings to numbers
 

@@ -9,7 +9,8 @@ import ../share/story { Story }
 import ./awards
 import ./ballots
 import ./desk
-import ./meaning { listed, papers, was_written, written }
+import ./meaning { listed, papers, reminders_of, was_written, written }
+import ./reminders
 import ./results
 import ./rounds
 import ./state { Ballot, State }
@@ -67,8 +68,27 @@ pub fn closing_hides_ballots(
   proof_only(identical(first, second))
 }
 
+// Until an award is published, its list of reminders only says when each was sent. It's the same
+// whatever the ballots hold, and however many members each went to.
+pub fn reminders_hide_ballots(db: State, other: State, clerk: Staff, id: Text) -> ProofOnly<Bool>
+    fails nothing {
+  proved require are_alike_to_clerk(db, other, id)
+  proved require db.awards.row(id)?.stage != :published
+  claim result
+
+  first = reply_to(() => reminders.list(clerk, db, id))
+  second = reply_to(() => reminders.list(clerk, other, id))
+  proof_only(identical(first, second))
+}
+
+// Whether the two differ only in their ballots, and in what this award's reminders have of those.
+spec fn are_alike_to_clerk(db: State, other: State, id: Str) -> Bool {
+  identical(other, State { ..db, ballots: other.ballots, reminders: other.reminders })
+    and reminders_of(db, id).map(it => it.sent_at) == reminders_of(other, id).map(it => it.sent_at)
+}
+
 // Until an award is published, nothing that I read about it depends on anyone else's ballots, or
-// even on how many there are. Nor does it depend on the clerk's merges and rulings.
+// even on how many there are. Nor does it depend on the clerk's merges, rulings and reminders.
 pub fn awards_hide_ballots(
   db: State,
   other: State,
@@ -81,6 +101,7 @@ pub fn awards_hide_ballots(
     ..db,
     ballots: other.ballots,
     spellings: other.spellings,
+    reminders: other.reminders,
   })
 
   proved require identical(other.ballots.row((id, me.id)), db.ballots.row((id, me.id)))

@@ -9,7 +9,8 @@ pub view Reminders(award: ShownAward, sent: List<ShownReminder>) {
   action send() {
     skip if running
 
-    detail = "Each member who hasn't nominated yet gets a mail. No other reminder can go for 24 hours."
+    detail =
+      "Each member who hasn't nominated yet gets a mail. No other reminder can go for 24 hours."
     if await dialog.confirm("Send a reminder?", detail: detail, accept: "Send it") {
       await Server.reminders.send(award.id)
       toasts.show("The reminder is on its way.", kind: :success)
@@ -23,7 +24,9 @@ pub view Reminders(award: ShownAward, sent: List<ShownReminder>) {
         if sent.is_empty() {
           <p>"None has been sent."</p>
         } else if award.stage != :published {
-          <p>"How many members each went to is sealed with the ballots, until a count is published."</p>
+          <p>
+            "How many members each went to is sealed with the ballots, until a count is published."
+          </p>
         }
       </hgroup>
       if award.is_open { <button on.click={send()}>"Send a reminder"</button> }
