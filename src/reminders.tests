@@ -49,6 +49,9 @@ pub fn mailed(since: Checkpoint) -> Text {
 
 pub fn moment(text: Str) -> Moment { time.parse(text) else panic("that isn't a time") }
 
+// A client's call takes this long to reach the server, though a tab's takes no time.
+const call_delay = 1ms
+
 fn move_clock_to(when: Moment) { move_clock(when - Moment.from_ms(checkpoint().at)) }
 
 test "a reminder goes to each member whose ballot is empty, and to them alone" {
@@ -77,7 +80,7 @@ test "a reminder goes to each member whose ballot is empty, and to them alone" {
 test "the next reminder waits 24 hours, even after a restart, and both are listed for good" {
   play(() => {
     Circle { clerk, bo, id, .. } = gather_circle()
-    move_clock_to(moment("2027-03-01T10:00:30Z"))
+    move_clock_to(moment("2027-03-01T10:00:30Z") - call_delay)
     remind(clerk, id)
     wait(5s)
     cast(bo, id, ["Ash"])
@@ -85,11 +88,11 @@ test "the next reminder waits 24 hours, even after a restart, and both are liste
     start([])
 
     since = checkpoint()
-    move_clock_to(moment("2027-03-02T09:59:30Z"))
+    move_clock_to(moment("2027-03-02T09:59:30Z") - call_delay)
     expect remind(clerk, id) fails e
       and e.message.contains("The next can go on 2 March 2027 at 10:01 UTC.")
     expect mailed(since) == ""
-    move_clock_to(moment("2027-03-02T10:00:30Z"))
+    move_clock_to(moment("2027-03-02T10:00:30Z") - call_delay)
     remind(clerk, id)
     expect mailed(since) == "cy"
 
@@ -99,7 +102,7 @@ test "the next reminder waits 24 hours, even after a restart, and both are liste
     start([])
     expect clerk.send(Server.results.outcome(id))?.ballot_count == 3
     [first, second] = listed(clerk, id) else panic("two were sent")
-    expect second.sent_at - first.sent_at == 24h
+    expect first.sent_at == moment("2027-03-01T10:00:30Z") and second.sent_at == first.sent_at + 24h
     expect (first.recipients, second.recipients) == (some(2), some(1))
   })
 }
@@ -126,9 +129,10 @@ pub type Ending = deadline | closing | calling_off
 
 pub fn end_nominations(clerk: TestClient, id: Str, ending: Ending) {
   match ending {
-    :deadline => move_clock_to(
-      clerk.send(Server.awards.one(id)).details.deadline else panic("it has no deadline")
-    )
+    :deadline => {
+      deadline = clerk.send(Server.awards.one(id)).details.deadline else panic("it has no deadline")
+      move_clock_to(deadline - call_delay)  // so the next call arrives at that very instant
+    }
     :closing => close_now(clerk, id)
     :calling_off => clerk.send(Server.awards.call_off(id, status_seen(clerk, id)))
   }
