@@ -9,59 +9,69 @@ Open http://127.0.0.1:8081, sign in as that admin, invite the circle under Peopl
 NOTES.md has the rules, such as how ties go, and the known limits. Start reading the code at src/tally.stet and src/count.stet for the count, src/reserves.stet for what a withdrawal does, src/reminders.stet for who is reminded, src/state.stet for the data and its rules, and src/access.stet for who sees what. src/soundness.stet says how an award's rows have to agree, in words that src/meaning.stet defines. The screens are in site/src/.
 
 ## What's proved
+These are proved of the server, within the limits under "Where the proofs stop". A *spelling* is a title and an author as a member wrote them, and a *work* is the spellings that count as one story. The *lot* is the random draw that settles a dead heat.
+
 Of the count, whatever the ballots:
-- It finishes, with no panic, and the shortlist fills its places if enough works were named.
+- It always finishes, and the shortlist fills its places if there are enough works.
 - Every ballot with a surviving work gives exactly one point, in equal shares.
-- In each round, of the two works with the fewest points, the one on fewer ballots leaves. Ties go as NOTES.md says, so the ballots and the lot allow only one list of rounds.
+- In each round, of the two works with the fewest points, the one on fewer ballots leaves. Ties go as NOTES.md says, so the same ballots and lot always give the same rounds.
 - A work that's on more ballots than any other never leaves.
-- If no round needed the lot, every draw has the same work leave in each round, and so gives the same shortlist.
-- A ruled-out work isn't in the count, so it's in no round and is never a reserve. Points and leavers in every round are what they'd be, on the same draw, had nobody named it (src/rulings.stet).
+- If no round needed the lot, any other draw would have removed the same works, in the same order.
+- A ruled-out work is in no round, and is never a reserve. On the same draw, the points and the works that leave are what they'd be had nobody named it.
 
 From the ballots to the shortlist:
 - A new award has the details and the sizes that the clerk gave, and is open for nominations.
-- Nominating, correcting and removing a story each change just that story on the ballot. A nomination is accepted exactly when it's in time, fits, is new to the ballot, and is still valid once tidied. So is a correction of a story that's on the ballot, and it saves what was typed, tidied. A story on the ballot can be removed exactly while nominations are open.
-- Closing lists each spelling on the award's ballots once, as a work of its own, and lists no other.
-- A merge or a renaming moves just the chosen works' spellings. A separation moves one spelling, and only renames the rest if they went by it. Neither joins or splits any other work, and each is accepted exactly when it's valid.
-- Ruling out or reinstating changes just that work's ruling, and is accepted exactly when it's valid and the work is as the clerk saw it. A renaming or a separation keeps a ruling. A merge gives the whole the one reason among its works, and is refused if they have two.
-- Each of the award's ballots that names anything reaches the count once, with each spelling as the work that it was merged into, unless that's ruled out. Two ballots that name the same works give the same shares, so naming one twice under different spellings counts once.
-- A clerk can close an award that's nominating just when they've seen its latest details, and publish one that's merging just when they've seen its latest merges and rulings. Both finish, and neither panics, unless the store fails its own checks while reading rows.
-- An award is only called off with the details and the stage that the clerk saw.
-- A withdrawal with a valid reason is accepted exactly when the work is on the shortlist, and there's been no other since the clerk saw that. It saves the work, the tidied reason and the time, and changes nothing else, so no round changes.
-- That work leaves the shortlist, every other keeps its place, and only the first reserve gains one, if any remains. That reserve wasn't on the shortlist and hadn't been withdrawn, so a withdrawn work never returns.
+- Nominating, correcting or removing a story changes just that story on the ballot. What's saved is what was typed, with stray spaces and invisible characters tidied away.
+- Those are refused once nominations have closed, or if the story to change isn't on the ballot. So is a story that doesn't fit on the ballot, is already there, or is blank or too long once tidied. Any other is accepted.
+- Closing nominations lists each spelling on the ballots once, as a work of its own, and lists no other.
+- Merging or renaming changes just the chosen works. Separating moves one spelling, and renames the rest only if they went by it. None of these joins or splits any other work.
+- Ruling out or reinstating changes just that work's ruling. Renaming and separating keep a ruling, and merging with a ruled-out work rules out the whole, for the same reason.
+- Merging, renaming, separating and ruling are refused if the works aren't as the clerk saw them. So is a name that another work goes by, a merge of works that were ruled out for different reasons, and a name or a reason that's blank or too long. Any other that the desk offers is accepted.
+- Each ballot that names anything is counted once, as the clerk merged and ruled on its spellings. Naming a work twice under different spellings counts once.
+- A clerk can close nominations if they've seen the award's latest details, and then publish if they've seen its latest merges and rulings, and not otherwise. Both always finish, unless the store finds a fault in its own rows.
+- Calling off does nothing to an award whose details or stage aren't as the clerk saw them.
+- A withdrawal is accepted just when it has a reason of the right length, the work is on the shortlist, and the clerk has seen every earlier withdrawal. It saves the work, the reason and the time, and changes nothing else, so no round changes.
+- The withdrawn work leaves the shortlist and never returns. Every other keeps its place, and only the first reserve gains one, if any remains.
 
-Of reminders:
-- Where the site can send mail, a clerk's reminder is accepted exactly while ballots can change and the award's last is at least 24 hours old, however many have nominated.
-- It posts one letter for each member whose ballot is empty, unless they're disabled or haven't accepted their invitation, and no other. Each has that member's address, and the award's name and deadline. A refused reminder posts none. Turning a letter into a mail, and delivering it, are only tested.
-- It saves its time and how many members it went to, and changes no ballot, deadline or count.
-- A clerk is sent all of an award's reminders in order, with their times, and with their numbers just when it's published.
+Of reminders, where the site can send mail:
+- A clerk's reminder is accepted just when ballots can change and the award has had no other in the last 24 hours, however many have nominated.
+- It writes one letter for each member whose ballot is empty, unless they're disabled or haven't accepted their invitation. It writes no other, and a refused reminder writes none. Each has that member's address, and the award's name and deadline. Queuing a letter, wording its mail and delivering it are only tested.
+- It saves its time and how many letters it wrote, and changes no ballot, deadline or count.
+- An award's list has all its reminders in order, with their times. It has their numbers once the count is published, and not before.
 
 Of every change to the saved data, including any that's added later:
-- A member has one ballot for each award. Only they can change it, only while nominations are open, and only up to its size.
+- An account has one ballot for each award. Only its owner can change that, only while nominations are open, and only up to its size.
 - Only a clerk runs an award. It never goes back a stage, or changes the size of its ballot or its shortlist.
 - Only a clerk merges or rules on a work, and only between closing and publishing. Once the spellings are listed, none is altered, dropped or added.
-- An award that's merging or published lists just the spellings on its ballots, and has no work that's named as another is spelled, or that's only partly ruled out.
+- Once nominations are closed, an award that isn't called off lists just the spellings on its ballots. No work has another's spelling as its name, or is only partly ruled out.
 - A count is saved as it's published, and never changes. It has each work that isn't ruled out once, and the rounds that the saved ballots, merges and rulings lead to.
 - Only a clerk withdraws a work, and only one that's then on a published shortlist. No withdrawal is altered or undone.
 - Only a clerk adds a reminder, only while ballots can change, and never within 24 hours of that award's last. None is altered or dropped.
 
 Of what the server sends a member about a published count:
-- In each round, the surviving works and their order, their points, gains and ballots, the live and spent ballots, the two lowest works, and whether the leaver was level with another are all those of the saved ballots and rounds. The points add up to one for each live ballot.
-- The results have each work once, with its spellings and its ballots. One that was ruled out has its reason, and those are in alphabetical order. Any other has its final points and the round in which it left. Those that didn't leave are as many as the shortlist's places, unless too few were counted, and it says whether the last round was a dead heat.
+- Each round agrees with the saved ballots and count. That covers its works and their order, their points, gains and ballots, the two that meet, and whether it needed the lot.
+- A round says how many ballots still have a surviving work and how many don't, and its points add up to the first number.
+- The results have each work once, with its spellings and how many ballots it's on. A ruled-out work has its reason, and those are in alphabetical order. Any other has its final points, or the round in which it left.
 - The results say which works are now on the shortlist, and which were called up or withdrawn. They have every withdrawal in order, with its reason, time and replacement, and the next three reserves, with the last to leave first.
-- The results list exactly the rounds that needed the lot, which are those whose leaver was level with another surviving work on both points and ballots.
-- A work is marked as mine just when it's on my ballot.
+- The results list just the rounds that needed the lot, and say whether the last did. A round needs it if the work that leaves is level with another on both points and ballots.
+- A work is marked as the reader's just when it's on their ballot.
 
-Of secrecy, counting refusals as replies:
-- Closing leads to the same desk, in the same order, from any ballots that have the same spellings among them. After that, the desk shows the same whatever is in the ballots.
-- Until an award is published, its details, my ballot, its results and its rounds are the same for me whatever anyone else's ballots hold, or how many there are, and whatever the clerk has merged or ruled out, or whom they've reminded. So is the list of awards.
-- Until an award is published, its list of reminders is the same whatever the ballots hold, and however many members each went to.
-- Only the rules, the audit and four functions can look inside a ballot. One reads a given member's own, one tells a reminder, and nothing else, whose are empty, one lists the spellings of an award that's being merged, and one gives the ballots of a published award.
+Of secrecy, where even a refusal mustn't give anything away:
+- The titles on the clerk's desk, and their order, don't depend on who wrote each spelling, or how often.
+- Until an award is published, a member learns nothing about other ballots from the list of awards, or from its details, their own ballot, its results or its rounds. Those don't even show how many ballots there are, or what the clerk has merged or ruled out, or whom they've reminded.
+- Until then, its list of reminders says nothing about the ballots either, or how many members each went to.
+- The code can look inside a ballot for just five purposes: to read a member's own, to find whom to remind, to list the spellings as nominations close, to count a published award, and to check the saved data.
 
 ## Where the proofs stop
-- They trust the store, its queue of mail and the sign-in to work as Stet's library says, and they end at the value that a query returns. They don't cover running out of memory, disk or time.
-- What members read is proved of each query that answers. That reading a count never panics is only tested.
-- The code and the claims share three helpers, which are only tested: how a title or a reason is tidied, how a title is filed in the alphabet, and the fingerprint that says whether a clerk has seen the latest merges and rulings.
-- The secrecy proofs in src/secrecy.stet name their queries, so a new query has to be added there.
+- They begin with what the page sends, and end with the server's answer. So "as the clerk saw it" means as the page reports it. That the page reports and shows things truly is only tested.
+- They trust the store, its queue of mail and the sign-in to work as Stet's library says. They don't cover running out of memory, disk or time.
+- They take an account's role as given. Who can become a clerk is only tested, and so is that only clerks can read the desk, the reminders and the list of people.
+- That a clerk can open an award or call it off, and that an edit to its details or deadline saves what they typed, are only tested.
+- The proofs about ballots, closing, calling off and publishing are about the award that was named. Other awards keep the rules for every change, but aren't proved to be left untouched.
+- For publishing and reminding, they begin at the change that's saved. The step before it, which draws the lot's random number or checks the mail settings, is only tested.
+- What members read is proved right whenever there's an answer. That reading a count never crashes instead is only tested.
+- The code and the claims share three helpers, so a mistake in one would pass the proofs. They're only tested: how a title or a reason is tidied, what counts as alphabetical order, and the fingerprint that says whether a clerk has seen the latest merges and rulings.
+- Secrecy is proved of the queries that src/secrecy.stet names, so a new query has to be added there. The published rounds can still give a ballot away, as NOTES.md explains.
 
 ## What's checked at run time
 - Each rule in `State.rules` is also checked at every change. That only a clerk can set someone else's name is checked there, and isn't proved.
