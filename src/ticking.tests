@@ -1,5 +1,5 @@
 // Ticks works on the clerk's desk while they change, and then merges what's ticked.
-import test_tabs { css }
+import test_tabs { BrowserTab, css }
 import server/scenarios { TestClient, wait }
 import ../share/story { Story, Work }
 import ./account { signed_in }
@@ -8,8 +8,38 @@ import ./ballots { cast }
 import ./desk { close_now, merge_as }
 import ./main { play }
 import ./people { invited }
+import ./suggestions { desk_with }
 
 with scenarios
+
+test "cancelling and renaming leave the other ticks alone, and a merge clears them" with test_tabs {
+  play(() => {
+    (clerk, id) = desk_with(["Ash", "Birch", "Cedar", "Dune"])
+    tab = clerk.open_tab("/awards/{id}/desk")
+    for step in ["Select Ash", "Select Birch", "Rename Dune", "Cancel"] { tab.click(step) }
+    expect ticks_in(tab) == ["Ash", "Birch"]
+    rename(tab, "Dune", "Dunes")
+    expect ticks_in(tab) == ["Ash", "Birch"]
+    for step in ["Merge selected", "Cancel"] { tab.click(step) }
+    expect ticks_in(tab) == ["Ash", "Birch"]
+    rename(tab, "Ash", "Alder")
+    expect ticks_in(tab) == ["Birch"]
+
+    for step in ["Select Cedar", "Merge selected", "Merge"] { tab.click(step) }
+    expect tab.texts(css("td .story")) == ["Alder", "Cedar", "Dunes"]
+    expect ticks_in(tab).is_empty()
+  })
+}
+
+fn ticks_in(tab: BrowserTab) -> List<Text> {
+  tab.texts(css("td .story")).filter(name => tab.is_checked("Select {name}"))
+}
+
+fn rename(tab: BrowserTab, was: Str, name: Str) {
+  tab.click("Rename {was}")
+  tab.type("Correct title", name)
+  tab.click(css("dialog button.primary"))
+}
 
 // No ballot has `fresh`. A change names each work by one of its spellings.
 type Title = ash | birch | cedar | dune | elm | fresh
