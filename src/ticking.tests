@@ -44,10 +44,13 @@ fn rename(tab: BrowserTab, was: Str, name: Str) {
 // No ballot has `fresh`. A change names each work by one of its spellings.
 type Title = ash | birch | cedar | dune | elm | fresh
 type Change = merge(Title, Title, name: Title) | separate(Title)
-type Step = tick(Title) | search(Title) | change(Change)
+type Dialog = renaming(Title, name: Title) | ruling(Title) | merging
+type Answer = confirm | cancel | escape
+type Step = tick(Title) | search(Title) | change(Change) | open(Dialog, Answer)
 type Steps = List<Step> where it.size <= 6
 
-// `late` is made while the dialog is open.
+// A tick only goes when the clerk unticks it or merges what's ticked, or when no work has its name.
+// `late` is made while the last dialog is open.
 test "a merge joins the ticked works as the table showed them" (steps: Steps, late: Change?)
     with test_tabs {
   set_time_limit(5m)
@@ -73,6 +76,10 @@ test "a merge joins the ticked works as the table showed them" (steps: Steps, la
         }
         :search(title) => tab.type(css("input[type=search]"), title.name)
         :change(change) => make(other, id, change)
+        :open(dialog, answer) => if opens(tab, dialog) {
+          give(tab, answer)
+          if dialog is :merging and answer is :confirm { ticked.clear() }
+        }
       }
 
       wait(5s)
@@ -104,6 +111,37 @@ test "a merge joins the ticked works as the table showed them" (steps: Steps, la
       expect tab.has_text(css("dialog"), "These titles have changed") and after == before
     }
   })
+}
+
+// Returns false if the desk doesn't offer that dialog.
+fn opens(tab: BrowserTab, dialog: Dialog) -> Bool {
+  button = match dialog {
+    :renaming(title, _) => "Rename {title.name}"
+    :ruling(title) => "Rule out {title.name}"
+    :merging => "Merge selected"
+  }
+
+  if not tab.is_visible(button) or tab.is_disabled(button) { return false }
+  tab.click(button)
+  match dialog {
+    :renaming(_, name) => tab.type("Correct title", name.name)
+    :ruling(_) => tab.type("Reason", "Too long")
+    :merging => {}
+  }
+
+  true
+}
+
+fn give(tab: BrowserTab, answer: Answer) {
+  match answer {
+    :confirm => tab.click(css("dialog footer button:first-child"))
+    :cancel => tab.click("Cancel")
+    :escape => tab.press("escape")
+  }
+
+  if tab.is_visible("Another work goes by that name. Merge it too, or choose a different name.") {
+    tab.click("Cancel")
+  }
 }
 
 fn works_of(clerk: TestClient, id: Str) -> List<Work> { clerk.send(Server.desk.show(id)).works }
