@@ -43,7 +43,7 @@
 - A disabled member's ballot counts, since otherwise a clerk could strike out ballots.
 - A spelling is a title with an optional author. Stray spaces and invisible characters are tidied away, apart from those that can shape an emoji or a script such as Persian. Any other difference, even of capitals, waits for the clerk.
 - The app suggests merges, and never makes one. The clerk may publish with suggestions unanswered, after a warning.
-- "Merge selected" opens its dialog with the ticked works as the table shows them at that moment. If one changes after that, the merge is refused. A work stays ticked and in view, whatever is searched for, until it's no longer listed under its name.
+- "Merge selected" opens its dialog with the ticked works as the table shows them at that moment. If one changes after that, the merge is refused. A work stays ticked and in view, whatever is searched for, until it's no longer listed under its name. Completing "Merge selected" clears the ticks. Cancelling changes none, and renaming leaves every other work's alone.
 - "Different" is about the two names that the clerk was shown. That pair isn't suggested again while one work has the first as its name or a spelling, and another has the second.
 - A work can't be given a name that another work has, or is spelled as.
 - A reason is tidied like a title, and must then have 1 to 200 characters.

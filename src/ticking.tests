@@ -25,7 +25,7 @@ test "cancelling and renaming leave the other ticks alone, and a merge clears th
     rename(tab, "Ash", "Alder")
     expect ticks_in(tab) == ["Birch"]
 
-    for step in ["Select Cedar", "Merge selected", "Merge"] { tab.click(step) }
+    for step in ["Select Cedar", "Merge selected", "Use Cedar", "Merge"] { tab.click(step) }
     expect tab.texts(css("td .story")) == ["Alder", "Cedar", "Dunes"]
     expect ticks_in(tab).is_empty()
   })

@@ -104,10 +104,8 @@ pub view WorksTable(id: Text, works: List<Work>) {
     <MergeDialog
       id={id}
       works={@merging}
-      on.close={
-        @merging = []
-        @table.clear_selection()
-      }
+      on.save={if @merging.size > 1 { @table.clear_selection() }}
+      on.close={@merging = []}
     />
   }
   if @ruling_out is some(work) {

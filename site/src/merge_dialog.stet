@@ -5,7 +5,7 @@ import ../../share/story { Story, Work, reasons_among }
 import ../../src/desk
 import ./story_parts { StoryFields, StoryName }
 
-pub view MergeDialog(id: Text, works: List<Work>, on.close) {
+pub view MergeDialog(id: Text, works: List<Work>, on.save, on.close) {
   live heading = if works.size == 1 { "Rename this work" } else { "Merge into one work" }
   live reasons = reasons_among(works)
 
@@ -19,6 +19,7 @@ pub view MergeDialog(id: Text, works: List<Work>, on.close) {
       data-never-store=""
       on.submit={
         await Server.desk.merge(id, works, form)
+        on.save()
         on.close()
       }
     >
