@@ -6,6 +6,8 @@ import ./awards { open_award, status_seen }
 import ./ballots { cast, titles_of }
 import ./main { play }
 import ./people { invited }
+import ./publishing { publish_now }
+import ./withdrawing
 
 with scenarios
 
@@ -92,6 +94,26 @@ test "titles that differ only in what can't be seen are one spelling" {
     expect listed(clerk, id) == ["Moths: Moths", "Tides: Tides"]
     expect merge_as(clerk, id, ["Tides"], "Moths\u{200b}") fails e
       and e.message.contains("Another work goes by that name")
+  })
+}
+
+test "the empty Braille pattern is a space in a title, and is no title or reason by itself" {
+  play(() => {
+    (clerk, ann) = (signed_in("admin"), joined("ann"))
+    id = open_award(clerk)
+    cast(ann, id, ["Salt"])
+    cast(joined("bo"), id, ["Salt\u{2800}"])
+    cast(joined("cy"), id, ["Salt\u{2800}Road"])
+    expect cast(ann, id, ["\u{2800}"]) fails e and e.message.contains("Enter a title")
+    close_now(clerk, id)
+    expect listed(clerk, id) == ["Salt: Salt", "Salt Road: Salt Road"]
+
+    salt = works_named(clerk, id, ["Salt"])[0]
+    expect clerk.send(Server.desk.rule_out(id, salt, "\u{2800}")) fails e
+      and e.message.contains("Give a reason")
+    publish_now(clerk, id)
+    expect clerk.send(Server.withdrawing.withdraw(id, salt.name, Seen.of(0), "\u{2800}")) fails e
+      and e.message.contains("Give a reason")
   })
 }
 
