@@ -1,16 +1,21 @@
 import ../share/likeness { Gist }
 
-// Every control that isn't a space, and every character that Unicode says to draw as nothing.
-fn invisible_chars() -> List<Char> {
+fn chars_with(property: Str) -> List<Char> {
   var found = List<Char>()
-  for property in ["Cc", "Default_Ignorable_Code_Point"] {
-    for range in (unicode.property_ranges(property) else panic("Unicode has it")).chunks(2) {
-      for code in range[0]..=range[1] { found.push(Char.of(u32(code)) else panic("it's assigned")) }
-    }
+  for range in (unicode.property_ranges(property) else panic("Unicode has it")).chunks(2) {
+    for code in range[0]..=range[1] { found.push(Char.of(u32(code)) else panic("it's assigned")) }
   }
 
-  found.filter(c => not c.is_space())
+  found
 }
+
+// Every control that isn't a space, and every character that Unicode says to draw as nothing.
+fn invisible_chars() -> List<Char> {
+  (chars_with("Cc") + chars_with("Default_Ignorable_Code_Point")).filter(c => not c.is_space())
+}
+
+// Every space, and the symbols that have no ink: the empty Braille pattern and the null notehead.
+fn blank_chars() -> List<Char> { chars_with("White_Space") + ['\u{2800}', '\u{1d159}'] }
 
 // Returns the text with this character at each place in turn.
 fn with_inserted(c: Char, text: Str) -> List<Text> {
@@ -25,6 +30,37 @@ test "no invisible character makes a new spelling in the Latin, Greek or Cyrilli
   for c in invisible_chars() {
     for variant in with_inserted(c, text) {
       expect tidy(Story { title: variant, author: variant }) == plain
+    }
+  }
+}
+
+// A joiner or an accent after a blank mustn't be kept as if that were a picture or a letter.
+type Piece = gap | word | accent | joiner | emoji
+
+fn written(pieces: [Piece], blank: Char) -> Text {
+  pieces
+    .map(piece => match piece {
+      :gap => "{blank}"
+      :word => "Salt"
+      :accent => "\u{301}"
+      :joiner => "\u{200d}"
+      :emoji => "❤"
+    })
+    .join("")
+}
+
+test "whichever blank is typed, it's saved as a space would be" (pieces: List<Piece>) {
+  for blank in blank_chars() {
+    expect tidy_text(written(pieces, blank)) == tidy_text(written(pieces, ' '))
+  }
+}
+
+test "no title, author or reason is saved with nothing to see in it" {
+  for blank in blank_chars() {
+    for c in invisible_chars() + blank_chars() {
+      text: Title = Title.of("{blank}{c}{blank}") else continue
+      expect tidy(Story { title: text }) fails _ and tidy_reason(text) fails _
+      expect tidy(Story { title: "Salt", author: Text(text) }) == Story { title: "Salt" }
     }
   }
 }
