@@ -41,7 +41,7 @@
 - A reminder is accepted and listed even if everyone has nominated, since a refusal would say how many ballots there are.
 - The desk lists an award's reminders at every stage, oldest first, each with its date and time. Once the count is published, each also says how many members it went to, which includes any whose mail was never delivered. Clerks have a link to the desk at every stage.
 - A disabled member's ballot counts, since otherwise a clerk could strike out ballots.
-- A spelling is a title with an optional author. Stray spaces and invisible characters are tidied away, apart from those that can shape an emoji or a script such as Persian. Any other difference, even of capitals, waits for the clerk.
+- A spelling is a title with an optional author. Stray spaces and invisible characters are tidied away, apart from those that can shape an emoji or a script such as Persian. The empty Braille pattern, U+2800, counts as a space, and so does the null notehead, U+1D159. What's already saved stays as it was written. Any other difference, even of capitals, waits for the clerk.
 - The app suggests merges, and never makes one. The clerk may publish with suggestions unanswered, after a warning.
 - "Merge selected" opens its dialog with the ticked works as the table shows them at that moment. If one changes after that, the merge is refused. A work stays ticked and in view, whatever is searched for, until it's no longer listed under its name. Completing "Merge selected" clears the ticks. Cancelling changes none, and renaming leaves every other work's alone.
 - "Different" is about the two names that the clerk was shown. That pair isn't suggested again while one work has the first as its name or a spelling, and another has the second.

@@ -86,7 +86,7 @@ Of secrecy, where even a refusal mustn't give anything away:
 - That awards from before rulings, withdrawals or reminders open as they were, and can have them. test/earlier_awards.py tries that on data that the builds of those times saved.
 - What a reminder's mail says, that it has one address, and that it arrives after a crash or an outage of the relay. Also that a reminder is refused where the site can't send mail, and when a clerk is told that the next can go. If the server dies just as the relay takes a mail, that one is sent again with the same id, which many mailboxes hide.
 - Members and clerks who act at once, crashes and lost replies.
-- That invisible characters are tidied out of a title, which is tried with each of them.
+- That invisible characters are tidied out of a title, and that blank ones count as spaces, which is tried with each of them.
 - That the desk keeps its ticks, and that the merge dialog offers the ticked works as the table shows them, and sends just those. That's tried on generated ticks, searches, dialogs and changes.
 - The suggested merges, the accounts, and all that the page shows. That includes the warning before a merge rules a work out, which reserve the clerk is told will be called up, and the marks on a member's own ballot.
 

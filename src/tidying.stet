@@ -1,7 +1,7 @@
 // Removes the spaces and invisible characters that would make two spellings of what looks like one.
 import calls
 import unicode
-import ../share/invisible { is_invisible }
+import ../share/invisible { is_invisible, space_if_blank }
 import ../share/story { Author, Reason, Story, Title }
 
 pub fn tidy(story: Story) -> Story {
@@ -24,7 +24,8 @@ fn tidy_text(text: Str) -> Text {
 
 fn without_invisible(text: Str) -> Text {
   var kept = "", base = ' '  // The base is the last character that stands by itself.
-  for c in text.chars {
+  for typed in text.chars {
+    c = space_if_blank(typed)
     if is_invisible(c) {
       if is_shaping(c) and can_be_shaped(base) { kept.push_char(c) }
     } else {
