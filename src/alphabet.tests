@@ -1,13 +1,15 @@
 // Every list of titles that's in alphabetical order, as the page shows it.
-import test_tabs { css }
+import test_tabs { BrowserTab, css }
 import server/scenarios
+import ../share/story { Story, Title }
 import ./account { signed_in }
 import ./awards { open_award }
 import ./ballots { cast }
-import ./desk { close_now }
+import ./desk { close_now, works_named }
 import ./main { play }
 import ./publishing { publish_now }
 import ./suggestions { desk_with }
+import ./tidying { blank_chars, chars_with }
 
 with scenarios, test_tabs
 
@@ -36,4 +38,106 @@ test "quotation marks don't part a title's spellings, in whichever order they we
     (clerk, id) = desk_with(each(copy expected, expected.reversed()))
     expect clerk.open_tab("/awards/{id}/desk").texts(css("td .story")) == expected
   })
+}
+
+// These are in alphabetical order. A title is filed under its stem, however it's dressed up.
+table Stem | words: Str {
+  number   | "500 Days"
+  ash      | "ash"
+  elan     | "Élan"
+  moths    | "Moths"
+  sequel   | "Moths Again"
+  theory   | "Theory"
+  zebra    | "Zebra"
+}
+
+table Marks | open: Str | close: Str {
+  bare      | ""        | ""
+  straight  | "'"       | "'"
+  curly     | "“"       | "”"
+  french    | "« "      | " »"
+  japanese  | "「"      | "」"
+  square    | "["       | "]"
+}
+
+table Lead | marks: Str {
+  bare     | ""
+  dots     | "…"
+  spanish  | "¿"
+  dash     | "— "
+  hash     | "#"
+}
+
+table Article | word: Str {
+  bare        | ""
+  the         | "The "
+  a           | "a "
+  an          | "AN "
+}
+
+data Entry {
+  stem: Stem,
+  outer: Marks,
+  lead: Lead,
+  article: Article,
+  inner: Marks,
+  is_ruled_out: Bool,
+}
+
+type Entries = List<Entry> where it.size <= 8
+
+fn Entry.title(self) -> Text {
+  inside = "{@lead.marks}{@article.word}{@inner.open}{@stem.words}{@inner.close}"
+  "{@outer.open}{inside}{@outer.close}"
+}
+
+test "every alphabetical list goes by the titles' words" (entries: Entries) {
+  set_time_limit(5m)
+  by_title = Map.of(entries, entry => (entry.title(), entry))
+  ruled_out = by_title.keys().filter(title => by_title[title].is_ruled_out)
+  play(() => {
+    clerk = signed_in("admin")
+    id = open_award(clerk, ballot_size: 10, places: 10)
+    cast(clerk, id, by_title.keys().map(title => title[..]))
+    close_now(clerk, id)
+    tab = clerk.open_tab("/awards/{id}/desk")
+    on_desk = tab.texts(css("td .story"))
+    expect on_desk.sorted() == by_title.keys().sorted()
+    stems = on_desk.map(title => Int(by_title[title].stem))
+    expect stems == stems.sorted()
+    check_sorting_by_work(tab, on_desk)
+
+    for work in works_named(clerk, id, ruled_out.map(title => title[..])) {
+      clerk.send(Server.desk.rule_out(id, work, "Too long"))
+    }
+
+    publish_now(clerk, id)
+    tab.visit("/awards/{id}")
+    expect tab.texts(css(".shortlist .story")) == on_desk.filter(title => not ruled_out.has(title))
+    expect tab.texts(css(".ruled-out .story")) == on_desk.filter(title => ruled_out.has(title))
+    tab.click("All works")
+    check_sorting_by_work(tab, on_desk)
+  })
+}
+
+fn check_sorting_by_work(tab: BrowserTab, expected: [Text]) {
+  tab.click(css("th button", text: "Work"))
+  expect tab.texts(css("td .story")) == expected
+  tab.click(css("th button", text: "Work"))
+  expect tab.texts(css("td .story")) == expected.reversed()
+}
+
+fn is_filed_as_moths(title: Title) -> Bool {
+  (before, after) = (Story { title: "Moth" }, Story { title: "Moths 2" })
+  before.sort_key() < Story { title }.sort_key() < after.sort_key()
+}
+
+test "no punctuation or blank before the first word moves a title" {
+  for c in chars_with("Punctuation") + blank_chars() { expect is_filed_as_moths("{c}The Moths") }
+}
+
+test "no quotation mark or bracket moves a title, wherever it is" {
+  for c in chars_with("Quotation_Mark") + chars_with("Ps") + chars_with("Pe") + ['<', '>', '`'] {
+    expect is_filed_as_moths("The{c} {c} Mo{c}ths{c}")
+  }
 }

@@ -1,6 +1,6 @@
 import ../share/likeness { Gist }
 
-fn chars_with(property: Str) -> List<Char> {
+pub fn chars_with(property: Str) -> List<Char> {
   var found = List<Char>()
   for range in (unicode.property_ranges(property) else panic("Unicode has it")).chunks(2) {
     for code in range[0]..=range[1] { found.push(Char.of(u32(code)) else panic("it's assigned")) }
@@ -15,7 +15,7 @@ fn invisible_chars() -> List<Char> {
 }
 
 // Every space, and the symbols that have no ink: the empty Braille pattern and the null notehead.
-fn blank_chars() -> List<Char> { chars_with("White_Space") + ['\u{2800}', '\u{1d159}'] }
+pub fn blank_chars() -> List<Char> { chars_with("White_Space") + ['\u{2800}', '\u{1d159}'] }
 
 // Returns the text with this character at each place in turn.
 fn with_inserted(c: Char, text: Str) -> List<Text> {
