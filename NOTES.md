@@ -55,7 +55,8 @@
 - Closing, calling off and publishing can't be undone. So the first two are refused if the award's details or stage have changed since the clerk saw them, and the last if its merges or rulings have.
 - Among works with equal points, those on fewer ballots count as lower. If the lowest two are on equally many ballots, the one with fewer points leaves. Works that are level on both are ordered by a lot, drawn at random as the count is published, so no spelling can affect it. The shortlist therefore never grows to hold a tie. The rounds say where the lot was used.
 - If any round needed the lot, a quiet note under the shortlist says how many did, out of how many, and that another draw might have given a different shortlist. It links to the latest of them, and names the work that left in it. A dead heat in the last round also gets a warning, until the work that lost it is called up.
-- The shortlist is in alphabetical order, since the count doesn't rank it. A leading "The", "A" or "An" is ignored. Every merge is published with it.
+- The shortlist is in alphabetical order, since the count doesn't rank it. Every merge is published with it.
+- Wherever titles are listed alphabetically, including a table that's sorted by Work, quotation marks, apostrophes and brackets are ignored anywhere, and other punctuation before the first word. Then a leading "The", "A" or "An" is ignored. A symbol such as $ or ❤ isn't punctuation. A title with nothing left comes first. Titles that are level go by their exact characters and then their authors, which says nothing about the ballots.
 - The shortlist's page names the next three reserves, and lists the ruled-out works alphabetically, with their reasons. "All works" adds their spellings and ballots. A member's own ballot keeps what they wrote, and marks what was ruled out.
 - A clerk withdraws a work on the shortlist's page, in a dialog that says which reserve will be called up. It's refused if the shortlist has changed since that opened. With no reserve left, the place stays empty, and the page says so.
 - A called-up work is marked as one, and shows its ballots but no points. The withdrawals are listed in order, each with its date, reason and replacement. "All works" shows which were called up or withdrawn, and the final standings say that the shortlist has since changed.

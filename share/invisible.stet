@@ -8,4 +8,6 @@ pub fn is_invisible(c: Char) -> Bool {
 
 // The empty Braille pattern and the null notehead are drawn as gaps, but to Unicode they're
 // symbols. This gives a space for those, and any other character as it is.
-pub fn space_if_blank(c: Char) -> Char { if c is '\u{2800}' | '\u{1d159}' { ' ' } else { c } }
+pub fn space_if_blank(c: Char) -> Char {
+  if c is '\u{2800}' | '\u{1d159}' { ' ' } else { c }
+}

@@ -1,5 +1,7 @@
 // A story as someone wrote it down.
 import text_search
+import ./invisible { space_if_blank }
+import ./punctuation { is_punctuation, is_quote_or_bracket }
 
 pub type Title = Text
   where not it.is_blank() and it.char_count() <= 150, "Enter a title of up to 150 characters."
@@ -27,12 +29,29 @@ pub fn Story.sort_key(self) -> (Text, Text, Text) {
   claim never panics
   claim terminates
 
-  folded = text_search.fold(@title)
-  filed = folded.strip_prefix("the ")
-    else folded.strip_prefix("an ")
-    else folded.strip_prefix("a ")
-    else folded
+  words = from_first_word(@title)
+  filed = words.strip_prefix("the ")
+    else words.strip_prefix("an ")
+    else words.strip_prefix("a ")
+    else words
   (filed, @title, @author)
+}
+
+// This is in lower case, with no accents, quotation marks or brackets, and one space between words.
+fn from_first_word(title: Str) -> Text {
+  var kept = "", is_after_space = false
+  for folded in text_search.fold(title).chars {
+    c = space_if_blank(folded)
+    if is_quote_or_bracket(c) or (kept.is_empty() and is_punctuation(c)) { continue }
+    if not c.is_space() {
+      if is_after_space and not kept.is_empty() { kept.push(' ') }
+      kept.push_char(c)
+    }
+
+    is_after_space = c.is_space()
+  }
+
+  kept
 }
 
 test "a title is filed without its article" {

@@ -1,13 +1,13 @@
 // Every list of titles that's in alphabetical order, as the page shows it.
 import test_tabs { BrowserTab, css }
-import server/scenarios
+import server/scenarios { wait }
 import ../share/story { Story, Title }
 import ./account { signed_in }
 import ./awards { open_award }
 import ./ballots { cast }
 import ./desk { close_now, works_named }
 import ./main { play }
-import ./publishing { publish_now }
+import ./publishing { publish_now, publish_one_ballot }
 import ./suggestions { desk_with }
 import ./tidying { blank_chars, chars_with }
 
@@ -140,4 +140,14 @@ test "no quotation mark or bracket moves a title, wherever it is" {
   for c in chars_with("Quotation_Mark") + chars_with("Ps") + chars_with("Pe") + ['<', '>', '`'] {
     expect is_filed_as_moths("The{c} {c} Mo{c}ths{c}")
   }
+}
+
+test "All works is searched by its titles, and not by their places in the alphabet" {
+  play(() => {
+    clerk = signed_in("admin")
+    tab = clerk.open_tab("/awards/{publish_one_ballot(clerk, ["Ash", "Birch", "Catch 1"])}/works")
+    tab.type(css("input[type=search]"), each("1", "catch"))
+    wait(1s)
+    expect tab.texts(css("td .story")) == ["Catch 1"]
+  })
 }

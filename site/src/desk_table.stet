@@ -7,19 +7,21 @@ import ../../share/story { Work }
 import ../../src/desk
 import ./merge_dialog { MergeDialog }
 import ./reason_dialog { ReasonDialog }
-import ./story_parts { Ruling, StoryName }
+import ./story_parts { Ruling, StoryName, alphabetical_places }
 
 // The texts are what the table searches and sorts by.
-data WorkRow { name: Text, spellings: Text, work: Work }
+data WorkRow { place: Text, name: Text, spellings: Text, work: Work }
 
 WorkRow is fields.Fields
 
-fn row_for(work: Work) -> WorkRow {
-  WorkRow {
+fn rows_for(works: [Work]) -> List<WorkRow> {
+  places = alphabetical_places(works.map(work => work.name))
+  works.map(work => WorkRow {
+    place: places[work.name],
     name: work.name.label(),
     spellings: work.spellings.map(story => story.label()).join(" "),
     work,
-  }
+  })
 }
 
 fn WorkRow.matches(self, search: Str) -> Bool {
@@ -30,7 +32,7 @@ pub view WorksTable(id: Text, works: List<Work>) {
   var merging: List<Work> = []
   var ruling_out: Work? = none
   live columns = [
-    data_table.column("name", "Work", cell_class: "wrap"),
+    data_table.column("place", "Work", cell_class: "wrap"),
     data_table.column("spellings", "Merged from", sortable: false, cell_class: "wrap"),
     data_table.actions_column("Actions", width: 140),
   ]
@@ -39,8 +41,8 @@ pub view WorksTable(id: Text, works: List<Work>) {
   // unlike titles can be found in turn.
   var search = ""
   var kept = Set<Text>()
-  live rows =
-    works.map(row_for).filter(row => @kept.has(row.work.name.id()) or row.matches(@search))
+  live all_rows = rows_for(works)
+  live rows = @all_rows.filter(row => @kept.has(row.work.name.id()) or row.matches(@search))
   live table = data_table.table(@rows, row => row.work.name.id(), @columns, selectable: true)
   live ticked = @table.selected_rows().map(row => copy row.work)
 
@@ -81,21 +83,32 @@ pub view WorksTable(id: Text, works: List<Work>) {
       label="Titles"
       empty={if works.is_empty() { "Nobody nominated anything." } else { "No title matches that." }}
     >
-      view cell(row, field) {
-        match field {
-          "name" => <div><StoryName story={row.work.name}/><Ruling ruling={row.work.ruling}/></div>
-          "spellings" => <MergedSpellings id={id} work={row.work}/>
-          else => {
-            <RulingButton id={id} work={row.work} on.rule_out={@ruling_out = row.work}/>
-            <button
-              class="ghost icon"
-              aria-label="Rename {row.name}"
-              on.click={@merging = [row.work]}
-            >
-              <Icon name={icons.pencil}/>
-            </button>
+      view row(index, shown) {
+        // The label names the row's checkbox, and would otherwise be its place.
+        <data_table.TableRow
+          table={@table}
+          index={index}
+          row={data_table.Row { ..shown, label: shown.record.name }}
+        >
+          view cell(row, field) {
+            match field {
+              "place" => <div>
+                <StoryName story={row.work.name}/><Ruling ruling={row.work.ruling}/>
+              </div>
+              "spellings" => <MergedSpellings id={id} work={row.work}/>
+              else => {
+                <RulingButton id={id} work={row.work} on.rule_out={@ruling_out = row.work}/>
+                <button
+                  class="ghost icon"
+                  aria-label="Rename {row.name}"
+                  on.click={@merging = [row.work]}
+                >
+                  <Icon name={icons.pencil}/>
+                </button>
+              }
+            }
           }
-        }
+        </data_table.TableRow>
       }
     </data_table.Table>
     <data_table.Footer table={@table}/>

@@ -11,6 +11,15 @@ pub view StoryName(story: Story) {
   </span>
 }
 
+// A table sorts text in the browser's order, which differs from the shortlist's. So a column of
+// titles sorts by this text for each, which is its place in the alphabet.
+pub fn alphabetical_places(names: [Story]) -> Map<Story, Text> {
+  digits = "{names.size}".size
+  var places = Map<Story, Text>()
+  for place, name in names.sorted_by(it => it.sort_key()) { places[name] = place.zero_pad(digits) }
+  places
+}
+
 // Shows nothing for a work that isn't ruled out.
 pub view Ruling(ruling: Reason?) {
   reason = ruling else return

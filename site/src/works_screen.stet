@@ -5,10 +5,11 @@ import extra/data_table { DataTable }
 import ../../share/story { Work }
 import ../../src/results { Fate, Outcome }
 import ./award_screen { AwardLayout }
-import ./story_parts { Ruling, StoryName }
+import ./story_parts { Ruling, StoryName, alphabetical_places }
 
-// The first five fields are what the table searches and sorts by. A ruled-out work has no fate.
+// The first six fields are what the table searches and sorts by. A ruled-out work has no fate.
 data FateRow {
+  place: Text = "",
   name: Text,
   spellings: Text,
   ballots: Int,
@@ -22,8 +23,11 @@ data FateRow {
 FateRow is fields.Fields
 
 fn rows_for(outcome: Outcome) -> List<FateRow> {
-  outcome.fates.map(fate => row_for(fate.work, fate.ballots, fate.is_mine, fate))
+  var rows = outcome.fates.map(fate => row_for(fate.work, fate.ballots, fate.is_mine, fate))
     + outcome.ruled_out.map(entry => row_for(entry.work, entry.ballots, entry.is_mine, none))
+  places = alphabetical_places(rows.map(row => row.work.name))
+  for edit row in rows { row.place = places[row.work.name] }
+  rows
 }
 
 fn row_for(work: Work, ballots: Int, is_mine: Bool, take fate: Fate?) -> FateRow {
@@ -55,8 +59,14 @@ view WorksScreen(id: Text) at "/awards/{id}/works" in AwardLayout {
 
 view FatesTable(id: Text, rows: List<FateRow>) {
   live columns = [
-    data_table.column("name", "Work", cell_class: "wrap"),
-    data_table.column("spellings", "Also written as", sortable: false, cell_class: "wrap"),
+    data_table.column("place", "Work", cell_class: "wrap", searchable: false),
+    data_table.column(
+      "spellings",
+      "Also written as",
+      sortable: false,
+      cell_class: "wrap",
+      also_shows: ["name"],
+    ),
     data_table.column("ballots", "Ballots", searchable: false),
     data_table.column("lot", "Lot", searchable: false),
     data_table.column("lasted", "Result", searchable: false),
@@ -66,7 +76,7 @@ view FatesTable(id: Text, rows: List<FateRow>) {
   <DataTable table={@table} label="Works" empty="Nobody nominated anything.">
     view cell(row, field) {
       match field {
-        "name" => {
+        "place" => {
           <StoryName story={row.work.name}/>
           if row.is_mine { " " <span class="badge">"On your ballot"</span> }
         }
