@@ -28,6 +28,7 @@ pub fn Story.id(self) -> Text { "{@title.size} {@title} {@author}" }
 pub fn Story.sort_key(self) -> (Text, Text, Text) {
   claim never panics
   claim terminates
+  claim result.1 == @title and result.2 == @author
 
   words = from_first_word(@title)
   filed = words.strip_prefix("the ")

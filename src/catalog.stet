@@ -18,9 +18,17 @@ pub fn spellings(db: State, id: Str) -> List<Spelling> {
   award_rows.walk(db.spellings, id).map(row => copy row.1)
 }
 
-pub fn works(db: State, id: Str) -> List<Work> { grouped(spellings(db, id)) }
+pub fn works(db: State, id: Str) -> List<Work> {
+  claim are_works_of(result, listed(db, id))
+  claim every work: Work { result.has(work) == meaning.is_work(work, listed(db, id)) } by {
+    meaning.is_found(work, result, listed(db, id))
+  }
 
-// Returns the works in alphabetical order.
+  grouped(spellings(db, id))
+}
+
+// Returns the works in alphabetical order, and each one's spellings too. The rows may be in an
+// earlier build's order.
 pub fn grouped(spellings: [Spelling]) -> List<Work> {
   claim are_works_of(result, spellings) and is_alphabetical(result)
 
@@ -40,7 +48,14 @@ pub fn grouped(spellings: [Spelling]) -> List<Work> {
     work.spellings.push(written)
   }
 
-  by_name.values().sorted_by(work => work.name.sort_key())
+  by_name.values().map(with_spellings_sorted).sorted_by(work => work.name.sort_key())
+}
+
+fn with_spellings_sorted(work: Work) -> Work {
+  claim result.name == work.name and result.ruling == work.ruling
+  claim is_permutation(result.spellings, work.spellings) and meaning.are_in_order(result.spellings)
+
+  Work { ..work, spellings: work.spellings.sorted_by(story => story.sort_key()) }
 }
 
 // Returns the works that are eligible, and then those that are ruled out.

@@ -101,10 +101,37 @@ pub spec fn is_alphabetical(works: [Work]) -> Bool {
   }
 }
 
+pub spec fn is_no_later(a: Story, b: Story) -> Bool { a == b or a.sort_key() < b.sort_key() }
+
+pub spec fn are_in_order(stories: [Story]) -> Bool {
+  opaque
+  every j in 0..stories.size {
+    every i in 0..j { is_no_later(stories[i], stories[j]) }
+  }
+}
+
 pub spec fn is_work(work: Work, spellings: [Spelling]) -> Bool {
   is_name(work.name, spellings)
-    and work.spellings == spellings_of(work.name, spellings)
+    and is_permutation(work.spellings, spellings_of(work.name, spellings))
+    and are_in_order(work.spellings)
     and work.ruling == ruling_on(work.name, spellings)
+}
+
+// There's only one way to list a work's spellings.
+pub proof fn is_found(work: Work, works: [Work], spellings: [Spelling]) {
+  require are_works_of(works, spellings)
+  claim works.has(work) == is_work(work, spellings)
+
+  if works.first_where(it => it.name == work.name) is some(found) and is_work(work, spellings) {
+    only_one_order(work.spellings, found.spellings)
+  }
+}
+
+proof fn only_one_order(a: [Story], b: [Story]) {
+  require is_permutation(a, b), are_in_order(a), are_in_order(b)
+  claim a == b
+
+  permutation_sorted(a, b, (first, second) => not is_no_later(second, first))
 }
 
 // Whether no spelling is listed twice, no work is named as another is spelled, and each work's

@@ -1,7 +1,7 @@
 // What the desk's claims mean by a merge, a separation and a ruling. `was` is an award's spellings
 // before one, and `now` is those after it. None of this runs.
 import ../share/story { Reason, Story, Work }
-import ./meaning { are_works_of, is_spelling_of, is_unambiguous, is_work, spellings_of, written }
+import ./meaning { are_works_of, is_no_later, is_spelling_of, is_unambiguous, is_work, written }
 import ./state { Spelling }
 
 pub spec fn reassigned(
@@ -84,10 +84,17 @@ pub spec fn is_separation(now: [Spelling], was: [Spelling], story: Story) -> Boo
       and if spelling.written == story {
         now[i].counts_as == story
       } else if spelling.counts_as == story {
-        spellings_of(story, was).first_where(other => other != story) == now[i].counts_as
+        is_next_name(now[i].counts_as, story, was)
       } else {
         now[i] == spelling
       }
+  }
+}
+
+// Whether this comes first in the alphabet, of the work's spellings other than its name.
+spec fn is_next_name(next: Story, name: Story, spellings: [Spelling]) -> Bool {
+  next != name and is_spelling_of(next, name, spellings) and every other in spellings {
+    other.counts_as != name or other.written == name or is_no_later(next, other.written)
   }
 }
 
@@ -180,12 +187,17 @@ pub proof fn ruling_is_safe(now: [Spelling], was: [Spelling], work: Work, ruling
   members_of_work(work, was)
 }
 
+pub proof fn first_of_rest(work: Work, spellings: [Spelling], story: Story, next: Story) {
+  require is_unambiguous(spellings), is_work(work, spellings)
+  require work.spellings.filter(other => other != story).first() == next
+  claim if work.name == story { is_next_name(next, story, spellings) }
+
+  members_of_work(work, spellings)
+  prove every other in work.spellings { other == story or is_no_later(next, other) }
+}
+
 pub proof fn separation_is_safe(now: [Spelling], was: [Spelling], story: Story) {
   require is_unambiguous(was), is_separation(now, was, story)
   claim parts_only(now, was, story)
   claim is_unambiguous(now) and written(now) == written(was)
-
-  if spellings_of(story, was).first_where(other => other != story) is some(next) {
-    prove is_spelling_of(next, story, was)
-  }
 }

@@ -60,7 +60,7 @@ pub type State {
   // By award and member.
   pub ballots: store.Table<(Text, Text), Private<Ballot>> = store.Table(),
 
-  // By award and place in the alphabet.
+  // By award and place in the alphabet, as the build that closed its nominations had that.
   pub spellings: store.Table<(Text, Int), Spelling> = store.Table(),
 
   // By award and id.

@@ -9,10 +9,20 @@ saved_before_reminders/ has the admin, member0 and member1, and two awards with 
 - "Published" has Ash, Birch and Moths, then Ash, Birch and Cedar, and then Ash. Moths was ruled out,
   and Birch withdrawn.
 - "Open" has only member0's ballot.
+
+saved_before_new_links/ is from when U+2800 wasn't tidied away, and titles were filed under their
+punctuation. Each award has two places:
+- "Published" has the ballots “Winter”, Apple, Zebra, ¿Quién?, and “Moths” with Mohts. The last two
+  spellings were merged as Moths, and ruled out with U+2800 as the reason. Apple was withdrawn.
+- "Merging" has “Winter”, Apple, Salt, and Salt followed by U+2800.
+- "Open" has Salt followed by U+2800 on the ballots of member0 and member1.
+It also has invitations for ed, who is a clerk, for flo, who is disabled, and for gus.
 """
 from pathlib import Path
 
 from circle import reminded, serving, sign_in, wait_for
+
+BLANK = "\u2800"
 
 
 def shortlist(outcome):
@@ -60,6 +70,44 @@ def check_as_it_was(clerk, award):
     assert clerk.call("reminders/list", id=award) == []
 
 
+def titles(stories):
+    return [story["title"] for story in stories]
+
+
+def check_only_reordered(clerk, award):
+    standings = [("¿Quién?", 4, 1, 1), ("Apple", 3, 1, 1), ("Zebra", 2, 1, 1), ("“Winter”", 1, 1, 1)]
+    assert [figures(clerk, award, number) for number in (1, 2, 3)] == [standings, standings[:3], standings[:2]]
+    outcome = clerk.call("results/outcome", id=award)
+    assert [(fate["work"]["name"]["title"], fate["placing"]) for fate in outcome["fates"]] == [
+        ("Apple", "withdrawn"), ("¿Quién?", "finalist"), ("“Winter”", "reserve"), ("Zebra", "called_up")
+    ]
+    assert titles(outcome["next_reserves"]) == ["“Winter”"] and outcome["rounds_by_lot"] == [1, 2]
+    [ruling], [withdrawal] = outcome["ruled_out"], outcome["withdrawals"]
+    assert (ruling["work"]["name"]["title"], ruling["work"]["ruling"]) == ("Moths", BLANK)
+    assert titles(ruling["work"]["spellings"]) == ["Mohts", "“Moths”"]
+    assert titles([withdrawal["name"], withdrawal["replacement"]]) == ["Apple", "Zebra"]
+    assert withdrawal["reason"] == "Declined"
+
+
+def publish_both_salts(clerk, award):
+    desk = clerk.call("desk/show", id=award)
+    listed = ["Apple", "Salt", f"Salt{BLANK}", "“Winter”"]
+    assert [titles(work["spellings"]) for work in desk["works"]] == [[title] for title in listed]
+    clerk.call("publishing/publish", id=award, seen=desk["fingerprint"])
+    assert titles(fate["work"]["name"] for fate in clerk.call("results/outcome", id=award)["fates"]) == listed
+
+
+def correct_and_remove(award):
+    first, second = sign_in("member0"), sign_in("member1")
+    [story] = first.call("ballots/mine", id=award)
+    assert story["title"] == f"Salt{BLANK}"
+    change = {"was": story, "now": {"title": f"Salt{BLANK}Road"}}
+    first.call("ballots/correct", id=award, original=story, change=change)
+    assert titles(first.call("ballots/mine", id=award)) == ["Salt Road"]
+    second.call("ballots/remove", id=award, story=story)
+    assert second.call("ballots/mine", id=award) == []
+
+
 def admin_and_awards():
     admin = wait_for(lambda: sign_in("admin"))
     return admin, {award["details"]["name"]: award["id"] for award in admin.call("awards/list")}
@@ -75,3 +123,9 @@ with serving(saved=Path(__file__).parent / "saved_before_reminders") as log:
     admin.call("reminders/send", id=awards["Open"])
     assert reminded(log, 2) == ["admin", "member1"]
     check_as_it_was(admin, awards["Published"])
+
+with serving(saved=Path(__file__).parent / "saved_before_new_links"):
+    admin, awards = admin_and_awards()
+    check_only_reordered(admin, awards["Published"])
+    publish_both_salts(admin, awards["Merging"])
+    correct_and_remove(awards["Open"])

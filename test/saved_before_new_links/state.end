@@ -1,0 +1,2 @@
+
+2632851997 31478 58 2 5325
