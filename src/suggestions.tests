@@ -1,6 +1,7 @@
+import test_tabs { css }
 import server/scenarios { TestClient }
-import ../share/story { Story }
-import ./account { signed_in }
+import ../share/story { Author, Story, Title }
+import ./account { joined, signed_in }
 import ./awards { open_award }
 import ./ballots { cast }
 import ./desk { close_now, merge_as, works_named }
@@ -20,6 +21,73 @@ pub fn desk_with(titles: [Str]) -> (TestClient, Text) {
 fn suggested(clerk: TestClient, id: Str) -> List<(Text, Text)> {
   pairs = clerk.send(Server.desk.show(id)).suggestions
   pairs.map(pair => (Text(pair.first.name.title), Text(pair.second.name.title)))
+}
+
+test "a story whose author was typed into the title box keeps its place" with test_tabs {
+  play(() => {
+    clerk = signed_in("admin")
+    id = open_award(clerk, places: 1)
+    for name in ["ann", "bo"] {
+      joined(name).send(Server.ballots.nominate(id, Story { title: "Moths", author: "Ann Lee" }))
+    }
+
+    for name in ["cy", "di"] { cast(joined(name), id, ["Moths by Ann Lee"]) }
+    for name in ["ed", "flo", "gus"] { cast(joined(name), id, ["Salt"]) }
+    close_now(clerk, id)
+    expect suggested(clerk, id) == [("Moths", "Moths by Ann Lee")]
+
+    tab = clerk.open_tab("/awards/{id}/desk")
+    tab.click("Count and publish")
+    expect tab.has_text(css("dialog"), "Some titles still look alike.")
+    for step in ["Cancel", "Same work: Moths by Ann Lee and Moths by Ann Lee", "Merge"] {
+      tab.click(step)
+    }
+
+    for step in ["Count and publish", "Publish"] { tab.click(step) }
+    expect tab.texts(css(".shortlist cite")) == ["Moths"]
+    expect tab.has_text(css(".shortlist"), "On 4 ballots")
+    expect tab.texts(css(".reserves .story")) == ["Salt"]
+  })
+}
+
+// Whether a desk with just these two suggests them, which mustn't depend on their order.
+fn is_suggested(a: Story, b: Story) -> Bool {
+  (first, second) = (Work { name: a, spellings: [a] }, Work { name: b, spellings: [b] })
+  count = find([first, second], []).size
+  expect find([second, first], []).size == count
+  count == 1
+}
+
+fn is_like_moths_by_ann(title: Title, author: Author) -> Bool {
+  is_suggested(Story { title: "Moths", author: "Ann Lee" }, Story { title, author })
+}
+
+test is_like_moths_by_ann {
+  "Moths - Ann Lee", ""     => true
+  "Moths (Ann Lee)", ""     => true
+  "Ann Lee: Moths", ""      => true
+  "“Moths”, by ann lee", "" => true
+  "Salt by Ann Lee", ""     => false
+  "Salt", "Ann Lee"         => false
+  "Ann Lee", ""             => false
+}
+
+fn are_titles_suggested(a: Title, b: Title) -> Bool {
+  is_suggested(Story { title: a }, Story { title: b })
+}
+
+test are_titles_suggested {
+  "Moths", "Moths by Ann Lee" => true
+  "Stand", "Stand by Me"      => true
+  "羅生門", "「羅生門」"      => true
+  "羅生門", "《羅生門》"      => true
+  "Moths", "M\u{43e}ths"      => true
+  "Salt", "Salt\u{2800}"      => true
+  "!!!", "???"                => false
+  "Part 1", "Part 2"          => false
+  "Stand", "Stand by"         => false
+  "Stand", "Standby Me"       => false
+  "!!!", "By the Sea"         => false
 }
 
 test "undoing a mistaken merge brings back a pair that the clerk was never asked about" {

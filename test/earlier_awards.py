@@ -93,6 +93,7 @@ def publish_both_salts(clerk, award):
     desk = clerk.call("desk/show", id=award)
     listed = ["Apple", "Salt", f"Salt{BLANK}", "“Winter”"]
     assert [titles(work["spellings"]) for work in desk["works"]] == [[title] for title in listed]
+    assert [titles([pair["first"]["name"], pair["second"]["name"]]) for pair in desk["suggestions"]] == [listed[1:3]]
     clerk.call("publishing/publish", id=award, seen=desk["fingerprint"])
     assert titles(fate["work"]["name"] for fate in clerk.call("results/outcome", id=award)["fates"]) == listed
 
