@@ -1,4 +1,5 @@
 import test_tabs { css }
+import unicode
 import server/scenarios { TestClient }
 import ../share/story { Author, Story, Title }
 import ./account { joined, signed_in }
@@ -6,6 +7,7 @@ import ./awards { open_award }
 import ./ballots { cast }
 import ./desk { close_now, merge_as, works_named }
 import ./main { play }
+import ./tidying { blank_chars, chars_with }
 
 with scenarios
 
@@ -88,6 +90,87 @@ test are_titles_suggested {
   "Stand", "Stand by"         => false
   "Stand", "Standby Me"       => false
   "!!!", "By the Sea"         => false
+  "The", "The by An"          => true
+  "Кот", "Кит"                => true
+  "「雪」", "「雨」"          => true
+  "!!!", "!?"                 => true
+  "....", "…"                 => true
+}
+
+// Each is a different story. Its twin reads the same, in other characters.
+table Subject | title: Str    | twin: Str {
+  ash         | "Ash"         | "\u{410}sh"
+  cafe        | "Café"        | "Caf\u{435}"
+  moths       | "Moths"       | "M\u{3bf}ths"
+  first       | "Part 1"      | "Part\u{2800}\u{ff11}"
+  second      | "Part 2"      | "\u{420}art 2"
+  stand       | "Stand by Me" | "Stand b\u{443} Me"
+  war         | "Война"       | "Boйна"
+  gate        | "羅生門"      | "羅・生・門"
+  kappa       | "カッパ"      | "ｶｯﾊﾟ"
+}
+
+table Writer | written: Str {
+  lee        | "Ann Lee"
+  initials   | "A. S. Örn"
+  handle     | "bo_7"
+  kanji      | "芥川"
+}
+
+type Dress = plain | capitals | twin | article | quoted | cornered
+type Credit = uncredited | after | bracketed | before | with_by
+
+fn dressed(subject: Subject, dress: Dress) -> Text {
+  match dress {
+    :plain => subject.title
+    :capitals => unicode.upper(subject.title)
+    :twin => subject.twin
+    :article => "The {subject.title}"
+    :quoted => "“{subject.title}”,"
+    :cornered => "『{subject.title}』"
+  }
+}
+
+fn credited(title: Str, credit: Credit, author: Str) -> Title {
+  match credit {
+    :uncredited => title
+    :after => "{title} - {author}"
+    :bracketed => "{title}（{author}）"
+    :before => "{author}: {title}"
+    :with_by => "{title} BY {author}"
+  }
+}
+
+test "however a story and its author are typed, it's suggested with itself and with no other" (
+  dresses: (Dress, Dress),
+  writer: Writer,
+  credit: Credit,
+) {
+  for subject in Subject.all {
+    named = Story { title: dressed(subject, dresses.0), author: writer.written }
+    for other in Subject.all {
+      title = credited(dressed(other, dresses.1), credit, writer.written)
+      expect is_suggested(named, Story { title }) == (other == subject)
+    }
+  }
+}
+
+test "no punctuation or blank hides a title, in any script" {
+  title = each("Ash", "雪国", "Дым")
+  for c in chars_with("Punctuation") + blank_chars() {
+    expect are_titles_suggested(title, "{c}{title}{c}")
+  }
+}
+
+test "titles that have no words are told apart by their marks" {
+  marks: [Str] = ["!!!", "???", "…", "*", "—", "#", "&", "§", "。"]
+  (open, close) = each(("", ""), ("“", "”"), ("(", ")"), ("「", "」"))
+  for a in marks {
+    for b in marks {
+      expect are_titles_suggested(a, "{open}{b}{close}") == (a == b)
+      expect are_titles_suggested("{open}{a}{close}", "{open}{b}{close} by Ann Lee") == (a == b)
+    }
+  }
 }
 
 test "undoing a mistaken merge brings back a pair that the clerk was never asked about" {
