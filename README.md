@@ -92,6 +92,16 @@ Of secrecy, where even a refusal mustn't give anything away:
 
 The shortlist's page says how many rounds needed the lot, and that another draw might have given a different shortlist. It doesn't work out whether one really would have, so the note also appears where the lot only decided the order in which works left.
 
+The suggested merges are guesses, so a clerk should still read the whole list. They miss:
+- a translation, another title for the same story, or "Two" for "2"
+- a typo in a title of under five letters, or a start or end of under seven, as in "Salt" for "Salt Road"
+- a title with its author typed in and no "by", unless the other work has just that author. So "Moths - Lee" and "Ann Lee's Moths" aren't suggested with "Moths" by Ann Lee, nor "Moths - Ann Lee" with a bare "Moths".
+- a title and an author that were typed into each other's boxes
+- often, a typo in a title that also has its author typed in, a look-alike letter, or marks such as 「」
+- look-alike letters other than the common Cyrillic and Greek ones. Greek letters go by their capitals, so ν counts as N, and not as v.
+
+They also suggest some works that are different, such as "Stand" and "Stand by Me".
+
 The app tells nobody whose ballot is whose, though the published rounds reveal much of what ballots hold, as NOTES.md explains and the open ballot warns. Nor are ballots anonymous. Whoever runs the server can read them on its disk, and its log says who nominated when.
 
 It's built for a circle, and the time to suggest merges or to count grows with the square of the works. The desk loads in about 0.1 s with 1,000 works, 1 s with 3,000 and 11 s with 10,000, which take 3 s to publish. Their shortlist then loads in about 0.3 s, or up to 0.9 s with the longest titles and reasons. A ruling takes about 30 ms at that size, and a withdrawal under 0.1 s, even after 2,000 others. A reminder for 2,000 members is saved in about 25 ms.

@@ -8,12 +8,16 @@ pub type Gist { words: List<Text>, letters: Text, digits: List<u8> }
 const small_words: [Str] = ["a", "an", "and", "the"]
 
 pub fn Gist.new(title: Str) -> Gist {
-  all_words = words_of(title)
-  main_words = all_words.filter(word => not small_words.has(word))
-  words = if main_words.is_empty() { all_words } else { main_words }
+  words = without_small_words(words_of(title))
   letters = words.join("")
   digits = letters.bytes.filter(byte => byte.is_digit())
   Gist { words, letters, digits }
+}
+
+// A title that has only small words keeps them.
+pub fn without_small_words(words: [Text]) -> List<Text> {
+  main_words = words.filter(word => not small_words.has(word))
+  if main_words.is_empty() { words } else { main_words }
 }
 
 fn words_of(title: Str) -> List<Text> {
