@@ -43,7 +43,7 @@
 - A disabled member's ballot counts, since otherwise a clerk could strike out ballots.
 - A spelling is a title with an optional author. Stray spaces and invisible characters are tidied away, apart from those that can shape an emoji or a script such as Persian. The empty Braille pattern, U+2800, counts as a space, and so does the null notehead, U+1D159. What's already saved stays as it was written. Any other difference, even of capitals, waits for the clerk.
 - The app suggests merges, and never makes one. The clerk may publish with suggestions unanswered, after a warning.
-- Two works are suggested when their titles are a typo or two apart and have the same digits, or one is a long enough start or end of the other. So are two where one's title is the other's title and author together, in either order, or the other's title followed by "by" and more words. Capitals, accents, small words and punctuation in any script are ignored, and a Cyrillic or Greek letter that looks like a Latin one counts as that. Sharing an author isn't enough.
+- Two works are suggested when their titles are a typo or two apart and have the same digits, or one is a long enough start or end of the other. So are two where one's title is the other's title and author together, in either order, or the other's title followed by "by" and more words. Capitals, accents, small words and punctuation in any script are ignored, and a Cyrillic or Greek letter that looks like a Latin one counts as that. Sharing an author isn't enough, and titles with no words need a mark in common.
 - "Merge selected" opens its dialog with the ticked works as the table shows them at that moment. If one changes after that, the merge is refused. A work stays ticked and in view, whatever is searched for, until it's no longer listed under its name. Completing "Merge selected" clears the ticks. Cancelling changes none, and renaming leaves every other work's alone.
 - "Different" is about the two names that the clerk was shown. That pair isn't suggested again while one work has the first as its name or a spelling, and another has the second.
 - A work can't be given a name that another work has, or is spelled as.

@@ -1,9 +1,11 @@
 // Guesses whether two titles mean the same work. A guess is only ever offered to a person.
 import text_search
 import ./invisible { is_invisible }
+import ./punctuation { is_quote_or_bracket }
 
-// A title without its capitals, accents, punctuation and small words.
-pub type Gist { words: List<Text>, letters: Text, digits: List<u8> }
+// A title without its capitals, accents, punctuation and small words. It only has `marks` if it has
+// no words.
+pub type Gist { words: List<Text>, letters: Text, digits: List<u8>, marks: List<Char> }
 
 const small_words: [Str] = ["a", "an", "and", "the"]
 
@@ -11,7 +13,7 @@ pub fn Gist.new(title: Str) -> Gist {
   words = without_small_words(words_of(title))
   letters = words.join("")
   digits = letters.bytes.filter(byte => byte.is_digit())
-  Gist { words, letters, digits }
+  Gist { words, letters, digits, marks: if words.is_empty() { marks_of(title) } else { [] } }
 }
 
 // A title that has only small words keeps them.
@@ -35,7 +37,26 @@ fn words_of(title: Str) -> List<Text> {
   plain.words().list().map(word => Text(word))
 }
 
+fn marks_of(title: Str) -> List<Char> {
+  var marks = List<Char>()
+  for c in text_search.fold(title).chars {
+    match c {
+      '…' | '‥' => marks.push('.')
+      '‼' | '¡' => marks.push('!')
+      '⁇' | '¿' => marks.push('?')
+      '⁉' | '⁈' | '‽' => marks.extend(['!', '?'])
+      else => if not (c.is_space() or is_invisible(c) or is_quote_or_bracket(c)) { marks.push(c) }
+    }
+  }
+
+  marks
+}
+
 pub fn Gist.is_like(self, other: Gist) -> Bool {
+  if @words.is_empty() and other.words.is_empty() {
+    return @marks == other.marks or @marks.any(mark => other.marks.has(mark))
+  }
+
   // "Part 1" and "Part 2" are only a typo apart, but aren't the same story.
   if @digits != other.digits { return false }
 
