@@ -1,9 +1,9 @@
 // What People says of an invitation, compared with whether its link really works.
 import test_tabs { BrowserTab, css }
-import server/scenarios { TestClient, anonymous, checkpoint, kill, start, wait }
+import server/scenarios { TestClient, anonymous, checkpoint, kill, set_peer, start, wait }
 import ./account { mailed_code, signed_in }
 import ./main { play }
-import ./people { invited }
+import ./people { id_of, invited }
 import ./reset
 import ./roles { Role }
 
@@ -58,4 +58,60 @@ test "People says that disabling someone has ended their invitation" {
 
     expect not accepts(code)
   })
+}
+
+// An outage of the mail relay lasts until time next passes.
+type Step =
+  | invite_again
+  | delete_and_invite
+  | disable
+  | enable
+  | promote
+  | ask_for_link
+  | outage
+  | restart
+  | pass_50_hours
+  | pass_80_hours
+
+type Steps = List<Step> where it.size <= 8
+
+test "whatever has happened, People says invited just when a mailed link works" (steps: Steps) {
+  set_time_limit(5m)
+  play(() => {
+    (admin, since) = (signed_in("admin"), checkpoint())
+    inviting = Server.people.invite("Ed", "ed@example.com", :member)
+    admin.send(inviting)
+    for step in steps {
+      id = id_of(admin, "ed")
+      match step {
+        :invite_again => _ = admin.post_call(inviting)  // It's refused while he's disabled.
+        :delete_and_invite => {
+          admin.send(Server.people.withdraw(id))
+          admin.send(inviting)
+        }
+        :disable | :enable => admin.send(Server.people.set_disabled(id, step == :disable))
+        :promote => admin.send(Server.people.set_role(id, :admin))
+        :ask_for_link => anonymous().send(Server.reset.send_link("ed@example.com"))
+        :outage => set_peer("smtp", :down)
+        :restart => {
+          kill()
+          start([])
+        }
+        :pass_50_hours => let_pass(50h)
+        :pass_80_hours => let_pass(80h)
+      }
+    }
+
+    let_pass(2h)
+    status = newest_status(admin.open_tab("/people"))
+    codes = since.outgoing_calls("MAIL").map(mail => Text(mail.body.lines()[0].cut('#').1 else ""))
+    expect status.ends_with(
+      if codes.any(code => accepts(code)) { ", invited" } else { ", invitation expired" }
+    )
+  })
+}
+
+fn let_pass(time: Duration) {
+  set_peer("smtp", :ok)
+  wait(time, jumps: 20)
 }
