@@ -40,6 +40,7 @@
 - A reminder's mail is tried again for three days, as an invitation's is. Whom it goes to and what it says are fixed when the clerk confirms, so a late one still goes to a member who has since nominated or been disabled, and has the deadline of that time.
 - A reminder is accepted and listed even if everyone has nominated, since a refusal would say how many ballots there are.
 - The desk lists an award's reminders at every stage, oldest first, each with its date and time. Once the count is published, each also says how many members it went to, which includes any whose mail was never delivered. Clerks have a link to the desk at every stage.
+- An invitation lasts a week. Disabling someone ends theirs, even if its mail is still waiting, and enabling them doesn't bring it back. In either case People says "invitation expired". Of one that was sent before the app recorded them, it says that it can't tell whether the link still works.
 - A disabled member's ballot counts, since otherwise a clerk could strike out ballots.
 - A spelling is a title with an optional author. Stray spaces and invisible characters are tidied away, apart from those that can shape an emoji or a script such as Persian. The empty Braille pattern, U+2800, counts as a space, and so does the null notehead, U+1D159. What's already saved stays as it was written. Any other difference, even of capitals, waits for the clerk.
 - The app suggests merges, and never makes one. The clerk may publish with suggestions unanswered, after a warning.

@@ -23,7 +23,9 @@ pub fn Aliases.new(story: Story) -> Aliases {
 
 pub fn Aliases.overlap(self, other: Aliases) -> Bool { @has(other.title) or other.has(@title) }
 
-fn Aliases.has(self, key: Str) -> Bool { not key.is_empty() and (@title == key or @others.has(key)) }
+fn Aliases.has(self, key: Str) -> Bool {
+  not key.is_empty() and (@title == key or @others.has(key))
+}
 
 // This leaves out spaces, small words and punctuation, unless the punctuation is all that there is.
 fn key_of(pieces: [Text]) -> Text {

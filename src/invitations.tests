@@ -115,3 +115,29 @@ fn let_pass(time: Duration) {
   set_peer("smtp", :ok)
   wait(time, jumps: 20)
 }
+
+test "a list that's left open notices that an invitation has expired" {
+  play(() => {
+    admin = signed_in("admin")
+    _ = invite(admin, "Ed")
+    wait(168h - 1m)
+    tab = admin.open_tab("/people")
+    expect newest_status(tab) == "member, invited"
+    wait(2m)
+    expect newest_status(tab) == "member, invitation expired"
+  })
+}
+
+test "disabling someone ends an invitation whose mail is still waiting" {
+  play(() => {
+    (admin, since) = (signed_in("admin"), checkpoint())
+    set_peer("smtp", :down)
+    admin.send(Server.people.invite("Ed", "ed@example.com", :member))
+    for is_disabled in [true, false] {
+      admin.send(Server.people.set_disabled(id_of(admin, "ed"), is_disabled))
+    }
+
+    let_pass(2h)
+    expect since.outgoing_calls("MAIL").is_empty()
+  })
+}

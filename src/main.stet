@@ -10,6 +10,8 @@ import server/compression
 import server/config
 import server/earlier_pages
 import server/http
+import server/members
+import server/password_reset
 import server/private_rows
 import server/saved_state
 import ./access
@@ -35,6 +37,10 @@ claim never uses private_rows.read_as except [
 // Nothing but a reminder can ask who has nominated, or mail those who haven't.
 claim never uses access.yet_to_nominate except [reminders.Sending.save]
 claim never uses reminder_mail.post except [reminders.Sending.save]
+
+// Nothing else can send or end an invitation, and leave People saying what it said before.
+claim never uses password_reset.invite except [people.mail_link]
+claim never uses members.disable except [people.set_disabled]
 
 fn main() {
   system.private_file_modes()  // so that this machine's other users can't read what it saves

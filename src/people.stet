@@ -4,8 +4,9 @@
 //
 // Nothing here sets a password or an address, since whoever can do that can sign in as anyone, and
 // read what's private to them. People choose their own passwords, by a link that's mailed to them.
-import server/backend { After, Staff, Tx }
-import server/members
+import server/backend { After, Now, Staff, Tx }
+import server/jobs { Queue }
+import server/members { Member }
 import server/password_reset
 import ./account
 import ./account { UserName }
@@ -26,27 +27,40 @@ pub fn add_first_admin() {
   )
 }
 
+pub type Link = working | expired | unknown
+
+// Only someone who hasn't accepted their invitation has a `link`.
 pub data Person {
   key id: Text,
   name: Text,
   email: Text,
   role: Role,
-  is_invited: Bool,
+  link: Link?,
   is_disabled: Bool,
   may_change: Bool,
 }
 
-export query list(staff: Staff) -> List<Person> {
+export query list(staff: Staff, now: Now) -> List<Person> {
   database.members().list().items.map(member => Person {
     id: member.id,
     name: account.name_of(database.state(), member.id),
     email: member.name,
     role: roles.with_rank(member.role),
-    is_invited: member.invited,
+    link: link_of(member, database.state().invitations.get(member.id), now),
     is_disabled: member.disabled,
     may_change: member.role < staff.role
       or (member.role == staff.role and staff.role >= Role.admin.rank() and member.id != staff.id),
   })
+}
+
+fn link_of(member: Member, invitation: state.Invitation?, now: Moment) -> Link? {
+  if not member.invited { return none }
+  if member.disabled { return :expired }
+  match invitation {
+    some(:lasts_until(end)) if now < end => :working
+    some(_) => :expired
+    none => :unknown
+  }
 }
 
 // Adds a member, and mails them a link. Until they've used it, inviting them again sends a new one.
@@ -62,16 +76,26 @@ data Invitation { name: UserName, email: Text, role: Role }
 Invitation is backend.Change {
   fn save(self, staff: Staff, edit db: State, edit tx: Tx) {
     if @role is not :member { roles.check_at_least(staff.role, :admin) }
-    member = password_reset.invite(edit tx, @email, members.as_staff(staff), database)
+    member = mail_link(staff, edit db, edit tx, @email)
     members.set_role(edit tx, member.id, @role.rank(), members.as_staff(staff), database)
     db.names.put(member.id, @name)
   }
+}
+
+// Ends any earlier link, and fails for an account that's been accepted, is disabled, or isn't this
+// clerk's to change. The link's week starts as its mail is first tried, so never before it does
+// here.
+pub fn mail_link(staff: Staff, edit db: State, edit tx: Tx, email: Str) -> Member {
+  member = password_reset.invite(edit tx, email, members.as_staff(staff), database)
+  db.invitations.put(member.id, :lasts_until(tx.now + account_mail.invitation_lifetime))
+  member
 }
 
 // Removes someone who hasn't accepted, which ends their link and frees their address.
 export mutation withdraw(staff: Staff, edit db: State, edit tx: Tx, id: Text) {
   members.withdraw_invitation(edit tx, id, members.as_staff(staff), database)
   db.names.remove(id)
+  db.invitations.remove(id)
 }
 
 export mutation set_role(staff: Staff, edit _db: State, edit tx: Tx, id: Text, role: Role) {
@@ -82,11 +106,18 @@ export mutation set_role(staff: Staff, edit _db: State, edit tx: Tx, id: Text, r
 // For someone who has left. They're signed out and can't sign in, and their rows stay.
 export mutation set_disabled(
   staff: Staff,
-  edit _db: State,
+  edit db: State,
   edit tx: Tx,
   id: Text,
   is_disabled: Bool,
 ) {
+  // Disabling ends an invitation for good, so a mail that's still waiting mustn't bring it back.
+  // Someone who was disabled before invitations were recorded gets their row as they're enabled.
+  if tx.members.get(id) is some(member) and member.invited and (is_disabled or member.disabled) {
+    db.invitations.put(id, :ended)
+    members.ResetMails {}.remove_for(edit tx, id)
+  }
+
   if is_disabled {
     members.disable(edit tx, id, members.as_staff(staff), database)
   } else {

@@ -52,6 +52,9 @@ pub data Withdrawal { work: Size, reason: Reason, made_at: Moment }
 // reply has it until the count is published.
 pub data Reminder { sent_at: Moment, recipients: Size }
 
+// What became of someone's latest invitation, which the library of accounts doesn't say.
+pub type Invitation = lasts_until(Moment) | ended
+
 pub type State {
   // By user id. Show these to others, and not email addresses.
   pub names: store.Table<Text, UserName> = store.Table(),
@@ -72,6 +75,9 @@ pub type State {
 
   // By award, oldest first.
   pub reminders: store.Table<Text, List<Reminder>> = store.Table(),
+
+  // By user id. One that was sent before this table was added has no row.
+  pub invitations: store.Table<Text, Invitation> = store.Table(),
 }
 
 pub State is store.Tables
@@ -98,13 +104,25 @@ pub State is saved_state.Stored {
   // nothing is saved. Those with a `proved require` are also proved of every mutation.
   fn rules(before: State, after: State, edit tx: saved_state.Tx) {
     // A new table won't compile until it's listed here. Give it a rule, or write `name: _`.
-    State { names, awards, ballots, spellings, distinctions, counts, withdrawals, reminders } =
-      after
+    State {
+      names,
+      awards,
+      ballots,
+      spellings,
+      distinctions,
+      counts,
+      withdrawals,
+      reminders,
+      invitations,
+    } = after
 
     is_clerk = tx.role >= Role.clerk.rank()
 
     only_own_name = names.all_changes(before.names, (member_id, _, _) => member_id == tx.user_id)
     tx.guard_rule("only a clerk can set someone else's name", only_own_name or is_clerk)
+
+    only_clerk_invites = invitations.all_changes(before.invitations, (_, _, _) => is_clerk)
+    tx.guard_rule("only a clerk sends or ends an invitation", only_clerk_invites)
 
     runs_in_order = awards.all_changes(before.awards, (_, old_award, new_award) => {
       is_clerk and is_next_step(old_award, new_award)

@@ -46,6 +46,12 @@ test "only a clerk can set someone else's name" {
   expect not is_allowed("bo", :nominating, db => db.names.put("ann", "Ann"))
 }
 
+test "only a clerk sends or ends an invitation" {
+  invitation = each(Invitation.lasts_until(noon), Invitation.ended)
+  expect is_allowed("clerk", :nominating, db => db.invitations.put("ann", invitation))
+  expect not is_allowed(each("ann", "bo"), :nominating, db => db.invitations.put("ann", invitation))
+}
+
 test "only a clerk runs an award" {
   expect is_allowed("clerk", :nominating, db => db.awards.put("new", award_at(:nominating)))
   expect not is_allowed("ann", :nominating, db => db.awards.put("new", award_at(:nominating)))

@@ -1,6 +1,6 @@
 // The clerks' list of accounts. For anyone else the query is refused, and they get the error page.
 import ../../src/account
-import ../../src/people { Person }
+import ../../src/people { Link, Person }
 import ../../src/roles { Role }
 import ./layout { Field, Shell }
 
@@ -46,13 +46,19 @@ view InvitationForm(is_admin: Bool) {
   </form>
 }
 
+table describe(link: Link) -> Str {
+  :working => "invited"
+  :expired => "invitation expired"
+  :unknown => "invited, but can't tell whether the link still works"
+}
+
 view PersonRow(person: Person, is_admin: Bool) {
   <li tabindex="-1">
     <div>
       "{person.name} ({person.email})"
       <small>
         {person.role.name}
-        if person.is_invited { ", invited" }
+        if person.link is some(link) { ", {describe(link)}" }
       </small>
     </div>
     if person.may_change {
@@ -71,7 +77,7 @@ view PersonRow(person: Person, is_admin: Bool) {
       >
         {verb}
       </button>
-      if person.is_invited {
+      if person.link is not none {
         <button
           aria-label="Delete {person.email}"
           on.click={await Server.people.withdraw(person.id)}
