@@ -29,6 +29,7 @@
 17. Only a clerk sends a reminder, only while ballots can change, and never within 24 hours of that award's last. A refused reminder sends nothing, and isn't listed.
 18. A reminder goes to just the members whose ballots for that award are empty at that moment, whatever their roles, apart from those who are disabled or haven't accepted their invitations. That holds even if the server restarts as it's being sent. Each mail is addressed to one member alone.
 19. A reminder changes no ballot, deadline or count.
+20. "Send a new link" never changes a name or a role, or touches an account that's been accepted.
 
 ## Other rules
 - The clerk sees no titles until nominations are closed, and can't reopen them. Watching the list grow would show who named what.
@@ -41,6 +42,7 @@
 - A reminder is accepted and listed even if everyone has nominated, since a refusal would say how many ballots there are.
 - The desk lists an award's reminders at every stage, oldest first, each with its date and time. Once the count is published, each also says how many members it went to, which includes any whose mail was never delivered. Clerks have a link to the desk at every stage.
 - An invitation lasts a week. Disabling someone ends theirs, even if its mail is still waiting, and enabling them doesn't bring it back. In either case People says "invitation expired". Of one that was sent before the app recorded them, it says that it can't tell whether the link still works.
+- "Send a new link" is offered beside anyone who is invited and isn't disabled, to those who may change that person. It ends the old link and gives a fresh week, and is refused where the site can't send mail. Inviting the address again by the form does that too, but also sets the form's name and role.
 - A disabled member's ballot counts, since otherwise a clerk could strike out ballots.
 - A spelling is a title with an optional author. Stray spaces and invisible characters are tidied away, apart from those that can shape an emoji or a script such as Persian. The empty Braille pattern, U+2800, counts as a space, and so does the null notehead, U+1D159. What's already saved stays as it was written. Any other difference, even of capitals, waits for the clerk.
 - The app suggests merges, and never makes one. The clerk may publish with suggestions unanswered, after a warning.

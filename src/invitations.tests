@@ -1,4 +1,6 @@
 // What People says of an invitation, compared with whether its link really works.
+import sim
+import tasks
 import test_tabs { BrowserTab, css }
 import server/scenarios { TestClient, anonymous, checkpoint, kill, set_peer, start, wait }
 import ./account { mailed_code, signed_in }
@@ -60,9 +62,116 @@ test "People says that disabling someone has ended their invitation" {
   })
 }
 
+// Presses the button, and returns the code in the new link.
+fn send_new_link(tab: BrowserTab, name: Str) -> Text {
+  since = checkpoint()
+  tab.click("Send a new link to {name}@example.com")
+  mailed_code(name, since)
+}
+
+test "a new link ends the old one, lasts a fresh week, and keeps the name and the role" {
+  play(() => {
+    (admin, (clerk, _)) = (signed_in("admin"), invited("cy", :clerk))
+    old_code = invite(admin, "Ed", :clerk)
+    wait(169h)
+    asking = Server.people.send_new_link(id_of(admin, "ed"))
+    lower = clerk.open_tab("/people")
+    expect not lower.is_visible("Send a new link to ed@example.com")
+    expect clerk.send(asking) fails e and e.kind is :forbidden
+    lower.close()
+
+    tab = admin.open_tab("/people")
+    expect newest_status(tab) == "clerk, invitation expired"
+    code = send_new_link(tab, "ed")
+    expect newest_status(tab) == "clerk, invited" and not accepts(old_code)
+    tab.close()
+    wait(144h)
+    expect accepts(code)
+
+    ed = signed_in("ed")
+    expect ed.send(Server.account.my_name()) == "Ed"
+    later = admin.open_tab("/people")
+    expect newest_status(later) == "clerk"
+    expect not later.is_visible("Send a new link to ed@example.com")
+
+    // This is what a page that's out of date would send.
+    since = checkpoint()
+    expect admin.send(asking) fails e and e.message == "They've already accepted their invitation."
+    wait(1m)
+    expect since.outgoing_calls("MAIL").is_empty() and ed.send(Server.account.is_clerk())
+  })
+}
+
+test "someone who is disabled gets no new link until they're enabled" {
+  play(() => {
+    (clerk, _) = invited("cy", :clerk)
+    _ = invite(clerk, "Flo")
+    wait(1h)
+    tab = clerk.open_tab("/people")
+    tab.click("Disable flo@example.com")
+    expect not tab.is_visible("Send a new link to flo@example.com")
+    expect clerk.send(Server.people.send_new_link(id_of(clerk, "flo"))) fails e
+      and e.message == "They're disabled, so enable them first."
+    tab.click("Enable flo@example.com")
+    expect accepts(send_new_link(tab, "flo"))
+  })
+}
+
+test "a new link replaces one that still works, even for an admin's equal" {
+  (sender, role) = each((Role.clerk, Role.member), (Role.admin, Role.admin))
+  play(() => {
+    (staff, _) = invited("cy", sender)
+    old_code = invite(staff, "Gus", role)
+    wait(24h)
+    tab = staff.open_tab("/people")
+    code = send_new_link(tab, "gus")
+    expect tab.is_visible("A new link is on its way to gus@example.com.")
+    expect not accepts(old_code) and accepts(code)
+    tab.reload()
+    expect newest_status(tab) == role.name
+  })
+}
+
+test "a new link is refused where the site can't send mail, and the old one still works" {
+  play(() => {
+    admin = signed_in("admin")
+    code = invite(admin, "Ed")
+    start(["MAIL_FROM=nobody"])
+    expect admin.send(Server.people.send_new_link(id_of(admin, "ed"))) fails e
+      and e.message.contains("can't send email")
+    expect accepts(code)
+  })
+}
+
+test "when a new link is sent as the old one is used, just one of the two takes effect" {
+  play(() => {
+    admin = signed_in("admin")
+    (code, id) = (invite(admin, "Ed", :clerk), id_of(admin, "ed"))
+    simulate(only: [], () => {
+      since = checkpoint()
+      replies = tasks.map_index(2, i => if i == 0 {
+        anonymous().post_call(Server.reset.set_password(code, "a-password"))
+      } else {
+        wait(Duration.from_ms(Sim.below(100)))
+        admin.post_call(Server.people.send_new_link(id))
+      })
+
+      if replies[0].status() == 200 {
+        wait(5s)
+        expect replies[1].contains("already accepted") and since.outgoing_calls("MAIL").is_empty()
+      } else {
+        expect replies[1].status() == 200 and accepts(mailed_code("ed", since))
+      }
+
+      expect signed_in("ed").send(Server.account.is_clerk())
+    })
+  })
+}
+
 // An outage of the mail relay lasts until time next passes.
 type Step =
   | invite_again
+  | new_link
   | delete_and_invite
   | disable
   | enable
@@ -84,7 +193,9 @@ test "whatever has happened, People says invited just when a mailed link works" 
     for step in steps {
       id = id_of(admin, "ed")
       match step {
-        :invite_again => _ = admin.post_call(inviting)  // It's refused while he's disabled.
+        // These two are refused while he's disabled.
+        :invite_again => _ = admin.post_call(inviting)
+        :new_link => _ = admin.post_call(Server.people.send_new_link(id))
         :delete_and_invite => {
           admin.send(Server.people.withdraw(id))
           admin.send(inviting)

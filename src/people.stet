@@ -4,6 +4,7 @@
 //
 // Nothing here sets a password or an address, since whoever can do that can sign in as anyone, and
 // read what's private to them. People choose their own passwords, by a link that's mailed to them.
+import calls
 import server/backend { After, Now, Staff, Tx }
 import server/jobs { Queue }
 import server/members { Member }
@@ -79,6 +80,32 @@ Invitation is backend.Change {
     member = mail_link(staff, edit db, edit tx, @email)
     members.set_role(edit tx, member.id, @role.rank(), members.as_staff(staff), database)
     db.names.put(member.id, @name)
+  }
+}
+
+export mutation send_new_link(_: Staff, id: Text) -> After<NewLink, ()> {
+  account_mail.check_can_send()
+  After(NewLink { id })
+}
+
+data NewLink { id: Text }
+
+NewLink is backend.Change {
+  fn save(self, staff: Staff, edit db: State, edit tx: Tx) {
+    // It changes no name, gives no role, and only mails someone who is still waiting to accept.
+    claim identical(db, State { ..old db, invitations: db.invitations })
+    claim members.set_role never called
+    claim before mail_link(_, _, _, email) {
+      (old tx).members.get(@id) is some(invitee)
+        and invitee.name == email
+        and invitee.invited
+        and not invitee.disabled
+    }
+
+    member = tx.members.get(@id) else fail calls.not_found("That invitation has been deleted.")
+    if not member.invited { fail calls.invalid("They've already accepted their invitation.") }
+    if member.disabled { fail calls.invalid("They're disabled, so enable them first.") }
+    _ = mail_link(staff, edit db, edit tx, member.name)
   }
 }
 

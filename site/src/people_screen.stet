@@ -1,4 +1,5 @@
 // The clerks' list of accounts. For anyone else the query is refused, and they get the error page.
+import widgets/toasts
 import ../../src/account
 import ../../src/people { Link, Person }
 import ../../src/roles { Role }
@@ -62,6 +63,17 @@ view PersonRow(person: Person, is_admin: Bool) {
       </small>
     </div>
     if person.may_change {
+      if person.link is not none and not person.is_disabled {
+        <button
+          aria-label="Send a new link to {person.email}"
+          on.click={
+            await Server.people.send_new_link(person.id)
+            toasts.show("A new link is on its way to {person.email}.", kind: :success)
+          }
+        >
+          "Send a new link"
+        </button>
+      }
       for role in Role.all.filter(it => is_admin and it != person.role) key role {
         <button
           aria-label="Make {person.email} {role.name}"
