@@ -18,9 +18,10 @@ punctuation. Each award has two places:
 - "Open" has Salt followed by U+2800 on the ballots of member0 and member1.
 It also has invitations for ed, who is a clerk, for flo, who is disabled, and for gus.
 """
+import re
 from pathlib import Path
 
-from circle import reminded, serving, sign_in, wait_for
+from circle import PASSWORD, Client, reminded, serving, sign_in, wait_for
 
 BLANK = "\u2800"
 
@@ -109,6 +110,22 @@ def correct_and_remove(award):
     assert second.call("ballots/mine", id=award) == []
 
 
+def renew_invitations(admin, log):
+    def links():
+        return {person["name"]: person["link"] for person in admin.call("people/list") if person.get("link")}
+
+    ids = {person["name"]: person["id"] for person in admin.call("people/list")}
+    assert links() == {"ed": "unknown", "flo": "expired", "gus": "unknown"}
+    for name in ("flo", "gus"):  # Gus wasn't disabled, so this does nothing to him.
+        admin.call("people/set_disabled", id=ids[name], is_disabled=False)
+    admin.call("people/send_new_link", id=ids["ed"])
+    assert links() == {"ed": "working", "flo": "expired", "gus": "unknown"}
+
+    [code] = wait_for(lambda: re.findall(r'/reset#(\w+)"', log.read_text()))
+    Client().call("reset/set_password", code=code, password=PASSWORD)
+    assert sign_in("ed").call("account/is_clerk")
+
+
 def admin_and_awards():
     admin = wait_for(lambda: sign_in("admin"))
     return admin, {award["details"]["name"]: award["id"] for award in admin.call("awards/list")}
@@ -125,8 +142,9 @@ with serving(saved=Path(__file__).parent / "saved_before_reminders") as log:
     assert reminded(log, 2) == ["admin", "member1"]
     check_as_it_was(admin, awards["Published"])
 
-with serving(saved=Path(__file__).parent / "saved_before_new_links"):
+with serving(saved=Path(__file__).parent / "saved_before_new_links") as log:
     admin, awards = admin_and_awards()
     check_only_reordered(admin, awards["Published"])
     publish_both_salts(admin, awards["Merging"])
     correct_and_remove(awards["Open"])
+    renew_invitations(admin, log)
