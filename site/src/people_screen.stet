@@ -61,10 +61,9 @@ view PersonRow(person: Person, is_admin: Bool) {
         {person.role.name}
         if person.link is some(link) { ", {describe(link)}" }
       </small>
-    </div>
-    if person.may_change {
-      if person.link is not none and not person.is_disabled {
+      if person.may_change and person.link is not none and not person.is_disabled {
         <button
+          class="link"
           aria-label="Send a new link to {person.email}"
           on.click={
             await Server.people.send_new_link(person.id)
@@ -74,6 +73,8 @@ view PersonRow(person: Person, is_admin: Bool) {
           "Send a new link"
         </button>
       }
+    </div>
+    if person.may_change {
       for role in Role.all.filter(it => is_admin and it != person.role) key role {
         <button
           aria-label="Make {person.email} {role.name}"
