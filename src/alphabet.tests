@@ -146,6 +146,12 @@ test "All works is searched by its titles, and not by their places in the alphab
   play(() => {
     clerk = signed_in("admin")
     tab = clerk.open_tab("/awards/{publish_one_ballot(clerk, ["Ash", "Birch", "Catch 1"])}/works")
+    if each(false, true) {
+      tab.click("Columns")
+      tab.click(css("label", text: "Also written as"))
+      expect tab.count(css("th")) == 4
+    }
+
     tab.type(css("input[type=search]"), each("1", "catch"))
     wait(1s)
     expect tab.texts(css("td .story")) == ["Catch 1"]

@@ -55,6 +55,7 @@ fn with_spellings_sorted(work: Work) -> Work {
   claim result.name == work.name and result.ruling == work.ruling
   claim is_permutation(result.spellings, work.spellings) and meaning.are_in_order(result.spellings)
 
+  if work.spellings.size == 1 { return work }  // Most have one, and a key takes time to work out.
   Work { ..work, spellings: work.spellings.sorted_by(story => story.sort_key()) }
 }
 
