@@ -1,7 +1,7 @@
 # Notes
 
 ## Open questions
-- **Should the desk say how many members a reminder went to before the count is published?** The reminders ticket asks for the number on every reminder, but that breaks rule 10. A clerk can see the list of people, so "Sent to 2 members" in a circle of four says that there are two ballots. By disabling the others for a moment, they could also learn whether one member has nominated. So the number is saved with each reminder, and shown once the count is published. Until then, and for good if the award is called off, the desk gives just the date and time. To show it sooner, rule 10 has to be relaxed.
+- **Should punctuation just after a leading article be ignored too?** The rule ignores it before the first word, and then ignores the article. So "…The End" is filed under E, but "The …End" under its dots, after Z. Quotation marks and brackets aren't affected.
 
 ## Who may see and do what
 - **A visitor** can only sign in. Nobody joins without an invitation, since a second account would be a second ballot.
@@ -12,8 +12,8 @@
 ## Rules that always hold
 1. Only I can see or change my ballot, and I have one for each award.
 2. No ballot changes once nominations have closed, or holds more stories than the award allows.
-3. The clerk sees each spelling that was written once, and no other, and never how often it was written or by whom.
-4. Only a clerk merges titles or rules on a work, and only between the close of nominations and the count. A merge, a renaming, a separation or a ruling leaves every other work as it was. A merge joins just the spellings that its dialog showed. What a member wrote is never altered or dropped.
+3. The clerk sees each spelling that was written once, and no other, and never how often it was written or by whom. Neither the suggested merges nor the order of a list tells them that.
+4. Only a clerk merges titles or rules on a work, and only between the close of nominations and the count. The app never merges by itself. A merge, a renaming, a separation or a ruling leaves every other work as it was. A merge joins just the spellings that its dialog showed. What a member wrote is never altered or dropped.
 5. Naming a work twice, under any spellings, counts once.
 6. In every round, each ballot with a surviving work gives exactly one point, in equal shares to its surviving works. No fraction is lost.
 7. In every round, of the two works with the fewest points, the one on fewer ballots leaves.
@@ -30,6 +30,7 @@
 18. A reminder goes to just the members whose ballots for that award are empty at that moment, whatever their roles, apart from those who are disabled or haven't accepted their invitations. That holds even if the server restarts as it's being sent. Each mail is addressed to one member alone.
 19. A reminder changes no ballot, deadline or count.
 20. "Send a new link" never changes a name or a role, or touches an account that's been accepted.
+21. An award that an earlier build saved opens with the same ballots, spellings, rulings, rounds, lot, finalists and reserves. Only the order of its alphabetical lists can differ.
 
 ## Other rules
 - The clerk sees no titles until nominations are closed, and can't reopen them. Watching the list grow would show who named what.
@@ -40,12 +41,12 @@
 - A reminder's subject is "Reminder: " and the award's name, with a space for any line break or other control character. It says that the member hasn't nominated yet, gives any deadline in UTC, and links to the award.
 - A reminder's mail is tried again for three days, as an invitation's is. Whom it goes to and what it says are fixed when the clerk confirms, so a late one still goes to a member who has since nominated or been disabled, and has the deadline of that time.
 - A reminder is accepted and listed even if everyone has nominated, since a refusal would say how many ballots there are.
-- The desk lists an award's reminders at every stage, oldest first, each with its date and time. Once the count is published, each also says how many members it went to, which includes any whose mail was never delivered. Clerks have a link to the desk at every stage.
+- The desk lists an award's reminders at every stage, oldest first, each with its date and time. Only once the count is published does each also say how many members it went to, which includes any whose mail was never delivered. Clerks have a link to the desk at every stage.
 - An invitation lasts a week. Disabling someone ends theirs, even if its mail is still waiting, and enabling them doesn't bring it back. In either case People says "invitation expired". Of one that was sent before the app recorded them, it says that it can't tell whether the link still works.
 - "Send a new link" is offered beside anyone who is invited and isn't disabled, to those who may change that person. It ends the old link and gives a fresh week, and is refused where the site can't send mail. Inviting the address again by the form does that too, but also sets the form's name and role.
 - A disabled member's ballot counts, since otherwise a clerk could strike out ballots.
 - A spelling is a title with an optional author. Stray spaces and invisible characters are tidied away, apart from those that can shape an emoji or a script such as Persian. The empty Braille pattern, U+2800, counts as a space, and so does the null notehead, U+1D159. What's already saved stays as it was written. Any other difference, even of capitals, waits for the clerk.
-- The app suggests merges, and never makes one. The clerk may publish with suggestions unanswered, after a warning.
+- The clerk may publish with suggested merges unanswered, after a warning.
 - Two works are suggested when their titles are a typo or two apart and have the same digits, or one is a long enough start or end of the other. So are two where one's title is the other's title and author together, in either order, or the other's title followed by "by" and more words. Capitals, accents, small words and punctuation in any script are ignored, and a Cyrillic or Greek letter that looks like a Latin one counts as that. Sharing an author isn't enough, and titles with no words need a mark in common.
 - "Merge selected" opens its dialog with the ticked works as the table shows them at that moment. If one changes after that, the merge is refused. A work stays ticked and in view, whatever is searched for, until it's no longer listed under its name. Completing "Merge selected" clears the ticks. Cancelling changes none, and renaming leaves every other work's alone.
 - "Different" is about the two names that the clerk was shown. That pair isn't suggested again while one work has the first as its name or a spelling, and another has the second.
@@ -60,7 +61,7 @@
 - Among works with equal points, those on fewer ballots count as lower. If the lowest two are on equally many ballots, the one with fewer points leaves. Works that are level on both are ordered by a lot, drawn at random as the count is published, so no spelling can affect it. The shortlist therefore never grows to hold a tie. The rounds say where the lot was used.
 - If any round needed the lot, a quiet note under the shortlist says how many did, out of how many, and that another draw might have given a different shortlist. It links to the latest of them, and names the work that left in it. A dead heat in the last round also gets a warning, until the work that lost it is called up.
 - The shortlist is in alphabetical order, since the count doesn't rank it. Every merge is published with it.
-- Wherever titles are listed alphabetically, including a table that's sorted by Work, quotation marks, apostrophes and brackets are ignored anywhere, and other punctuation before the first word. Then a leading "The", "A" or "An" is ignored. A symbol such as $ or ❤ isn't punctuation. A title with nothing left comes first. Titles that are level go by their exact characters and then their authors, which says nothing about the ballots.
+- Wherever titles are listed alphabetically, including a table that's sorted by Work, quotation marks, apostrophes and brackets are ignored anywhere, and other punctuation before the first word. Then a leading "The", "A" or "An" is ignored. There < and > count as brackets, and a symbol such as $ or ❤ isn't punctuation. A title with nothing left comes first. Titles that are level go by their exact characters and then their authors, which says nothing about the ballots.
 - The shortlist's page names the next three reserves, and lists the ruled-out works alphabetically, with their reasons. "All works" adds their spellings and ballots. A member's own ballot keeps what they wrote, and marks what was ruled out.
 - A clerk withdraws a work on the shortlist's page, in a dialog that says which reserve will be called up. It's refused if the shortlist has changed since that opened. With no reserve left, the place stays empty, and the page says so.
 - A called-up work is marked as one, and shows its ballots but no points. The withdrawals are listed in order, each with its date, reason and replacement. "All works" shows which were called up or withdrawn, and the final standings say that the shortlist has since changed.
@@ -78,3 +79,8 @@ These follow from the brief and from the owner's decisions.
   - They can rename an award or change what may be nominated after ballots are in, and nobody is told.
 - **Nothing that's published can be corrected.** That includes a mistaken ruling or withdrawal, and its reason. A reserve that isn't eligible stays in line, and can be withdrawn once it's called up.
 - **One person can have two ballots.** A member can't change their address, so one who is disabled and invited afresh during an award has two. A false account's ballot can't be removed.
+- **A disabled or demoted admin's invitations still work.**
+- **A late reminder can arrive after its award has closed or been called off.**
+- **A mail that the relay refuses outright isn't tried again, and no clerk is told.** If it was an invitation, People says "invited" until its week is up.
+- **Tidying makes a few emoji plain,** such as ‼️ and ↔️.
+- **The first admin's address needs an accented domain in its "xn--" form.** So ADMIN_EMAIL has to be admin@xn--mller-kva.de, and not admin@müller.de.

@@ -39,6 +39,9 @@ Of reminders, where the site can send mail:
 - It saves its time and how many letters it wrote, and changes no ballot, deadline or count.
 - An award's list has all its reminders in order, with their times. It has their numbers once the count is published, and not before.
 
+Of invitations:
+- "Send a new link" only invites the address of someone who hasn't accepted and isn't disabled. It changes nobody's name, and doesn't ask for a role to be set. That Stet's library then keeps the role, ends the old link and checks the sender's rank is only tested, and so is that a new link can be sent at all.
+
 Of every change to the saved data, including any that's added later:
 - An account has one ballot for each award. Only its owner can change that, only while nominations are open, and only up to its size.
 - Only a clerk runs an award. It never goes back a stage, or changes the size of its ballot or its shortlist.
@@ -57,7 +60,7 @@ Of what the server sends a member about a published count:
 - A work is marked as the reader's just when it's on their ballot.
 
 Of secrecy, where even a refusal mustn't give anything away:
-- The titles on the clerk's desk, and their order, don't depend on who wrote each spelling, or how often.
+- The titles on the clerk's desk, their order and the suggested merges don't depend on who wrote each spelling, or how often.
 - Until an award is published, a member learns nothing about other ballots from the list of awards, or from its details, their own ballot, its results or its rounds. Those don't even show how many ballots there are, or what the clerk has merged or ruled out, or whom they've reminded.
 - Until then, its list of reminders says nothing about the ballots either, or how many members each went to.
 - The code can look inside a ballot for just five purposes: to read a member's own, to find whom to remind, to list the spellings as nominations close, to count a published award, and to check the saved data.
@@ -74,7 +77,7 @@ Of secrecy, where even a refusal mustn't give anything away:
 - Secrecy is proved of the queries that src/secrecy.stet names, so a new query has to be added there. The published rounds can still give a ballot away, as NOTES.md explains.
 
 ## What's checked at run time
-- Each rule in `State.rules` is also checked at every change. That only a clerk can set someone else's name is checked there, and isn't proved.
+- Each rule in `State.rules` is also checked at every change. That only a clerk can set someone else's name, or send or end an invitation, is checked there, and isn't proved.
 - The audit in src/soundness.stet compares an award's spellings and count with its ballots as it's closed or published, and its withdrawals with its count as each is made. It's proved to accept exactly the rows that agree.
 - A reason is checked to have 1 to 200 characters, after tidying, whenever one is given.
 - A new build audits every award before it serves if the audit, the count that it reruns or the saved tables have changed, and won't start if one fails. So a change to how ties or points work has to allow for the counts that are already published.
@@ -83,7 +86,9 @@ Of secrecy, where even a refusal mustn't give anything away:
 - That the lot is random, and favors no order. It's proved to have each work that isn't ruled out once.
 - That no other reply tells anyone who named what or gives a count early. That covers the mutations' replies, and a published count's not saying whose ballot is whose. Timing isn't compared.
 - The whole server, against a plain model, on generated ballots, merges, rulings and withdrawals. test/large_circle.py, which needs Python 3, reminds 101 members on the built server, gives it 100 full ballots, merges their variants, rules out nine works, recounts each of the 686 rounds, and withdraws all the rest.
-- That awards from before rulings, withdrawals or reminders open as they were, and can have them. test/earlier_awards.py tries that on data that the builds of those times saved.
+- That awards from before rulings, withdrawals or reminders open as they were, and can have them. Also that earlier awards keep their blank characters and take today's alphabetical order, and that earlier invitations can be renewed. test/earlier_awards.py tries that on data that the builds of those times saved.
+- That People says "invited" just when a link works, which is tried on generated histories of an invitation.
+- Alphabetical order, with every punctuation mark, and with generated titles on the desk, the shortlist and "All works".
 - What a reminder's mail says, that it has one address, and that it arrives after a crash or an outage of the relay. Also that a reminder is refused where the site can't send mail, and when a clerk is told that the next can go. If the server dies just as the relay takes a mail, that one is sent again with the same id, which many mailboxes hide.
 - Members and clerks who act at once, crashes and lost replies.
 - That invisible characters are tidied out of a title, and that blank ones count as spaces, which is tried with each of them.
@@ -95,7 +100,7 @@ The shortlist's page says how many rounds needed the lot, and that another draw 
 The suggested merges are guesses, so a clerk should still read the whole list. They miss:
 - a translation, another title for the same story, or "Two" for "2"
 - a typo in a title of under five letters, or a start or end of under seven, as in "Salt" for "Salt Road"
-- a title with its author typed in and no "by", unless the other work has just that author. So "Moths - Lee" and "Ann Lee's Moths" aren't suggested with "Moths" by Ann Lee, nor "Moths - Ann Lee" with a bare "Moths".
+- a short title with its author typed in and no "by", unless the other work has just that author. So "Moths - Lee" and "Ann Lee's Moths" aren't suggested with "Moths" by Ann Lee, nor "Moths - Ann Lee" with a bare "Moths".
 - a title and an author that were typed into each other's boxes
 - often, a typo in a title that also has its author typed in, a look-alike letter, or marks such as 「」
 - look-alike letters other than the common Cyrillic and Greek ones. Greek letters go by their capitals, so ν counts as N, and not as v.
@@ -104,10 +109,10 @@ They also suggest some works that are different, such as "Stand" and "Stand by M
 
 The app tells nobody whose ballot is whose, though the published rounds reveal much of what ballots hold, as NOTES.md explains and the open ballot warns. Nor are ballots anonymous. Whoever runs the server can read them on its disk, and its log says who nominated when.
 
-It's built for a circle, and the time to suggest merges or to count grows with the square of the works. The desk loads in about 0.1 s with 1,000 works, 1 s with 3,000 and 11 s with 10,000, which take 3 s to publish. Their shortlist then loads in about 0.3 s, or up to 0.9 s with the longest titles and reasons. A ruling takes about 30 ms at that size, and a withdrawal under 0.1 s, even after 2,000 others. A reminder for 2,000 members is saved in about 25 ms.
+It's built for a circle, and the time to suggest merges or to count grows with the square of the works. The desk loads in about 0.1 s with 1,000 works, 0.5 s with 3,000 and 5 s with 10,000, which take 3 s to publish. Their shortlist then loads in about 0.3 s, or up to 0.9 s with the longest titles and reasons. A ruling takes about 50 ms at that size, and a withdrawal under 0.1 s, even after 2,000 others. A reminder for 2,000 members is saved in about 25 ms.
 
 ## Stet's parts
-The page uses the starter's look, data_table, dialog, toasts, icons and avatar. It leaves out tabs, since an award's sections are links with addresses of their own, and combobox, since offering titles as someone types would reveal other ballots. The clerk's desk has its own search box, because data_table's unticks the rows that it hides.
+The page uses the starter's look, data_table, dialog, toasts, icons and avatar. It leaves out tabs, since an award's sections are links with addresses of their own, and combobox, since offering titles as someone types would reveal other ballots. The clerk's desk has its own search box, because data_table's unticks the rows that it hides. The Work columns sort by each title's place in the app's alphabetical order, because data_table sorts text in the browser's.
 
 ## Putting it online
 Stet's pages are experimental, and `stet doc KNOWN.pages` lists their known bugs.
@@ -119,4 +124,4 @@ For a hosting service, run `stet release --verify --target x86_64-linux-gnu` and
 - ADMIN_EMAIL and ADMIN_PASSWORD add an admin. Use an address that's yours, since its mail can reset the password. If no admin can sign in, a new address adds another.
 - SMTP is the mail relay's HOST:PORT, and SMTP_LOGIN is user:password@HOST if it needs a login. MAIL_FROM is the sender's address, and SITE_URL is where a mail's links lead.
 
-Once a work has been ruled out or withdrawn, or a reminder sent, a build from before that feature won't start on the data.
+Once a work has been ruled out or withdrawn, or a reminder or an invitation sent, a build from before the app recorded those won't start on the data.
