@@ -154,6 +154,11 @@ export mutation separate(_clerk: Staff, edit db: State, id: Text, work: Work, sp
   catalog.assign(edit db, id, [spelling], spelling, work.ruling)
   proof if is_unambiguous(was) {
     merges.members_of_work(work, was)
+    prove every other in was {
+      (work.name == spelling and rest.has(other.written))
+        == (other.counts_as == spelling and other.written != spelling)
+    }
+
     if rest.first() is some(next) { merges.first_of_rest(work, was, spelling, next) }
     merges.separation_is_safe(meaning.listed(db, id), was, spelling)
   }

@@ -103,8 +103,14 @@ NewLink is backend.Change {
     }
 
     member = tx.members.get(@id) else fail calls.not_found("That invitation has been deleted.")
-    if not member.invited { fail calls.invalid("They've already accepted their invitation.") }
-    if member.disabled { fail calls.invalid("They're disabled, so enable them first.") }
+    if not member.invited {
+      fail calls.invalid("They've already accepted their invitation.")
+    }
+
+    if member.disabled {
+      fail calls.invalid("They're disabled, so enable them first.")
+    }
+
     _ = mail_link(staff, edit db, edit tx, member.name)
   }
 }
