@@ -40,6 +40,14 @@ test "quotation marks don't part a title's spellings, in whichever order they we
   })
 }
 
+test "punctuation is ignored before a leading article, but not just after one" {
+  play(() => {
+    (clerk, id) = desk_with(["Zebra", "The …End", "…The End", "Fir", "Ash"])
+    expect clerk.open_tab("/awards/{id}/desk").texts(css("td .story"))
+      == ["Ash", "…The End", "Fir", "Zebra", "The …End"]
+  })
+}
+
 // These are in alphabetical order. A title is filed under its stem, however it's dressed up.
 table Stem | words: Str {
   number   | "500 Days"

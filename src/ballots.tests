@@ -169,3 +169,21 @@ test "a member is warned if two of their stories look like one" with test_tabs {
     expect tab.count(css(".ballot .alert")) == 0
   })
 }
+
+test "a ballot warns of a typo, but not of all that the desk would suggest" with test_tabs {
+  play(() => {
+    (clerk, ann) = (signed_in("admin"), joined("ann"))
+    id = open_award(clerk, ballot_size: 5)
+    cast(ann, id, ["Moths", "Moths by Ann Lee", "「Moths」"])
+    tab = ann.open_tab("/awards/{id}")
+    expect tab.is_visible("3 of 5 named") and tab.count(css(".ballot .alert")) == 0
+    tab.type("Title", "Mohts")
+    tab.click("Nominate")
+    expect tab.texts(css(".ballot .alert"))
+      == ["You may have named “Mohts” twice. If it's the same work, it will count once."]
+
+    tab.click("Remove Mohts")
+    close_now(clerk, id)
+    expect clerk.send(Server.desk.show(id)).suggestions.size == 3
+  })
+}

@@ -204,6 +204,36 @@ test "a clerk merges two titles, renames the work, and separates one again" with
   })
 }
 
+test "a clerk cancels a merge and a renaming, and then calls the award off" with test_tabs {
+  play(() => {
+    (clerk, ann) = (signed_in("admin"), joined("ann"))
+    id = open_award(clerk)
+    cast(ann, id, ["Ashes", "Birch"])
+    ann.send(Server.ballots.nominate(id, Story { title: "Ash", author: "Lind" }))
+    close_now(clerk, id)
+    tab = clerk.open_tab("/awards/{id}/desk")
+    for step in ["Select Ash by Lind", "Select Ashes", "Merge selected"] { tab.click(step) }
+    expect tab.texts(css("dialog h2")) == ["Merge into one work"]
+    expect tab.value("Correct title") == "Ash" and tab.value("Correct author") == "Lind"
+    expect tab.texts(css("dialog footer button")) == ["Merge", "Cancel"]
+
+    for step in ["Cancel", "Rule out Birch"] { tab.click(step) }
+    tab.type("Reason", "Too long")
+    for step in ["Rule it out", "Rename Birch"] { tab.click(step) }
+    expect tab.texts(css("td .ruling")) == ["Ruled out Too long"]
+    expect tab.texts(css("dialog h2")) == ["Rename this work"]
+    expect tab.value("Correct title") == "Birch" and tab.count(css("dialog .alert")) == 0
+    expect tab.texts(css("dialog footer button")) == ["Rename", "Cancel"]
+
+    for step in ["Cancel", "Call off this award", "Call it off"] { tab.click(step) }
+    expect tab.is_visible("This award was called off.") and tab.count(css(".story")) == 0
+    home = ann.open_tab("/awards/{id}")
+    expect home.is_visible("This award was called off, so its ballots will never be counted.")
+    expect home.texts(css(".ballot .story")) == ["Ashes", "Birch", "Ash by Lind"]
+    expect not home.has_text(css("body"), "Ruled out")
+  })
+}
+
 test "a merge that another clerk has overtaken is refused in its dialog" with test_tabs {
   play(() => {
     (clerk, _, id) = closed_award()

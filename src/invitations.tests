@@ -62,6 +62,40 @@ test "People says that disabling someone has ended their invitation" {
   })
 }
 
+test "someone who is invited again or deleted loses their link, until they've accepted one" {
+  play(() => {
+    admin = signed_in("admin")
+    tab = admin.open_tab("/people")
+    first = invite_bo_by_form(tab, "Bo", :admin)
+    second = invite_bo_by_form(tab, "Bob", :member)
+    expect tab.count(css("li")) == 2 and tab.has_text(css("ul"), "Bob (bo@example.com)")
+    expect newest_status(tab) == "member, invited" and not accepts(first)
+    tab.click("Delete bo@example.com")
+    expect not tab.has_text(css("ul"), "bo@example.com") and not accepts(second)
+
+    third = invite_bo_by_form(tab, "Bob", :member)
+    tab.set_network(:offline)  // so that it doesn't hear of him accepting
+    expect accepts(third)
+    tab.click("Delete bo@example.com")
+    tab.set_network(:ok)
+    wait(30s)
+    expect tab.has_text(css("body"), "That account may be in use, so it can't be withdrawn.")
+    tab.reload()
+    expect newest_status(tab) == "member"
+    expect signed_in("bo").send(Server.account.my_name()) == "Bob"
+  })
+}
+
+// Returns the code in his link.
+fn invite_bo_by_form(tab: BrowserTab, name: Str, role: Role) -> Text {
+  since = checkpoint()
+  tab.type("Their name", name)
+  tab.type("Their email", "bo@example.com")
+  tab.type("Their role", role.name)
+  tab.click("Invite")
+  mailed_code("bo", since)
+}
+
 // Presses the button, and returns the code in the new link.
 fn send_new_link(tab: BrowserTab, name: Str) -> Text {
   since = checkpoint()

@@ -52,6 +52,20 @@ test "a story whose author was typed into the title box keeps its place" with te
   })
 }
 
+test "the desk suggests twelve pairs at a time, in alphabetical order" {
+  play(() => {
+    (clerk, id) =
+      desk_with(["Lantern B", "Lantern C", "Lantern D", "Lantern E", "Lantern F", "Lantern G"])
+    expect last_letters(suggested(clerk, id)) == "BC BD BE BF BG CD CE CF CG DE DF DG"
+    clerk.send(Server.desk.keep_apart(id, clerk.send(Server.desk.show(id)).suggestions[0]))
+    expect last_letters(suggested(clerk, id)) == "BD BE BF BG CD CE CF CG DE DF DG EF"
+  })
+}
+
+fn last_letters(pairs: [(Text, Text)]) -> Text {
+  pairs.map(((first, second)) => "{first}{second}".replace("Lantern ", "")).join(" ")
+}
+
 // Whether a desk with just these two suggests them, which mustn't depend on their order.
 fn is_suggested(a: Story, b: Story) -> Bool {
   (first, second) = (Work { name: a, spellings: [a] }, Work { name: b, spellings: [b] })
@@ -72,6 +86,10 @@ test is_like_moths_by_ann {
   "Salt by Ann Lee", ""     => false
   "Salt", "Ann Lee"         => false
   "Ann Lee", ""             => false
+  "Moths - Lee", ""         => false
+  "Ann Lee's Moths", ""     => false
+  "Mohts by Ann Lee", ""    => false
+  "Ann Lee", "Moths"        => false
 }
 
 fn are_titles_suggested(a: Title, b: Title) -> Bool {
@@ -87,6 +105,8 @@ test are_titles_suggested {
   "Salt", "Salt\u{2800}"      => true
   "!!!", "???"                => false
   "Part 1", "Part 2"          => false
+  "Part Two", "Part 2"        => false
+  "Salt", "Salt Road"         => false
   "Stand", "Stand by"         => false
   "Stand", "Standby Me"       => false
   "!!!", "By the Sea"         => false
