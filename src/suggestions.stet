@@ -1,7 +1,7 @@
-// Pairs of works that may be the same, for a clerk to decide.
-import ../share/likeness { Gist }
+// Pairs of works that may be the same, for a clerk to decide. share/likeness.stet says what makes
+// two look alike.
+import ../share/likeness { Reading }
 import ../share/story { Story, Work }
-import ./aliases { Aliases }
 import ./state { Distinction }
 
 pub data Suggestion { first: Work, second: Work }
@@ -10,11 +10,11 @@ pub data Suggestion { first: Work, second: Work }
 const max_suggestions = 12
 
 pub fn find(works: [Work], distinctions: [Distinction]) -> List<Suggestion> {
-  readings = works.map(work => Set.of(work.spellings + [work.name]).into_list().map(reading_of))
+  readings = works.map(work => Set.of(work.spellings + [work.name]).into_list().map(Reading.new))
   var found = List<Suggestion>()
   for i, first in works {
     for j in i + 1..works.size {
-      if not readings[i].any(a => readings[j].any(b => look_alike(a, b))) { continue }
+      if not readings[i].any(a => readings[j].any(b => a.is_like(b))) { continue }
       if distinctions.any(distinction => sets_apart(distinction, first, works[j])) { continue }
       found.push(Suggestion { first, second: works[j] })
       if found.size == max_suggestions { return found }
@@ -22,16 +22,6 @@ pub fn find(works: [Work], distinctions: [Distinction]) -> List<Suggestion> {
   }
 
   found
-}
-
-data Reading { gist: Gist, aliases: Aliases }
-
-fn reading_of(story: Story) -> Reading {
-  Reading { gist: Gist(story.title), aliases: Aliases(story) }
-}
-
-fn look_alike(a: Reading, b: Reading) -> Bool {
-  a.gist.is_like(b.gist) or a.aliases.overlap(b.aliases)
 }
 
 fn sets_apart(distinction: Distinction, a: Work, b: Work) -> Bool {

@@ -44,6 +44,7 @@ pub view BallotPaper(award: ShownAward, stories: List<Story>, ruled_out: List<St
   </section>
 }
 
+// This goes by gists alone, so it finds fewer look-alikes than the desk does.
 fn first_repeat(stories: [Story]) -> Story? {
   gists = stories.map(story => Gist(story.title))
   for i, gist in gists {
