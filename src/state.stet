@@ -56,7 +56,7 @@ pub data Reminder { sent_at: Moment, recipients: Size }
 pub type Invitation = lasts_until(Moment) | ended
 
 pub type State {
-  // By user id. Show these to others, and not email addresses.
+  // By user id.
   pub names: store.Table<Text, UserName> = store.Table(),
   pub awards: store.Table<Text, Award> = store.Table(),  // by id
 
@@ -89,8 +89,7 @@ pub const store_options: saved_state.Options = saved_state.Options {
   members: members.Options {
     token_transport: :cookie,
     names: :confirmed_emails,
-    // So that an admin who leaves can be removed by another. Any admin can then demote or disable
-    // the rest, so say that in your README.
+    // Any admin can demote or disable the rest, so that one who leaves can be removed.
     top_role: Role.admin.rank(),
   },
 }
