@@ -49,9 +49,7 @@ pub fn mailed(since: Checkpoint) -> Text {
 
 pub fn moment(text: Str) -> Moment { time.parse(text) else panic("that isn't a time") }
 
-// A client's call takes this long to reach the server, though a tab's takes no time.
-const call_delay = 1ms
-
+// The next call reaches the server at that instant, or a millisecond later.
 fn move_clock_to(when: Moment) { move_clock(when - Moment.from_ms(checkpoint().at)) }
 
 test "a reminder goes to each member whose ballot is empty, and to them alone" {
@@ -80,20 +78,28 @@ test "a reminder goes to each member whose ballot is empty, and to them alone" {
 test "the next reminder waits 24 hours, even after a restart, and both are listed for good" {
   play(() => {
     Circle { clerk, bo, id, .. } = gather_circle()
-    move_clock_to(moment("2027-03-01T10:00:30Z") - call_delay)
+    asked_at = moment("2027-03-01T10:00:30Z")
+    move_clock_to(asked_at)
     remind(clerk, id)
+    sent_at = listed(clerk, id)[0].sent_at
+    expect asked_at <= sent_at <= asked_at + 1ms
     wait(5s)
     cast(bo, id, ["Ash"])
     kill()
     start([])
 
     since = checkpoint()
-    move_clock_to(moment("2027-03-02T09:59:30Z") - call_delay)
+    move_clock_to(moment("2027-03-02T09:59:30Z"))
     expect remind(clerk, id) fails e
       and e.message.contains("The next can go on 2 March 2027 at 10:01 UTC.")
     expect mailed(since) == ""
-    move_clock_to(moment("2027-03-02T10:00:30Z") - call_delay)
-    remind(clerk, id)
+
+    // Each try arrives a millisecond too soon, or else just on time.
+    for _ in 0..30 {
+      move_clock_to(sent_at + 24h - 1ms)
+      if not clerk.post_call(Server.reminders.send(id)).contains("The next can go on") { break }
+    }
+
     expect mailed(since) == "cy"
 
     close_now(clerk, id)
@@ -102,7 +108,7 @@ test "the next reminder waits 24 hours, even after a restart, and both are liste
     start([])
     expect clerk.send(Server.results.outcome(id))?.ballot_count == 3
     [first, second] = listed(clerk, id) else panic("two were sent")
-    expect first.sent_at == moment("2027-03-01T10:00:30Z") and second.sent_at == first.sent_at + 24h
+    expect first.sent_at == sent_at and second.sent_at == sent_at + 24h
     expect (first.recipients, second.recipients) == (some(2), some(1))
   })
 }
@@ -131,7 +137,7 @@ pub fn end_nominations(clerk: TestClient, id: Str, ending: Ending) {
   match ending {
     :deadline => {
       deadline = clerk.send(Server.awards.one(id)).details.deadline else panic("it has no deadline")
-      move_clock_to(deadline - call_delay)  // so the next call arrives at that very instant
+      move_clock_to(deadline)
     }
     :closing => close_now(clerk, id)
     :calling_off => clerk.send(Server.awards.call_off(id, status_seen(clerk, id)))
@@ -151,6 +157,17 @@ test "only a clerk sends a reminder, and only while ballots can change" {
     expect remind(clerk, id) fails e and e.message.contains(refusal)
     expect mailed(since) == "" and listed(clerk, id).is_empty()
     expect listed(bo, id) fails e and e.kind is :forbidden
+  })
+}
+
+test "a reminder is refused from the very instant of the deadline" {
+  play(() => {
+    (clerk, deadline) = (signed_in("admin"), moment("2027-03-01T18:00:00Z"))
+    id = open_award(clerk, deadline: deadline)
+    for _ in 0..30 {  // so that some arrive with no delay
+      move_clock_to(deadline)
+      expect remind(clerk, id) fails e and e.message.contains("have closed")
+    }
   })
 }
 
