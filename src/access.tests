@@ -3,15 +3,15 @@ import server/access_test { Customer }
 import server/scenarios { TestClient, anonymous }
 import server/two_worlds
 import ../share/story { Work }
-import ./account { joined, signed_in }
-import ./awards { open_award }
-import ./ballots { cast }
+import ./ballots
+import ./desk
+import ./helpers {
+  Ending, cast, close_now, end_nominations, id_of, joined, merge_as, open_award, publish_now,
+  publish_one_ballot, remind, signed_in, works_named,
+}
 import ./main { play }
-import ./people { invited }
-import ./publishing { publish_now, publish_one_ballot }
-import ./reminders { Ending, end_nominations, remind }
+import ./people
 import ./suggestions { Suggestion }
-import ./desk { close_now, merge_as, works_named }
 import ./withdrawing
 
 // This fails if a member can see or change what's another's, or use what's only for clerks. It
@@ -34,7 +34,8 @@ test "each route keeps users apart" with scenarios {
 test "only a clerk can tell what a member's email address is" with scenarios {
   set_time_limit(5m)
   two_worlds.run(play, worlds => {
-    (admin, (bo, _)) = (signed_in("admin"), invited("bo"))
+    (admin, bo) = (signed_in("admin"), joined("bo"))
+    show_account_ids(admin)
     _ = worlds.secretly_either(
       owner: admin,
       outsiders: [bo, anonymous()],
@@ -52,6 +53,7 @@ test "while nominations are open, nobody else can tell that a member has a ballo
   set_time_limit(5m)
   two_worlds.run(play, worlds => {
     (admin, ann, bo) = (signed_in("admin"), joined("ann"), joined("bo"))
+    show_account_ids(admin)
     id = open_award(admin)
     for outsider in [copy admin, copy bo] { cast(outsider, id, ["Tides"]) }
     _ = worlds.secretly(owner: ann, outsiders: [admin, bo, anonymous()], () => {
@@ -72,6 +74,7 @@ test "until the count is published, a reminder doesn't tell a clerk who has nomi
     play,
     worlds => {
       (admin, ann) = (signed_in("admin"), joined("ann"))
+      show_account_ids(admin)
       id = open_award(admin)
       cast(admin, id, ["Moths"])
       _ = worlds.secretly(owner: ann, outsiders: [admin, anonymous()], () => {
@@ -94,6 +97,7 @@ test "a clerk who is merging can't tell how often a title was named, or by whom"
     play,
     worlds => {
       (admin, ann, bo) = (signed_in("admin"), joined("ann"), joined("bo"))
+      show_account_ids(admin)
       id = open_award(admin)
       _ = worlds.secretly_either(
         owner: ann,
@@ -118,6 +122,7 @@ test "a published count doesn't say whose ballot is whose" with scenarios {
   set_time_limit(5m)
   two_worlds.run(play, worlds => {
     (admin, ann, bo) = (signed_in("admin"), joined("ann"), joined("bo"))
+    show_account_ids(admin)
     id = open_award(admin, places: 1)
     _ = worlds.secretly_either(
       owner: ann,
@@ -136,6 +141,9 @@ test "a published count doesn't say whose ballot is whose" with scenarios {
     try_every_write([copy admin], id)
   })
 }
+
+// two_worlds only tries the ids and words that a scene has shown it.
+fn show_account_ids(admin: TestClient) { _ = admin.send(Server.people.list()) }
 
 // two_worlds can't make up the arguments of these writes. So the outsiders, of whom the first is a
 // clerk, send each to the award with the secret, and then to one where it's accepted.
@@ -178,8 +186,8 @@ const only_for_admins = """
 fn set_up_users(name: Str) -> Customer {
   (user, signed_out, admin) = (joined(name), joined("old-{name}"), signed_in("admin"))
   expect signed_out.post("/_calls/sign_out", "").status() == 204
-  ((clerk, _), (leaver, leaver_id)) =
-    (invited("clerk-{name}", :clerk), invited("left-{name}", :clerk))
+  (clerk, leaver) = (joined("clerk-{name}", :clerk), joined("left-{name}", :clerk))
+  leaver_id = id_of(admin, "left-{name}")
   id = open_award(clerk, ballot_size: 10)
   cast(user, id, ["The {name}"])
   cast(leaver, id, ["Farewell"])

@@ -2,14 +2,12 @@
 import test_tabs { BrowserTab, css }
 import server/scenarios { wait }
 import ../share/story { Story, Title }
-import ./account { signed_in }
-import ./awards { open_award }
-import ./ballots { cast }
-import ./desk { close_now, works_named }
+import ./desk
+import ./helpers {
+  blank_chars, cast, chars_with, close_now, desk_with, open_award, publish_now, publish_one_ballot,
+  signed_in, works_named,
+}
 import ./main { play }
-import ./publishing { publish_now, publish_one_ballot }
-import ./suggestions { desk_with }
-import ./tidying { blank_chars, chars_with }
 
 with scenarios, test_tabs
 

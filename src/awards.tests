@@ -1,28 +1,12 @@
 import test_tabs { css }
 import server/scenarios { TestClient, anonymous, wait }
-import ./account { joined, signed_in }
-import ./ballots { cast }
+import ./helpers {
+  cast, close_now, joined, merge_as, open_award, publish_now, publish_one_ballot, signed_in,
+  status_seen,
+}
 import ./main { play }
-import ./people { invited }
-import ./publishing { publish_now, publish_one_ballot }
-import ./desk { close_now, merge_as }
 
 with scenarios
-
-pub fn open_award(
-  clerk: TestClient,
-  ballot_size: Int = 3,
-  places: Int = 2,
-  deadline: Moment? = none,
-) -> Text {
-  details = Details { name: "Best Story", deadline }
-  clerk.send(Server.awards.open(details, Terms { ballot_size, places }))
-}
-
-pub fn status_seen(reader: TestClient, id: Str) -> Seen<Status> {
-  shown = reader.send(Server.awards.one(id))
-  Seen.of(Status { details: shown.details, stage: shown.stage })
-}
 
 test "a clerk opens an award, and a member sees it with its terms" with test_tabs {
   play(() => {
@@ -105,7 +89,7 @@ test "an award that's called off takes no ballots and is never counted" with tes
 test "a clerk who is closing nominations is stopped if another has just moved the deadline"
     with test_tabs {
   play(() => {
-    (clerk, (other, _)) = (signed_in("admin"), invited("cy", :clerk))
+    (clerk, other) = (signed_in("admin"), joined("cy", :clerk))
     id = open_award(clerk, deadline: Clock.now() + 1m)
     wait(2m)
     office = clerk.open_tab("/awards/{id}/desk")
@@ -154,7 +138,7 @@ test "what can't be undone is only done to an award as the clerk saw it" with te
     (Decision.publish, Meanwhile.merging),
   )
   play(() => {
-    (clerk, (other, _)) = (signed_in("admin"), invited("cy", :clerk))
+    (clerk, other) = (signed_in("admin"), joined("cy", :clerk))
     id = open_award(clerk)
     cast(clerk, id, ["Ash", "Tides"])
     if decision is :publish { make_change(clerk, id, :closing) }

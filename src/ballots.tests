@@ -1,21 +1,11 @@
 import tasks
 import test_tabs { css }
-import server/scenarios { TestClient, kill, start, wait }
-import ./account { joined, signed_in }
-import ./awards { open_award }
-import ./desk { close_now }
+import server/scenarios { kill, start, wait }
+import ./desk
+import ./helpers { cast, close_now, joined, open_award, publish_now, signed_in, titles_of }
 import ./main { play }
-import ./publishing { publish_now }
 
 with scenarios
-
-pub fn cast(member: TestClient, id: Str, titles: [Str]) {
-  for title in titles { member.send(Server.ballots.nominate(id, Story { title })) }
-}
-
-pub fn titles_of(member: TestClient, id: Str) -> List<Text> {
-  member.send(Server.ballots.mine(id)).map(story => Text(story.title))
-}
 
 test "a member fills their ballot, corrects a story and removes another" with test_tabs {
   play(() => {

@@ -1,12 +1,13 @@
 import tasks
 import test_tabs { css }
 import server/scenarios { TestClient, becomes_true, wait }
-import ./account { joined, signed_in }
-import ./awards { open_award, status_seen }
-import ./ballots { cast, titles_of }
+import ./awards
+import ./ballots
+import ./helpers {
+  cast, close_now, joined, merge_as, open_award, publish_now, signed_in, status_seen, titles_of,
+  works_named,
+}
 import ./main { play }
-import ./people { invited }
-import ./publishing { publish_now }
 import ./withdrawing
 
 with scenarios
@@ -19,18 +20,6 @@ fn closed_award() -> (TestClient, TestClient, Text) {
   cast(bo, id, ["Moths", "Ash"])
   close_now(clerk, id)
   (clerk, ann, id)
-}
-
-pub fn close_now(clerk: TestClient, id: Str) {
-  clerk.send(Server.desk.close_nominations(id, status_seen(clerk, id)))
-}
-
-pub fn works_named(clerk: TestClient, id: Str, titles: [Str]) -> List<Work> {
-  clerk.send(Server.desk.show(id)).works.filter(work => titles.has(work.name.title))
-}
-
-pub fn merge_as(clerk: TestClient, id: Str, titles: [Str], title: Str) {
-  clerk.send(Server.desk.merge(id, works_named(clerk, id, titles), Story { title }))
 }
 
 fn listed(clerk: TestClient, id: Str) -> List<Text> {
@@ -121,7 +110,7 @@ test "when two clerks merge the same spelling at once, the second is told to loo
   play(() => {
     simulate(only: [], () => {
       (first, _, id) = closed_award()
-      clerks = [copy first, invited("cy", :clerk).0]
+      clerks = [copy first, joined("cy", :clerk)]
       seen = [works_named(first, id, ["Ash", "mohts"]), works_named(first, id, ["mohts", "Moths"])]
       replies = tasks.map_index(
         2,
@@ -239,7 +228,7 @@ test "a merge that another clerk has overtaken is refused in its dialog" with te
     (clerk, _, id) = closed_award()
     tab = clerk.open_tab("/awards/{id}/desk")
     for step in ["Select Ash", "Select Moths", "Merge selected"] { tab.click(step) }
-    merge_as(invited("cy", :clerk).0, id, ["mohts", "Moths"], "Moths")
+    merge_as(joined("cy", :clerk), id, ["mohts", "Moths"], "Moths")
     tab.click("Merge")
     expect tab.has_text(css("dialog"), "These titles have changed since you chose them.")
     expect listed(clerk, id).size == 3
@@ -264,7 +253,7 @@ test "a merge takes the ticked works as they are after the clerk's own separatio
 test "a work that another clerk renames is unticked, even if its name comes back" with test_tabs {
   play(() => {
     (clerk, _, id) = closed_award()
-    (tab, other) = (clerk.open_tab("/awards/{id}/desk"), invited("cy", :clerk).0)
+    (tab, other) = (clerk.open_tab("/awards/{id}/desk"), joined("cy", :clerk))
     for step in ["Select Ash", "Select Moths"] { tab.click(step) }
     for (was, name) in [("Ash", "Embers"), ("Embers", "Ash")] {
       merge_as(other, id, [was], name)

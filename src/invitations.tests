@@ -2,21 +2,15 @@
 import sim
 import tasks
 import test_tabs { BrowserTab, css }
-import server/scenarios { TestClient, anonymous, checkpoint, kill, set_peer, start, wait }
-import ./account { mailed_code, signed_in }
+import server/scenarios { anonymous, checkpoint, kill, set_peer, start, wait }
+import ./account
+import ./helpers { id_of, invite, joined, mailed_code, signed_in }
 import ./main { play }
-import ./people { id_of, invited }
+import ./people
 import ./reset
 import ./roles { Role }
 
 with scenarios, test_tabs
-
-// Returns the code in their link.
-fn invite(staff: TestClient, name: Str, role: Role = :member) -> Text {
-  since = checkpoint()
-  staff.send(Server.people.invite(name, "{name.lower_ascii()}@example.com", role))
-  mailed_code(name, since)
-}
 
 fn accepts(code: Str) -> Bool {
   anonymous().send(Server.reset.set_password(code, "a-password")) catch e {
@@ -49,7 +43,7 @@ test "People says when an invitation's week has run out" {
 
 test "People says that disabling someone has ended their invitation" {
   play(() => {
-    (clerk, _) = invited("cy", :clerk)
+    clerk = joined("cy", :clerk)
     code = invite(clerk, "Flo")
     wait(1h)
     tab = clerk.open_tab("/people")
@@ -105,7 +99,7 @@ fn send_new_link(tab: BrowserTab, name: Str) -> Text {
 
 test "a new link ends the old one, lasts a fresh week, and keeps the name and the role" {
   play(() => {
-    (admin, (clerk, _)) = (signed_in("admin"), invited("cy", :clerk))
+    (admin, clerk) = (signed_in("admin"), joined("cy", :clerk))
     old_code = invite(admin, "Ed", :clerk)
     wait(169h)
     asking = Server.people.send_new_link(id_of(admin, "ed"))
@@ -138,7 +132,7 @@ test "a new link ends the old one, lasts a fresh week, and keeps the name and th
 
 test "someone who is disabled gets no new link until they're enabled" {
   play(() => {
-    (clerk, _) = invited("cy", :clerk)
+    clerk = joined("cy", :clerk)
     _ = invite(clerk, "Flo")
     wait(1h)
     tab = clerk.open_tab("/people")
@@ -154,7 +148,7 @@ test "someone who is disabled gets no new link until they're enabled" {
 test "a new link replaces one that still works, even for an admin's equal" {
   (sender, role) = each((Role.clerk, Role.member), (Role.admin, Role.admin))
   play(() => {
-    (staff, _) = invited("cy", sender)
+    staff = joined("cy", sender)
     old_code = invite(staff, "Gus", role)
     wait(24h)
     tab = staff.open_tab("/people")

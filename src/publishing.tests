@@ -1,52 +1,16 @@
 import tasks
-import server/scenarios { TestClient, anonymous, kill, start }
+import server/scenarios { anonymous, kill, start }
 import ../share/story { Story }
-import ./account { joined, signed_in }
-import ./awards { open_award }
-import ./ballots { cast }
-import ./desk { close_now, merge_as, works_named }
+import ./desk
+import ./helpers {
+  cast, close_now, id_of, joined, merge_as, open_award, outcome_for, publish_now,
+  publish_one_ballot, ready_award, seen_by, signed_in, works_named,
+}
 import ./main { play }
-import ./people { invited }
-import ./results { Outcome }
+import ./people
+import ./results
 
 with scenarios
-
-pub fn publish_now(clerk: TestClient, id: Str) {
-  clerk.send(Server.publishing.publish(id, seen_by(clerk, id)))
-}
-
-fn seen_by(clerk: TestClient, id: Str) -> Seen<Text> {
-  Seen.of(clerk.send(Server.desk.show(id)).fingerprint)
-}
-
-fn outcome_for(member: TestClient, id: Str) -> Outcome {
-  member.send(Server.results.outcome(id)) else panic("it isn't published")
-}
-
-// Returns the clerk, Ann, and an award with two places that's ready to count. By hand, its points
-// go:
-//
-//              Ash (3 ballots)   Moths (3)   Salt (2)   Tides (1)
-//     Round 1  1 5/6             1 1/3       5/6        1           Tides leaves, and not Salt.
-//     Round 2  1 5/6             1 1/3       5/6                    Salt leaves.
-//     The end  2                 2
-pub fn ready_award() -> (TestClient, TestClient, Text) {
-  (clerk, ann) = (signed_in("admin"), joined("ann"))
-  id = open_award(clerk)
-  cast(ann, id, ["Ash", "Moths", "Salt"])
-  cast(joined("bo"), id, ["Moths", "mohts", "Salt"])
-  cast(joined("cy"), id, ["Ash", "mohts"])
-  cast(joined("di"), id, ["Ash"])
-  cast(joined("ed"), id, ["Tides"])
-
-  // A ballot that has been emptied isn't counted, and nor is what was on it.
-  cast(clerk, id, ["Winter"])
-  clerk.send(Server.ballots.remove(id, Story { title: "Winter" }))
-
-  close_now(clerk, id)
-  merge_as(clerk, id, ["mohts", "Moths"], "Moths")
-  (clerk, ann, id)
-}
 
 test "the count uses the merged titles, and nobody sees it until it's published" {
   play(() => {
@@ -117,10 +81,10 @@ test "of a merge and a publication that are sent at once, only one is accepted" 
 
 test "the ballot of a member who is later disabled still counts" {
   play(() => {
-    (clerk, (leaver, leaver_id)) = (signed_in("admin"), invited("bo"))
+    (clerk, leaver) = (signed_in("admin"), joined("bo"))
     id = open_award(clerk)
     cast(leaver, id, ["Farewell"])
-    clerk.send(Server.people.set_disabled(leaver_id, true))
+    clerk.send(Server.people.set_disabled(id_of(clerk, "bo"), true))
     close_now(clerk, id)
     publish_now(clerk, id)
     expect outcome_for(clerk, id).fates.map(fate => fate.ballots) == [1]
@@ -135,15 +99,6 @@ test "a count is published whole, even if the server crashes or its disk fails" 
     same_call.send(Server.publishing.publish(id, seen))
     expect outcome_for(ann, id).round_count == 2
   })
-}
-
-// Publishes an award with one place, whose only ballot has these titles.
-pub fn publish_one_ballot(clerk: TestClient, titles: [Str]) -> Text {
-  id = open_award(clerk, places: 1)
-  cast(clerk, id, titles)
-  close_now(clerk, id)
-  publish_now(clerk, id)
-  id
 }
 
 test "a dead heat is settled by lot, and not by the alphabet" {

@@ -6,51 +6,47 @@ import server/scenarios {
 }
 import ../share/award { Details, Terms }
 import ../share/story { Story }
-import ./account { joined, signed_in }
-import ./awards { open_award, status_seen }
-import ./ballots { cast }
-import ./desk { close_now }
+import ./awards
+import ./ballots
+import ./helpers {
+  Ending, cast, close_now, end_nominations, id_of, invite, joined, move_clock_to, open_award,
+  publish_now, remind, signed_in,
+}
 import ./main { play }
-import ./people { invited }
-import ./publishing { publish_now }
+import ./people
 import ./results
 
 with scenarios
 
-pub data Circle { clerk: TestClient, ann_id: Text, bo: TestClient, id: Text }
+data Circle { clerk: TestClient, bo: TestClient, id: Text }
 
 // The clerk has named Birch, and Ann Ash. Bo has named nothing, and Cy has removed his only story.
 // Di is disabled, and Ed hasn't accepted his invitation.
-pub fn gather_circle(deadline: Moment? = none) -> Circle {
-  (clerk, (ann, ann_id), bo, cy) = (signed_in("admin"), invited("ann"), joined("bo"), joined("cy"))
-  clerk.send(Server.people.set_disabled(invited("di").1, true))
-  clerk.send(Server.people.invite("ed", "ed@example.com", :member))
+fn gather_circle(deadline: Moment? = none) -> Circle {
+  (clerk, ann, bo, cy) = (signed_in("admin"), joined("ann"), joined("bo"), joined("cy"))
+  _ = joined("di")
+  clerk.send(Server.people.set_disabled(id_of(clerk, "di"), true))
+  _ = invite(clerk, "ed")
   id = open_award(clerk, deadline: deadline)
   cast(clerk, id, ["Birch"])
   cast(ann, id, ["Ash"])
   cast(cy, id, ["Cedar"])
   cy.send(Server.ballots.remove(id, Story { title: "Cedar" }))
-  wait(2s)  // for Ed's invitation to arrive
-  Circle { clerk, ann_id, bo, id }
+  Circle { clerk, bo, id }
 }
-
-pub fn remind(clerk: TestClient, id: Str) { clerk.send(Server.reminders.send(id)) }
 
 fn listed(clerk: TestClient, id: Str) -> List<ShownReminder> {
   clerk.send(Server.reminders.list(id))
 }
 
 // Waits for the mail, and returns whom each went to, in alphabetical order.
-pub fn mailed(since: Checkpoint) -> Text {
+fn mailed(since: Checkpoint) -> Text {
   wait(5s)
   names = since.outgoing_calls("MAIL").map(call => Text(call.header("to").cut('@').0))
   names.sorted().join(" ")
 }
 
-pub fn moment(text: Str) -> Moment { time.parse(text) else panic("that isn't a time") }
-
-// The next call reaches the server at that instant, or a millisecond later.
-fn move_clock_to(when: Moment) { move_clock(when - Moment.from_ms(checkpoint().at)) }
+fn moment(text: Str) -> Moment { time.parse(text) else panic("that isn't a time") }
 
 test "a reminder goes to each member whose ballot is empty, and to them alone" {
   (deadline, sentence) = each(
@@ -131,19 +127,6 @@ test "each award has its own reminders, which go to clerks too" {
   })
 }
 
-pub type Ending = deadline | closing | calling_off
-
-pub fn end_nominations(clerk: TestClient, id: Str, ending: Ending) {
-  match ending {
-    :deadline => {
-      deadline = clerk.send(Server.awards.one(id)).details.deadline else panic("it has no deadline")
-      move_clock_to(deadline)
-    }
-    :closing => close_now(clerk, id)
-    :calling_off => clerk.send(Server.awards.call_off(id, status_seen(clerk, id)))
-  }
-}
-
 test "only a clerk sends a reminder, and only while ballots can change" {
   (ending, refusal) =
     each((each(Ending.deadline, Ending.closing), "have closed"), (Ending.calling_off, "called off"))
@@ -186,8 +169,8 @@ test "a reminder is refused where the site can't send mail, and doesn't hold up 
 
 test "of two reminders that are sent at once, only one is accepted" {
   play(() => {
-    Circle { clerk, ann_id, id, .. } = gather_circle()
-    clerk.send(Server.people.set_role(ann_id, :clerk))
+    Circle { clerk, id, .. } = gather_circle()
+    clerk.send(Server.people.set_role(id_of(clerk, "ann"), :clerk))
     (clerks, since) = ([clerk, signed_in("ann")], checkpoint())
     replies = simulate(only: [], () => {
       tasks.map_index(2, i => clerks[i].post_call(Server.reminders.send(id)))

@@ -1,12 +1,12 @@
 import test_tabs { css }
 import server/scenarios { TestClient, becomes_true }
 import ../share/story { Story }
-import ./account { joined, signed_in }
-import ./awards { open_award }
-import ./desk { close_now }
+import ./ballots
+import ./helpers {
+  close_now, joined, open_award, publish_now, publish_one_ballot, publish_papers, ready_award,
+  signed_in,
+}
 import ./main { play }
-import ./publishing { publish_now, publish_one_ballot, ready_award }
-import ./ballots { cast }
 import ./rounds
 
 with scenarios
@@ -56,22 +56,6 @@ test "a shortlist says if it's empty, or was settled by lot" with test_tabs {
     tab.click("All works")
     expect tab.texts(css("td:nth-child(4)")) == ["2", "1"]  // The lower lot left.
   })
-}
-
-// Closes an award with two places, and returns it with the member who cast each paper. A paper is
-// one ballot's titles, with spaces between them.
-pub fn close_papers(clerk: TestClient, papers: [Str]) -> (Text, List<TestClient>) {
-  id = open_award(clerk)
-  members = List.filled_by(papers.size, i => joined("member{i}"))
-  for i, paper in papers { cast(members[i], id, paper.words().list()) }
-  close_now(clerk, id)
-  (id, members)
-}
-
-pub fn publish_papers(clerk: TestClient, papers: [Str]) -> Text {
-  (id, _) = close_papers(clerk, papers)
-  publish_now(clerk, id)
-  id
 }
 
 test "the shortlist owns up to a lot in the first round that decided both places" with test_tabs {

@@ -1,12 +1,10 @@
-// The figures here are worked out by hand, above `ready_award` in publishing.tests.
+// The figures here are worked out by hand, above `ready_award` in helpers.tests.
 import test_tabs { css }
 import server/scenarios { anonymous }
-import ./account { joined, signed_in }
-import ./awards { open_award }
-import ./ballots { cast }
+import ./helpers {
+  cast, close_now, joined, open_award, publish_now, publish_one_ballot, ready_award, signed_in,
+}
 import ./main { play }
-import ./publishing { publish_now, publish_one_ballot, ready_award }
-import ./desk { close_now }
 
 with scenarios
 

@@ -4,22 +4,18 @@ import tasks
 import test_tabs { css }
 import server/scenarios { TestClient, wait }
 import ../share/story { Story }
-import ./account { joined, signed_in }
-import ./desk { merge_as, works_named }
-import ./main { play }
-import ./people { invited }
-import ./publishing { publish_now }
-import ./results { close_papers }
-import ./suggestions { desk_with }
 import ./awards
+import ./desk
+import ./helpers {
+  close_papers, desk_with, eleven_papers, joined, merge_as, publish_now, rule_out, signed_in,
+  works_named,
+}
+import ./main { play }
+import ./publishing
 
 with scenarios
 
-pub fn rule_out(clerk: TestClient, id: Str, title: Str, reason: Str) {
-  clerk.send(Server.desk.rule_out(id, works_named(clerk, id, [title])[0], reason))
-}
-
-pub fn reinstate(clerk: TestClient, id: Str, title: Str) {
+fn reinstate(clerk: TestClient, id: Str, title: Str) {
   clerk.send(Server.desk.reinstate(id, works_named(clerk, id, [title])[0]))
 }
 
@@ -111,7 +107,7 @@ test "only a clerk rules on a work, once, and only until the count" {
 
 test "of a ruling and a merge that are sent at once, only one is accepted" {
   play(() => {
-    ((clerk, id), other) = (desk_with(["Ash", "Birch"]), invited("cy", :clerk).0)
+    ((clerk, id), other) = (desk_with(["Ash", "Birch"]), joined("cy", :clerk))
     works = works_named(clerk, id, ["Ash", "Birch"])
     simulate(only: [], () => {
       replies = tasks.map_index(2, i => if i == 0 {
@@ -170,7 +166,7 @@ test "a ruling is refused in its dialog if it has no reason, or was overtaken" w
     tab.click("Rule it out")
     expect tab.has_text(css("dialog"), "Give a reason of up to 200 characters.")
 
-    merge_as(invited("cy", :clerk).0, id, ["Ash", "Birch"], "Ash")
+    merge_as(joined("cy", :clerk), id, ["Ash", "Birch"], "Ash")
     wait(5s)
     tab.type("Reason", "Too long")
     tab.click("Rule it out")
@@ -183,7 +179,7 @@ test "a merge is refused if a work is ruled out while its dialog is open" with t
     (clerk, id) = desk_with(["mohts", "Moths"])
     tab = clerk.open_tab("/awards/{id}/desk")
     tab.click("Same work: mohts and Moths")
-    rule_out(invited("cy", :clerk).0, id, "Moths", "Too long")
+    rule_out(joined("cy", :clerk), id, "Moths", "Too long")
     wait(5s)
     tab.click("Merge")
     expect tab.has_text(css("dialog"), "Please look again.")
@@ -197,7 +193,7 @@ test "a ruling stops a publication that's being confirmed, and no member sees it
     (office, home) = (clerk.open_tab("/awards/{id}/desk"), ann.open_tab("/awards/{id}"))
     before = home.screen()
     office.click("Count and publish")
-    rule_out(invited("cy", :clerk).0, id, "Ash", "Too long")
+    rule_out(joined("cy", :clerk), id, "Ash", "Too long")
     wait(each(0s, 15s))  // The first clerk's page may or may not have heard of it.
     office.click("Publish")
     expect clerk.send(Server.awards.one(id)).stage == :merging
@@ -209,11 +205,6 @@ test "a ruling stops a publication that's being confirmed, and no member sees it
 }
 
 // ## What's published
-
-pub const eleven_papers: [Str] = [
-  "Ash Moths", "Ash Moths", "Ash Moths", "Birch", "Birch", "Birch", "Birch", "Cedar", "Cedar",
-  "Dune", "Moths",
-]
 
 test "a ruled-out work is in no round, and is published with its reason" with test_tabs {
   play(() => {

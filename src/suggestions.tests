@@ -2,23 +2,15 @@ import test_tabs { css }
 import unicode
 import server/scenarios { TestClient }
 import ../share/story { Author, Story, Title }
-import ./account { joined, signed_in }
-import ./awards { open_award }
-import ./ballots { cast }
-import ./desk { close_now, merge_as, works_named }
+import ./ballots
+import ./desk
+import ./helpers {
+  blank_chars, cast, chars_with, close_now, desk_with, joined, merge_as, open_award, signed_in,
+  works_named,
+}
 import ./main { play }
-import ./tidying { blank_chars, chars_with }
 
 with scenarios
-
-// Returns the clerk, and an award whose nominations have closed with these titles.
-pub fn desk_with(titles: [Str]) -> (TestClient, Text) {
-  clerk = signed_in("admin")
-  id = open_award(clerk, ballot_size: 10)
-  cast(clerk, id, titles)
-  close_now(clerk, id)
-  (clerk, id)
-}
 
 fn suggested(clerk: TestClient, id: Str) -> List<(Text, Text)> {
   pairs = clerk.send(Server.desk.show(id)).suggestions

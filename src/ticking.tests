@@ -2,13 +2,9 @@
 import test_tabs { BrowserTab, css }
 import server/scenarios { TestClient, wait }
 import ../share/story { Story, Work }
-import ./account { signed_in }
-import ./awards { open_award }
-import ./ballots { cast }
-import ./desk { close_now, merge_as }
+import ./desk
+import ./helpers { cast, close_now, desk_with, joined, merge_as, open_award, signed_in }
 import ./main { play }
-import ./people { invited }
-import ./suggestions { desk_with }
 
 with scenarios
 
@@ -55,7 +51,7 @@ test "a merge joins the ticked works as the table showed them" (steps: Steps, la
     with test_tabs {
   set_time_limit(5m)
   play(() => {
-    (clerk, other) = (signed_in("admin"), invited("cy", :clerk).0)
+    (clerk, other) = (signed_in("admin"), joined("cy", :clerk))
     id = open_award(clerk, ballot_size: 5)
     cast(clerk, id, Title.all[..5].map(title => title.name))
     close_now(clerk, id)

@@ -1,21 +1,10 @@
 import ../share/likeness { Gist }
-
-pub fn chars_with(property: Str) -> List<Char> {
-  var found = List<Char>()
-  for range in (unicode.property_ranges(property) else panic("Unicode has it")).chunks(2) {
-    for code in range[0]..=range[1] { found.push(Char.of(u32(code)) else panic("it's assigned")) }
-  }
-
-  found
-}
+import ./helpers { blank_chars, chars_with }
 
 // Every control that isn't a space, and every character that Unicode says to draw as nothing.
 fn invisible_chars() -> List<Char> {
   (chars_with("Cc") + chars_with("Default_Ignorable_Code_Point")).filter(c => not c.is_space())
 }
-
-// Every space, and the symbols that have no ink: the empty Braille pattern and the null notehead.
-pub fn blank_chars() -> List<Char> { chars_with("White_Space") + ['\u{2800}', '\u{1d159}'] }
 
 // Returns the text with this character at each place in turn.
 fn with_inserted(c: Char, text: Str) -> List<Text> {

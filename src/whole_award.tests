@@ -4,12 +4,9 @@ import calls { Seen }
 import server/scenarios { TestClient }
 import ../share/points { one_point }
 import ../share/story { Reason, Story, Work }
-import ./account { joined, signed_in }
-import ./awards { open_award }
-import ./ballots { cast }
+import ./desk
+import ./helpers { cast, close_now, joined, open_award, publish_now, rule_out, signed_in }
 import ./main { play }
-import ./publishing { publish_now }
-import ./desk { close_now }
 import ./results
 import ./rounds
 import ./withdrawing

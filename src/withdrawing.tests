@@ -1,22 +1,14 @@
 import tasks
 import test_tabs { BrowserTab, css }
 import server/scenarios { TestClient, becomes_true, kill, move_clock, start, wait }
-import ./account { joined, signed_in }
-import ./awards { open_award }
-import ./ballots { cast }
-import ./desk { close_now }
+import ./helpers {
+  cast, close_now, close_papers, eleven_papers, joined, open_award, outcome_for, publish_now,
+  publish_papers, rule_out, signed_in,
+}
 import ./main { play }
-import ./people { invited }
-import ./publishing { publish_now }
-import ./results { Outcome, close_papers, publish_papers }
 import ./rounds
-import ./ruling_out { eleven_papers, rule_out }
 
 with scenarios
-
-fn outcome_for(reader: TestClient, id: Str) -> Outcome {
-  reader.send(Server.results.outcome(id)) else panic("it isn't published")
-}
 
 fn withdraw_now(clerk: TestClient, id: Str, title: Str, reason: Str = "The author declined") {
   seen = Seen.of(outcome_for(clerk, id).withdrawals.size)
@@ -88,7 +80,7 @@ test "nothing is withdrawn before the count" {
 
 test "of two withdrawals that are sent at once, only one is accepted" {
   play(() => {
-    clerks = [signed_in("admin"), invited("cy", :clerk).0]
+    clerks = [signed_in("admin"), joined("cy", :clerk)]
     (id, titles) = (open_award(clerks[0]), ["Birch", "Moths"])
     cast(clerks[0], id, ["Ash", "Birch", "Moths"])
     cast(clerks[1], id, titles)
@@ -188,7 +180,7 @@ test "a withdrawal is refused if the shortlist changes while it's being confirme
     clerk = signed_in("admin")
     id = publish_papers(clerk, eleven_papers)
     (first, second) =
-      (clerk.open_tab("/awards/{id}"), invited("cy", :clerk).0.open_tab("/awards/{id}"))
+      (clerk.open_tab("/awards/{id}"), joined("cy", :clerk).open_tab("/awards/{id}"))
     propose(first, "Birch")
     propose(second, "Moths")
     first.click("Withdraw it")
