@@ -7,7 +7,7 @@ import ./ballots
 import ./desk
 import ./helpers {
   Ending, cast, close_now, end_nominations, id_of, joined, merge_as, open_award, publish_now,
-  publish_one_ballot, remind, signed_in, works_named,
+  published_award, remind, signed_in, works_named,
 }
 import ./main { play }
 import ./people
@@ -191,7 +191,7 @@ fn set_up_users(name: Str) -> Customer {
   id = open_award(clerk, ballot_size: 10)
   cast(user, id, ["The {name}"])
   cast(leaver, id, ["Farewell"])
-  _ = publish_one_ballot(clerk, ["Ash", "Tides"])
+  _ = published_award(clerk, [(clerk, ["Ash", "Tides"])], places: 1)
   Customer {
     people: [user],
     staff: [copy admin, copy clerk],  // They may see every user's data.

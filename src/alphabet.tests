@@ -4,8 +4,7 @@ import server/scenarios { wait }
 import ../share/story { Story, Title }
 import ./desk
 import ./helpers {
-  blank_chars, cast, chars_with, close_now, desk_with, open_award, publish_now, publish_one_ballot,
-  signed_in, works_named,
+  blank_chars, chars_with, closed_award, publish_now, published_award, signed_in, works_named,
 }
 import ./main { play }
 
@@ -14,9 +13,11 @@ with scenarios, test_tabs
 test "a title that starts with punctuation is listed by its first word" {
   play(() => {
     clerk = signed_in("admin")
-    id = open_award(clerk, ballot_size: 5, places: 5)
-    cast(clerk, id, ["Apple", "“Winter”", "Zebra", "¿Quién?", "…And Then"])
-    close_now(clerk, id)
+    id = closed_award(
+      clerk,
+      [(clerk, ["Apple", "“Winter”", "Zebra", "¿Quién?", "…And Then"])],
+      places: 5,
+    )
     expected: List<Text> = ["…And Then", "Apple", "¿Quién?", "“Winter”", "Zebra"]
     tab = clerk.open_tab("/awards/{id}/desk")
     expect tab.texts(css("td .story")) == expected
@@ -33,14 +34,16 @@ test "quotation marks don't part a title's spellings, in whichever order they we
   ]
 
   play(() => {
-    (clerk, id) = desk_with(each(copy expected, expected.reversed()))
+    clerk = signed_in("admin")
+    id = closed_award(clerk, [(clerk, each(copy expected, expected.reversed()))])
     expect clerk.open_tab("/awards/{id}/desk").texts(css("td .story")) == expected
   })
 }
 
 test "punctuation is ignored before a leading article, but not just after one" {
   play(() => {
-    (clerk, id) = desk_with(["Zebra", "The …End", "…The End", "Fir", "Ash"])
+    clerk = signed_in("admin")
+    id = closed_award(clerk, [(clerk, ["Zebra", "The …End", "…The End", "Fir", "Ash"])])
     expect clerk.open_tab("/awards/{id}/desk").texts(css("td .story"))
       == ["Ash", "…The End", "Fir", "Zebra", "The …End"]
   })
@@ -103,9 +106,7 @@ test "every alphabetical list goes by the titles' words" (entries: Entries) {
   ruled_out = by_title.keys().filter(title => by_title[title].is_ruled_out)
   play(() => {
     clerk = signed_in("admin")
-    id = open_award(clerk, ballot_size: 10, places: 10)
-    cast(clerk, id, by_title.keys().map(title => title[..]))
-    close_now(clerk, id)
+    id = closed_award(clerk, [(clerk, by_title.keys())], places: 10)
     tab = clerk.open_tab("/awards/{id}/desk")
     on_desk = tab.texts(css("td .story"))
     expect on_desk.sorted() == by_title.keys().sorted()
@@ -151,7 +152,8 @@ test "no quotation mark or bracket moves a title, wherever it is" {
 test "All works is searched by its titles, and not by their places in the alphabet" {
   play(() => {
     clerk = signed_in("admin")
-    tab = clerk.open_tab("/awards/{publish_one_ballot(clerk, ["Ash", "Birch", "Catch 1"])}/works")
+    id = published_award(clerk, [(clerk, ["Ash", "Birch", "Catch 1"])], places: 1)
+    tab = clerk.open_tab("/awards/{id}/works")
     if each(false, true) {
       tab.click("Columns")
       tab.click(css("label", text: "Also written as"))

@@ -1,7 +1,7 @@
 import test_tabs { css }
 import server/scenarios { TestClient, anonymous, wait }
 import ./helpers {
-  cast, close_now, joined, merge_as, open_award, publish_now, publish_one_ballot, signed_in,
+  cast, close_now, joined, merge_as, open_award, publish_now, published_award, signed_in,
   status_seen,
 }
 import ./main { play }
@@ -80,7 +80,7 @@ test "an award that's called off takes no ballots and is never counted" with tes
     expect cast(clerk, id, ["Moths"]) fails e and e.message.contains("called off")
     expect publish_now(clerk, id) fails e and e.message.contains("called off")
 
-    published = publish_one_ballot(clerk, ["Moths"])
+    published = published_award(clerk, [(clerk, ["Moths"])], places: 1)
     expect clerk.send(Server.awards.call_off(published, status_seen(clerk, published))) fails e
       and e.message.contains("can't be called off")
   })

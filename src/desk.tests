@@ -4,8 +4,8 @@ import server/scenarios { TestClient, becomes_true, wait }
 import ./awards
 import ./ballots
 import ./helpers {
-  cast, close_now, joined, merge_as, open_award, publish_now, signed_in, status_seen, titles_of,
-  works_named,
+  cast, close_now, closed_award, joined, merge_as, open_award, publish_now, signed_in, status_seen,
+  titles_of, works_named,
 }
 import ./main { play }
 import ./withdrawing
@@ -13,12 +13,9 @@ import ./withdrawing
 with scenarios
 
 // Returns the clerk, a member, and an award whose nominations have closed.
-fn closed_award() -> (TestClient, TestClient, Text) {
+fn sample_desk() -> (TestClient, TestClient, Text) {
   (clerk, ann, bo) = (signed_in("admin"), joined("ann"), joined("bo"))
-  id = open_award(clerk)
-  cast(ann, id, ["Tides", "Moths", "mohts"])
-  cast(bo, id, ["Moths", "Ash"])
-  close_now(clerk, id)
+  id = closed_award(clerk, [(ann, ["Tides", "Moths", "mohts"]), (bo, ["Moths", "Ash"])])
   (clerk, ann, id)
 }
 
@@ -30,7 +27,7 @@ fn listed(clerk: TestClient, id: Str) -> List<Text> {
 
 test "closing nominations lists each spelling once, alphabetically, and locks the ballots" {
   play(() => {
-    (clerk, ann, id) = closed_award()
+    (clerk, ann, id) = sample_desk()
     expect listed(clerk, id) == ["Ash: Ash", "mohts: mohts", "Moths: Moths", "Tides: Tides"]
     expect ann.send(Server.ballots.remove(id, Story { title: "Tides" })) fails e
       and e.message.contains("have closed")
@@ -40,7 +37,7 @@ test "closing nominations lists each spelling once, alphabetically, and locks th
 
 test "the desk has no titles while nominations are open, and none from another award" {
   play(() => {
-    (clerk, ann, _) = closed_award()
+    (clerk, ann, _) = sample_desk()
     id = open_award(clerk)
     cast(ann, id, ["Winter"])
     expect listed(clerk, id).is_empty()
@@ -52,7 +49,7 @@ test "the desk has no titles while nominations are open, and none from another a
 
 test "a merge leaves ballots as they were written, and separating either spelling undoes it" {
   play(() => {
-    (clerk, ann, id) = closed_award()
+    (clerk, ann, id) = sample_desk()
     unmerged = listed(clerk, id)
     merge_as(clerk, id, ["mohts", "Moths"], "Moths")
     expect listed(clerk, id) == ["Ash: Ash", "Moths: mohts, Moths", "Tides: Tides"]
@@ -66,7 +63,7 @@ test "a merge leaves ballots as they were written, and separating either spellin
 
 test "renaming a work can't merge it with another by accident" {
   play(() => {
-    (clerk, _, id) = closed_award()
+    (clerk, _, id) = sample_desk()
     merge_as(clerk, id, ["mohts", "Moths"], "The Moths")
     expect merge_as(clerk, id, ["Ash"], each("The Moths", "mohts", " Tides")) fails e
       and e.message.contains("Another work goes by that name")
@@ -76,10 +73,10 @@ test "renaming a work can't merge it with another by accident" {
 test "titles that differ only in what can't be seen are one spelling" {
   play(() => {
     (clerk, ann) = (signed_in("admin"), joined("ann"))
-    id = open_award(clerk)
-    cast(clerk, id, ["Moths", "Tides"])
-    cast(ann, id, ["Moths\u{fe0f}", "\u{202e}Tides"])
-    close_now(clerk, id)
+    id = closed_award(clerk, [
+      (clerk, ["Moths", "Tides"]),
+      (ann, ["Moths\u{fe0f}", "\u{202e}Tides"]),
+    ])
     expect listed(clerk, id) == ["Moths: Moths", "Tides: Tides"]
     expect merge_as(clerk, id, ["Tides"], "Moths\u{200b}") fails e
       and e.message.contains("Another work goes by that name")
@@ -109,7 +106,7 @@ test "the empty Braille pattern is a space in a title, and is no title or reason
 test "when two clerks merge the same spelling at once, the second is told to look again" {
   play(() => {
     simulate(only: [], () => {
-      (first, _, id) = closed_award()
+      (first, _, id) = sample_desk()
       clerks = [copy first, joined("cy", :clerk)]
       seen = [works_named(first, id, ["Ash", "mohts"]), works_named(first, id, ["mohts", "Moths"])]
       replies = tasks.map_index(
@@ -144,7 +141,7 @@ test "a nomination that's sent as nominations close is either listed or refused"
 
 test "a member can't use the desk" {
   play(() => {
-    (clerk, ann, id) = closed_award()
+    (clerk, ann, id) = sample_desk()
     works = works_named(clerk, id, ["Ash", "Tides"])
     pair = Suggestion { first: works[0], second: works[1] }
     expect ann.send(Server.desk.keep_apart(id, pair)) fails e and e.kind is :forbidden
@@ -176,7 +173,7 @@ test "a clerk closes nominations, and a member's open ballot locks" with test_ta
 
 test "a clerk merges two titles, renames the work, and separates one again" with test_tabs {
   play(() => {
-    (clerk, _, id) = closed_award()
+    (clerk, _, id) = sample_desk()
     tab = clerk.open_tab("/awards/{id}/desk")
     for step in ["Select mohts", "Select Moths", "Merge selected", "Use Moths", "Merge"] {
       tab.click(step)
@@ -196,10 +193,7 @@ test "a clerk merges two titles, renames the work, and separates one again" with
 test "a clerk cancels a merge and a renaming, and then calls the award off" with test_tabs {
   play(() => {
     (clerk, ann) = (signed_in("admin"), joined("ann"))
-    id = open_award(clerk)
-    cast(ann, id, ["Ashes", "Birch"])
-    ann.send(Server.ballots.nominate(id, Story { title: "Ash", author: "Lind" }))
-    close_now(clerk, id)
+    id = closed_award(clerk, [(ann, ["Ashes", "Birch", "Ash / Lind"])])
     tab = clerk.open_tab("/awards/{id}/desk")
     for step in ["Select Ash by Lind", "Select Ashes", "Merge selected"] { tab.click(step) }
     expect tab.texts(css("dialog h2")) == ["Merge into one work"]
@@ -225,7 +219,7 @@ test "a clerk cancels a merge and a renaming, and then calls the award off" with
 
 test "a merge that another clerk has overtaken is refused in its dialog" with test_tabs {
   play(() => {
-    (clerk, _, id) = closed_award()
+    (clerk, _, id) = sample_desk()
     tab = clerk.open_tab("/awards/{id}/desk")
     for step in ["Select Ash", "Select Moths", "Merge selected"] { tab.click(step) }
     merge_as(joined("cy", :clerk), id, ["mohts", "Moths"], "Moths")
@@ -237,7 +231,7 @@ test "a merge that another clerk has overtaken is refused in its dialog" with te
 
 test "a merge takes the ticked works as they are after the clerk's own separation" with test_tabs {
   play(() => {
-    (clerk, _, id) = closed_award()
+    (clerk, _, id) = sample_desk()
     merge_as(clerk, id, ["mohts", "Moths"], "Moths")
     tab = clerk.open_tab("/awards/{id}/desk")
     for step in ["Select Ash", "Select Moths", "Separate mohts", "Merge selected"] {
@@ -252,7 +246,7 @@ test "a merge takes the ticked works as they are after the clerk's own separatio
 
 test "a work that another clerk renames is unticked, even if its name comes back" with test_tabs {
   play(() => {
-    (clerk, _, id) = closed_award()
+    (clerk, _, id) = sample_desk()
     (tab, other) = (clerk.open_tab("/awards/{id}/desk"), joined("cy", :clerk))
     for step in ["Select Ash", "Select Moths"] { tab.click(step) }
     for (was, name) in [("Ash", "Embers"), ("Embers", "Ash")] {
@@ -266,7 +260,7 @@ test "a work that another clerk renames is unticked, even if its name comes back
 
 test "a ticked work stays in view when it loses the spelling that was searched for" with test_tabs {
   play(() => {
-    (clerk, _, id) = closed_award()
+    (clerk, _, id) = sample_desk()
     merge_as(clerk, id, ["mohts", "Moths"], "Moths")
     tab = clerk.open_tab("/awards/{id}/desk")
     tab.click("Select Ash")
@@ -280,7 +274,7 @@ test "a ticked work stays in view when it loses the spelling that was searched f
 
 test "a suggestion changes nothing until it's confirmed, and isn't made again" with test_tabs {
   play(() => {
-    (clerk, _, id) = closed_award()
+    (clerk, _, id) = sample_desk()
     tab = clerk.open_tab("/awards/{id}/desk")
     expect tab.texts(css(".pair .story")) == ["mohts", "Moths"] and listed(clerk, id).size == 4
     if each(true, false) {
@@ -300,7 +294,7 @@ test "a suggestion changes nothing until it's confirmed, and isn't made again" w
 
 test "a clerk can find two unlike titles by two searches, and merge them" with test_tabs {
   play(() => {
-    (clerk, _, id) = closed_award()
+    (clerk, _, id) = sample_desk()
     tab = clerk.open_tab("/awards/{id}/desk")
     for title in ["Ash", "Tides"] {
       tab.type(css("input[type=search]"), title)
@@ -316,7 +310,7 @@ test "a clerk can find two unlike titles by two searches, and merge them" with t
 
 test "a clerk is warned before publishing with a suggestion unanswered" with test_tabs {
   play(() => {
-    (clerk, _, id) = closed_award()
+    (clerk, _, id) = sample_desk()
     tab = clerk.open_tab("/awards/{id}/desk")
     tab.click("Count and publish")
     expect tab.has_text(css("dialog"), "Some titles still look alike.")
@@ -327,7 +321,7 @@ test "a clerk is warned before publishing with a suggestion unanswered" with tes
 
 test "a clerk's own merge doesn't stop them from publishing" with test_tabs {
   play(() => {
-    (clerk, _, id) = closed_award()
+    (clerk, _, id) = sample_desk()
     tab = clerk.open_tab("/awards/{id}/desk")
     for step in ["Same work: mohts and Moths", "Merge", "Count and publish", "Publish"] {
       tab.click(step)

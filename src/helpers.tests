@@ -80,8 +80,12 @@ pub fn status_seen(reader: TestClient, id: Str) -> Seen<Status> {
   Seen.of(Status { details: shown.details, stage: shown.stage })
 }
 
-pub fn cast(member: TestClient, id: Str, titles: [Str]) {
-  for title in titles { member.send(Server.ballots.nominate(id, Story { title })) }
+// To give a story an author, write it as "Ash / Lind".
+pub fn cast(member: TestClient, id: Str, stories: [Str]) {
+  for story in stories {
+    (title, author) = story.cut_text(" / ")
+    member.send(Server.ballots.nominate(id, Story { title, author: author else "" }))
+  }
 }
 
 pub fn titles_of(member: TestClient, id: Str) -> List<Text> {
@@ -136,36 +140,27 @@ pub fn outcome_for(member: TestClient, id: Str) -> Outcome {
 
 // ## Whole awards
 
-// Returns the clerk, and an award whose nominations have closed with these titles.
-pub fn desk_with(titles: [Str]) -> (TestClient, Text) {
-  clerk = signed_in("admin")
-  id = open_award(clerk, ballot_size: 10)
-  cast(clerk, id, titles)
-  close_now(clerk, id)
-  (clerk, id)
+// A voter, and the titles on their ballot.
+pub type Vote = (TestClient, List<Text>)
+
+// Has a new member join for each paper, which is a ballot's titles with spaces between them.
+pub fn by_new_members(papers: [Str]) -> List<Vote> {
+  List.filled_by(papers.size, i => {
+    (joined("member{i}"), papers[i].words().list().map(title => Text(title)))
+  })
 }
 
-// Closes an award with two places, and returns it with the member who cast each paper. A paper is
-// one ballot's titles, with spaces between them.
-pub fn close_papers(clerk: TestClient, papers: [Str]) -> (Text, List<TestClient>) {
-  id = open_award(clerk)
-  members = List.filled_by(papers.size, i => joined("member{i}"))
-  for i, paper in papers { cast(members[i], id, paper.words().list()) }
+// Opens an award with just enough room for these votes, casts them, and closes nominations.
+pub fn closed_award(clerk: TestClient, votes: [Vote], places: Int = 2) -> Text {
+  longest = votes.map(vote => vote.1.size).max() else 0
+  id = open_award(clerk, ballot_size: max(longest, 1), places: places)
+  for (voter, titles) in votes { cast(voter, id, titles.map(title => title[..])) }
   close_now(clerk, id)
-  (id, members)
-}
-
-pub fn publish_papers(clerk: TestClient, papers: [Str]) -> Text {
-  (id, _) = close_papers(clerk, papers)
-  publish_now(clerk, id)
   id
 }
 
-// Publishes an award with one place, whose only ballot has these titles.
-pub fn publish_one_ballot(clerk: TestClient, titles: [Str]) -> Text {
-  id = open_award(clerk, places: 1)
-  cast(clerk, id, titles)
-  close_now(clerk, id)
+pub fn published_award(clerk: TestClient, votes: [Vote], places: Int = 2) -> Text {
+  id = closed_award(clerk, votes, places: places)
   publish_now(clerk, id)
   id
 }

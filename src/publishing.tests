@@ -3,8 +3,8 @@ import server/scenarios { anonymous, kill, start }
 import ../share/story { Story }
 import ./desk
 import ./helpers {
-  cast, close_now, id_of, joined, merge_as, open_award, outcome_for, publish_now,
-  publish_one_ballot, ready_award, seen_by, signed_in, works_named,
+  cast, close_now, closed_award, id_of, joined, merge_as, open_award, outcome_for, publish_now,
+  published_award, ready_award, seen_by, signed_in, works_named,
 }
 import ./main { play }
 import ./people
@@ -59,9 +59,7 @@ test "of a merge and a publication that are sent at once, only one is accepted" 
   play(() => {
     simulate(only: [], () => {
       clerk = signed_in("admin")
-      id = open_award(clerk)
-      cast(clerk, id, ["Ash", "Tides"])
-      close_now(clerk, id)
+      id = closed_award(clerk, [(clerk, ["Ash", "Tides"])])
       (seen, works) = (seen_by(clerk, id), works_named(clerk, id, ["Ash", "Tides"]))
       replies = tasks.map_index(2, i => if i == 0 {
         clerk.post_call(Server.desk.merge(id, works, works[0].name))
@@ -106,7 +104,7 @@ test "a dead heat is settled by lot, and not by the alphabet" {
     clerk = signed_in("admin")
     var ash_wins = 0
     for _ in 0..24 {
-      drawn = outcome_for(clerk, publish_one_ballot(clerk, ["Ash", "Tides"]))
+      drawn = outcome_for(clerk, published_award(clerk, [(clerk, ["Ash", "Tides"])], places: 1))
       expect drawn.ended_by_lot
       if drawn.fates[0].left_in is none { ash_wins += 1 }
     }

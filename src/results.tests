@@ -1,10 +1,8 @@
 import test_tabs { css }
-import server/scenarios { TestClient, becomes_true }
+import server/scenarios { becomes_true }
 import ../share/story { Story }
-import ./ballots
 import ./helpers {
-  close_now, joined, open_award, publish_now, publish_one_ballot, publish_papers, ready_award,
-  signed_in,
+  Vote, by_new_members, joined, publish_now, published_award, ready_award, signed_in,
 }
 import ./main { play }
 import ./rounds
@@ -46,10 +44,11 @@ test "every work is listed with its merges, its ballots and how far it got" with
 test "a shortlist says if it's empty, or was settled by lot" with test_tabs {
   play(() => {
     clerk = signed_in("admin")
-    tab = clerk.open_tab("/awards/{publish_one_ballot(clerk, [])}")
+    tab = clerk.open_tab("/awards/{published_award(clerk, [], places: 1)}")
     expect tab.is_visible("Nobody nominated anything, so the shortlist is empty.")
 
-    tab.visit("/awards/{publish_one_ballot(clerk, ["Ash", "Tides"])}")
+    tied = published_award(clerk, [(clerk, ["Ash", "Tides"])], places: 1)
+    tab.visit("/awards/{tied}")
     loser = if tab.texts(css(".shortlist .story")) == ["Ash"] { "Tides" } else { "Ash" }
     expect tab.is_visible("The last place was a dead heat, and “{loser}” left by lot.")
     expect tab.texts(css(".stats dd")) == ["1", "2", "2", "1"]
@@ -61,7 +60,8 @@ test "a shortlist says if it's empty, or was settled by lot" with test_tabs {
 test "the shortlist owns up to a lot in the first round that decided both places" with test_tabs {
   play(() => {
     clerk = signed_in("admin")
-    id = publish_papers(clerk, ["Ash Birch", "Birch Cedar", "Cedar Dune", "Dune Ash"])
+    votes = by_new_members(["Ash Birch", "Birch Cedar", "Cedar Dune", "Dune Ash"])
+    id = published_award(clerk, votes)
     leaver = clerk.send(Server.rounds.show(id, 1)).duel?.leaver.name.title else panic("one leaves")
     tab = clerk.open_tab("/awards/{id}")
     expect tab.texts(css(".shortlist .story"))
@@ -78,7 +78,8 @@ test "the shortlist owns up to a lot in the first round that decided both places
 test "the shortlist's note links to the latest round that needed the lot" with test_tabs {
   play(() => {
     clerk = signed_in("admin")
-    id = publish_papers(clerk, ["Ash", "Ash", "Ash", "Birch", "Birch", "Cedar", "Dune", "Elm"])
+    votes = by_new_members(["Ash", "Ash", "Ash", "Birch", "Birch", "Cedar", "Dune", "Elm"])
+    id = published_award(clerk, votes)
     leaver = clerk.send(Server.rounds.show(id, 2)).duel?.leaver.name.title else panic("one leaves")
     tab = clerk.open_tab("/awards/{id}")
     expect tab.texts(css(".shortlist .story")) == ["Ash", "Birch"]
@@ -96,7 +97,8 @@ test "there's no note if only the works that stay are level, or none leaves" wit
   papers: List<Str> = each(["Ash", "Ash", "Birch", "Birch", "Cedar"], ["Ash Birch"])
   play(() => {
     clerk = signed_in("admin")
-    tab = clerk.open_tab("/awards/{publish_papers(clerk, papers)}")
+    id = published_award(clerk, by_new_members(papers))
+    tab = clerk.open_tab("/awards/{id}")
     expect tab.texts(css(".shortlist .story")) == ["Ash", "Birch"]
     expect tab.count(css(".lot-note")) == 0 and not tab.has_text(css("body"), "dead heat")
   })
@@ -105,7 +107,8 @@ test "there's no note if only the works that stay are level, or none leaves" wit
 test "a dead heat in the only round gets both the note and the warning" with test_tabs {
   play(() => {
     clerk = signed_in("admin")
-    tab = clerk.open_tab("/awards/{publish_papers(clerk, ["Ash", "Ash", "Birch", "Cedar"])}")
+    id = published_award(clerk, by_new_members(["Ash", "Ash", "Birch", "Cedar"]))
+    tab = clerk.open_tab("/awards/{id}")
     loser = if tab.texts(css(".shortlist .story")) == ["Ash", "Birch"] { "Cedar" } else { "Birch" }
     expect tab.is_visible("The last place was a dead heat, and “{loser}” left by lot.")
     expect tab.texts(css(".lot-note")) == [
@@ -125,7 +128,7 @@ test "the shortlist's note counts just the rounds that needed the lot" (papers: 
   play(() => {
     clerk = signed_in("admin")
     titles = papers.map(paper => Set.of(paper).into_list().map(tree => tree.name).join(" "))
-    id = publish_papers(clerk, titles.map(paper => paper[..]))
+    id = published_award(clerk, by_new_members(titles.map(paper => paper[..])))
     round_count = clerk.send(Server.rounds.show(id, 1)).round_count
     var by_lot = List<(Int, Story)>()
     for number in 1..=round_count {
@@ -171,25 +174,11 @@ fn shortlist_from(papers: [Paper], draw: [Tree]) -> Set<Text> {
   left
 }
 
-// Publishes an award with one place, where every story is "Home". A ballot lists their authors.
-fn publish_namesakes(clerk: TestClient, papers: [List<Text>]) -> Text {
-  id = open_award(clerk, places: 1)
-  for i, authors in papers {
-    member = if i == 0 { copy clerk } else { joined("member{i}") }
-    for author in authors {
-      member.send(Server.ballots.nominate(id, Story { title: "Home", author }))
-    }
-  }
-
-  close_now(clerk, id)
-  publish_now(clerk, id)
-  id
-}
-
 test "of two stories with one title, the shortlist says which left by lot" with test_tabs {
   play(() => {
     clerk = signed_in("admin")
-    tab = clerk.open_tab("/awards/{publish_namesakes(clerk, [["Lind", "Okafor"]])}")
+    id = published_award(clerk, [(clerk, ["Home / Lind", "Home / Okafor"])], places: 1)
+    tab = clerk.open_tab("/awards/{id}")
     loser = if tab.texts(css(".shortlist .story")) == ["Home by Lind"] { "Okafor" } else { "Lind" }
     expect tab.is_visible("The last place was a dead heat, and “Home” by {loser} left by lot.")
     expect tab.has_text(css(".lot-note"), "round 1, where “Home” by {loser} left.")
@@ -198,14 +187,12 @@ test "of two stories with one title, the shortlist says which left by lot" with 
 
 // The ballots have a work leave by lot, on ballots and on points.
 test "no screen of a count names a work without its author" with test_tabs {
-  papers: List<List<Text>> = each(
-    [["Lind", "Okafor"]],
-    [["Lind", "Okafor"], ["Lind"]],
-    [["Lind", "Okafor"], ["Okafor"], ["Roy"]],
-  )
+  other_authors: List<Text> = each([], ["Lind"], ["Okafor", "Roy"])
   play(() => {
     clerk = signed_in("admin")
-    id = publish_namesakes(clerk, papers)
+    var votes: List<Vote> = [(clerk, ["Home / Lind", "Home / Okafor"])]
+    for i, author in other_authors { votes.push((joined("member{i}"), ["Home / {author}"])) }
+    id = published_award(clerk, votes, places: 1)
     tab = clerk.open_tab("/")
     for screen in ["", "/works", "/rounds", "/rounds?round=2"] {
       tab.visit("/awards/{id}{screen}")

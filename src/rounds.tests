@@ -1,9 +1,7 @@
 // The figures here are worked out by hand, above `ready_award` in helpers.tests.
 import test_tabs { css }
 import server/scenarios { anonymous }
-import ./helpers {
-  cast, close_now, joined, open_award, publish_now, publish_one_ballot, ready_award, signed_in,
-}
+import ./helpers { by_new_members, joined, publish_now, published_award, ready_award, signed_in }
 import ./main { play }
 
 with scenarios
@@ -51,7 +49,8 @@ test "a bar's length is its share of the leader's points" with test_tabs {
 test "a round says when it was settled by lot" with test_tabs {
   play(() => {
     clerk = signed_in("admin")
-    tab = clerk.open_tab("/awards/{publish_one_ballot(clerk, ["Ash", "Tides"])}/rounds")
+    id = published_award(clerk, [(clerk, ["Ash", "Tides"])], places: 1)
+    tab = clerk.open_tab("/awards/{id}/rounds")
     expect tab.has_text(css(".verdict"), "They're level on ballots and on points")
   })
 }
@@ -72,12 +71,11 @@ test "there are no rounds before publication, past the end, or for a visitor" {
 test "a round says when it was settled on points, and where a whole point goes" with test_tabs {
   play(() => {
     (clerk, ann) = (signed_in("admin"), joined("ann"))
-    id = open_award(clerk)
-    cast(clerk, id, ["Ash"])
-    cast(ann, id, ["Moths", "Tides"])
-    cast(joined("bo"), id, ["Tides"])
-    close_now(clerk, id)
-    publish_now(clerk, id)
+    id = published_award(clerk, [
+      (clerk, ["Ash"]),
+      (ann, ["Moths", "Tides"]),
+      (joined("bo"), ["Tides"]),
+    ])
 
     tab = ann.open_tab("/awards/{id}/works")
     tab.click("Left in round 1")
@@ -94,11 +92,8 @@ test "a round says when the lot chose which of two level works was at risk" with
   play(() => {
     // Salt is lowest, with 2/3 of a point from two ballots. Tides and Winter have a point each.
     clerk = signed_in("admin")
-    id = open_award(clerk)
-    for name in ["ann", "bo"] { cast(joined(name), id, ["Ash", "Moths", "Salt"]) }
-    for i, title in ["Ash", "Moths", "Tides", "Winter"] { cast(joined("reader{i}"), id, [title]) }
-    close_now(clerk, id)
-    publish_now(clerk, id)
+    votes = by_new_members(["Ash Moths Salt", "Ash Moths Salt", "Ash", "Moths", "Tides", "Winter"])
+    id = published_award(clerk, votes)
 
     tab = clerk.open_tab("/awards/{id}/rounds")
     expect tab.has_text(

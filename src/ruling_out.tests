@@ -7,7 +7,7 @@ import ../share/story { Story }
 import ./awards
 import ./desk
 import ./helpers {
-  close_papers, desk_with, eleven_papers, joined, merge_as, publish_now, rule_out, signed_in,
+  by_new_members, closed_award, eleven_papers, joined, merge_as, publish_now, rule_out, signed_in,
   works_named,
 }
 import ./main { play }
@@ -26,7 +26,8 @@ fn rulings(clerk: TestClient, id: Str) -> List<Text> {
 
 test "a ruling goes with a work through merges, renamings and separations" {
   play(() => {
-    (clerk, id) = desk_with(["Ash", "mohts", "Moths"])
+    clerk = signed_in("admin")
+    id = closed_award(clerk, [(clerk, ["Ash", "mohts", "Moths"])])
     rule_out(clerk, id, "Moths", "Too long")
     rule_out(clerk, id, "Ash", "Published last year")
     expect merge_as(clerk, id, ["Ash", "Moths"], "Moths") fails e
@@ -49,7 +50,8 @@ test "a ruling goes with a work through merges, renamings and separations" {
 
 test "a reason is tidied, and then has to have 1 to 200 characters" {
   play(() => {
-    (clerk, id) = desk_with(["Ash", "Birch", "Cedar"])
+    clerk = signed_in("admin")
+    id = closed_award(clerk, [(clerk, ["Ash", "Birch", "Cedar"])])
     for reason in ["", "   ", "\u{200b}", "é".repeat(201)] {
       expect rule_out(clerk, id, "Ash", reason) fails e and e.message.contains("Give a reason")
     }
@@ -64,7 +66,8 @@ test "a reason is tidied, and then has to have 1 to 200 characters" {
 
 test "nothing is done to a work whose ruling has changed since the clerk saw it" {
   play(() => {
-    (clerk, id) = desk_with(["Ash", "Birch"])
+    clerk = signed_in("admin")
+    id = closed_award(clerk, [(clerk, ["Ash", "Birch"])])
     (was_out, is_out) = each((false, true), (true, false), (true, true))
     if was_out { rule_out(clerk, id, "Ash", "Too long") }
     seen = clerk.send(Server.desk.show(id))
@@ -89,7 +92,8 @@ test "nothing is done to a work whose ruling has changed since the clerk saw it"
 
 test "only a clerk rules on a work, once, and only until the count" {
   play(() => {
-    ((clerk, id), ann) = (desk_with(["Ash", "Birch"]), joined("ann"))
+    (clerk, ann) = (signed_in("admin"), joined("ann"))
+    id = closed_award(clerk, [(clerk, ["Ash", "Birch"])])
     rule_out(clerk, id, "Ash", "Too long")
     works = works_named(clerk, id, ["Ash", "Birch"])
     expect ann.send(Server.desk.reinstate(id, works[0])) fails e and e.kind is :forbidden
@@ -107,7 +111,8 @@ test "only a clerk rules on a work, once, and only until the count" {
 
 test "of a ruling and a merge that are sent at once, only one is accepted" {
   play(() => {
-    ((clerk, id), other) = (desk_with(["Ash", "Birch"]), joined("cy", :clerk))
+    (clerk, other) = (signed_in("admin"), joined("cy", :clerk))
+    id = closed_award(clerk, [(clerk, ["Ash", "Birch"])])
     works = works_named(clerk, id, ["Ash", "Birch"])
     simulate(only: [], () => {
       replies = tasks.map_index(2, i => if i == 0 {
@@ -128,7 +133,8 @@ test "of a ruling and a merge that are sent at once, only one is accepted" {
 
 test "a clerk rules out two works, merges one with its look-alike, and parts them" with test_tabs {
   play(() => {
-    (clerk, id) = desk_with(["Ash", "mohts", "Moths"])
+    clerk = signed_in("admin")
+    id = closed_award(clerk, [(clerk, ["Ash", "mohts", "Moths"])])
     tab = clerk.open_tab("/awards/{id}/desk")
     for (title, reason) in [("Moths", "Too long"), ("Ash", "Published last year")] {
       tab.click("Rule out {title}")
@@ -159,7 +165,8 @@ test "a clerk rules out two works, merges one with its look-alike, and parts the
 
 test "a ruling is refused in its dialog if it has no reason, or was overtaken" with test_tabs {
   play(() => {
-    (clerk, id) = desk_with(["Ash", "Birch"])
+    clerk = signed_in("admin")
+    id = closed_award(clerk, [(clerk, ["Ash", "Birch"])])
     tab = clerk.open_tab("/awards/{id}/desk")
     tab.click("Rule out Ash")
     tab.type("Reason", "   ")
@@ -176,7 +183,8 @@ test "a ruling is refused in its dialog if it has no reason, or was overtaken" w
 
 test "a merge is refused if a work is ruled out while its dialog is open" with test_tabs {
   play(() => {
-    (clerk, id) = desk_with(["mohts", "Moths"])
+    clerk = signed_in("admin")
+    id = closed_award(clerk, [(clerk, ["mohts", "Moths"])])
     tab = clerk.open_tab("/awards/{id}/desk")
     tab.click("Same work: mohts and Moths")
     rule_out(joined("cy", :clerk), id, "Moths", "Too long")
@@ -189,7 +197,8 @@ test "a merge is refused if a work is ruled out while its dialog is open" with t
 
 test "a ruling stops a publication that's being confirmed, and no member sees it" with test_tabs {
   play(() => {
-    ((clerk, id), ann) = (desk_with(["Ash", "Birch", "Cedar"]), joined("ann"))
+    (clerk, ann) = (signed_in("admin"), joined("ann"))
+    id = closed_award(clerk, [(clerk, ["Ash", "Birch", "Cedar"])])
     (office, home) = (clerk.open_tab("/awards/{id}/desk"), ann.open_tab("/awards/{id}"))
     before = home.screen()
     office.click("Count and publish")
@@ -209,11 +218,12 @@ test "a ruling stops a publication that's being confirmed, and no member sees it
 test "a ruled-out work is in no round, and is published with its reason" with test_tabs {
   play(() => {
     clerk = signed_in("admin")
-    (id, members) = close_papers(clerk, eleven_papers)
+    votes = by_new_members(eleven_papers)
+    id = closed_award(clerk, votes)
     rule_out(clerk, id, "Moths", "Too long")
     publish_now(clerk, id)
 
-    tab = members[10].open_tab("/awards/{id}")
+    tab = votes[10].0.open_tab("/awards/{id}")
     expect tab.texts(css(".shortlist .story")) == ["Ash", "Birch"]
     expect tab.texts(css(".reserves .story")) == ["Cedar", "Dune"]
     expect tab.texts(css(".stats dd")) == ["11", "5", "5", "2"]
@@ -241,12 +251,13 @@ test "a ruled-out work is in no round, and is published with its reason" with te
 test "a work that's reinstated is counted as if it had never been ruled out" with test_tabs {
   play(() => {
     clerk = signed_in("admin")
-    (id, members) = close_papers(clerk, eleven_papers)
+    votes = by_new_members(eleven_papers)
+    id = closed_award(clerk, votes)
     rule_out(clerk, id, "Moths", "Too long")
     reinstate(clerk, id, "Moths")
     publish_now(clerk, id)
 
-    tab = members[10].open_tab("/awards/{id}")
+    tab = votes[10].0.open_tab("/awards/{id}")
     expect tab.texts(css(".shortlist .story")) == ["Birch", "Moths"]
     expect tab.texts(css(".reserves .story")) == ["Ash", "Cedar", "Dune"]
     expect not tab.has_text(css("body"), "Ruled out")
@@ -263,12 +274,13 @@ test "a work that's reinstated is counted as if it had never been ruled out" wit
 test "a ballot keeps its own spellings of a ruled-out work, and counts for it once" with test_tabs {
   play(() => {
     clerk = signed_in("admin")
-    (id, members) = close_papers(clerk, ["mohts Ash Moths", "Tides Birch"])
+    votes = by_new_members(["mohts Ash Moths", "Tides Birch"])
+    id = closed_award(clerk, votes)
     merge_as(clerk, id, ["mohts", "Moths"], "The Moths")
     for title in ["Tides", "The Moths", "Birch"] { rule_out(clerk, id, title, "Too long") }
     publish_now(clerk, id)
 
-    tab = members[0].open_tab("/awards/{id}")
+    tab = votes[0].0.open_tab("/awards/{id}")
     expect tab.texts(css(".ruled-out .story")) == ["Birch", "The Moths", "Tides"]
     expect tab.texts(css(".stats dd")) == ["2", "5", "4", "0"]
     expect tab.texts(css(".ballot .story")) == ["mohts", "Ash", "Moths"]
@@ -282,7 +294,7 @@ test "a ballot keeps its own spellings of a ruled-out work, and counts for it on
 test "rulings can leave too few works for a round, or none at all" with test_tabs {
   play(() => {
     clerk = signed_in("admin")
-    (id, _) = close_papers(clerk, ["Ash Birch", "Birch"])
+    id = closed_award(clerk, by_new_members(["Ash Birch", "Birch"]))
     is_all_out = each(false, true)
     rule_out(clerk, id, "Birch", "Too long")
     if is_all_out { rule_out(clerk, id, "Ash", "Too short") }

@@ -2,11 +2,9 @@ import test_tabs { css }
 import unicode
 import server/scenarios { TestClient }
 import ../share/story { Author, Story, Title }
-import ./ballots
 import ./desk
 import ./helpers {
-  blank_chars, cast, chars_with, close_now, desk_with, joined, merge_as, open_award, signed_in,
-  works_named,
+  Vote, blank_chars, chars_with, closed_award, joined, merge_as, signed_in, works_named,
 }
 import ./main { play }
 
@@ -20,14 +18,11 @@ fn suggested(clerk: TestClient, id: Str) -> List<(Text, Text)> {
 test "a story whose author was typed into the title box keeps its place" with test_tabs {
   play(() => {
     clerk = signed_in("admin")
-    id = open_award(clerk, places: 1)
-    for name in ["ann", "bo"] {
-      joined(name).send(Server.ballots.nominate(id, Story { title: "Moths", author: "Ann Lee" }))
-    }
-
-    for name in ["cy", "di"] { cast(joined(name), id, ["Moths by Ann Lee"]) }
-    for name in ["ed", "flo", "gus"] { cast(joined(name), id, ["Salt"]) }
-    close_now(clerk, id)
+    var votes = List<Vote>()
+    for name in ["ann", "bo"] { votes.push((joined(name), ["Moths / Ann Lee"])) }
+    for name in ["cy", "di"] { votes.push((joined(name), ["Moths by Ann Lee"])) }
+    for name in ["ed", "flo", "gus"] { votes.push((joined(name), ["Salt"])) }
+    id = closed_award(clerk, votes, places: 1)
     expect suggested(clerk, id) == [("Moths", "Moths by Ann Lee")]
 
     tab = clerk.open_tab("/awards/{id}/desk")
@@ -45,9 +40,10 @@ test "a story whose author was typed into the title box keeps its place" with te
 }
 
 test "the desk suggests twelve pairs at a time, in alphabetical order" {
+  titles = ["B", "C", "D", "E", "F", "G"].map(letter => Text("Lantern {letter}"))
   play(() => {
-    (clerk, id) =
-      desk_with(["Lantern B", "Lantern C", "Lantern D", "Lantern E", "Lantern F", "Lantern G"])
+    clerk = signed_in("admin")
+    id = closed_award(clerk, [(clerk, titles)])
     expect last_letters(suggested(clerk, id)) == "BC BD BE BF BG CD CE CF CG DE DF DG"
     clerk.send(Server.desk.keep_apart(id, clerk.send(Server.desk.show(id)).suggestions[0]))
     expect last_letters(suggested(clerk, id)) == "BD BE BF BG CD CE CF CG DE DF DG EF"
@@ -187,7 +183,8 @@ test "titles that have no words are told apart by their marks" {
 
 test "undoing a mistaken merge brings back a pair that the clerk was never asked about" {
   play(() => {
-    (clerk, id) = desk_with(["Mohts", "Moths", "Mouths"])
+    clerk = signed_in("admin")
+    id = closed_award(clerk, [(clerk, ["Mohts", "Moths", "Mouths"])])
     merge_as(clerk, id, ["Mohts", "Mouths"], "Mouths")
     expect suggested(clerk, id) == [("Moths", "Mouths")]
     clerk.send(Server.desk.keep_apart(id, clerk.send(Server.desk.show(id)).suggestions[0]))
@@ -199,7 +196,7 @@ test "undoing a mistaken merge brings back a pair that the clerk was never asked
 }
 
 // Each of these is a typo away from every other, and no ballot has the last.
-const lanterns: [Str] = ["Lantern A", "Lantern B", "Lantern C", "Lantern D", "Lantern Z"]
+const lanterns: List<Text> = ["Lantern A", "Lantern B", "Lantern C", "Lantern D", "Lantern Z"]
 
 type Pick = Int where 0 <= it < 60
 type Step = merge(Pick, Pick, name: Pick) | separate(Pick) | different(Pick)
@@ -208,7 +205,8 @@ type Steps = List<Step> where it.size <= 10
 test "the desk asks about every pair that looks alike, until it's been answered" (steps: Steps) {
   set_time_limit(5m)
   play(() => {
-    (clerk, id) = desk_with(lanterns[..4])
+    clerk = signed_in("admin")
+    id = closed_award(clerk, [(clerk, lanterns[..4])])
     var answered = Set<(Story, Story)>()
     for step in steps {
       take_step(clerk, id, step, edit answered)

@@ -3,14 +3,15 @@ import test_tabs { BrowserTab, css }
 import server/scenarios { TestClient, wait }
 import ../share/story { Story, Work }
 import ./desk
-import ./helpers { cast, close_now, desk_with, joined, merge_as, open_award, signed_in }
+import ./helpers { closed_award, joined, merge_as, signed_in }
 import ./main { play }
 
 with scenarios
 
 test "cancelling and renaming leave the other ticks alone, and a merge clears them" with test_tabs {
   play(() => {
-    (clerk, id) = desk_with(["Ash", "Birch", "Cedar", "Dune"])
+    clerk = signed_in("admin")
+    id = closed_award(clerk, [(clerk, ["Ash", "Birch", "Cedar", "Dune"])])
     tab = clerk.open_tab("/awards/{id}/desk")
     for step in ["Select Ash", "Select Birch", "Rename Dune", "Cancel"] { tab.click(step) }
     expect ticks_in(tab) == ["Ash", "Birch"]
@@ -52,9 +53,7 @@ test "a merge joins the ticked works as the table showed them" (steps: Steps, la
   set_time_limit(5m)
   play(() => {
     (clerk, other) = (signed_in("admin"), joined("cy", :clerk))
-    id = open_award(clerk, ballot_size: 5)
-    cast(clerk, id, Title.all[..5].map(title => title.name))
-    close_now(clerk, id)
+    id = closed_award(clerk, [(clerk, Title.all[..5].map(title => Text(title.name)))])
     merge_as(clerk, id, ["ash", "birch"], "ash")
 
     tab = clerk.open_tab("/awards/{id}/desk")

@@ -5,7 +5,7 @@ import server/scenarios { TestClient }
 import ../share/points { one_point }
 import ../share/story { Reason, Story, Work }
 import ./desk
-import ./helpers { cast, close_now, joined, open_award, publish_now, rule_out, signed_in }
+import ./helpers { cast, close_now, joined, open_award, publish_now, signed_in }
 import ./main { play }
 import ./results
 import ./rounds

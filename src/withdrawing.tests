@@ -2,8 +2,8 @@ import tasks
 import test_tabs { BrowserTab, css }
 import server/scenarios { TestClient, becomes_true, kill, move_clock, start, wait }
 import ./helpers {
-  cast, close_now, close_papers, eleven_papers, joined, open_award, outcome_for, publish_now,
-  publish_papers, rule_out, signed_in,
+  by_new_members, closed_award, eleven_papers, joined, outcome_for, published_award, rule_out,
+  signed_in,
 }
 import ./main { play }
 import ./rounds
@@ -24,7 +24,7 @@ fn shortlist(reader: TestClient, id: Str) -> List<Text> {
 test "each withdrawal calls up the next reserve, changes no round, and survives a restart" {
   play(() => {
     clerk = signed_in("admin")
-    id = publish_papers(clerk, eleven_papers)
+    id = published_award(clerk, by_new_members(eleven_papers))
     published = List.filled_by(4, done => clerk.send(Server.rounds.show(id, done + 1)))
     var shortlists = List<Text>()
     for title in ["Moths", "Ash", "Birch", "Cedar"] {
@@ -50,7 +50,7 @@ test "each withdrawal calls up the next reserve, changes no round, and survives 
 test "only a clerk withdraws, with a reason, and only a work that's on the shortlist" {
   play(() => {
     clerk = signed_in("admin")
-    id = publish_papers(clerk, eleven_papers)
+    id = published_award(clerk, by_new_members(eleven_papers))
     withdraw_now(clerk, id, "Birch", reason: "é".repeat(200))
     before = outcome_for(clerk, id)
     for title in ["Cedar", "Birch", "Tides"] {
@@ -72,7 +72,7 @@ test "only a clerk withdraws, with a reason, and only a work that's on the short
 test "nothing is withdrawn before the count" {
   play(() => {
     clerk = signed_in("admin")
-    (id, _) = close_papers(clerk, ["Ash"])
+    id = closed_award(clerk, by_new_members(["Ash"]))
     call = Server.withdrawing.withdraw(id, Story { title: "Ash" }, Seen.of(0), "Declined")
     expect clerk.send(call) fails e and e.message.contains("has no shortlist")
   })
@@ -81,11 +81,8 @@ test "nothing is withdrawn before the count" {
 test "of two withdrawals that are sent at once, only one is accepted" {
   play(() => {
     clerks = [signed_in("admin"), joined("cy", :clerk)]
-    (id, titles) = (open_award(clerks[0]), ["Birch", "Moths"])
-    cast(clerks[0], id, ["Ash", "Birch", "Moths"])
-    cast(clerks[1], id, titles)
-    close_now(clerks[0], id)
-    publish_now(clerks[0], id)
+    titles: List<Text> = ["Birch", "Moths"]
+    id = published_award(clerks[0], [(clerks[0], ["Ash", "Birch", "Moths"]), (clerks[1], titles)])
     simulate(only: [], () => {
       replies = tasks.map_index(2, i => {
         clerks[i].post_call(
@@ -103,7 +100,7 @@ test "of two withdrawals that are sent at once, only one is accepted" {
 test "a withdrawal is made once, even if the server crashes or its reply is lost" {
   play(() => {
     clerk = signed_in("admin")
-    id = publish_papers(clerk, ["Ash Birch", "Ash Birch", "Ash Birch", "Cedar"])
+    id = published_award(clerk, by_new_members(["Ash Birch", "Ash Birch", "Ash Birch", "Cedar"]))
     same_call = clerk.with_header("idempotency-key", "withdraw")
     call = Server.withdrawing.withdraw(id, Story { title: "Ash" }, Seen.of(0), "Declined")
     _ = simulate(() => same_call.post_call(call))
@@ -123,7 +120,7 @@ fn propose(tab: BrowserTab, title: Str) {
 test "a clerk withdraws works until the reserves run out, and a member sees each" with test_tabs {
   play(() => {
     clerk = signed_in("admin")
-    id = publish_papers(clerk, eleven_papers)
+    id = published_award(clerk, by_new_members(eleven_papers))
     (office, home) = (clerk.open_tab("/awards/{id}"), joined("ann").open_tab("/awards/{id}"))
     expect not home.is_visible("Withdraw Moths")
     propose(office, "Moths")
@@ -178,7 +175,7 @@ test "a clerk withdraws works until the reserves run out, and a member sees each
 test "a withdrawal is refused if the shortlist changes while it's being confirmed" with test_tabs {
   play(() => {
     clerk = signed_in("admin")
-    id = publish_papers(clerk, eleven_papers)
+    id = published_award(clerk, by_new_members(eleven_papers))
     (first, second) =
       (clerk.open_tab("/awards/{id}"), joined("cy", :clerk).open_tab("/awards/{id}"))
     propose(first, "Birch")
@@ -201,7 +198,7 @@ test "a withdrawal is refused if the shortlist changes while it's being confirme
 test "a dead heat's warning goes once its loser is called up, and the note stays" with test_tabs {
   play(() => {
     clerk = signed_in("admin")
-    id = publish_papers(clerk, ["Ash", "Ash", "Birch", "Cedar"])
+    id = published_award(clerk, by_new_members(["Ash", "Ash", "Birch", "Cedar"]))
     (tab, rounds_tab) =
       (clerk.open_tab("/awards/{id}"), clerk.open_tab("/awards/{id}/rounds?round=2"))
     (reserves, note) = (tab.texts(css(".reserves .story")), tab.texts(css(".lot-note")))
@@ -231,7 +228,9 @@ test "a dead heat's warning goes once its loser is called up, and the note stays
 test "the page names only the next three reserves" with test_tabs {
   play(() => {
     clerk = signed_in("admin")
-    id = publish_papers(clerk, ["Ash Birch Cedar", "Ash Birch Dune", "Ash Elm Fir"])
+    id = published_award(clerk, by_new_members([
+      "Ash Birch Cedar", "Ash Birch Dune", "Ash Elm Fir",
+    ]))
     fates = outcome_for(clerk, id).fates
     leavers = List.filled_by(
       4,
