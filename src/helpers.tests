@@ -6,6 +6,7 @@
 import calls { Seen }
 import test_tabs { BrowserTab }
 import unicode
+import server/saved_state
 import server/scenarios {
   Checkpoint, TestClient, anonymous, as_user, becomes_true, checkpoint, last_as_reply, move_clock,
 }
@@ -21,6 +22,7 @@ import ./reminders
 import ./reset
 import ./results { Outcome }
 import ./roles { Role }
+import ./state { State }
 
 // ## People
 
@@ -194,6 +196,23 @@ pub const eleven_papers: [Str] = [
   "Ash Moths", "Ash Moths", "Ash Moths", "Birch", "Birch", "Birch", "Birch", "Cedar", "Cedar",
   "Dune", "Moths",
 ]
+
+// ## The store's rules
+
+// Returns the rule that someone would break by making this edit, or "" if it's allowed. Only
+// "clerk" is a clerk.
+pub fn rule_broken_by(
+  user_id: Str,
+  before: State,
+  now: Moment = Moment.epoch(),
+  make_edit: fn(edit State),
+) -> Text {
+  role = if user_id == "clerk" { Role.clerk } else { Role.member }
+  var after = copy before, tx = saved_state.fake_tx(user_id, now, role.rank())
+  make_edit(edit after)
+  saved_state.run_rules(before, after, edit tx)
+  if tx.broken_rule is some(broken) { "{broken}" } else { "" }
+}
 
 // ## Characters
 

@@ -1,9 +1,8 @@
 // These tests spoil an award's rows on purpose, as no mutation can.
 import server/private_rows { Private }
-import server/saved_state
 import ../share/award { Details, Terms }
 import ./count { Round }
-import ./roles { Role }
+import ./helpers { rule_broken_by }
 import ./state { Ballot }
 
 fn put_award(edit db: State, id: Str, stage: Stage) {
@@ -34,25 +33,19 @@ fn nominated() -> State {
   db
 }
 
-fn may_save(before: State, after: State) -> Bool {
-  var tx = saved_state.fake_tx("clerk", Moment.epoch(), Role.clerk.rank())
-  saved_state.run_rules(before, after, edit tx)
-  tx.broken_rule is none
+fn close_with(edit db: State, pairs: [(Str, Str)]) {
+  put_award(edit db, "best", :merging)
+  put_spellings(edit db, "best", pairs)
 }
 
 fn closed_with(pairs: [(Str, Str)]) -> State {
   var db = nominated()
-  put_award(edit db, "best", :merging)
-  put_spellings(edit db, "best", pairs)
+  close_with(edit db, pairs)
   db
 }
 
 fn may_close_with(pairs: [(Str, Str)]) -> Bool {
-  before = nominated()
-  var after = copy before
-  put_award(edit after, "best", :merging)
-  put_spellings(edit after, "best", pairs)
-  may_save(before, after)
+  rule_broken_by("clerk", nominated(), db => close_with(edit db, pairs)).is_empty()
 }
 
 test may_close_with {
@@ -97,11 +90,13 @@ test "a build won't start on spellings that nobody closed, or a ballot that's to
 fn may_publish(titles: [Str], rounds: [Round], ruled_out: List<Int> = []) -> Bool {
   var before = closed_with([("Ash", "Ash"), ("Mohts", "Moths"), ("Moths", "Moths")])
   rule_out(edit before, ruled_out)
-  var after = copy before
-  put_award(edit after, "best", :published)
   works = titles.map(title => Story { title })
-  after.counts.put("best", Count { works, rounds, published_at: Moment.epoch() })
-  may_save(before, after)
+  broken = rule_broken_by("clerk", before, db => {
+    put_award(edit db, "best", :published)
+    db.counts.put("best", Count { works, rounds, published_at: Moment.epoch() })
+  })
+
+  broken.is_empty()
 }
 
 test "only the rounds that the ballots lead to can be saved as the count" {

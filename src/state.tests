@@ -1,5 +1,6 @@
 // These tests break each rule in `State.rules` on purpose. The mutations never do, so nothing else
 // would notice if a rule were weakened or removed.
+import ./helpers { rule_broken_by }
 
 const noon = Moment.epoch() + 12h
 
@@ -23,22 +24,17 @@ fn sample_at(stage: Stage) -> State {
   sample
 }
 
-// Returns whether the rules let someone make this edit. Only "clerk" is a clerk.
 fn is_allowed(
   user_id: Str,
   stage: Stage,
   now: Moment = Moment.epoch(),
   make_edit: fn(edit State),
 ) -> Bool {
-  role = if user_id == "clerk" { Role.clerk } else { Role.member }
-  before = sample_at(stage)
-  var after = copy before, tx = saved_state.fake_tx(user_id, now, role.rank())
-  make_edit(edit after)
-  saved_state.run_rules(before, after, edit tx)
+  broken = rule_broken_by(user_id, sample_at(stage), now, make_edit)
 
   // The audit comes last, and mustn't hide a gap in a rule. soundness.tests breaks it.
-  if tx.broken_rule is some(broken) { expect not "{broken}".contains("come from its ballots") }
-  tx.broken_rule is none
+  expect not broken.contains("come from its ballots")
+  broken.is_empty()
 }
 
 test "only a clerk can set someone else's name" {
@@ -148,59 +144,52 @@ test "a count is saved as it's published, and never changes" {
   expect not is_allowed("clerk", stage, db => db.counts.put("best", true_count))
 }
 
-test "a count that's been published isn't replaced or removed" {
-  var before = sample_at(:published)
-  before.counts.put("best", true_count)
-  var after = copy before, tx = saved_state.fake_tx("clerk", noon, Role.clerk.rank())
-  if each(true, false) {
-    after.counts.put("best", Count { ..true_count, published_at: noon + 1h })
-  } else {
-    after.counts.remove("best")
-  }
+fn counted_sample() -> State {
+  var sample = sample_at(:published)
+  sample.counts.put("best", true_count)
+  sample
+}
 
-  saved_state.run_rules(before, after, edit tx)
-  expect tx.broken_rule is some(broken) and "{broken}".contains("never changes")
+test "a count that's been published isn't replaced or removed" {
+  later = Count { ..true_count, published_at: noon + 1h }
+  for broken in [
+    rule_broken_by("clerk", counted_sample(), noon, db => db.counts.put("best", later)),
+    rule_broken_by("clerk", counted_sample(), noon, db => db.counts.remove("best")),
+  ] {
+    expect broken.contains("never changes")
+  }
 }
 
 const declined = Withdrawal { work: 0, reason: "The author declined", made_at: noon }
 
-// Returns the rule that someone would break by taking the award's withdrawals from `was` to `now`.
-fn rule_broken_by(
-  role: Role,
-  stage: Stage,
-  was: List<Withdrawal>?,
-  now: List<Withdrawal>?,
-) -> Text {
-  var before = sample_at(stage)
-  if stage == :published { before.counts.put("best", true_count) }
-  if was is some(list) { before.withdrawals.put("best", list) }
-  var after = copy before, tx = saved_state.fake_tx("cy", noon, role.rank())
-  if now is some(list) {
-    after.withdrawals.put("best", list)
-  } else {
-    after.withdrawals.remove("best")
-  }
-
-  saved_state.run_rules(before, after, edit tx)
-  if tx.broken_rule is some(broken) { "{broken}" } else { "" }
-}
+fn decline(edit db: State) { db.withdrawals.put("best", [declined]) }
 
 test "only a clerk withdraws a work, and only after the count" {
-  expect rule_broken_by(:clerk, :published, none, [declined]) == ""
-  expect rule_broken_by(:member, :published, none, [declined]).contains("only a clerk withdraws")
-  stage = each(Stage.nominating, Stage.merging, Stage.called_off)
-  expect rule_broken_by(:clerk, stage, none, [declined]).contains("only after the count")
+  expect rule_broken_by("clerk", counted_sample(), noon, decline) == ""
+  expect rule_broken_by("cy", counted_sample(), noon, decline).contains("only a clerk withdraws")
+  uncounted = sample_at(each(Stage.nominating, Stage.merging, Stage.called_off))
+  expect rule_broken_by("clerk", uncounted, noon, decline).contains("only after the count")
+}
+
+// Returns the rule that a clerk would break by giving these to an award that has had its first.
+fn rule_against(withdrawals: List<Withdrawal>?) -> Text {
+  var before = counted_sample()
+  decline(edit before)
+  rule_broken_by("clerk", before, noon, db => set_list(edit db.withdrawals, withdrawals))
+}
+
+fn set_list<T: Copy + Owned>(edit table: store.Table<Text, List<T>>, list: List<T>?) {
+  if list is some(items) { table.put("best", items) } else { table.remove("best") }
 }
 
 test "no withdrawal is altered or undone" {
-  now: List<Withdrawal>? = each(none, some([]), some([Withdrawal { ..declined, reason: "Dull" }]))
-  expect rule_broken_by(:clerk, :published, [declined], now).contains("altered or undone")
+  altered = Withdrawal { ..declined, reason: "Dull" }
+  expect rule_against(each(none, some([]), some([altered]))).contains("altered or undone")
 }
 
 test "only a work that's on the shortlist is withdrawn" {
   second = each(declined, Withdrawal { ..declined, work: 1 })
-  expect rule_broken_by(:clerk, :published, [declined], [declined, second])
-    .contains("shortlist come from")
+  expect rule_against([declined, second]).contains("shortlist come from")
 }
 
 fn reminder_at(sent_at: Moment) -> Reminder { Reminder { sent_at, recipients: 2 } }
@@ -221,15 +210,7 @@ const first_reminder = reminder_at(noon - 48h)
 fn may_list(reminders: List<Reminder>?, now: Moment) -> Bool {
   var before = sample_at(:nominating)
   before.reminders.put("best", [first_reminder])
-  var after = copy before, tx = saved_state.fake_tx("clerk", now, Role.clerk.rank())
-  if reminders is some(list) {
-    after.reminders.put("best", list)
-  } else {
-    after.reminders.remove("best")
-  }
-
-  saved_state.run_rules(before, after, edit tx)
-  tx.broken_rule is none
+  rule_broken_by("clerk", before, now, db => set_list(edit db.reminders, reminders)).is_empty()
 }
 
 test "a reminder comes 24 hours or more after the last" {
