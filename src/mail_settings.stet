@@ -5,6 +5,7 @@
 // - SMTP_LOGIN: user:password@HOST, if the relay needs a login.
 // - MAIL_FROM: the sender's address.
 // - SITE_URL: where a mail's links lead, such as https://app.example.com.
+import calls
 import error
 import settings
 import smtp
@@ -13,8 +14,16 @@ import server/mail
 
 pub type Mailer { pub readonly relay: mail.Relay, pub readonly sender: smtp.Address }
 
-// Fails if a setting is missing or wrong, with a message that names it.
-pub fn mailer() -> Mailer {
+// Returns the mailer and the site's address. It fails if a setting is missing or wrong, with a
+// message that names it.
+pub fn read() -> (Mailer, Href) { (mailer(), site_url()) }
+
+// Keeps someone from waiting for a mail that can't come.
+pub fn check_can_send() {
+  _ = read() catch _ { fail calls.forbidden("This site can't send email yet.") }
+}
+
+fn mailer() -> Mailer {
   relay = relay_from_settings()
   sender = Env.get("MAIL_FROM") else if prints_mail() { "app@example.com" } else { "" }
   address = smtp.Address.parse(sender)
@@ -23,7 +32,7 @@ pub fn mailer() -> Mailer {
   Mailer { relay, sender: address }
 }
 
-pub fn site_url() -> Href {
+fn site_url() -> Href {
   url = settings.url("SITE_URL") catch invalid { fail error.other("mail: {invalid}") }
   if url is some(public_url) { return "{public_url}" }
   if not prints_mail() {

@@ -12,6 +12,7 @@ import server/password_reset
 import ./account
 import ./account { UserName }
 import ./account_mail
+import ./mail_settings
 import ./roles
 import ./roles { Role }
 import ./state { database, State }
@@ -68,7 +69,7 @@ fn link_of(member: Member, invitation: state.Invitation?, now: Moment) -> Link? 
 // Checking the mail settings needs a port, which a transaction can't use. So this returns `After`,
 // and Invitation's `save` is the transaction.
 export mutation invite(_: Staff, name: UserName, email: Text, role: Role) -> After<Invitation, ()> {
-  account_mail.check_can_send()
+  mail_settings.check_can_send()
   After(Invitation { name, email, role })
 }
 
@@ -84,7 +85,7 @@ Invitation is backend.Change {
 }
 
 export mutation send_new_link(_: Staff, id: Text) -> After<NewLink, ()> {
-  account_mail.check_can_send()
+  mail_settings.check_can_send()
   After(NewLink { id })
 }
 

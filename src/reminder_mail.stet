@@ -7,7 +7,6 @@ import zone
 import server/backend { Tx }
 import server/jobs
 import server/mail
-import ./account_mail
 import ./mail_settings { Mailer }
 import ./state { database }
 
@@ -28,7 +27,7 @@ pub fn post(edit tx: Tx, letter: Letter) { Letters {}.add(edit tx, letter.award_
 // Sends the letters until the server stops. `account_mail.send_links` logs what's wrong with the
 // settings.
 pub fn send_letters() {
-  (mailer, site_url) = account_mail.read_settings() catch _ { return }
+  (mailer, site_url) = mail_settings.read() catch _ { return }
   like_invitations = jobs.Options { waits: jobs.doubling(1s, 1h) }
   Letters {}.run_calls(
     database,

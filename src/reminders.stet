@@ -3,7 +3,7 @@
 import calls
 import server/backend { After, Staff, Tx }
 import ./access
-import ./account_mail
+import ./mail_settings
 import ./meaning { needs_reminding, own_paper, reminders_of }
 import ./reminder_mail { Letter, in_utc }
 import ./state { Reminder, State }
@@ -34,7 +34,7 @@ export query list(_clerk: Staff, db: State, id: Text) -> List<ShownReminder> {
 
 // Checking the mail settings needs a port, so Sending's `save` is the transaction.
 export mutation send(_: Staff, id: Text) -> After<Sending, ()> {
-  account_mail.check_can_send()
+  mail_settings.check_can_send()
   After(Sending { id })
 }
 
