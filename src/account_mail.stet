@@ -3,9 +3,8 @@ import logging
 import server/mail
 import server/members
 import server/password_reset
+import ./invitations
 import ./mail_settings
-
-pub const invitation_lifetime = 168h
 
 // Sends the links to choose a password until the server stops.
 pub fn send_links<D: members.Database>(database: D) {
@@ -20,8 +19,12 @@ pub fn send_links<D: members.Database>(database: D) {
       database,
       code => link_text(site_url, code, "an hour"),
       subject: "Reset your password",
-      invitation_lifetime: invitation_lifetime,
-      invitation_text: code => link_text(site_url, code, "a week of being invited"),
+      invitation_lifetime: invitations.lifetime,
+      invitation_text: code => link_text(
+        site_url,
+        code,
+        "{invitations.lifetime_in_words} of being invited",
+      ),
       invitation_subject: "You're invited",
     )
   }

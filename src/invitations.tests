@@ -8,7 +8,6 @@ import ./helpers { id_of, invite, joined, mailed_code, signed_in }
 import ./main { play }
 import ./people
 import ./reset
-import ./roles { Role }
 
 with scenarios, test_tabs
 

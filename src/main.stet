@@ -16,6 +16,7 @@ import server/private_rows
 import server/saved_state
 import ./access
 import ./draws
+import ./invitations
 import ./people
 import ./reminder_mail
 import ./reminders
@@ -39,7 +40,7 @@ claim never uses access.yet_to_nominate except [reminders.Sending.save]
 claim never uses reminder_mail.post except [reminders.Sending.save]
 
 // Nothing else can send or end an invitation, and leave People saying what it said before.
-claim never uses password_reset.invite except [people.mail_link]
+claim never uses password_reset.invite except [invitations.mail_link]
 claim never uses members.disable except [people.set_disabled]
 
 fn main() {

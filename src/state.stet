@@ -52,7 +52,7 @@ pub data Withdrawal { work: Size, reason: Reason, made_at: Moment }
 // reply has it until the count is published.
 pub data Reminder { sent_at: Moment, recipients: Size }
 
-// What became of someone's latest invitation, which the library of accounts doesn't say.
+// What became of someone's latest invitation. invitations.stet keeps it up to date.
 pub type Invitation = lasts_until(Moment) | ended
 
 pub type State {

@@ -1,7 +1,8 @@
 // The clerks' list of accounts. For anyone else the query is refused, and they get the error page.
 import widgets/toasts
 import ../../src/account
-import ../../src/people { Link, Person }
+import ../../src/invitations { LinkStatus }
+import ../../src/people { Person }
 import ../../src/roles { Role }
 import ./layout { Field, Shell }
 
@@ -47,7 +48,7 @@ view InvitationForm(is_admin: Bool) {
   </form>
 }
 
-table describe(link: Link) -> Str {
+table describe(link: LinkStatus) -> Str {
   :working => "invited"
   :expired => "invitation expired"
   :unknown => "invited, but can't tell whether the link still works"
