@@ -1,6 +1,11 @@
-// These tests break each rule in `State.rules` on purpose. The mutations never do, so nothing else
+// These tests break each rule on purpose. The mutations never do, so nothing else
 // would notice if a rule were weakened or removed.
+import server/private_rows { Private }
+import server/store
+import ../share/award { Details, Terms }
+import ../share/story { Story }
 import ./helpers { rule_broken_by }
+import ./state { Ballot, Count, Distinction, Invitation, Spelling, Withdrawal }
 
 const noon = Moment.epoch() + 12h
 
