@@ -2,7 +2,7 @@
 import ../../share/story { Work }
 import ../../src/desk
 import ../../src/suggestions { Suggestion }
-import ./merge_dialog { MergeDialog }
+import ./naming_dialogs { MergeDialog }
 import ./story_parts { Ruling, StoryName }
 
 pub view Suggestions(id: Text, pairs: List<Suggestion>) {
