@@ -21,7 +21,7 @@
 ### People
 - An invitation lasts a week. Disabling someone ends theirs for good, even if its mail is still waiting. In either case People says "invitation expired". Of one that was sent before the app recorded them, it says that it can't tell whether the link still works.
 - "Send a new link" is offered beside anyone who is invited and isn't disabled, to those who may change that person. It ends the old link and gives a fresh week. Inviting the address again by the form does that too, but also sets the form's name and role. Deleting an invitee ends their link and frees their address.
-- An invitation, a new link or a reminder is refused where the site can't send mail. A mail that can't be delivered is tried again for three days.
+- An invitation, a new link or a reminder is refused where the site can't send mail. If its mail can't be delivered, that's tried again for three days.
 - A disabled member's ballot counts, since otherwise a clerk could strike out ballots.
 
 ### Awards and ballots

@@ -43,11 +43,11 @@ These things are proved of the server, whatever the ballots hold.
 
 - **Ballots.** Only its owner can change a ballot, only while nominations are open, and only up to its size. What's saved is what they typed, once it's tidied.
 - **The desk.** Closing nominations lists each spelling on the ballots once. Only a clerk can merge or rule out works, and only before the count. That changes just the works that they chose, and is refused if those aren't as they saw them.
-- **The count.** It always finishes, and counts each ballot once, as the clerk merged and ruled on it. No fraction of a point is lost, and the right work leaves in every round. A ruled-out work is counted as if nobody had named it. If no round needed a tie to be settled by lot, every draw gives the same shortlist.
+- **The count.** It always finishes, and counts each ballot once, as the clerk merged and ruled on it. No fraction of a point is lost, and the right work leaves in every round. A ruled-out work is in no round, and the points are what they'd be had nobody named it. If no round needed a tie to be settled by lot, every draw gives the same shortlist.
 - **The results.** The rounds and results that a member is sent agree with the saved ballots, and a published count never changes. A withdrawal changes no round, and gives a place only to the first reserve.
 - **Reminders.** One is accepted only while ballots can change, and 24 hours or more after the last. It writes a letter to just the members whose ballots are empty, leaving out any who are disabled or haven't accepted their invitation.
 - **New links.** "Send a new link" changes no name, and only invites someone who hasn't accepted and isn't disabled.
-- **Secrecy.** The desk's titles and suggestions don't depend on who wrote a spelling, or how often. Until the count is published, an award's details, results, rounds and reminders give away nothing about anyone else's ballot.
+- **Secrecy.** The desk's titles and suggestions don't depend on who wrote a spelling, or how often. Until the count is published, an award's details, results, rounds and list of reminders give away nothing about anyone else's ballot.
 
 The proofs begin with what the page sends, and end with the server's answer. They trust Stet's store, mail queue and sign-in, take each account's role as given, and don't cover running out of memory, disk or time. The proof of an action on one award doesn't always show that other awards are untouched.
 
@@ -69,13 +69,13 @@ For a hosting service, run `stet release --verify --target x86_64-linux-gnu` and
 - STET_BEHIND_PROXY=https says that a proxy in front of it handles TLS. With no proxy, as on a local network, set it to `none`. Passwords and cookies then travel unencrypted.
 - DATA is the folder that it saves in, which has to be on a disk that lasts. After the first start, set DATA_THERE=1, so that it won't start empty if that disk is missing. Back it up with `out/backup --from FOLDER --to NEW_FOLDER`, and never with cp.
 - ADMIN_EMAIL and ADMIN_PASSWORD add an admin. Use an address that's yours, since its mail can reset the password. If no admin can sign in, a new address adds another.
-- SMTP is the mail relay's HOST:PORT, and SMTP_LOGIN is user:password@HOST if it needs a login. MAIL_FROM is the sender's address, and SITE_URL is where a mail's links lead.
+- SMTP is the mail relay's HOST:PORT, and SMTP_LOGIN is user:password@HOST if it needs a login. MAIL_FROM is the sender's address, and SITE_URL is where a mail's links lead. SMTP=log prints each mail instead.
 
 Once a work has been ruled out or withdrawn, or a reminder or an invitation sent, a build from before the app recorded those won't start on the data.
 
 A new build that changes the count or the saved tables audits every award before it serves, and won't start if one fails.
 
-The app is built for a circle, and its time grows with the square of the number of works. The desk loads in about 0.1 s with 1,000 works, and in 5 s with 10,000.
+The app is built for a circle, and the time to suggest merges or to count grows with the square of the number of works. The desk loads in about 0.1 s with 1,000 works, and in 5 s with 10,000.
 
 ## Working on it
 `stet run --watch` follows your edits, at http://127.0.0.1:8081. `stet prove` checks the proofs, and `stet test --scripts` runs the tests, some of which need Python 3. AGENTS.md says where things are in the code.
